@@ -1,0 +1,116 @@
+// What's known about one station on one day, and the CSV file that holds it.
+import csv
+import error
+import system
+import ./utc { Day, Time }
+
+// The water level in metres.
+pub type Level = Decimal(3)
+
+pub data Observation { time: Time, level: Level }
+
+// When the service first and last answered that it doesn't have an observation.
+pub data Misses { first: Time, last: Time }
+
+pub type Entry = observed(Level) | missed(Misses)
+
+// The entries are kept by their time, so no time can have two.
+pub type Record { pub readonly day: Day, pub readonly entries: Map<Time, Entry> }
+
+pub fn Record.empty(day: Day) -> Record { Record { day, entries: Map() } }
+
+pub fn Record.level_at(self, at: Time) -> Level? {
+  if @entries.get(at) is some(:observed(level)) { level } else { none }
+}
+
+// Adds the observations whose times have no level yet.
+pub fn Record.add(edit self, observations: [Observation]) {
+  require observations.all(observation => utc.day_of(observation.time) == @day)
+
+  // None of them is skipped.
+  claim every observation in observations { @level_at(observation.time) is not none }
+
+  // A level that was there isn't lost or changed.
+  claim every at: Time {
+    if (old self).level_at(at) is some(level) { @level_at(at) == level }
+  }
+
+  // Nothing else changes, so no level is made up.
+  claim every at: Time {
+    @entries.get(at) == (old @entries).get(at) or any observation in observations {
+      observation.time == at and @level_at(at) == observation.level
+    }
+  }
+
+  for observation in observations {
+    if @level_at(observation.time) is none {
+      @entries[observation.time] = :observed(observation.level)
+    }
+  }
+}
+
+// Notes that the service was asked for these times, and didn't have those that still lack a level.
+pub fn Record.note_misses(edit self, asked: [Time], now: Time) {
+  require asked.all(at => utc.day_of(at) == @day)
+
+  claim every at: Time { @level_at(at) == (old self).level_at(at) }
+  claim every at: Time { asked.has(at) or @entries.get(at) == (old @entries).get(at) }
+
+  for at in asked {
+    first = match @entries.get(at) {
+      some(:observed(_)) => continue
+      some(:missed(misses)) => min(misses.first, now)  // The clock may have been put back.
+      none => now
+    }
+
+    @entries[at] = :missed(Misses { first, last: now })
+  }
+}
+
+// ## The file
+
+const columns: List<Text> = ["time", "level_m", "first_missed", "last_missed"]
+
+// Returns the CSV, with a row for each entry in order of time.
+pub fn Record.to_csv(self) -> Text {
+  var text = "{columns.join(",")}\n"
+  for row in @entries.entry_list().sorted_by(row => row.key) {
+    cells = match row.value {
+      :observed(level) => "{level.text()},,"
+      :missed(misses) => ",{utc.format(misses.first)},{utc.format(misses.last)}"
+    }
+
+    text.add("{utc.format(row.key)},{cells}\n")
+  }
+
+  text
+}
+
+// Refuses anything that `to_csv` couldn't write back, since the next save would erase it.
+pub fn Record.from_csv(day: Day, contents: [u8]) -> Record fails error.Error {
+  text = contents.utf8() else fail error.other("it isn't UTF-8")
+  var reader = csv.named_reader(text, ',') catch e { fail error.other(system.unquoted_line("{e}")) }
+  if reader.names != columns { fail error.other("line 1: the header is wrong") }
+
+  var entries = Map<Time, Entry>()
+  while reader.next() catch e { fail error.other(system.unquoted_line("{e}")) } {
+    (at, entry) =
+      parse_row(reader.row) else fail error.other("line {reader.line}: it can't be read")
+    if utc.day_of(at) != day { fail error.other("line {reader.line}: it's for another day") }
+    if entries.has(at) { fail error.other("line {reader.line}: it repeats a time") }
+    entries[at] = entry
+  }
+
+  Record { day, entries }
+}
+
+fn parse_row(cells: [Text]) -> (Time, Entry)? {
+  match cells {
+    [at, level, "", ""] => (try utc.parse(at), :observed(try Level.read(level)))
+    [at, "", first, last] => {
+      misses = Misses { first: try utc.parse(first), last: try utc.parse(last) }
+      (try utc.parse(at), :missed(misses))
+    }
+    else => none
+  }
+}
