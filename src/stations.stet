@@ -3,7 +3,7 @@ import csv
 import error
 import system
 import time
-import ./utc { Time }
+import ./utc { Day, Time }
 
 // An id names a folder and is part of a URL, so it has only characters that are safe in both.
 pub type Id = Text where is_id(it)
@@ -76,4 +76,9 @@ pub fn Station.slots(self, first: Time, last: Time) -> List<Time> {
   }
 
   slots
+}
+
+// Returns the slots of one day that aren't after `until`.
+pub fn Station.slots_on(self, day: Day, until: Time) -> List<Time> {
+  @slots(utc.first_second(day), min(utc.last_second(day), until))
 }

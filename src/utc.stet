@@ -13,6 +13,10 @@ pub fn first_second(day: Day) -> Time { day * seconds_per_day }
 
 pub fn last_second(day: Day) -> Time { first_second(day) + seconds_per_day - 1 }
 
+pub fn now() -> Time {
+  Time.of(Clock.now().seconds()) else panic("the clock's year is between 0 and 9999")
+}
+
 // Reads RFC 3339 with any offset. Returns none for a time that isn't a whole second.
 pub fn parse(text: Str) -> Time? {
   moment = try time.parse(text)

@@ -2,5 +2,6 @@
 # Runs the built program, $PROGRAM, in an empty folder.
 set -e
 
-printf 'station,interval,since\navon,15m,2027-01-01T00:00:00Z\n' > stations.csv
-"$PROGRAM" --stations stations.csv
+printf 'station,interval,since\navon,15m,2020-01-01T00:00:00Z\n' > stations.csv
+"$PROGRAM" gaps --stations stations.csv --data data > out
+grep -q "^avon,2020-01-01T00:00:00Z,.*,open$" out
