@@ -1,0 +1,102 @@
+// The days of one station whose files may still have gaps. It says only when to look at a file:
+// what's missing is always worked out from the file itself, so none of this has to be saved.
+//
+// Gaps lie between the station's start and its newest reading. The first reading begins a sweep
+// back through all of those days, one at a time, and each later reading adds the days since the one
+// before it.
+import ./utc { Day, Time }
+
+const first_pause = 5s
+const longest_pause = 1h
+
+// `pause` is how long the day will be put off if this visit fails.
+data Visit { due: MonotonicTime, pause: Duration = first_pause }
+
+// A visit that has been handed out, which is to look for gaps up to `newest`.
+pub data Check { day: Day, newest: Time }
+
+pub type Outcome =
+  | finished  // The file lacks nothing that's still worth asking for.
+  | check_again(Duration)
+  | failed
+
+pub type Backlog {
+  since: Time,
+  newest: Time? = none,
+  swept_to: Day,  // Once there's a reading, the days before this one have yet to be queued.
+  visits: Map<Day, Visit> = Map(),
+  pub readonly next_due: MonotonicTime? = none,
+}
+  claim if @newest is none { @visits.is_empty() and @swept_to == utc.day_of(@since) }
+  claim @next_due == earliest(@visits)
+
+  // While there are days left to sweep, the visit that moves the sweep on is in the queue.
+  claim if @swept_to > utc.day_of(@since) { @visits.has(@swept_to) }
+
+pub fn Backlog.new(since: Time) -> Backlog { Backlog { since, swept_to: utc.day_of(since) } }
+
+fn earliest(visits: Map<Day, Visit>) -> MonotonicTime? { visits.map((_, visit) => visit.due).min() }
+
+// Whether the day's file is still going to be checked.
+pub spec fn Backlog.is_pending(self, day: Day) -> Bool {
+  @visits.has(day) or utc.day_of(@since) <= day < @swept_to
+}
+
+// Takes note of a live reading that has been saved.
+pub fn Backlog.extend_to(edit self, reading: Time, now: MonotonicTime) {
+  claim every day: Day {
+    if (old self).is_pending(day) { @is_pending(day) }
+  }
+
+  // Every day that now has more of its time before the newest reading will be checked.
+  claim every at: Time {
+    if @since <= at <= reading and not (old @newest is some(newest) and at <= newest) {
+      @is_pending(utc.day_of(at))
+    }
+  }
+
+  if reading < @since or (@newest is some(newest) and reading <= newest) { return }
+  last_day = utc.day_of(reading)
+  if @newest is none { @swept_to = last_day }
+  for day in utc.day_of(@newest else reading)..last_day + 1 { @visits[day] = Visit { due: now } }
+  @newest = reading
+  @next_due = earliest(@visits)
+}
+
+// Returns the visit that has been due for longest. It stays in the backlog until it's finished.
+pub fn Backlog.next(self) -> Check? {
+  visit = try @visits.entry_list().min_by(visit => visit.value.due)
+  Check { day: visit.key, newest: try @newest }
+}
+
+// Takes note of how the visit that `next` returned has ended.
+pub fn Backlog.settle(edit self, check: Check, outcome: Outcome, now: MonotonicTime) {
+  require @visits.has(check.day)
+
+  // A day leaves only when its file was found to be finished, up to the newest reading.
+  claim every day: Day {
+    if (old self).is_pending(day) and not @is_pending(day) {
+      day == check.day
+        and outcome is :finished
+        and (@newest == check.newest or utc.last_second(day) <= check.newest)
+    }
+  }
+
+  is_outdated = @newest != check.newest and check.day >= utc.day_of(check.newest)
+  match outcome {
+    :failed => {
+      pause = @visits[check.day].pause
+      @visits[check.day] = Visit { due: now + pause, pause: min(pause * 2, longest_pause) }
+    }
+    :finished | :check_again(_) if is_outdated => @visits[check.day] = Visit { due: now }
+    :check_again(wait) => @visits[check.day] = Visit { due: now + wait }
+    :finished => _ = @visits.swap_remove(check.day)
+  }
+
+  if check.day == @swept_to and @swept_to > utc.day_of(@since) {
+    @swept_to -= 1
+    @visits[@swept_to] = Visit { due: now }
+  }
+
+  @next_due = earliest(@visits)
+}

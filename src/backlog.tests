@@ -1,0 +1,66 @@
+const day = 86_400
+const start = MonotonicTime.distant_past() + 1h
+
+// Finishes every visit that's due, and returns their days in order.
+fn Backlog.finish_due(edit self, now: MonotonicTime) -> List<Day> {
+  var days = List<Day>()
+  while @next_due is some(due) and due <= now {
+    check = @next() else panic("a visit is due")
+    @settle(check, :finished, now)
+    days.push(check.day)
+  }
+
+  days
+}
+
+test "the first reading begins a sweep from the newest day to the oldest" {
+  var backlog = Backlog.new(2 * day + 10)
+  backlog.extend_to(2 * day + 9, start)
+  expect backlog.next() is none
+
+  backlog.extend_to(5 * day, start)
+  expect backlog.finish_due(start) == [5, 4, 3, 2]
+  expect backlog.next_due is none
+}
+
+test "a later reading adds the days since the last one, and an earlier reading adds none" {
+  var backlog = Backlog.new(0)
+  backlog.extend_to(day + 10, start)
+  _ = backlog.finish_due(start)
+
+  backlog.extend_to(each(10, day + 10), start)
+  expect backlog.finish_due(start) == []
+  backlog.extend_to(3 * day, start)
+  expect backlog.finish_due(start).sorted() == [1, 2, 3]
+}
+
+test "a new gap doesn't wait for the end of a long sweep" {
+  var backlog = Backlog.new(0)
+  backlog.extend_to(1000 * day, start)
+  backlog.settle(Check { day: 1000, newest: 1000 * day }, :finished, start)
+  backlog.extend_to(1000 * day + 10, start + 1s)
+  backlog.settle(Check { day: 999, newest: 1000 * day }, :finished, start + 2s)
+  expect backlog.next() == Check { day: 1000, newest: 1000 * day + 10 }
+}
+
+test "a reading that arrives during its day's visit has the day checked again" {
+  var backlog = Backlog.new(0)
+  backlog.extend_to(10, start)
+  backlog.extend_to(20, start)
+  backlog.settle(Check { day: 0, newest: 10 }, each(:finished, :check_again(1h)), start)
+  expect backlog.finish_due(start) == [0]
+}
+
+test "a day that keeps failing is put off for longer each time, and the sweep goes on" {
+  var backlog = Backlog.new(0), now = start, pauses = List<Int>()
+  backlog.extend_to(2 * day, now)
+  for attempt in 0..12 {
+    backlog.settle(Check { day: 2, newest: 2 * day }, :failed, now)
+    if attempt == 0 { expect backlog.finish_due(now) == [1, 0] }
+    due = backlog.next_due else panic("the day is still pending")
+    pauses.push((due - now).seconds())
+    now = due
+  }
+
+  expect pauses == [5, 10, 20, 40, 80, 160, 320, 640, 1280, 2560, 3600, 3600]
+}
