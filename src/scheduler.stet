@@ -1,0 +1,180 @@
+// Decides which request goes next. It uses no ports: the worker tells it the time and what
+// happened.
+//
+// Each station has two lanes, one for live readings and one for history, with at most one request
+// in flight in each. So a station's live reading never waits for its own history.
+import rate_limit { Bucket, BucketLimit }
+import ./backlog { Backlog }
+import ./stations { Station }
+import ./utc { Time }
+
+const shortest_retry_pause = 2s
+
+pub type RequestCount = Int where it >= 1, "has to be at least 1"
+
+// `budget` is each station's allowance of failed attempts, and how quickly it refills.
+pub data Limits { max_requests: RequestCount, budget: BucketLimit }
+
+pub type Kind = live | history
+
+// `station` is a position in the list of stations.
+pub type Job = live(station: Size) | history(station: Size, check: backlog.Check)
+
+pub type LiveOutcome =
+  | answered(saved: Time?, clock: Time)  // The time of the reading, if any, and the time now.
+  | failed(took: Duration)
+
+// `last_turn` counts the jobs of all stations, so the lowest has waited longest.
+data Lane { is_busy: Bool = false, last_turn: Int = 0 }
+
+data Poll {
+  station: Station,
+  budget: Bucket,
+  live: Lane = Lane {},
+  live_due: MonotonicTime,
+  is_live_failing: Bool = false,
+  history: Lane = Lane {},
+  backlog: Backlog,
+}
+
+pub type Scheduler { limits: Limits, polls: List<Poll>, turns: Int = 0 }
+  claim every poll in @polls {
+    poll.live.last_turn <= @turns and poll.history.last_turn <= @turns
+  }
+  claim @polls.sum(poll => poll.in_flight()) <= @limits.max_requests
+
+pub fn Scheduler.new(listed: [Station], limits: Limits, now: MonotonicTime) -> Scheduler {
+  polls = listed.map(station => Poll {
+    station,
+    budget: Bucket.full(limits.budget, now),
+    live_due: now,
+    backlog: Backlog.new(station.since),
+  })
+
+  Scheduler { limits, polls }
+}
+
+fn Poll.in_flight(self) -> Int {
+  (if @live.is_busy { 1 } else { 0 }) + (if @history.is_busy { 1 } else { 0 })
+}
+
+fn Poll.lane(self, kind: Kind) -> Lane {
+  if kind is :live { @live } else { @history }
+}
+
+// Returns none if the lane is busy or has nothing to do.
+fn Poll.due(self, kind: Kind) -> MonotonicTime? {
+  if @lane(kind).is_busy { return none }
+  if kind is :live { @live_due } else { @backlog.next_due }
+}
+
+// A budget has to cover the failure of everything in flight. History also leaves one attempt for
+// the live lane, whether or not that's in flight, so that it can't spend what a live reading needs.
+fn Poll.can_afford(self, kind: Kind, budget: BucketLimit, now: MonotonicTime) -> Bool {
+  needed = if kind is :history or @history.is_busy { 2 } else { 1 }
+  @budget.remaining(budget, now) >= needed
+}
+
+fn Poll.is_ready(self, kind: Kind, budget: BucketLimit, now: MonotonicTime) -> Bool {
+  @due(kind) is some(due) and due <= now and @can_afford(kind, budget, now)
+}
+
+// Returns the station that has waited longest among those that are ready.
+fn Scheduler.next_in_line(self, kind: Kind, now: MonotonicTime) -> Size? {
+  var best: Size? = none
+  for index, poll in @polls {
+    if not poll.is_ready(kind, @limits.budget, now) { continue }
+    if best is some(rival) and @polls[rival].lane(kind).last_turn <= poll.lane(kind).last_turn {
+      continue
+    }
+
+    best = index
+  }
+
+  best
+}
+
+// Returns the job to do now, if there is one. The caller has to report how it ends.
+pub fn Scheduler.start(edit self, now: MonotonicTime) -> Job? {
+  if @polls.sum(poll => poll.in_flight()) >= @limits.max_requests { return none }
+
+  if @next_in_line(:live, now) is some(station) {
+    @turns += 1
+    @polls[station].live = Lane { is_busy: true, last_turn: @turns }
+    return :live(station)
+  }
+
+  station = try @next_in_line(:history, now)
+  check = @polls[station].backlog.next() else panic("a backlog that's due has a visit")
+  @turns += 1
+  @polls[station].history = Lane { is_busy: true, last_turn: @turns }
+  :history(station, check)
+}
+
+// Returns how long `start` will go on returning none, at the least, unless a job ends first.
+pub fn Scheduler.idle_time(self, now: MonotonicTime) -> Duration {
+  var shortest = forever
+  for poll in @polls {
+    for kind in Kind.all {
+      due = poll.due(kind) else continue
+      if due > now {
+        shortest = min(shortest, due - now)
+      } else if not poll.can_afford(kind, @limits.budget, now) {
+        shortest = min(shortest, poll.budget.time_until_refill(@limits.budget, now))
+      }
+    }
+  }
+
+  shortest
+}
+
+pub fn Scheduler.end_live(edit self, station: Size, outcome: LiveOutcome, now: MonotonicTime) {
+  @polls[station].live.is_busy = false
+  @polls[station].is_live_failing = outcome is :failed(_)
+  match outcome {
+    :answered(saved, clock) => {
+      edit poll = @polls[station]
+      poll.live_due = now + wait_for_next_reading(poll.station, saved, clock)
+      if saved is some(reading) { poll.backlog.extend_to(reading, now) }
+    }
+    :failed(took) => {
+      @polls[station].live_due = now + @retry_pause(took)
+      @polls[station].charge(@limits.budget, now)
+    }
+  }
+}
+
+pub fn Scheduler.end_history(
+  edit self,
+  station: Size,
+  check: backlog.Check,
+  outcome: backlog.Outcome,
+  now: MonotonicTime,
+) {
+  edit poll = @polls[station]
+  poll.history.is_busy = false
+  poll.backlog.settle(check, outcome, now)
+  if outcome is :failed { poll.charge(@limits.budget, now) }
+}
+
+fn Poll.charge(edit self, budget: BucketLimit, now: MonotonicTime) {
+  :allowed = @budget.try_take(budget, now) else panic("a job starts only if its failure is covered")
+}
+
+// A gauge's reading may reach the service late, so until it has, it's asked for five times in each
+// interval.
+fn wait_for_next_reading(station: Station, latest: Time?, clock: Time) -> Duration {
+  claim 1s <= result <= 1s * station.interval
+
+  slot = station.slot_at_or_before(clock)
+  until_next_slot = slot + station.interval - clock
+  if latest is some(reading) and reading >= slot { return 1s * until_next_slot }
+  1s * min(until_next_slot, station.interval.ceil_div(5))
+}
+
+// Live retries go ahead of history, so enough stations that hang could keep every request slot busy
+// within their budgets. With this pause, they use no more than about half of the slots' time.
+fn Scheduler.retry_pause(self, took: Duration) -> Duration {
+  failing = @polls.count(poll => poll.is_live_failing)
+  max(took * (2 * failing) / @limits.max_requests, shortest_retry_pause)
+}

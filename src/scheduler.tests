@@ -1,0 +1,118 @@
+const start = MonotonicTime.distant_past() + 1h
+const midnight = 10 * 86_400
+
+// Each station reports every 15 minutes, and has ten days of history to check.
+fn scheduler_for(count: Int, max_requests: RequestCount, budget: Int = 3) -> Scheduler {
+  listed = List.filled_by(count, index => Station { id: "s{index}", interval: 900, since: 0 })
+  limits = Limits { max_requests, budget: BucketLimit { n: 1, per: 1m, burst: budget } }
+  Scheduler.new(listed, limits, start)
+}
+
+// Runs the next job at once and to success, and describes it.
+fn Scheduler.step(edit self, now: MonotonicTime) -> Text {
+  match @start(now) {
+    none => "idle"
+    some(:live(station)) => {
+      clock = midnight + (now - start).seconds()
+      @end_live(station, :answered(clock - clock % 900, clock), now)
+      "live {station}"
+    }
+    some(:history(station, check)) => {
+      @end_history(station, check, :finished, now)
+      "history {station}"
+    }
+  }
+}
+
+fn Scheduler.steps(edit self, count: Int, now: MonotonicTime) -> Text {
+  var done = List<Text>()
+  for _ in 0..count { done.push(@step(now)) }
+  done.join(", ")
+}
+
+test "live readings go first, and stations take turns at history" {
+  var scheduler = scheduler_for(2, 1)
+  expect scheduler.steps(5, start) == "live 0, live 1, history 0, history 1, history 0"
+  expect scheduler.steps(1, start + 899s) == "history 1"
+  expect scheduler.steps(4, start + 900s) == "live 0, live 1, history 0, history 1"
+}
+
+test "nothing starts while every slot is taken" {
+  var scheduler = scheduler_for(3, 2)
+  expect scheduler.start(start) == :live(0)
+  expect scheduler.start(start) == :live(1)
+  expect scheduler.start(start) is none
+  scheduler.end_live(0, :answered(midnight, midnight), start)
+  expect scheduler.start(start) == :live(2)
+}
+
+test "a live reading doesn't wait for its own station's history" {
+  var scheduler = scheduler_for(1, 2)
+  expect scheduler.step(start) == "live 0"
+  expect scheduler.start(start) is some(:history(0, _))
+  expect scheduler.start(start + 900s) == :live(0)
+}
+
+test "history that fails leaves an attempt for the live reading" {
+  var scheduler = scheduler_for(1, 2)
+  expect scheduler.step(start) == "live 0"
+  for _ in 0..2 {
+    some(:history(station, check)) = scheduler.start(start + 899s) else panic("it can afford two")
+    scheduler.end_history(station, check, :failed, start + 899s)
+  }
+
+  expect scheduler.steps(2, start + 900s) == "live 0, idle"
+  expect scheduler.idle_time(start + 900s) == 59s
+}
+
+test "a reading that's late is asked for again before the next is due" {
+  station = Station { id: "avon", interval: 900, since: 0 }
+  expect wait_for_next_reading(station, 900, 910) == 890s
+  expect wait_for_next_reading(station, each(0, none), 910) == 180s
+  expect wait_for_next_reading(station, 0, 1790) == 10s
+}
+
+type Step = begin | end(which: u8, is_failure: Bool) | pass(seconds: u8)
+
+// The limits are judged from the jobs and failures alone, as the service would see them.
+test "whatever happens, the limits hold and no wait is overslept" (steps: List<Step>) {
+  var scheduler = scheduler_for(3, 4), now = start, running = List<Job>()
+  var failures = List.filled(3, List<MonotonicTime>())
+  for step in steps + steps + steps {
+    match step {
+      :begin => while scheduler.start(now) is some(job) { running.push(job) }
+      :pass(seconds) => now += 250ms * seconds
+      :end(which, is_failure) => {
+        if running.is_empty() { continue }
+        job = running.remove(Int(which) % running.size)
+        match job {
+          :live(station) | :history(station, _) => if is_failure { failures[station].push(now) }
+        }
+
+        // Each live reading is said to be late, so that the next is soon due.
+        answer = LiveOutcome.answered(midnight, midnight + 1795)
+        match job {
+          :live(station) =>
+            scheduler.end_live(station, if is_failure { :failed(0s) } else { answer }, now)
+          :history(station, check) =>
+            scheduler.end_history(station, check, if is_failure { :failed } else { :finished }, now)
+        }
+      }
+    }
+
+    expect running.size <= 4
+    if step is :begin {
+      idle = scheduler.idle_time(now)
+      expect idle > 0s
+      expect scheduler.start(now + min(idle, 24h) - 1us) is none
+    }
+  }
+
+  for times in failures {
+    for first in 0..times.size {
+      for last in first..times.size {
+        expect last - first + 1 <= 3 + (times[last] - times[first]) / 1m
+      }
+    }
+  }
+}
