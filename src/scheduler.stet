@@ -58,6 +58,22 @@ fn Poll.in_flight(self) -> Int {
   (if @live.is_busy { 1 } else { 0 }) + (if @history.is_busy { 1 } else { 0 })
 }
 
+fn Scheduler.in_flight(self) -> Int { @polls.sum(poll => poll.in_flight()) }
+
+spec fn Poll.attempts_left(self, limits: Limits, now: MonotonicTime) -> Int {
+  @budget.remaining(limits.budget, now)
+}
+
+spec fn Job.station(self) -> Int {
+  match self {
+    :live(station) | :history(station, _) => station
+  }
+}
+
+spec fn Job.kind(self) -> Kind {
+  if self is :live(_) { :live } else { :history }
+}
+
 fn Poll.lane(self, kind: Kind) -> Lane {
   if kind is :live { @live } else { @history }
 }
@@ -79,8 +95,21 @@ fn Poll.is_ready(self, kind: Kind, budget: BucketLimit, now: MonotonicTime) -> B
   @due(kind) is some(due) and due <= now and @can_afford(kind, budget, now)
 }
 
+spec fn Scheduler.is_first_in_line(self, station: Int, kind: Kind, now: MonotonicTime) -> Bool {
+  0 <= station < @polls.size
+    and @polls[station].is_ready(kind, @limits.budget, now)
+    and every poll in @polls {
+      if poll.is_ready(kind, @limits.budget, now) {
+        @polls[station].lane(kind).last_turn <= poll.lane(kind).last_turn
+      }
+    }
+}
+
 // Returns the station that has waited longest among those that are ready.
 fn Scheduler.next_in_line(self, kind: Kind, now: MonotonicTime) -> Size? {
+  claim (result is none) == @polls.all(poll => not poll.is_ready(kind, @limits.budget, now))
+  claim if result is some(station) { @is_first_in_line(station, kind, now) }
+
   var best: Size? = none
   for index, poll in @polls {
     if not poll.is_ready(kind, @limits.budget, now) { continue }
@@ -96,7 +125,49 @@ fn Scheduler.next_in_line(self, kind: Kind, now: MonotonicTime) -> Size? {
 
 // Returns the job to do now, if there is one. The caller has to report how it ends.
 pub fn Scheduler.start(edit self, now: MonotonicTime) -> Job? {
-  if @polls.sum(poll => poll.in_flight()) >= @limits.max_requests { return none }
+  // While a live reading is due and its station can afford it, no history starts, and no free slot
+  // is left idle.
+  claim every poll in old @polls {
+    if not poll.live.is_busy
+        and poll.live_due <= now
+        and poll.attempts_left(@limits, now) > poll.in_flight() {
+      result is some(:live(_))
+        or (result is none and (old self).in_flight() == @limits.max_requests)
+    }
+  }
+
+  // Nor is a slot left idle while a station with two attempts left has history that's due.
+  claim every poll in old @polls {
+    if not poll.history.is_busy
+        and poll.backlog.next_due is some(due)
+        and due <= now
+        and poll.attempts_left(@limits, now) >= 2 {
+      result is not none or (old self).in_flight() == @limits.max_requests
+    }
+  }
+
+  // Each job takes a slot.
+  claim @in_flight() == (old self).in_flight() + if result is none { 0 } else { 1 }
+
+  // The station could pay for the failure of all that it has in flight, and history never takes its
+  // last attempt.
+  claim if result is some(:live(station) | :history(station, _)) {
+    @polls[station].attempts_left(@limits, now) >= @polls[station].in_flight()
+  }
+
+  claim if result is some(:history(station, _)) { @polls[station].attempts_left(@limits, now) >= 2 }
+
+  // The station that has waited longest goes, and is then behind all the others.
+  claim if result is some(job) {
+    (old self).is_first_in_line(job.station(), job.kind(), now) and every other in 0..@polls.size {
+      other == job.station()
+        or (identical(@polls[other], old @polls[other])
+          and @polls[other].lane(job.kind()).last_turn
+            < @polls[job.station()].lane(job.kind()).last_turn)
+    }
+  }
+
+  if @in_flight() >= @limits.max_requests { return none }
 
   if @next_in_line(:live, now) is some(station) {
     @turns += 1
@@ -129,6 +200,13 @@ pub fn Scheduler.idle_time(self, now: MonotonicTime) -> Duration {
 }
 
 pub fn Scheduler.end_live(edit self, station: Size, outcome: LiveOutcome, now: MonotonicTime) {
+  // No other station is charged or put off, and this one is charged only for a failure.
+  claim every other in 0..@polls.size {
+    other == station or identical(@polls[other], old @polls[other])
+  }
+
+  claim outcome is :failed(_) or identical(@polls[station].budget, old @polls[station].budget)
+
   @polls[station].live.is_busy = false
   @polls[station].is_live_failing = outcome is :failed(_)
   match outcome {
@@ -151,6 +229,13 @@ pub fn Scheduler.end_history(
   outcome: backlog.Outcome,
   now: MonotonicTime,
 ) {
+  // No other station is charged or put off, and this one is charged only for a failure.
+  claim every other in 0..@polls.size {
+    other == station or identical(@polls[other], old @polls[other])
+  }
+
+  claim outcome is :failed or identical(@polls[station].budget, old @polls[station].budget)
+
   edit poll = @polls[station]
   poll.history.is_busy = false
   poll.backlog.settle(check, outcome, now)
