@@ -1,11 +1,18 @@
 // gauges: keeps a local copy of river gauges' observations complete.
 import cli
+import client
 import error
 import io
+import rate_limit
+import settings
+import sockets
 import ./archive { Archive }
 import ./report
+import ./scheduler
+import ./service
 import ./stations { Station }
 import ./utc
+import ./worker { Worker }
 
 // Keeps a local copy of river gauges' observations complete.
 data Options {
@@ -16,13 +23,28 @@ data Options {
 }
 
 type Command =
-  | gaps  // list the observations that are missing
+  | run(Run)  // poll the stations and fill their gaps, until stopped
+  | gaps      // list the observations that are missing
+
+data Run {
+  url: cli.Setting,                          // the gauge service
+  max_requests: scheduler.RequestCount = 4,  // have at most N requests in flight
+  timeout: Length = 10s,                     // a request that takes longer has failed
+  retry_budget: Allowance = 5,               // each station's allowance of failed attempts
+  refill: RefillTime = 1m,                   // a station gets one attempt back in this time
+}
 
 type Length = Duration where it >= 1s, "has to be at least 1s"
+
+// History never takes a station's last attempt, so it needs two. The upper limits are rate_limit's.
+type Allowance = Int where 2 <= it <= 0x7fff_ffff
+type RefillTime = Duration where 1s <= it <= 24h * 24, "has to be from 1s to 24d"
 
 Options is cli.Cli {
   stations as "--stations FILE", data as "--data FOLDER", command as "COMMAND"
 }
+
+Run is cli.Cli { url as "--url URL" }
 
 fn read_stations(file: Path) -> List<Station> {
   text = io.read_text(file)
@@ -46,11 +68,30 @@ fn print_gaps(archive: Archive, listed: [Station], give_up_after: Length) -> u8 
   exit_code
 }
 
+fn run_worker(archive: Archive, listed: [Station], give_up_after: Length, run: Run) -> u8 {
+  url = settings.parse_url(run.url.setting())
+    else return cli.report(cli.invalid("gauges", "--url has to be an http or https URL"))
+  gauges = service.at(url, run.timeout) catch e { return io.report(2, "gauges: --url: {e}") }
+  _lock = archive.lock() catch e { return io.report(1, "gauges: {e}") }
+
+  worker = Worker { service: gauges, archive, patience: give_up_after.seconds() }
+  budget = rate_limit.BucketLimit { n: 1, per: run.refill, burst: run.retry_budget }
+  limits = scheduler.Limits { max_requests: run.max_requests, budget }
+
+  // The worker logs each failure itself, with its station.
+  with Http = client.new_pool(quiet: true) {
+    _ = sockets.until_signal([:int, :term], 5s, () => worker.run(listed, limits))
+  }
+
+  0
+}
+
 fn main() -> u8 {
   options = cli.read<Options>("gauges") catch e { return cli.report(e) }
   listed = read_stations(options.stations.path()) catch e { return io.report(2, "gauges: {e}") }
   archive = Archive { folder: options.data.path() }
   match options.command {
+    :run(run) => run_worker(archive, listed, options.give_up_after, run)
     :gaps => print_gaps(archive, listed, options.give_up_after)
   }
 }

@@ -1,0 +1,83 @@
+// A fake of the gauge service, and helpers for the tests that run the worker against it. Every
+// gauge reports on the hour, and each test begins on 2027-03-01 at 09:00 UTC.
+import server/scenarios {
+  FakeResponse, HostProcess, PeerRequest, Peers, peer_address, read_file, start_command,
+}
+import ./main
+import ./utc { Time }
+
+pub const hour = 3600
+
+// 2027-03-01T00:00:00Z
+pub const today = 1_803_859_200
+
+// `range` is none in a request for the latest reading.
+pub data Request { at: Moment, station: Text, range: (Time, Time)? }
+
+pub shared type FakeService {
+  pub requests: List<Request> = [],
+  pub lost: Set<Time> = Set(),  // It has no observation for these times.
+  pub delay_ms: Int = 0,
+}
+
+pub FakeService is Peers {
+  fn respond(edit self, request: PeerRequest) -> FakeResponse {
+    ["GET", "stations", station, route] = request.route else return FakeResponse { status: 404 }
+    range = if route == "latest" {
+      none
+    } else {
+      (query_time(request, "from"), query_time(request, "to"))
+    }
+
+    @requests.push(Request { at: request.at, station, range })
+
+    newest = request.at.seconds() / hour * hour
+    (first, last) = range else (newest - 24 * hour, newest)
+    var times = List<Time>()
+    for at in first.ceil_div(hour) * hour..=min(last, newest) by hour {
+      if not @lost.has(at) { times.push(at) }
+    }
+
+    sent = if range is none { times.last_items(1) } else { times[..] }
+    readings = sent.map(at => "\{\"time\":\"{utc.format(at)}\",\"level_m\":{level(station, at)}\}")
+    FakeResponse {
+      body: "\{\"station\":\"{station}\",\"observations\":[{readings.join(",")}]\}",
+      delay_ms: @delay_ms,
+    }
+  }
+}
+
+fn query_time(request: PeerRequest, name: Str) -> Time {
+  utc.parse(request.query.get(name) else "") else panic("a range has both of its ends")
+}
+
+fn level(station: Str, at: Time) -> Text { "{station.size}.{(at / hour % 1000).zero_pad(3)}" }
+
+// Runs a scene on a machine that has a list of these stations.
+pub fn with_gauges(ids: [Text], since: Time, scene: fn()) {
+  list = "station,interval,since\n" + ids.map(id => "{id},1h,{utc.format(since)}\n").join("")
+  _ = peer_address("gauges")
+  scenarios.run(main.main, autostart: false, files: [("stations.csv", list)], scene)
+}
+
+pub fn start_worker(options: Str = "") -> HostProcess {
+  start_command("run --stations stations.csv --data data --url {peer_address("gauges")} {options}")
+}
+
+pub const header = "time,level_m,first_missed,last_missed\n"
+
+pub fn row(station: Str, at: Time) -> Text { "{utc.format(at)},{level(station, at)},,\n" }
+
+pub fn file_name(station: Str, at: Time) -> Text {
+  "data/{station}/{utc.format_day(utc.day_of(at))}.csv"
+}
+
+// Whether the files of those days hold each hour from `first` to `last` once, and nothing else.
+pub fn has_exactly(station: Str, first: Time, last: Time) -> Bool {
+  var expected = Map<Text, Text>()
+  for at in first..=last by hour {
+    expected.get_or_insert(file_name(station, at), header).add(row(station, at))
+  }
+
+  expected.all((file, contents) => read_file(file) == contents)
+}

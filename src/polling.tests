@@ -1,0 +1,84 @@
+// The worker on a good day: what it asks for, and what it saves.
+import server/scenarios { Peers, read_file, wait, write_file }
+import ./fake_service {
+  FakeService, file_name, has_exactly, header, hour, row, start_worker, today, with_gauges,
+}
+import ./utc { Time }
+
+with scenarios, Peers = FakeService {}
+
+fn ranges_asked() -> List<(Time, Time)> { Peers.requests.filter_map(request => request.range) }
+
+test "it saves the latest readings and all that came before, and then keeps up" {
+  with_gauges(["avon", "wye"], today - 30 * hour, () => {
+    worker = start_worker()
+    wait(5s)
+    expect has_exactly(each("avon", "wye"), today - 30 * hour, today + 9 * hour)
+    expect worker.stderr().contains("avon 2027-02-27: 6 filled, 0 still missing, 0 given up")
+
+    Peers.requests.clear()
+    wait(2h)
+    expect has_exactly("avon", today - 30 * hour, today + 11 * hour)
+    expect Peers.requests.size == 4 and ranges_asked().is_empty()
+  })
+}
+
+test "it asks only for what its files lack, and keeps the levels that they have" {
+  with_gauges(["avon"], today, () => {
+    kept = "2027-03-01T03:00:00Z,7.000,,\n"
+    write_file(
+      file_name("avon", today),
+      header + [0, 1, 6, 7, 8].map(n => row("avon", today + n * hour)).join("") + kept,
+    )
+    _ = start_worker()
+    wait(5s)
+    expect ranges_asked() == [(today + 2 * hour, today + 5 * hour)]
+    expect read_file(file_name("avon", today))
+      == header
+        + List
+          .filled_by(10, n => if n == 3 { kept } else { row("avon", today + n * hour) })
+          .join("")
+  })
+}
+
+test "a signal stops it, and a restart asks only for what was missed meanwhile" {
+  with_gauges(["avon"], today - 30 * hour, () => {
+    worker = start_worker()
+    wait(5s)
+    worker.signal(each(:term, :int))
+    expect worker.wait_for_exit(1s) == 0
+
+    Peers.requests.clear()
+    wait(4h)
+    _ = start_worker()
+    wait(5s)
+    expect ranges_asked() == [(today + 10 * hour, today + 12 * hour)]
+    expect has_exactly("avon", today - 30 * hour, today + 13 * hour)
+  })
+}
+
+test "a second worker on the same folder is refused" {
+  with_gauges(["avon"], today, () => {
+    first = start_worker()
+    wait(1s)
+    second = start_worker()
+    expect second.wait_for_exit(1s) == 1
+    expect second.stderr() == "gauges: another worker is using data\n"
+    expect first.exit_code() is none
+  })
+}
+
+test "options that are out of range are refused" {
+  with_gauges(["avon"], today, () => {
+    option = each(
+      "--max-requests 0",
+      "--timeout 0s",
+      "--retry-budget 1",
+      "--refill 0s",
+      "--refill 25d",
+      "--give-up-after 0s",
+      "--url ftp://gauges",
+    )
+    expect start_worker(option).wait_for_exit(1s) == 2
+  })
+}
