@@ -18,6 +18,8 @@ pub shared type FakeService {
   pub requests: List<Request> = [],
   pub lost: Set<Time> = Set(),  // It has no observation for these times.
   pub delay_ms: Int = 0,
+  pub failing: Set<Text> = Set(),  // These stations' requests get a 500.
+  pub hanging: Set<Text> = Set(),  // These are answered after a minute.
 }
 
 pub FakeService is Peers {
@@ -30,6 +32,7 @@ pub FakeService is Peers {
     }
 
     @requests.push(Request { at: request.at, station, range })
+    if @failing.has(station) { return FakeResponse { status: 500 } }
 
     newest = request.at.seconds() / hour * hour
     (first, last) = range else (newest - 24 * hour, newest)
@@ -42,7 +45,7 @@ pub FakeService is Peers {
     readings = sent.map(at => "\{\"time\":\"{utc.format(at)}\",\"level_m\":{level(station, at)}\}")
     FakeResponse {
       body: "\{\"station\":\"{station}\",\"observations\":[{readings.join(",")}]\}",
-      delay_ms: @delay_ms,
+      delay_ms: if @hanging.has(station) { 60_000 } else { @delay_ms },
     }
   }
 }

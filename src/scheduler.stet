@@ -9,6 +9,7 @@ import ./stations { Station }
 import ./utc { Time }
 
 const shortest_retry_pause = 2s
+const shortest_late_wait = 10  // seconds
 
 pub type RequestCount = Int where it >= 1, "has to be at least 1"
 
@@ -246,15 +247,23 @@ fn Poll.charge(edit self, budget: BucketLimit, now: MonotonicTime) {
   :allowed = @budget.try_take(budget, now) else panic("a job starts only if its failure is covered")
 }
 
-// A gauge's reading may reach the service late, so until it has, it's asked for five times in each
+// A gauge's reading may reach the service late. It's then asked for again after as long as it has
+// been overdue, so a short delay is noticed soon, and a silent gauge is asked five times an
 // interval.
 fn wait_for_next_reading(station: Station, latest: Time?, clock: Time) -> Duration {
   claim 1s <= result <= 1s * station.interval
 
-  slot = station.slot_at_or_before(clock)
-  until_next_slot = slot + station.interval - clock
-  if latest is some(reading) and reading >= slot { return 1s * until_next_slot }
-  1s * min(until_next_slot, station.interval.ceil_div(5))
+  until_next_slot = station.slot_at_or_before(clock) + station.interval - clock
+  awaited = if latest is some(reading) {
+    station.slot_at_or_before(reading) + station.interval
+  } else {
+    station.since
+  }
+
+  if awaited > clock { return 1s * until_next_slot }
+
+  overdue = max(clock - awaited, shortest_late_wait)
+  1s * min(until_next_slot, min(overdue, station.interval.ceil_div(5)))
 }
 
 // Live retries go ahead of history, so enough stations that hang could keep every request slot busy

@@ -68,7 +68,9 @@ test "history that fails leaves an attempt for the live reading" {
 test "a reading that's late is asked for again before the next is due" {
   station = Station { id: "avon", interval: 900, since: 0 }
   expect wait_for_next_reading(station, 900, 910) == 890s
-  expect wait_for_next_reading(station, each(0, none), 910) == 180s
+  expect wait_for_next_reading(station, 0, 901) == 10s
+  expect wait_for_next_reading(station, 0, 940) == 40s
+  expect wait_for_next_reading(station, each(0, none), 1810) == 180s
   expect wait_for_next_reading(station, 0, 1790) == 10s
 }
 
