@@ -56,7 +56,18 @@ pub fn Record.note_misses(edit self, asked: [Time], now: Time) {
   claim every at: Time { @level_at(at) == (old self).level_at(at) }
   claim every at: Time { asked.has(at) or @entries.get(at) == (old @entries).get(at) }
 
-  for at in asked {
+  // No miss is backdated, so none brings giving up nearer than it should.
+  claim every at in asked { @is_noted(at, old self, now) }
+
+  for done, at in asked {
+    invariant every other: Time {
+      if asked[..done].has(other) {
+        @is_noted(other, old self, now)
+      } else {
+        @entries.get(other) == (old @entries).get(other)
+      }
+    }
+
     first = match @entries.get(at) {
       some(:observed(_)) => continue
       some(:missed(misses)) => min(misses.first, now)  // The clock may have been put back.
@@ -64,6 +75,16 @@ pub fn Record.note_misses(edit self, asked: [Time], now: Time) {
     }
 
     @entries[at] = :missed(Misses { first, last: now })
+  }
+}
+
+spec fn Record.is_noted(self, at: Time, was: Record, now: Time) -> Bool {
+  match @entries.get(at) {
+    none => false
+    some(:observed(_)) => true
+    some(:missed(misses)) => misses.last == now
+      and (misses.first == now
+        or (was.entries.get(at) is some(:missed(earlier)) and misses.first == earlier.first))
   }
 }
 

@@ -61,6 +61,15 @@ fn Worker.do_job(self, listed: [Station], job: Job) {
 
 // Saves the station's latest reading, and returns its time.
 fn Worker.poll(self, station: Station) -> Time? {
+  claim if succeeds and result is some(time) {
+    any Archive.save(_, id, _, observations, _, _) returned _ {
+      id == station.id and observations.any(observation => observation.time == time)
+    }
+  }
+
+  // A live request says nothing about which observations are missing.
+  claim before Archive.save(_, _, _, _, asked, _) { asked.is_empty() }
+
   reading = try @service.latest(station.id)
   _ = @archive.save(station.id, utc.day_of(reading.time), [reading], [], utc.now())
   reading.time
@@ -68,6 +77,25 @@ fn Worker.poll(self, station: Station) -> Time? {
 
 // Reads one day's file, and makes at most one request for what it lacks.
 fn Worker.backfill(self, station: Station, check: backlog.Check) -> backlog.Outcome {
+  // A day is finished only on the word of its file, and never on that of a reply.
+  claim if succeeds and result is :finished {
+    Service.history never called
+      and any Archive.read(_, id, day) returned found {
+        id == station.id and day == check.day and any gaps.need(judged, _, _, _) returned need {
+          need is :nothing and identical(judged, found)
+        }
+      }
+  }
+
+  // Misses are noted only beside the service's answer, and only for times that it was asked for.
+  claim before Archive.save(_, id, _, observations, asked, _) {
+    any Service.history(_, requested, first, last) returned answer {
+      requested == id and answer == observations and asked.all(at => first <= at <= last)
+    }
+  }
+
+  claim Service.history.calls.size <= 1
+
   record = @archive.read(station.id, check.day)
   match gaps.need(record, station.slots_on(check.day, check.newest), @patience, utc.now()) {
     :nothing => :finished
