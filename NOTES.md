@@ -17,3 +17,25 @@
 6. A gap stays open until its observations are in my files, whenever the worker is stopped.
 7. A gap is given up only because the service kept saying that it doesn't have it, and never because
    requests failed.
+
+## Other rules
+- Gaps are looked for only up to the newest live reading that this run has saved. So a station isn't
+  backfilled until one of its live requests has succeeded, and a silent gauge's times aren't asked for
+  or given up until it reports again. `gaps` lists them as open, up to the present.
+- History is filled from the newest day to the oldest. A new gap doesn't wait for the end of that sweep.
+- A station has at most one live request and one historical request in flight.
+- Only failures spend a budget. History never takes a station's last attempt, which is kept for its live
+  reading.
+- A failed live request is tried again after 2 s at the soonest. A day whose backfill fails is put off
+  for 5 s, which doubles each time up to an hour.
+- A live reading that's late is asked for again after as long as it's overdue, but at least 10 s and at
+  most a fifth of the interval. That isn't a failure.
+- A latest reading that's dated more than 5 minutes ahead is a failed attempt.
+- A reading that isn't on the station's schedule is saved, and fills no gap.
+- A file that can't be read or saved is a failed attempt for its station. A damaged file, or one with
+  extra columns, is logged and never overwritten. Deleting it has that day fetched again.
+- The list of stations is read once, at the start. A file that's deleted after its day was finished is
+  noticed at the next start.
+- Ids have only ASCII letters, digits, `-`, `_` and `.`, don't begin with a dot, and have to differ by
+  more than case. Intervals are whole seconds, up to 366 days.
+- Misses that are dated in the future came from a wrong clock, so those times are asked for again.
