@@ -208,6 +208,9 @@ pub fn Scheduler.end_live(edit self, station: Size, outcome: LiveOutcome, now: M
 
   claim outcome is :failed(_) or identical(@polls[station].budget, old @polls[station].budget)
 
+  // It frees this job's slot, and no other.
+  claim not @polls[station].live.is_busy and @polls[station].history == old @polls[station].history
+
   @polls[station].live.is_busy = false
   @polls[station].is_live_failing = outcome is :failed(_)
   match outcome {
@@ -236,6 +239,9 @@ pub fn Scheduler.end_history(
   }
 
   claim outcome is :failed or identical(@polls[station].budget, old @polls[station].budget)
+
+  // It frees this job's slot, and no other.
+  claim not @polls[station].history.is_busy and @polls[station].live == old @polls[station].live
 
   edit poll = @polls[station]
   poll.history.is_busy = false
