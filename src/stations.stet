@@ -57,6 +57,11 @@ fn parse_interval(text: Str) -> Interval? {
   Interval.of(length.seconds())
 }
 
+// Whether the station should have an observation for this time.
+pub spec fn Station.reports_at(self, at: Int) -> Bool {
+  at >= @since and (at - @since) % @interval == 0
+}
+
 // Returns the latest time on the station's schedule that isn't after `at`. The schedule is taken to
 // go back before `since` too.
 pub fn Station.slot_at_or_before(self, at: Time) -> Int {
@@ -68,6 +73,9 @@ pub fn Station.slot_at_or_before(self, at: Time) -> Int {
 
 // Returns the times from `first` to `last` at which the station should have reported, in order.
 pub fn Station.slots(self, first: Time, last: Time) -> List<Time> {
+  claim every at: Time { result.has(at) == (@reports_at(at) and first <= at <= last) }
+  claim every index in 1..result.size { result[index] == result[index - 1] + @interval }
+
   var slots = List<Time>()
   var slot = @since + max(first - @since, 0).ceil_div(@interval) * @interval
   while slot <= last {
@@ -80,5 +88,11 @@ pub fn Station.slots(self, first: Time, last: Time) -> List<Time> {
 
 // Returns the slots of one day that aren't after `until`.
 pub fn Station.slots_on(self, day: Day, until: Time) -> List<Time> {
+  claim every at: Time {
+    result.has(at) == (@reports_at(at) and utc.day_of(at) == day and at <= until)
+  }
+
+  claim every index in 1..result.size { result[index] == result[index - 1] + @interval }
+
   @slots(utc.first_second(day), min(utc.last_second(day), until))
 }

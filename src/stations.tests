@@ -19,6 +19,8 @@ test "a bad list is refused with its reason" {
   expect refusal("{each("", "..", "a/b", "a b", "é")},1h,{since}").contains("an id has only")
   expect refusal("avon,{each("0s", "-1h", "1.5s", "15", "367d")},{since}").contains("the interval")
   expect refusal("avon,1h,2027-01-01").contains("since has to be")
+  expect refusal("avon,1h,{since}\nwye,1h")
+    == "a row has a different number of cells than the header, on line 3"
 }
 
 test "the slots are exactly the times on the schedule" (

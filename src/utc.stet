@@ -7,13 +7,19 @@ pub type Day = Int where -719_528 <= it <= 2_932_896
 
 const seconds_per_day = 86_400
 
-pub fn day_of(at: Time) -> Day { at.floor_div(seconds_per_day) }
+pub fn day_of(at: Time) -> Day {
+  claim result * 24 * 60 * 60 <= at < (result + 1) * 24 * 60 * 60
+
+  at.floor_div(seconds_per_day)
+}
 
 pub fn first_second(day: Day) -> Time { day * seconds_per_day }
 
 pub fn last_second(day: Day) -> Time { first_second(day) + seconds_per_day - 1 }
 
 pub fn now() -> Time {
+  claim any Clock.now() returned moment { moment.seconds() == result }
+
   Time.of(Clock.now().seconds()) else panic("the clock's year is between 0 and 9999")
 }
 
