@@ -8,6 +8,29 @@ pub type Patience = Int where 1 <= it <= 1 << 41
 const shortest_wait = 5 * 60
 const longest_wait = 6 * 60 * 60
 
+// Whether the observation is saved, or the service has said that it lacks it on two occasions that
+// are `patience` apart.
+pub spec fn is_settled(record: Record, slot: Time, patience: Int, now: Int) -> Bool {
+  match record.entries.get(slot) {
+    none => false
+    some(:observed(_)) => true
+    some(:missed(misses)) => misses.first + patience <= misses.last <= now
+  }
+}
+
+// Whether it's time to ask for the observation. One that was missed is due again after as long as
+// it has been missed, but from 5 minutes to 6 hours, or as soon as another miss would give it up.
+pub spec fn is_due(record: Record, slot: Time, patience: Int, now: Int) -> Bool {
+  not is_settled(record, slot, patience, now)
+    and if record.entries.get(slot) is some(:missed(misses)) {
+      waited = now - misses.last
+      waited < 0
+        or waited >= 6 * 60 * 60
+        or (waited >= 5 * 60 and waited >= misses.last - misses.first)
+        or now >= misses.first + patience
+    }
+}
+
 // Misses that are dated in the future were noted by a wrong clock, so they settle nothing.
 pub fn is_given_up(misses: Misses, patience: Patience, now: Time) -> Bool {
   misses.last - misses.first >= patience and misses.last <= now
@@ -35,19 +58,39 @@ pub type Need = nothing | wait(seconds: Int) | ask(first: Time, last: Time)
 pub fn need(record: Record, slots: [Time], patience: Patience, now: Time) -> Need {
   // A day is finished exactly when each of its observations is saved or has been missed for long
   // enough.
-  claim (result is :nothing) == every slot in slots {
-    record.level_at(slot) is not none
-      or (record.entries.get(slot) is some(:missed(misses))
-        and misses.first + patience <= misses.last <= now)
-  }
+  claim (result is :nothing) == every slot in slots { is_settled(record, slot, patience, now) }
 
-  // An observation that has never been asked for is asked for at once.
+  // Every observation that's due is asked for, including each that never has been. The request
+  // reaches no further than those.
   claim every slot in slots {
-    if not record.entries.has(slot) { result is :ask(first, last) and first <= slot <= last }
+    if is_due(record, slot, patience, now) { result is :ask(first, last) and first <= slot <= last }
   }
 
-  // An unfinished day is never put off for long.
+  claim if result is :ask(first, last) {
+    slots.has(first)
+      and is_due(record, first, patience, now)
+      and slots.has(last)
+      and is_due(record, last, patience, now)
+  }
+
+  // An unfinished day is never put off for long. A wait ends just as the first observation falls
+  // due, so the next visit makes a request.
   claim if result is :wait(seconds) { 0 < seconds <= 6 * 60 * 60 }
+  claim if result is :wait(seconds) {
+    (any slot in slots { is_due(record, slot, patience, now + seconds) })
+      and every slot in slots { not is_due(record, slot, patience, now + seconds - 1) }
+  }
+
+  // Whatever the schedule of waits, a gap that's open never goes 6 hours without being asked for.
+  claim every slot in slots {
+    if record.entries.get(slot) is some(:missed(misses)) and misses.last - misses.first < patience {
+      match result {
+        :nothing => false
+        :wait(seconds) => now + seconds <= misses.last + 6 * 60 * 60
+        :ask(first, last) => first <= slot <= last or now < misses.last + 6 * 60 * 60
+      }
+    }
+  }
 
   var need = Need.nothing
   for slot in slots {

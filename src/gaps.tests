@@ -31,6 +31,16 @@ test "an observation that stays missing is asked for less and less often, and th
   expect need(record, [0], week, now + 86_400) == :ask(0, 0)
 }
 
+test "a day waits for the first of its misses to fall due, and then asks only for that one" {
+  (earlier, later) = each((0, 60), (60, 0))
+  var record = Record.empty(0)
+  record.note_misses([earlier], 1000)
+  record.note_misses([later], 1100)
+  expect need(record, [0, 60], week, 1200) == :wait(100)
+  expect need(record, [0, 60], week, 1300) == :ask(earlier, earlier)
+  expect need(record, [0, 60], week, 1400) == :ask(0, 60)
+}
+
 test "time alone gives nothing up" {
   var record = Record.empty(0)
   record.note_misses([0], 1000)
