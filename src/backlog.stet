@@ -42,6 +42,16 @@ pub spec fn Backlog.is_pending(self, day: Day) -> Bool {
   @visits.has(day) or utc.day_of(@since) <= day < @swept_to
 }
 
+// Whether the day has a visit that's due at this time, or earlier.
+pub spec fn Backlog.is_due_by(self, day: Day, time: MonotonicTime) -> Bool {
+  @visits.get(day) is some(visit) and visit.due <= time
+}
+
+// Whether the day has kept its place in the queue, or moved up.
+pub spec fn Backlog.keeps_place(self, was: Backlog, day: Day) -> Bool {
+  if was.visits.get(day) is some(visit) { @is_due_by(day, visit.due) }
+}
+
 // Takes note of a live reading that has been saved.
 pub fn Backlog.extend_to(edit self, reading: Time, now: MonotonicTime) {
   claim every day: Day {
@@ -55,10 +65,18 @@ pub fn Backlog.extend_to(edit self, reading: Time, now: MonotonicTime) {
     }
   }
 
+  // No visit is put off. Otherwise frequent readings could keep today behind the sweep.
+  claim every day: Day { @keeps_place(old self, day) }
+
   if reading < @since or (@newest is some(newest) and reading <= newest) { return }
   last_day = utc.day_of(reading)
   if @newest is none { @swept_to = last_day }
-  for day in utc.day_of(@newest else reading)..last_day + 1 { @visits[day] = Visit { due: now } }
+  for day in utc.day_of(@newest else reading)..last_day + 1 {
+    invariant every other: Day { @keeps_place(old self, other) }
+
+    @visits[day] = Visit { due: min(@visits.get(day)?.due else now, now) }
+  }
+
   @newest = reading
   @next_due = earliest(@visits)
 }

@@ -43,6 +43,19 @@ test "a new gap doesn't wait for the end of a long sweep" {
   expect backlog.next() == Check { day: 1000, newest: 1000 * day + 10 }
 }
 
+test "a new gap gets its turn even if a reading arrives before every visit" {
+  var backlog = Backlog.new(0), days = List<Day>()
+  for turn in 0..6 {
+    now = start + 1m * turn
+    backlog.extend_to(1000 * day + 60 * turn, now)
+    check = backlog.next() else panic("a visit is due")
+    backlog.settle(check, :finished, now + 1s)
+    days.push(check.day)
+  }
+
+  expect days == [1000, 999, 1000, 998, 1000, 997]
+}
+
 test "a reading that arrives during its day's visit has the day checked again" {
   var backlog = Backlog.new(0)
   backlog.extend_to(10, start)
