@@ -10,7 +10,7 @@ const first_pause = 5s
 const longest_pause = 1h
 
 // `pause` is how long the day will be put off if this visit fails.
-data Visit { due: MonotonicTime, pause: Duration = first_pause }
+data Visit { due: MonotonicTime, pause: Duration = first_pause } where 5s <= pause <= 1h
 
 // A visit that has been handed out, which is to look for gaps up to `newest`.
 pub data Check { day: Day, newest: Time }
@@ -21,8 +21,8 @@ pub type Outcome =
   | failed
 
 pub type Backlog {
-  since: Time,
-  newest: Time? = none,
+  pub readonly since: Time,
+  pub readonly newest: Time? = none,
   swept_to: Day,  // Once there's a reading, the days before this one have yet to be queued.
   visits: Map<Day, Visit> = Map(),
   pub readonly next_due: MonotonicTime? = none,
@@ -32,10 +32,23 @@ pub type Backlog {
 
   // While there are days left to sweep, the visit that moves the sweep on is in the queue.
   claim if @swept_to > utc.day_of(@since) { @visits.has(@swept_to) }
+  claim every day, _ in @visits { day >= @swept_to }
+  claim if @newest is some(newest) { @swept_to <= utc.day_of(newest) }
 
 pub fn Backlog.new(since: Time) -> Backlog { Backlog { since, swept_to: utc.day_of(since) } }
 
-fn earliest(visits: Map<Day, Visit>) -> MonotonicTime? { visits.map((_, visit) => visit.due).min() }
+fn earliest(visits: Map<Day, Visit>) -> MonotonicTime? {
+  claim (result is none) == visits.is_empty()
+  claim if result is some(first) {
+    (every _, visit in visits { first <= visit.due })
+      and any _, visit in visits { first == visit.due }
+  }
+
+  visits.map((_, visit) => visit.due).min()
+}
+
+// Whether a reading this late has been saved.
+pub spec fn Backlog.reaches(self, at: Time) -> Bool { @newest is some(newest) and at <= newest }
 
 // Whether the day's file is still going to be checked.
 pub spec fn Backlog.is_pending(self, day: Day) -> Bool {
@@ -60,9 +73,15 @@ pub fn Backlog.extend_to(edit self, reading: Time, now: MonotonicTime) {
 
   // Every day that now has more of its time before the newest reading will be checked.
   claim every at: Time {
-    if @since <= at <= reading and not (old @newest is some(newest) and at <= newest) {
-      @is_pending(utc.day_of(at))
-    }
+    if @since <= at <= reading and not (old self).reaches(at) { @is_pending(utc.day_of(at)) }
+  }
+
+  // Gaps will be looked for up to this reading, and its own day is due at once.
+  claim @since == old @since
+  claim if reading < @since or (old self).reaches(reading) {
+    identical(self, old self)
+  } else {
+    @newest == reading and @is_due_by(utc.day_of(reading), now)
   }
 
   // No visit is put off. Otherwise frequent readings could keep today behind the sweep.
@@ -73,6 +92,7 @@ pub fn Backlog.extend_to(edit self, reading: Time, now: MonotonicTime) {
   if @newest is none { @swept_to = last_day }
   for day in utc.day_of(@newest else reading)..last_day + 1 {
     invariant every other: Day { @keeps_place(old self, other) }
+    invariant day <= last_day or @is_due_by(last_day, now)
 
     @visits[day] = Visit { due: min(@visits.get(day)?.due else now, now) }
   }
@@ -83,6 +103,11 @@ pub fn Backlog.extend_to(edit self, reading: Time, now: MonotonicTime) {
 
 // Returns the visit that has been due for longest. It stays in the backlog until it's finished.
 pub fn Backlog.next(self) -> Check? {
+  claim (result is none) == (@next_due is none)
+  claim if result is some(check) {
+    @newest == check.newest and @next_due is some(due) and @is_due_by(check.day, due)
+  }
+
   visit = try @visits.entry_list().min_by(visit => visit.value.due)
   Check { day: visit.key, newest: try @newest }
 }
@@ -98,6 +123,18 @@ pub fn Backlog.settle(edit self, check: Check, outcome: Outcome, now: MonotonicT
         and outcome is :finished
         and (@newest == check.newest or utc.last_second(day) <= check.newest)
     }
+  }
+
+  claim @since == old @since and @newest == old @newest
+  claim every day: Day { day == check.day or @keeps_place(old self, day) }
+
+  // A day that isn't finished is visited again in good time.
+  claim if outcome is :check_again(wait) { @is_due_by(check.day, now + max(wait, 0s)) }
+  claim if outcome is :failed { @is_due_by(check.day, now + 1h) }
+
+  // The sweep moves on however the visit has ended, so one bad day can't hold up the older ones.
+  claim if check.day == old @swept_to and check.day > utc.day_of(@since) {
+    @swept_to == check.day - 1 and @is_due_by(@swept_to, now)
   }
 
   is_outdated = @newest != check.newest and check.day >= utc.day_of(check.newest)
