@@ -60,9 +60,12 @@ pub spec fn Backlog.is_due_by(self, day: Day, time: MonotonicTime) -> Bool {
   @visits.get(day) is some(visit) and visit.due <= time
 }
 
-// Whether the day has kept its place in the queue, or moved up.
-pub spec fn Backlog.keeps_place(self, was: Backlog, day: Day) -> Bool {
-  if was.visits.get(day) is some(visit) { @is_due_by(day, visit.due) }
+// Whether the day is still pending if it was before, and its visit hasn't been put off.
+pub spec fn Backlog.keeps(self, was: Backlog, day: Day) -> Bool {
+  match was.visits.get(day) {
+    some(visit) => @is_due_by(day, visit.due)
+    none => @is_pending(day) or not was.is_pending(day)
+  }
 }
 
 // Takes note of a live reading that has been saved.
@@ -85,13 +88,13 @@ pub fn Backlog.extend_to(edit self, reading: Time, now: MonotonicTime) {
   }
 
   // No visit is put off. Otherwise frequent readings could keep today behind the sweep.
-  claim every day: Day { @keeps_place(old self, day) }
+  claim every day: Day { @keeps(old self, day) }
 
   if reading < @since or (@newest is some(newest) and reading <= newest) { return }
   last_day = utc.day_of(reading)
   if @newest is none { @swept_to = last_day }
   for day in utc.day_of(@newest else reading)..last_day + 1 {
-    invariant every other: Day { @keeps_place(old self, other) }
+    invariant every other: Day { @keeps(old self, other) }
     invariant day <= last_day or @is_due_by(last_day, now)
 
     @visits[day] = Visit { due: min(@visits.get(day)?.due else now, now) }
@@ -126,7 +129,7 @@ pub fn Backlog.settle(edit self, check: Check, outcome: Outcome, now: MonotonicT
   }
 
   claim @since == old @since and @newest == old @newest
-  claim every day: Day { day == check.day or @keeps_place(old self, day) }
+  claim every day: Day { day == check.day or @keeps(old self, day) }
 
   // A day that isn't finished is visited again in good time.
   claim if outcome is :check_again(wait) { @is_due_by(check.day, now + max(wait, 0s)) }

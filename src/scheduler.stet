@@ -6,7 +6,7 @@
 import rate_limit { Bucket, BucketLimit }
 import ./backlog { Backlog }
 import ./stations { Station }
-import ./utc { Time }
+import ./utc { Day, Time }
 
 const shortest_retry_pause = 2s
 const shortest_late_wait = 10  // seconds
@@ -43,8 +43,25 @@ pub type Scheduler { limits: Limits, polls: List<Poll>, turns: Int = 0 }
     poll.live.last_turn <= @turns and poll.history.last_turn <= @turns
   }
   claim @polls.sum(poll => poll.in_flight()) <= @limits.max_requests
+  claim every poll in @polls { poll.backlog.since == poll.station.since }
+
+  // A position always stands for the same station.
+  claim every method {
+    @limits == old @limits
+      and @polls.size == old @polls.size
+      and every index, poll in @polls { poll.station == old @polls[index].station }
+  }
 
 pub fn Scheduler.new(listed: [Station], limits: Limits, now: MonotonicTime) -> Scheduler {
+  // A run takes nothing as filled, and every station's live reading is due at once.
+  claim result.limits == limits and result.polls.size == listed.size
+  claim every index, poll in result.polls {
+    poll.station == listed[index]
+      and poll.in_flight() == 0
+      and poll.live_due == now
+      and poll.backlog.newest is none
+  }
+
   polls = listed.map(station => Poll {
     station,
     budget: Bucket.full(limits.budget, now),
@@ -168,6 +185,12 @@ pub fn Scheduler.start(edit self, now: MonotonicTime) -> Job? {
     }
   }
 
+  // History is for the day that has been due for longest, and that day stays in the backlog.
+  claim if result is some(:history(station, check)) { @polls[station].backlog.next() == check }
+  claim every index, poll in @polls {
+    identical(poll, Poll { ..old @polls[index], live: poll.live, history: poll.history })
+  }
+
   if @in_flight() >= @limits.max_requests { return none }
 
   if @next_in_line(:live, now) is some(station) {
@@ -211,6 +234,24 @@ pub fn Scheduler.end_live(edit self, station: Size, outcome: LiveOutcome, now: M
   // It frees this job's slot, and no other.
   claim not @polls[station].live.is_busy and @polls[station].history == old @polls[station].history
 
+  // A saved reading queues every day up to it that hasn't been queued, and no day is dropped.
+  claim if outcome is :answered(some(reading), _) {
+    (before, after) = (old @polls[station].backlog, @polls[station].backlog)
+    every at: Time {
+      if @polls[station].station.since <= at <= reading {
+        after.reaches(at) and (before.reaches(at) or after.is_pending(utc.day_of(at)))
+      }
+    }
+  }
+
+  claim every day: Day {
+    @polls[station].backlog.keeps(old @polls[station].backlog, day)
+  }
+
+  // Only a saved reading moves the point that gaps are looked for up to.
+  claim identical(@polls[station].backlog, old @polls[station].backlog)
+    or (outcome is :answered(some(reading), _) and @polls[station].backlog.newest == reading)
+
   @polls[station].live.is_busy = false
   @polls[station].is_live_failing = outcome is :failed(_)
   match outcome {
@@ -242,6 +283,26 @@ pub fn Scheduler.end_history(
 
   // It frees this job's slot, and no other.
   claim not @polls[station].history.is_busy and @polls[station].live == old @polls[station].live
+
+  claim @polls[station].live_due == old @polls[station].live_due
+
+  // The other days stay pending, in their places. This one leaves only if its file was found to be
+  // finished up to the newest reading.
+  claim @polls[station].backlog.newest == old @polls[station].backlog.newest
+  claim every day: Day {
+    day == check.day or @polls[station].backlog.keeps(old @polls[station].backlog, day)
+  }
+
+  claim {
+    after = @polls[station].backlog
+    match outcome {
+      :finished => after.is_due_by(check.day, now)
+        or after.newest == check.newest
+        or utc.last_second(check.day) <= check.newest
+      :check_again(wait) => after.is_due_by(check.day, now + max(wait, 0s))
+      :failed => after.is_due_by(check.day, now + 1h)
+    }
+  }
 
   edit poll = @polls[station]
   poll.history.is_busy = false
