@@ -60,6 +60,18 @@ test "a station that keeps failing spends its budget, and is then tried as it re
   })
 }
 
+test "history that keeps failing spends the budget too, but for the last attempt" {
+  with_gauges(["bad", "good"], today - 200 * hour, () => {
+    Peers.failing_history.add("bad")
+    _ = start_worker("--retry-budget 4 --refill 1m")
+    wait(55s)
+    expect requests_from("bad").count(request => request.range is not none) == 3
+    expect has_exactly("good", today - 200 * hour, today + 9 * hour)
+    wait(2m)
+    expect requests_from("bad").count(request => request.range is not none) == 5
+  })
+}
+
 test "slow calls time out, and many stations that hang don't starve another's history" {
   hanging = List.filled_by(12, index => "slow{index}")
   with_gauges(hanging + ["good"], today - 200 * hour, () => {

@@ -18,8 +18,9 @@ pub shared type FakeService {
   pub requests: List<Request> = [],
   pub lost: Set<Time> = Set(),  // It has no observation for these times.
   pub delay_ms: Int = 0,
-  pub failing: Set<Text> = Set(),  // These stations' requests get a 500.
-  pub hanging: Set<Text> = Set(),  // These are answered after a minute.
+  pub failing: Set<Text> = Set(),          // These stations' requests get a 500.
+  pub failing_history: Set<Text> = Set(),  // These get one only for a range.
+  pub hanging: Set<Text> = Set(),          // These are answered after a minute.
 }
 
 pub FakeService is Peers {
@@ -32,7 +33,9 @@ pub FakeService is Peers {
     }
 
     @requests.push(Request { at: request.at, station, range })
-    if @failing.has(station) { return FakeResponse { status: 500 } }
+    if @failing.has(station) or (range is not none and @failing_history.has(station)) {
+      return FakeResponse { status: 500 }
+    }
 
     newest = request.at.seconds() / hour * hour
     (first, last) = range else (newest - 24 * hour, newest)

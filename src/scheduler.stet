@@ -58,6 +58,7 @@ pub fn Scheduler.new(listed: [Station], limits: Limits, now: MonotonicTime) -> S
   claim every index, poll in result.polls {
     poll.station == listed[index]
       and poll.in_flight() == 0
+      and poll.attempts_left(limits, now) == limits.budget.burst
       and poll.live_due == now
       and poll.backlog.newest is none
   }
@@ -80,6 +81,18 @@ fn Scheduler.in_flight(self) -> Int { @polls.sum(poll => poll.in_flight()) }
 
 spec fn Poll.attempts_left(self, limits: Limits, now: MonotonicTime) -> Int {
   @budget.remaining(limits.budget, now)
+}
+
+// Whether it has spent exactly one attempt, which it had.
+spec fn Poll.is_charged(self, was: Poll, limits: Limits, now: MonotonicTime) -> Bool {
+  was.attempts_left(limits, now) >= 1
+    and identical(@budget, less_one(was.budget, limits.budget, now))
+}
+
+// Only claims use this, since they can't make a call that edits its argument.
+fn less_one(take bucket: Bucket, limit: BucketLimit, now: MonotonicTime) -> Bucket {
+  _ = bucket.try_take(limit, now)
+  bucket
 }
 
 spec fn Job.station(self) -> Int {
@@ -224,12 +237,16 @@ pub fn Scheduler.idle_time(self, now: MonotonicTime) -> Duration {
 }
 
 pub fn Scheduler.end_live(edit self, station: Size, outcome: LiveOutcome, now: MonotonicTime) {
-  // No other station is charged or put off, and this one is charged only for a failure.
+  // No other station is charged or put off, and this one is charged once for a failure, and only
+  // then.
   claim every other in 0..@polls.size {
     other == station or identical(@polls[other], old @polls[other])
   }
 
   claim outcome is :failed(_) or identical(@polls[station].budget, old @polls[station].budget)
+  claim if outcome is :failed(_) {
+    @polls[station].is_charged(old @polls[station], @limits, now)
+  }
 
   // It frees this job's slot, and no other.
   claim not @polls[station].live.is_busy and @polls[station].history == old @polls[station].history
@@ -274,12 +291,16 @@ pub fn Scheduler.end_history(
   outcome: backlog.Outcome,
   now: MonotonicTime,
 ) {
-  // No other station is charged or put off, and this one is charged only for a failure.
+  // No other station is charged or put off, and this one is charged once for a failure, and only
+  // then.
   claim every other in 0..@polls.size {
     other == station or identical(@polls[other], old @polls[other])
   }
 
   claim outcome is :failed or identical(@polls[station].budget, old @polls[station].budget)
+  claim if outcome is :failed {
+    @polls[station].is_charged(old @polls[station], @limits, now)
+  }
 
   // It frees this job's slot, and no other.
   claim not @polls[station].history.is_busy and @polls[station].live == old @polls[station].live
