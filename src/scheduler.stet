@@ -219,11 +219,42 @@ pub fn Scheduler.start(edit self, now: MonotonicTime) -> Job? {
   :history(station, check)
 }
 
+// How long it is until the lane's job falls due, or if that's waiting for an attempt, the next
+// refill.
+spec fn Poll.longest_idle(self, kind: Kind, limits: Limits, now: MonotonicTime) -> Duration {
+  (lane, due, needed) = match kind {
+    :live => (@live, some(@live_due), @in_flight() + 1)
+    :history => (@history, @backlog.next_due, 2)
+  }
+
+  match due {
+    some(time) if not lane.is_busy and time > now => time - now
+    some(_) if not lane.is_busy and @attempts_left(limits, now) < needed =>
+      @budget.time_until_refill(limits.budget, now)
+    else => forever
+  }
+}
+
 // Returns how long `start` will go on returning none, at the least, unless a job ends first.
 pub fn Scheduler.idle_time(self, now: MonotonicTime) -> Duration {
+  // No job is overslept.
+  claim every poll in @polls {
+    every kind in Kind.all { result <= poll.longest_idle(kind, @limits, now) }
+  }
+
   var shortest = forever
-  for poll in @polls {
-    for kind in Kind.all {
+  for index, poll in @polls {
+    invariant every done in @polls[..index] {
+      every kind in Kind.all { shortest <= done.longest_idle(kind, @limits, now) }
+    }
+
+    spec before = shortest
+    for position, kind in Kind.all {
+      invariant shortest <= before
+      invariant every done in Kind.all[..position] {
+        shortest <= poll.longest_idle(done, @limits, now)
+      }
+
       due = poll.due(kind) else continue
       if due > now {
         shortest = min(shortest, due - now)
@@ -250,6 +281,19 @@ pub fn Scheduler.end_live(edit self, station: Size, outcome: LiveOutcome, now: M
 
   // It frees this job's slot, and no other.
   claim not @polls[station].live.is_busy and @polls[station].history == old @polls[station].history
+
+  // The next live request is due by the station's next time to report, or after a failure's pause.
+  claim if outcome is :answered(_, clock) {
+    every at: Time {
+      if @polls[station].station.reports_at(at) and at > clock {
+        @polls[station].live_due <= now + 1s * (at - clock)
+      }
+    }
+  }
+
+  claim if outcome is :failed(took) {
+    now + 2s <= @polls[station].live_due <= now + max(2s, took * (2 * @polls.size))
+  }
 
   // A saved reading queues every day up to it that hasn't been queued, and no day is dropped.
   claim if outcome is :answered(some(reading), _) {
@@ -340,6 +384,9 @@ fn Poll.charge(edit self, budget: BucketLimit, now: MonotonicTime) {
 // interval.
 fn wait_for_next_reading(station: Station, latest: Time?, clock: Time) -> Duration {
   claim 1s <= result <= 1s * station.interval
+  claim every at: Time {
+    if station.reports_at(at) and at > clock { result <= 1s * (at - clock) }
+  }
 
   until_next_slot = station.slot_at_or_before(clock) + station.interval - clock
   awaited = if latest is some(reading) {
