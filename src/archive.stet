@@ -11,8 +11,23 @@ fn Archive.file(self, station: stations.Id, day: Day) -> Path {
   "{@folder}/{station}/{utc.format_day(day)}.csv"
 }
 
+// Whether the record is what a day's file holds. `contents` is none if there's no file.
+spec fn is_record_in(record: Record, day: Day, contents: [u8]?) -> Bool {
+  match contents {
+    none => record.day == day and record.entries.is_empty()
+    some(saved) => Record.from_csv(day, saved) returns found and identical(record, found)
+  }
+}
+
 // A day with no file has an empty record, but a file that can't be read is a failure.
 pub fn Archive.read(self, station: stations.Id, day: Day) -> Record {
+  claim never uses files except [io.read]
+  claim before io.read(path, _) { path == @file(station, day) }
+  claim if succeeds {
+    (any io.read(_, _) returned contents { is_record_in(result, day, contents) })
+      or (io.read failed io.Error { reason: :missing, .. } and is_record_in(result, day, none))
+  }
+
   file = @file(station, day)
   contents = io.read(file) catch io.Error { reason: :missing, .. } { return Record.empty(day) }
   parse(file, day, contents)
@@ -37,6 +52,14 @@ pub fn Archive.save(
   asked: [Time],
   now: Time,
 ) -> Record {
+  proved require observations.all(observation => utc.day_of(observation.time) == day)
+  proved require asked.all(at => utc.day_of(at) == day)
+
+  // It changes only that station's file for that day, and succeeds only if that was saved.
+  claim never uses files except [io.make_folders, io.update]
+  claim before io.update(path, _, _, _) { path == @file(station, day) }
+  claim if succeeds { io.update returned _ }
+
   io.make_folders("{@folder}/{station}")
   file = @file(station, day)
   var record = Record.empty(day)
@@ -44,6 +67,15 @@ pub fn Archive.save(
   // A station's live reading and its history may be saved to one file at once, and these take
   // turns.
   io.update(file, contents => {
+    // What's written is the record that the file held just then, with the answer added.
+    claim if succeeds {
+      result == record.to_csv().bytes and match contents {
+        none => record.is_update_of(Record.empty(day), observations, asked, now)
+        some(saved) => Record.from_csv(day, saved) returns was
+          and record.is_update_of(was, observations, asked, now)
+      }
+    }
+
     record = if contents is some(saved) { parse(file, day, saved) } else { Record.empty(day) }
     record.add(observations)
     record.note_misses(asked, now)

@@ -1,7 +1,7 @@
 // The worker on a bad day: slow and failing stations, lost observations, and crashes.
 import server/scenarios {
-  Behavior, Peers, checkpoint, move_clock, read_file, remove_file, run_command, set_disk_fault,
-  set_peer, set_peer_behavior, wait, write_file,
+  Behavior, Peers, checkpoint, move_clock, power_loss, read_file, remove_file, run_command,
+  set_disk_fault, set_peer, set_peer_behavior, wait, write_file,
 }
 import ./fake_service {
   FakeService, file_name, has_exactly, header, hour, row, start_worker, today, with_gauges,
@@ -190,5 +190,30 @@ test "whatever fails, a restart ends with every observation saved once" {
     // A fault may have moved the date, and some runs take a while.
     newest = checkpoint().at / 1000 / hour * hour
     for station in ["avon", "wye"] { expect has_exactly(station, today - 2 * hour, newest) }
+  })
+}
+
+// The test above can't tell a level that was kept from one that was lost and fetched again.
+test "whatever fails, a level that the service no longer has stays in its file" {
+  with_gauges(["avon"], today + 7 * hour, () => {
+    kept = row("avon", today + 7 * hour)
+    write_file(file_name("avon", today), header + kept)
+    Peers.lost.add(today + 7 * hour)
+    simulate(() => {
+      worker = start_worker()
+      wait(3s)
+      worker.signal(:kill)
+    })
+
+    expect read_file(file_name("avon", today)) is some(text) and text.starts_with(header + kept)
+  })
+}
+
+test "what has been saved survives a power cut" {
+  with_gauges(["avon"], today - 2 * hour, () => {
+    _ = start_worker()
+    wait(1s)
+    power_loss()
+    expect has_exactly("avon", today - 2 * hour, today + 9 * hour)
   })
 }

@@ -16,6 +16,7 @@ pub type Entry = observed(Level) | missed(Misses)
 
 // The entries are kept by their time, so no time can have two.
 pub type Record { pub readonly day: Day, pub readonly entries: Map<Time, Entry> }
+  claim every at, _ in @entries { utc.day_of(at) == @day }
 
 pub fn Record.empty(day: Day) -> Record { Record { day, entries: Map() } }
 
@@ -88,6 +89,30 @@ spec fn Record.is_noted(self, at: Time, was: Record, now: Time) -> Bool {
   }
 }
 
+// Whether this is the record `was`, with the service's answer to a request for the times in
+// `asked`.
+pub spec fn Record.is_update_of(
+  self,
+  was: Record,
+  observations: [Observation],
+  asked: [Time],
+  now: Time,
+) -> Bool {
+  @day == was.day and every at: Time {
+    if was.level_at(at) is some(level) {
+      @level_at(at) == level
+    } else if observations.any(observation => observation.time == at) {
+      any observation in observations {
+        observation.time == at and @level_at(at) == observation.level
+      }
+    } else if asked.has(at) {
+      @level_at(at) is none and @is_noted(at, was, now)
+    } else {
+      @entries.get(at) == was.entries.get(at)
+    }
+  }
+}
+
 // ## The file
 
 const columns: List<Text> = ["time", "level_m", "first_missed", "last_missed"]
@@ -109,6 +134,8 @@ pub fn Record.to_csv(self) -> Text {
 
 // Refuses anything that `to_csv` couldn't write back, since the next save would erase it.
 pub fn Record.from_csv(day: Day, contents: [u8]) -> Record fails error.Error {
+  claim if succeeds { result.day == day }
+
   text = contents.utf8() else fail error.other("it isn't UTF-8")
   var reader = csv.named_reader(text, ',') catch e { fail error.other(system.unquoted_line("{e}")) }
   if reader.names != columns { fail error.other("line 1: the header is wrong") }

@@ -44,3 +44,7 @@ test "a time reads back as it was written" (at: Time) { expect parse(format(at))
 test "a time is inside its day" (at: Time) {
   expect first_second(day_of(at)) <= at <= last_second(day_of(at))
 }
+
+test "a day is written as its date, so no two days share a file" (day: Day) {
+  expect parse("{format_day(day)}T00:00:00Z") == first_second(day)
+}
