@@ -61,9 +61,15 @@ fn Worker.do_job(self, listed: [Station], job: Job) {
 
 // Saves the station's latest reading, and returns its time.
 fn Worker.poll(self, station: Station) -> Time? {
-  claim if succeeds and result is some(time) {
-    any Archive.save(_, id, _, observations, _, _) returned _ {
-      id == station.id and observations.any(observation => observation.time == time)
+  claim if succeeds {
+    any Service.latest(_, requested) returned latest {
+      requested == station.id
+        and result == latest?.time
+        and if latest is some(reading) {
+          any Archive.save(archive, id, _, observations, _, _) returned _ {
+            archive == @archive and id == station.id and observations == [reading]
+          }
+        }
     }
   }
 
@@ -75,23 +81,62 @@ fn Worker.poll(self, station: Station) -> Time? {
   reading.time
 }
 
+// Whether a visit that found this record has done what it needed.
+spec fn Worker.is_right(
+  self,
+  outcome: backlog.Outcome,
+  station: Station,
+  check: backlog.Check,
+  found: Record,
+  now: Time,
+) -> Bool {
+  outcome is not :failed and every at: Time {
+    if station.reports_at(at) and utc.day_of(at) == check.day and at <= check.newest {
+      if gaps.is_due(found, at, @patience, now) {
+        any Service.history(_, id, first, last) returned _ {
+          id == station.id and first <= at <= last
+        }
+      } else {
+        gaps.is_settled(found, at, @patience, now)
+          or (outcome is :check_again(wait)
+            and (wait == 0s or not gaps.is_due(found, at, @patience, now + wait.seconds() - 1)))
+      }
+    }
+  }
+}
+
 // Reads one day's file, and makes at most one request for what it lacks.
 fn Worker.backfill(self, station: Station, check: backlog.Check) -> backlog.Outcome {
+  // The outcome is right for what that day's file held, at a time that was read from the clock.
+  claim if succeeds {
+    any Archive.read(archive, id, day) returned found {
+      archive == @archive
+        and id == station.id
+        and day == check.day
+        and any utc.now() returned now { @is_right(result, station, check, found, now) }
+    }
+  }
+
   // A day is finished only on the word of its file, and never on that of a reply.
-  claim if succeeds and result is :finished {
-    Service.history never called
-      and any Archive.read(_, id, day) returned found {
-        id == station.id and day == check.day and any gaps.need(judged, _, _, _) returned need {
-          need is :nothing and identical(judged, found)
+  claim if succeeds { (result == :check_again(0s)) == (Service.history called) }
+
+  // Misses are noted only beside the service's answer, for the station's times in the range that it
+  // was asked for, and are dated by the clock.
+  claim before Archive.save(archive, id, day, observations, asked, now) {
+    archive == @archive
+      and id == station.id
+      and day == check.day
+      and last utc.now() returned now
+      and any Service.history(_, requested, first, last) returned answer {
+        requested == id and answer == observations and every at: Time {
+          asked.has(at) == (station.reports_at(at) and first <= at <= last)
         }
       }
   }
 
-  // Misses are noted only beside the service's answer, and only for times that it was asked for.
-  claim before Archive.save(_, id, _, observations, asked, _) {
-    any Service.history(_, requested, first, last) returned answer {
-      requested == id and answer == observations and asked.all(at => first <= at <= last)
-    }
+  // Every answer is saved, and no failure is hidden.
+  claim if succeeds {
+    Service.history never failed and after Service.history returned _ { Archive.save returned _ }
   }
 
   claim Service.history.calls.size <= 1
