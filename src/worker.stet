@@ -16,6 +16,14 @@ shared port Schedule = Scheduler { start, idle_time, end_live, end_history }
 
 // Runs until it's canceled. It can stop at any point, since all that lasts is in the archive.
 pub fn Worker.run(self, listed: [Station], limits: scheduler.Limits) {
+  claim before Scheduler.new(scheduled, allowed, _) { scheduled == listed and allowed == limits }
+
+  // The only requests are for jobs that the scheduler has started.
+  claim never uses network except [Worker.do_job]
+  claim before Worker.do_job(_, stations, job) {
+    stations == listed and Scheduler.start returned some(job)
+  }
+
   job_started = tasks.Notify.new()
   with Schedule = Scheduler.new(listed, limits, Clock.monotonic()) {
     // Each task has one request in flight at a time, and a station has at most two.
@@ -36,11 +44,36 @@ pub fn Worker.run(self, listed: [Station], limits: scheduler.Limits) {
 }
 
 fn Worker.do_job(self, listed: [Station], job: Job) {
+  // A job makes at most one request, and is reported once, unless the worker is being stopped.
+  claim Service.latest.calls.size + Service.history.calls.size <= 1
+  claim Schedule.end_live.calls.size + Schedule.end_history.calls.size <= 1
+  claim Schedule.end_live called or Schedule.end_history called or is_stopping returned true
+
+  // The report is for this job, and says what really happened to this station.
+  claim before Schedule.end_live(index, outcome, _) {
+    job == :live(index) and match outcome {
+      :answered(saved, clock) => (last utc.now() returned clock)
+        and any Worker.poll(_, station) returned time { station == listed[index] and time == saved }
+      :failed(_) => Worker.poll failed _
+    }
+  }
+
+  claim before Schedule.end_history(index, check, outcome, _) {
+    job == :history(index, check)
+      and if outcome is :failed {
+        Worker.backfill failed _
+      } else {
+        any Worker.backfill(_, station, checked) returned found {
+          station == listed[index] and checked == check and found == outcome
+        }
+      }
+  }
+
   match job {
     :live(index) => {
       began = Clock.monotonic()
       outcome = scheduler.LiveOutcome.answered(@poll(listed[index]), utc.now()) catch e {
-        if tasks.is_canceled() { return }
+        if is_stopping() { return }
         Log.line("{label(listed[index])}: the latest reading failed: {e}")
         :failed(Clock.monotonic() - began)
       }
@@ -49,7 +82,7 @@ fn Worker.do_job(self, listed: [Station], job: Job) {
     }
     :history(index, check) => {
       outcome = @backfill(listed[index], check) catch e {
-        if tasks.is_canceled() { return }
+        if is_stopping() { return }
         Log.line("{label(listed[index])} {utc.format_day(check.day)}: the backfill failed: {e}")
         :failed
       }
@@ -58,6 +91,9 @@ fn Worker.do_job(self, listed: [Station], job: Job) {
     }
   }
 }
+
+// A claim can ask about this call, but not about one in `tasks`.
+fn is_stopping() -> Bool { tasks.is_canceled() }
 
 // Saves the station's latest reading, and returns its time.
 fn Worker.poll(self, station: Station) -> Time? {
