@@ -85,6 +85,20 @@ test "slow calls time out, and many stations that hang don't starve another's hi
   })
 }
 
+test "a request may take until its timeout, and no longer" {
+  with_gauges(["avon"], today, () => {
+    (path, failure) =
+      each(("latest", "the latest reading failed"), ("observations", "the backfill failed"))
+    delay = each(2900ms, 3100ms)
+    slow = each(Behavior { delay }, Behavior { send_duration: delay })
+    set_peer_behavior("gauges", Behavior { ..slow, path: "/stations/avon/{path}" })
+    worker = start_worker("--timeout 3s")
+    wait(4s)
+    expect worker.stderr().contains(failure) == (delay > 3s)
+    expect has_exactly("avon", today, today + 9 * hour) == (delay < 3s)
+  })
+}
+
 test "an observation that reaches the service late is picked up" {
   with_gauges(["avon"], today, () => {
     Peers.lost.add(today + 2 * hour)

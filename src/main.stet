@@ -14,6 +14,23 @@ import ./stations { Station }
 import ./utc
 import ./worker { Worker }
 
+// There's no way round the claims on the archive's saves, or on the worker's requests.
+claim never uses files except [files.read, Archive.lock, Archive.save]
+claim never uses Archive.save except [Worker.poll, Worker.backfill]
+claim never uses network except [service.Service.latest, service.Service.history]
+
+// The worker has the limits that the command line gives.
+claim before Worker.run(worker, _, limits) {
+  any cli.read<Options> returned options {
+    options.command is :run(run)
+      and worker.archive.folder == options.data.path()
+      and worker.patience == options.give_up_after.seconds()
+      and worker.service.timeout() == run.timeout
+      and limits.max_requests == run.max_requests
+      and limits.budget == rate_limit.BucketLimit { n: 1, per: run.refill, burst: run.retry_budget }
+  }
+}
+
 // Keeps a local copy of river gauges' observations complete.
 data Options {
   stations: cli.File,            // a CSV file with the columns station, interval and since

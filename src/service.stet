@@ -10,17 +10,44 @@ import ./utc { Time }
 const max_clock_lead = 5 * 60
 
 pub type Service { api: web.Client }
+  claim @api.retry is none
+
+pub spec fn Service.timeout(self) -> Duration? { @api.timeout }
 
 // The client doesn't retry, because each failed attempt has to be charged to a station's budget.
 pub fn at(url: Url, timeout: Duration) -> Service {
+  claim if succeeds { result.timeout() == timeout }
+
   Service { api: web.Client { site: web.site(url), timeout } }
 }
 
 data Reply is Json { station: Text, observations: List<Reading> }
 data Reading { time: Text, level_m: Level }
 
+// Whether a reply for this station has had just these observations. One that was dropped from a
+// reply would count as missed.
+spec fn was_replied(station: stations.Id, observations: [Observation]) -> Bool {
+  any web.Client.get_json<Reply>(_, _) returned reply {
+    reply.station == station
+      and reply.observations.size == observations.size
+      and every index, reading in reply.observations {
+        utc.parse(reading.time) == observations[index].time
+          and reading.level_m == observations[index].level
+      }
+  }
+}
+
 // Returns none if the station has never reported.
 pub fn Service.latest(self, station: stations.Id) -> Observation? {
+  claim web.Client.get_json.calls.size == 1
+  claim if succeeds {
+    if result is some(observation) {
+      was_replied(station, [observation])
+    } else {
+      was_replied(station, [])
+    }
+  }
+
   observations = @api.get_json<Reply>("/stations/{station}/latest").observations_of(station)
   if observations.size > 1 {
     fail error.other("the reply has more than one latest reading")
@@ -38,6 +65,8 @@ pub fn Service.latest(self, station: stations.Id) -> Observation? {
 
 // Returns every observation that the service has from `first` to `last`, including both.
 pub fn Service.history(self, station: stations.Id, first: Time, last: Time) -> List<Observation> {
+  claim web.Client.get_json.calls.size == 1
+  claim if succeeds { was_replied(station, result) }
   claim if succeeds {
     every observation in result { first <= observation.time <= last }
   }
