@@ -111,6 +111,11 @@ pub type State = open | given_up
 
 // Returns none if the observation is saved.
 pub fn state(record: Record, slot: Time, patience: Patience, now: Time) -> State? {
+  claim (result is none) == (record.level_at(slot) is not none)
+
+  // What's called open is just what the worker will still ask for.
+  claim (result == :open) == not is_settled(record, slot, patience, now)
+
   match record.entries.get(slot) {
     some(:observed(_)) => none
     some(:missed(misses)) if is_given_up(misses, patience, now) => :given_up
