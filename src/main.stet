@@ -31,6 +31,13 @@ claim before Worker.run(worker, _, limits) {
   }
 }
 
+// `gaps` looks at the folder that the command line gives, with its patience.
+claim before print_gaps(archive, _, give_up_after) {
+  any cli.read<Options> returned options {
+    archive.folder == options.data.path() and give_up_after == options.give_up_after
+  }
+}
+
 // Keeps a local copy of river gauges' observations complete.
 data Options {
   stations: cli.File,            // a CSV file with the columns station, interval and since
@@ -70,6 +77,23 @@ fn read_stations(file: Path) -> List<Station> {
 
 // A station whose files can't be read is reported, and the others are still listed.
 fn print_gaps(archive: Archive, listed: [Station], give_up_after: Length) -> u8 {
+  claim before report.find_gaps(from, _, patience, now) {
+    from == archive and patience == give_up_after.seconds() and utc.now returned now
+  }
+
+  // Exit code 0 means that every station's files were read.
+  claim (result == 0) == (report.find_gaps never failed)
+  claim if result == 0 {
+    every station in listed { report.find_gaps(station: station) returned _ }
+  }
+
+  // Each station's gaps are printed as they were found.
+  claim after report.find_gaps(_, station, _, _) returned found {
+    print_rows(station, found) called
+  }
+
+  claim before print_rows(station, found) { last report.find_gaps(_, station, _, _) returned found }
+
   now = utc.now()
   var exit_code: u8 = 0
   Console.print(report.header)
@@ -79,10 +103,16 @@ fn print_gaps(archive: Archive, listed: [Station], give_up_after: Length) -> u8 
       continue
     }
 
-    for gap in found { Console.print(report.row(station, gap)) }
+    print_rows(station, found)
   }
 
   exit_code
+}
+
+fn print_rows(station: Station, found: [report.Gap]) {
+  claim io.printed() == found.flat_map(gap => "{report.row(station, gap)}\n".bytes)
+
+  for gap in found { Console.print(report.row(station, gap)) }
 }
 
 fn run_worker(archive: Archive, listed: [Station], give_up_after: Length, run: Run) -> u8 {

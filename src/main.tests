@@ -1,5 +1,6 @@
 // These tests run the real main on a simulated machine. Each begins on 2027-03-01 at 09:00 UTC.
 import server/scenarios { CommandResult, run_command, write_file }
+import ./utc { Time }
 
 with scenarios
 
@@ -52,5 +53,50 @@ test "a damaged file is reported, and the other stations' gaps are listed" {
       stdout: "station,first,last,observations,state\nwye,2027-03-01T00:00:00Z,2027-03-01T06:00:00Z,2,open\n",
       stderr: "gauges: \"data/avon/2027-03-01.csv\" is damaged: line 1: the header is wrong\n",
     }
+  })
+}
+
+// What a file says of one time. The misses of `missed` are a second short of a week apart.
+table Cell         | columns: Str | state: Str {
+  absent           | ""           | "open"
+  saved            | "1.000,,"    | ""
+  missed           | ",2027-02-01T00:00:01Z,2027-02-08T00:00:00Z" | "open"
+  given_up         | ",2027-02-01T00:00:00Z,2027-02-08T00:00:00Z" | "given_up"
+  missed_in_future | ",2027-02-01T00:00:00Z,2027-04-01T00:00:00Z" | "open"
+}
+
+type Cells = List<Cell> where it.size <= 30
+
+test "the gaps that are printed agree with a plain list of the times" (
+  cells: Cells,
+  hours: u8,
+  minutes_ago: u8,
+) {
+  // The interval is from 5 to 40 hours, so some days have several times and some have none.
+  interval = (Int(hours) % 36 + 5) * 3600
+  newest = (utc.parse("2027-03-01T09:00:00Z") else panic("it's a time")) - Int(minutes_ago) * 60
+  since = newest - (cells.size - 1) * interval
+  times = List.filled_by(cells.size, index => (Time(since + index * interval), cells[index]))
+
+  var files = Map<Text, Text>()
+  for (at, cell) in times {
+    edit file =
+      files.get_or_insert("{utc.format(at)[..10]}.csv", "time,level_m,first_missed,last_missed\n")
+    if cell is not :absent { file.add("{utc.format(at)},{cell.columns}\n") }
+
+    // A reading that's off the schedule fills nothing.
+    if at % 86_400 != 0 { file.add("{utc.format(at - 1)},9.000,,\n") }
+  }
+
+  var expected = "station,first,last,observations,state\n"
+  for run in times.chunks_by(((_, cell)) => cell.state) {
+    ((first, cell), (last, _)) = (run[0], run[run.size - 1])
+    if cell is :saved { continue }
+    expected.add("avon,{utc.format(first)},{utc.format(last)},{run.size},{cell.state}\n")
+  }
+
+  with_stations("avon,{interval}s,{utc.format(since)}", () => {
+    for name, contents in files { write_file("data/avon/{name}", contents) }
+    expect run_command(gaps_command) == CommandResult { stdout: expected }
   })
 }

@@ -139,6 +139,13 @@ fn add_slot(edit found: List<Gap>, station: Station, slot: Time, state: gaps.Sta
 }
 
 pub fn row(station: Station, gap: Gap) -> Text {
-  count = (gap.last - gap.first) / station.interval + 1
-  "{station.id},{utc.format(gap.first)},{utc.format(gap.last)},{count},{gap.state.name}"
+  "{station.id},{utc.format(gap.first)},{utc.format(gap.last)},{count(station, gap)},{gap.state.name}"
+}
+
+fn count(station: Station, gap: Gap) -> Int {
+  claim if station.reports_at(gap.first) and station.reports_at(gap.last) {
+    gap.first + (result - 1) * station.interval == gap.last
+  }
+
+  (gap.last - gap.first) / station.interval + 1
 }
