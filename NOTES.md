@@ -31,6 +31,8 @@
 - A live reading that's late is asked for again after as long as it's overdue, but at least 10 s and at
   most a fifth of the interval. That isn't a failure.
 - A latest reading that's dated more than 5 minutes ahead is a failed attempt.
+- A backfill is a failed attempt too, while the clock is more than 5 minutes behind the station's newest
+  reading. Its misses would be backdated, and so given up too soon.
 - A reading that isn't on the station's schedule is saved, and fills no gap.
 - A file that can't be read or saved is a failed attempt for its station. A damaged file, or one with
   extra columns, is logged and never overwritten. Deleting it has that day fetched again.

@@ -131,6 +131,23 @@ test "a gap that the service keeps lacking is given up, and a restart remembers"
   })
 }
 
+test "a clock that's far behind for a while gives nothing up" {
+  with_gauges(["avon"], today, () => {
+    Peers.lost.add(today + 2 * hour)
+    _ = start_worker()
+    wait(1m)
+    move_clock(-200h)
+    wait(6m)
+    move_clock(200h)
+    wait(12m)
+    expect listed_gaps() == ["avon,2027-03-01T02:00:00Z,2027-03-01T02:00:00Z,1,open"]
+
+    Peers.lost.clear()
+    wait(30m)
+    expect has_exactly("avon", today, today + 9 * hour)
+  })
+}
+
 test "failed requests never give a gap up" {
   with_gauges(["avon"], today, () => {
     response = each<scenarios.PeerResponse>(:status(404), :status(500), :stall, :drop)

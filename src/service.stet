@@ -7,7 +7,7 @@ import ./stations
 import ./utc { Time }
 
 // How many seconds a gauge's clock may be ahead of ours.
-const max_clock_lead = 5 * 60
+pub const max_clock_lead = 5 * 60
 
 pub type Service { api: web.Client }
   claim @api.retry is none

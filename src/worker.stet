@@ -1,4 +1,5 @@
 // Carries out the scheduler's jobs, against the service and the archive.
+import error
 import system
 import tasks
 import ./archive { Archive }
@@ -170,6 +171,9 @@ fn Worker.backfill(self, station: Station, check: backlog.Check) -> backlog.Outc
       }
   }
 
+  // A clock that's far behind can't backdate a miss, which would have it given up too soon.
+  claim before Archive.save(_, _, _, _, _, now) { now >= check.newest - 5 * 60 }
+
   // Every answer is saved, and no failure is hidden.
   claim if succeeds {
     Service.history never failed and after Service.history returned _ { Archive.save returned _ }
@@ -183,8 +187,13 @@ fn Worker.backfill(self, station: Station, check: backlog.Check) -> backlog.Outc
     :wait(seconds) => :check_again(1s * seconds)
     :ask(first, last) => {
       observations = @service.history(station.id, first, last)
+      now = utc.now()
+      if check.newest > now + service.max_clock_lead {
+        fail error.other("the clock is behind the newest reading, at {utc.format(check.newest)}")
+      }
+
       asked = station.slots(first, last)
-      saved = @archive.save(station.id, check.day, observations, asked, utc.now())
+      saved = @archive.save(station.id, check.day, observations, asked, now)
       @log_progress(station, asked, record, saved)
 
       // The next visit reads the file again, so only what's really there counts as filled.
