@@ -44,6 +44,23 @@ test "live readings go ahead of a long queue of history" {
   })
 }
 
+test "a free slot asks for a live reading on time, while the station's history hangs" {
+  with_gauges(["avon"], today, () => {
+    move_clock(59m + 50s)
+    Peers.delay_ms = 2000
+    set_peer_behavior("gauges", Behavior { path: "/stations/avon/observations", response: :stall })
+    simulate(only: [], () => {
+      _ = start_worker("--max-requests 2 --timeout 1m")
+      wait(20s)
+    })
+
+    live = Peers.requests.filter(request => request.range is none)
+    expect live.size == 2 and live[1].at.seconds() == today + 10 * hour
+    expect read_file(file_name("avon", today))
+      == header + row("avon", today + 9 * hour) + row("avon", today + 10 * hour)
+  })
+}
+
 test "a station that keeps failing spends its budget, and is then tried as it refills" {
   with_gauges(["bad", "good"], today - 30 * hour, () => {
     Peers.failing.add("bad")

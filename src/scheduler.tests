@@ -74,6 +74,20 @@ test "a reading that's late is asked for again before the next is due" {
   expect wait_for_next_reading(station, 0, 1790) == 10s
 }
 
+test "a failed live request is put off for longer while more stations are failing" {
+  var scheduler = scheduler_for(3, 4)
+  for station in 0..3 { expect scheduler.start(start) == :live(station) }
+  for station in 0..3 { scheduler.end_live(station, :failed(10s), start) }
+  expect scheduler.polls.map(poll => poll.live_due - start) == [5s, 10s, 15s]
+
+  // Stations that have recovered no longer count.
+  now = start + 15s
+  for station in 0..3 { expect scheduler.start(now) == :live(station) }
+  for station in 0..2 { scheduler.end_live(station, :answered(none, midnight), now) }
+  scheduler.end_live(2, :failed(10s), now)
+  expect scheduler.polls[2].live_due == now + 5s
+}
+
 type Step = begin | end(which: u8, is_failure: Bool) | pass(seconds: u8)
 
 // The limits are judged from the jobs and failures alone, as the service would see them.
