@@ -31,6 +31,10 @@ claim before Worker.run(worker, _, limits) {
   }
 }
 
+// Both commands cover every station in the list.
+claim before Worker.run(_, listed, _) { read_stations returned listed }
+claim before print_gaps(_, listed, _) { read_stations returned listed }
+
 // `gaps` looks at the folder that the command line gives, with its patience.
 claim before print_gaps(archive, _, give_up_after) {
   any cli.read<Options> returned options {

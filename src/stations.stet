@@ -24,6 +24,21 @@ data Row is csv.Csv { station: Text, interval: Text, since: Text }
 
 // Reads CSV with the columns station, interval and since.
 pub fn parse(text: Str) -> List<Station> {
+  // No row is left out, and no two stations share a folder.
+  claim if succeeds {
+    csv.decode<Row>(text, ',', csv.RecordOptions { trim_cells: true }) returns rows
+      and rows.size == result.size
+      and every index, row in rows { result[index].id == row.station }
+  }
+
+  claim if succeeds {
+    every later in 0..result.size {
+      every earlier in 0..later {
+        result[earlier].id.lower_ascii() != result[later].id.lower_ascii()
+      }
+    }
+  }
+
   rows = csv.decode<Row>(text, ',', csv.RecordOptions { trim_cells: true }) catch e {
     fail error.other(system.unquoted_line("{e}"))
   }
@@ -32,7 +47,14 @@ pub fn parse(text: Str) -> List<Station> {
 
   // On some disks, ids that differ only in case would share a folder.
   var seen = Set<Text>()
-  for row in rows {
+  for done, row in rows {
+    invariant every index in 0..done { seen.has(rows[index].station.lower_ascii()) }
+    invariant every later in 0..done {
+      every earlier in 0..later {
+        rows[earlier].station.lower_ascii() != rows[later].station.lower_ascii()
+      }
+    }
+
     if not seen.add(row.station.lower_ascii()) { fail error.other("{row.station} is listed twice") }
   }
 
@@ -40,6 +62,8 @@ pub fn parse(text: Str) -> List<Station> {
 }
 
 fn Row.to_station(self) -> Station {
+  claim if succeeds { result.id == @station }
+
   id = Id.of(@station) else fail error.other(
     "{@station}: an id has only letters, digits, -, _ and ., and doesn't begin with a dot"
   )
