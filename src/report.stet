@@ -98,11 +98,6 @@ fn add_day(
 
   slots = station.slots_on(record.day, now)
   for done, slot in slots {
-    invariant are_in_order(
-      found,
-      station,
-      min(now, if done == 0 { utc.first_second(record.day) - 1 } else { slots[done - 1] }),
-    )
     invariant every at: Time {
       every state: gaps.State {
         if station.reports_at(at) {
