@@ -58,6 +58,7 @@ pub fn Archive.save(
   // It changes only that station's file for that day, and succeeds only if that was saved.
   claim never uses files except [io.make_folders, io.update]
   claim before io.update(path, _, _, _) { path == @file(station, day) }
+  claim io.update.calls.size <= 1
   claim if succeeds { io.update returned _ }
 
   io.make_folders("{@folder}/{station}")
