@@ -52,27 +52,65 @@ Times are RFC 3339 in whole seconds, and levels are metres with up to three deci
 reply, including a 404, is a failed attempt.
 
 ## What's proved and what's tested
-Proved:
+### Proved
+Requests:
 - The scheduler starts no history while a live reading is due at a station that can afford to try it.
-- It never has more jobs running than the limit. Among the stations that are ready for the same kind of
-  job, the one that has waited longest goes, and is then behind the others.
+  After an answer, the next live request is due by the station's next time to report.
+- It never has more jobs running than the limit, and a job calls the service at most once. Among the
+  stations that are ready for the same kind of job, the one that has waited longest goes, and is then
+  behind the others.
 - It starts a job only if the station's budget could pay for all of its jobs failing, and starts history
-  only with an attempt to spare. The end of a job leaves other stations' budgets and due times alone.
-- Adding a reply to a day's record skips no observation, changes no level that was there, and makes
-  none up. A record can't hold a time twice.
-- A record counts as finished exactly when each time that it's checked for has a level, or has been
-  missed for long enough. Misses are noted only after the service has answered a request for those
-  times, and are never backdated.
-- Each day up to a station's newest reading joins its backlog, and leaves only when a visit reports it
-  finished. A visit reports that only from the file that it read, and never from a reply.
+  only with an attempt to spare. Each failure is charged once, to its own station, and nothing else is.
+  The end of a job leaves other stations' budgets and due times alone.
+- The worker makes requests only for the scheduler's jobs. It reports each one as it really ended,
+  unless it's being stopped. It has the timeout, limits and patience that the command line gives.
 
-Only tested, mostly by running the whole program against a fake service on a simulated machine:
-- Which times a station should have, when its live reading falls due, and that the worker wakes for it
-  and reports each job to the scheduler.
+Saving:
+- A reply is accepted only if it's for the station that was asked about. Its observations are then
+  passed to the save with none dropped, added or changed, or else the job fails.
+- A save writes to that station's file for the observations' day. It writes the record that the file held
+  just then, with the new observations. No level is lost, changed or made up, and no time is there twice.
+  Nothing else writes to a station's files.
+
+Filling gaps:
+- Each day up to a station's newest saved reading joins its backlog, and leaves only when a visit reports
+  it finished. The day that has been due for longest goes next, and neither a new reading nor another
+  day's visit puts a day off.
+- A visit reports a day finished only from the file that it read. Each time on the station's schedule that
+  day, up to that reading, has to have a level there, or two misses that are `--give-up-after` apart.
+- A visit asks for each of those times that has never been asked for, or whose wait is over. Otherwise the
+  day is due again when the first wait ends, which is at most 6 hours after that time's last miss. After a
+  failure, it's due again within an hour.
+- Misses are noted only after the service has answered a request for those times. They're dated by the
+  clock, and never more than 5 minutes before the reading that the visit goes up to.
+
+Listing gaps:
+- For every station in the list, `gaps` finds exactly the times on its schedule, up to now, that have no
+  level in its files. Each is in one gap, which is open or given up by the same rule as the worker's, and
+  each gap is printed. Exit code 0 means that every station's files were read.
+
+### Where the proofs stop
+- They're about records, and not text. Turning a record into CSV and back, reading JSON, times and the
+  list of stations, and spelling a file's name, a request's URL or a row of `gaps` are only tested.
+- They rely on Stet's library to replace a file atomically and durably, to end a request at its timeout,
+  and to refill a budget at the right rate.
+- They say when a job is due, and that the idle time which the scheduler gives ends by then. That the
+  worker really wakes up and gets to it is only tested.
+- They take the clock's word for the date. NOTES.md says what a wrong one can still do.
+
+### Checked as it runs
+- A budget has an attempt left when a failure is charged, and a day is in the backlog when its visit ends.
+  If not, the worker panics.
+
+### Only tested
+Most of these run the whole program against a fake service on a simulated machine.
 - Timeouts, the number of requests that the service sees at once, how many failures a budget allows over
   time, and that stations that hang don't starve the others.
-- Reading replies, and reading and writing the files, including through kills, power cuts and a full
-  disk.
+- That a free slot asks for a live reading on time, and that a late one is asked for again soon.
+- That a gap which the service keeps lacking is given up in the end.
+- That saved levels survive kills, power cuts, a full disk and two saves at once, and that a restart fills
+  the rest. That a second worker is kept out.
+- The whole output of `gaps`, with neighboring times joined into one row, against a model on generated
+  files.
 
-That each observation goes into its own day's file is checked on every save. test/run.py runs the built
-program over a real socket.
+test/run.py runs the built program over a real socket.
