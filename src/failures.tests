@@ -1,4 +1,5 @@
 // The worker on a bad day: slow and failing stations, lost observations, and crashes.
+import sim
 import server/scenarios {
   Behavior, Peers, checkpoint, move_clock, power_loss, read_file, remove_file, run_command,
   set_disk_fault, set_peer, set_peer_behavior, wait, write_file,
@@ -50,6 +51,7 @@ test "a free slot asks for a live reading on time, while the station's history h
     Peers.delay_ms = 2000
     set_peer_behavior("gauges", Behavior { path: "/stations/avon/observations", response: :stall })
     simulate(only: [], () => {
+      sim.set_max_delay(10ms)  // Otherwise the first reply may itself be held until after 10:00.
       _ = start_worker("--max-requests 2 --timeout 1m")
       wait(20s)
     })
