@@ -6,6 +6,7 @@ import io
 import rate_limit
 import settings
 import sockets
+import web
 import ./archive { Archive }
 import ./report
 import ./scheduler
@@ -18,6 +19,9 @@ import ./worker { Worker }
 claim never uses files except [files.read, Archive.lock, Archive.save]
 claim never uses Archive.save except [Worker.poll, Worker.backfill]
 claim never uses network except [service.Service.latest, service.Service.history]
+
+// Each request has its own connection, so the client never repeats one that no budget has paid for.
+claim before web.Http.send(_, route, _) { route.network?.reuse == :never }
 
 // The worker has the limits that the command line gives.
 claim before Worker.run(worker, _, limits) {
