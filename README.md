@@ -56,9 +56,9 @@ reply, including a 404, is a failed attempt.
 Requests:
 - The scheduler starts no history while a live reading is due at a station that can afford to try it.
   After an answer, the next live request is due by the station's next time to report.
-- It never has more jobs running than the limit, and a job calls the service at most once. Among the
-  stations that are ready for the same kind of job, the one that has waited longest goes, and is then
-  behind the others.
+- It never has more jobs running than the limit, and a job calls the service at most once, on a
+  connection of its own. Among the stations that are ready for the same kind of job, the one that has
+  waited longest goes, and is then behind the others.
 - It starts a job only if the station's budget could pay for all of its jobs failing, and starts history
   only with an attempt to spare. Each failure is charged once, to its own station, and nothing else is.
   The end of a job leaves other stations' budgets and due times alone.
@@ -93,7 +93,7 @@ Listing gaps:
 - They're about records, and not text. Turning a record into CSV and back, reading JSON, times and the
   list of stations, and spelling a file's name, a request's URL or a row of `gaps` are only tested.
 - They rely on Stet's library to replace a file atomically and durably, to end a request at its timeout,
-  and to refill a budget at the right rate.
+  to send it only once on a new connection, and to refill a budget at the right rate.
 - They say when a job is due, and that the idle time which the scheduler gives ends by then. That the
   worker really wakes up and gets to it is only tested.
 - They take the clock's word for the date. NOTES.md says what a wrong one can still do.
@@ -113,4 +113,4 @@ Most of these run the whole program against a fake service on a simulated machin
 - The whole output of `gaps`, with neighboring times joined into one row, against a model on generated
   files.
 
-test/run.py runs the built program over a real socket.
+test/run.py and test/budget.py run the built program over a real socket.

@@ -10,15 +10,19 @@ import ./utc { Time }
 pub const max_clock_lead = 5 * 60
 
 pub type Service { api: web.Client }
-  claim @api.retry is none
+  claim @api.retry is none and @api.network?.reuse == :never
 
 pub spec fn Service.timeout(self) -> Duration? { @api.timeout }
 
 // The client doesn't retry, because each failed attempt has to be charged to a station's budget.
+// Nor does it reuse connections. If one of those is lost, there's no telling whether the station
+// failed or the service had just closed it, and the client sends the request again.
 pub fn at(url: Url, timeout: Duration) -> Service {
   claim if succeeds { result.timeout() == timeout }
 
-  Service { api: web.Client { site: web.site(url), timeout } }
+  Service {
+    api: web.Client { site: web.site(url), timeout, network: web.Network { reuse: :never } },
+  }
 }
 
 data Reply is Json { station: Text, observations: List<Reading> }

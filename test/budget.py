@@ -40,7 +40,7 @@ def logged_failures():
 server = http.server.ThreadingHTTPServer(("127.0.0.1", int(os.environ["PORT"])), Gauges)
 threading.Thread(target=server.serve_forever, daemon=True).start()
 
-# The good station is asked every second, so there's always an open connection for the bad one to take.
+# The good station is asked every second, so a client that kept connections would always have one.
 with open("stations.csv", "w") as file:
     file.write("station,interval,since\ngood,1s,2027-01-01T00:00:00Z\nbad,1h,2027-01-01T00:00:00Z\n")
 
