@@ -104,6 +104,19 @@ test "slow calls time out, and many stations that hang don't starve another's hi
   })
 }
 
+test "a station that times out once isn't put off by others that keep failing" {
+  retired = List.filled_by(20, index => "retired{index}")
+  with_gauges(retired + ["good"], today, () => {
+    Peers.failing.extend(retired)
+    Peers.hanging.add("good")
+    _ = start_worker("--timeout 10s --max-requests 1")
+    wait(5s)
+    Peers.hanging.clear()
+    wait(40s)
+    expect has_exactly("good", today, today + 9 * hour)
+  })
+}
+
 test "a request may take until its timeout, and no longer" {
   with_gauges(["avon"], today, () => {
     (path, failure) =
