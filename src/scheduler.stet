@@ -295,6 +295,11 @@ pub fn Scheduler.end_live(edit self, station: Size, outcome: LiveOutcome, now: M
     now + 2s <= @polls[station].live_due <= now + max(2s, took * (2 * @polls.size))
   }
 
+  // However many others are failing, they don't make one failure cost this station more.
+  claim if outcome is :failed(took) and not old @polls[station].is_live_failing {
+    @polls[station].live_due <= now + max(2s, took * 2)
+  }
+
   // A saved reading queues every day up to it that hasn't been queued, and no day is dropped.
   claim if outcome is :answered(some(reading), _) {
     (before, after) = (old @polls[station].backlog, @polls[station].backlog)

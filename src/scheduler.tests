@@ -88,6 +88,42 @@ test "a failed live request is put off for longer while more stations are failin
   expect scheduler.polls[2].live_due == now + 5s
 }
 
+// For each station, how many twentieths of a second its requests take to fail.
+type Failures = List<u8> where 1 <= it.size <= 8
+
+test "failing stations leave half of the slots' time, and are put off no longer than that needs" (
+  twentieths: Failures,
+  slots: u8,
+) {
+  took = twentieths.map(count => 50ms * count)
+  one_round = 50ms * twentieths.sum(count => Int(count))
+  max_requests = Int(slots) % 3 + 1
+  var scheduler = scheduler_for(took.size, max_requests, budget: 1000), now = start
+  var running = List<(MonotonicTime, Size)>(), first_began = Map<Size, MonotonicTime>()
+  var spent_in_last_5m = 0s
+  while now < start + 10m {
+    while scheduler.start(now) is some(:live(station)) {
+      running.push((now + took[station], station))
+      _ = first_began.get_or_insert(station, now)
+      if now >= start + 5m { spent_in_last_5m += took[station] }
+    }
+
+    idle = if running.size < max_requests { scheduler.idle_time(now) } else { 1h }
+    if running.find_min_by(job => job.0) is some(next) and running[next].0 <= now + idle {
+      (end, station) = running.remove(next)
+      now = end
+      scheduler.end_live(station, :failed(took[station]), now)
+      pause = scheduler.polls[station].live_due - now
+      expect pause <= max(2s, (now - first_began[station]) * 2)
+      expect pause <= max(2s, one_round * 2 / max_requests)
+    } else {
+      now += idle
+    }
+  }
+
+  expect spent_in_last_5m <= 5m * max_requests / 2 + one_round
+}
+
 type Step = begin | end(which: u8, is_failure: Bool) | pass(seconds: u8)
 
 // The limits are judged from the jobs and failures alone, as the service would see them.
