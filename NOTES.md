@@ -4,7 +4,10 @@
 - **Is a retry of a failed live request "a live reading that's due"?** If it's due at once, enough
   stations that hang can fill every request slot for ever, and the others get no turn for their
   gaps. So a failed live request becomes due again only after a pause, which is long enough to leave
-  about half of the slots' time to the others. Once it's due, it goes first like any other.
+  about half of the slots' time to the others, but at most twice as long as the station has been
+  failing. Once it's due, it goes first like any other. The price is that after a long outage in which
+  requests hang, a station's pause can outlast its interval: with 200 stations and the default options,
+  it's up to 17 minutes. The alternative is to retry at every interval, and let history starve.
 - **Should retry budgets outlast a restart?** They don't: each run begins with full budgets.
 - **May the service correct a level?** It's taken that it doesn't. The first level saved is kept.
 - **How far can the machine's clock be trusted?** Misses are dated by it. If it jumps ahead by most of

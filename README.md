@@ -55,7 +55,8 @@ reply, including a 404, is a failed attempt.
 ### Proved
 Requests:
 - The scheduler starts no history while a live reading is due at a station that can afford to try it.
-  After an answer, the next live request is due by the station's next time to report.
+  After an answer, the next live request is due by the station's next time to report. After a failure,
+  it's due within 2 s or twice as long as that station has been failing, whatever the others do.
 - It never has more jobs running than the limit, and a job calls the service at most once, on a
   connection of its own. Among the stations that are ready for the same kind of job, the one that has
   waited longest goes, and is then behind the others.
@@ -105,7 +106,7 @@ Listing gaps:
 ### Only tested
 Most of these run the whole program against a fake service on a simulated machine.
 - Timeouts, the number of requests that the service sees at once, how many failures a budget allows over
-  time, and that stations that hang don't starve the others.
+  time, and that stations whose live requests keep failing leave half of the slots' time to the others.
 - That a free slot asks for a live reading on time, and that a late one is asked for again soon.
 - That a gap which the service keeps lacking is given up in the end.
 - That saved levels survive kills, power cuts, a full disk and two saves at once, and that a restart fills

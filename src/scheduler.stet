@@ -28,12 +28,15 @@ pub type LiveOutcome =
 // `last_turn` counts the jobs of all stations, so the lowest has waited longest.
 data Lane { is_busy: Bool = false, last_turn: Int = 0 }
 
+// A run of failed live requests: when the first began, and how long the last took.
+data Failing { since: MonotonicTime, took: Duration }
+
 data Poll {
   station: Station,
   budget: Bucket,
   live: Lane = Lane {},
   live_due: MonotonicTime,
-  is_live_failing: Bool = false,
+  failing: Failing? = none,
   history: Lane = Lane {},
   backlog: Backlog,
 }
@@ -291,13 +294,14 @@ pub fn Scheduler.end_live(edit self, station: Size, outcome: LiveOutcome, now: M
     }
   }
 
-  claim if outcome is :failed(took) {
-    now + 2s <= @polls[station].live_due <= now + max(2s, took * (2 * @polls.size))
-  }
-
-  // However many others are failing, they don't make one failure cost this station more.
-  claim if outcome is :failed(took) and not old @polls[station].is_live_failing {
-    @polls[station].live_due <= now + max(2s, took * 2)
+  // However many others are failing, that pause is at most twice as long as this station has been.
+  claim match outcome {
+    :answered(_, _) => @polls[station].failing is none
+    :failed(took) => {
+      since = (old @polls[station].failing)?.since else (now - took)
+      @polls[station].failing?.since == since
+        and now + 2s <= @polls[station].live_due <= now + max(2s, (now - since) * 2)
+    }
   }
 
   // A saved reading queues every day up to it that hasn't been queued, and no day is dropped.
@@ -319,15 +323,17 @@ pub fn Scheduler.end_live(edit self, station: Size, outcome: LiveOutcome, now: M
     or (outcome is :answered(some(reading), _) and @polls[station].backlog.newest == reading)
 
   @polls[station].live.is_busy = false
-  @polls[station].is_live_failing = outcome is :failed(_)
   match outcome {
     :answered(saved, clock) => {
       edit poll = @polls[station]
+      poll.failing = none
       poll.live_due = now + wait_for_next_reading(poll.station, saved, clock)
       if saved is some(reading) { poll.backlog.extend_to(reading, now) }
     }
     :failed(took) => {
-      @polls[station].live_due = now + @retry_pause(took)
+      since = @polls[station].failing?.since else (now - took)
+      @polls[station].failing = Failing { since, took }
+      @polls[station].live_due = now + @retry_pause(now - since)
       @polls[station].charge(@limits.budget, now)
     }
   }
@@ -407,8 +413,10 @@ fn wait_for_next_reading(station: Station, latest: Time?, clock: Time) -> Durati
 }
 
 // Live retries go ahead of history, so enough stations that hang could keep every request slot busy
-// within their budgets. With this pause, they use no more than about half of the slots' time.
-fn Scheduler.retry_pause(self, took: Duration) -> Duration {
-  failing = @polls.count(poll => poll.is_live_failing)
-  max(took * (2 * failing) / @limits.max_requests, shortest_retry_pause)
+// within their budgets. With this pause, they use no more than about half of the slots' time. A
+// station that has only just begun to fail isn't made to wait for all of those.
+fn Scheduler.retry_pause(self, failing_for: Duration) -> Duration {
+  var one_round = 0s
+  for poll in @polls { one_round += poll.failing?.took else 0s }
+  max(min(one_round * 2 / @limits.max_requests, failing_for * 2), shortest_retry_pause)
 }
