@@ -180,6 +180,23 @@ test "a clock that's far behind for a while gives nothing up" {
   })
 }
 
+test "a clock that's far ahead for a while gives nothing up" {
+  with_gauges(["avon"], today - 24 * hour, () => {
+    Peers.lost.add(today - 2 * hour)
+    _ = start_worker()
+    wait(1m)
+    move_clock(200h)
+    Peers.clock_error = 200h
+    wait(each(6m, 7h))
+    move_clock(-200h)
+    Peers.clock_error = 0s
+
+    Peers.lost.clear()
+    wait(6h + 1m)
+    expect has_exactly("avon", today - 24 * hour, today - hour)
+  })
+}
+
 test "failed requests never give a gap up" {
   with_gauges(["avon"], today, () => {
     response = each<scenarios.PeerResponse>(:status(404), :status(500), :stall, :drop)

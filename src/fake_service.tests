@@ -18,6 +18,7 @@ pub shared type FakeService {
   pub requests: List<Request> = [],
   pub lost: Set<Time> = Set(),  // It has no observation for these times.
   pub delay_ms: Int = 0,
+  pub clock_error: Duration = 0s,          // How far the worker's clock is ahead of the gauges'.
   pub failing: Set<Text> = Set(),          // These stations' requests get a 500.
   pub failing_history: Set<Text> = Set(),  // These get one only for a range.
   pub hanging: Set<Text> = Set(),          // These are answered after a minute.
@@ -37,7 +38,7 @@ pub FakeService is Peers {
       return FakeResponse { status: 500 }
     }
 
-    newest = request.at.seconds() / hour * hour
+    newest = (request.at - @clock_error).seconds() / hour * hour
     (first, last) = range else (newest - 24 * hour, newest)
     var times = List<Time>()
     for at in first.ceil_div(hour) * hour..=min(last, newest) by hour {
