@@ -118,7 +118,8 @@ fn Worker.poll(self, station: Station) -> Time? {
   reading.time
 }
 
-// Whether a visit that found this record has done what it needed.
+// Whether a visit that found this record has done what it needed. An observation may be forgotten
+// only if it was settled by the date of the station's newest reading, whatever the clock says.
 spec fn Worker.is_right(
   self,
   outcome: backlog.Outcome,
@@ -134,7 +135,7 @@ spec fn Worker.is_right(
           id == station.id and first <= at <= last
         }
       } else {
-        gaps.is_settled(found, at, @patience, now)
+        gaps.is_settled(found, at, @patience, check.newest)
           or (outcome is :check_again(wait)
             and (wait == 0s or not gaps.is_due(found, at, @patience, now + wait.seconds() - 1)))
       }
@@ -153,6 +154,8 @@ fn Worker.backfill(self, station: Station, check: backlog.Check) -> backlog.Outc
         and any utc.now() returned now { @is_right(result, station, check, found, now) }
     }
   }
+
+  claim if succeeds and result is :check_again(wait) { wait <= 6h }
 
   // A day is finished only on the word of its file, and never on that of a reply.
   claim if succeeds { (result == :check_again(0s)) == (Service.history called) }
