@@ -10,10 +10,11 @@
   it's up to 17 minutes. The alternative is to retry at every interval, and let history starve.
 - **Should retry budgets outlast a restart?** They don't: each run begins with full budgets.
 - **May the service correct a level?** It's taken that it doesn't. The first level saved is kept.
-- **How far can the machine's clock be trusted?** Misses are dated by it. If it jumps ahead by most of
-  `--give-up-after`, the next miss gives a gap up early, since that looks just like a worker that was
-  stopped for so long. A clock that's behind is noticed only by the station's newest reading, so for a
-  silent gauge it can shorten the wait by as long as that silence.
+- **How far can the machine's clock be trusted?** Misses are dated by it. If it jumps ahead, a gap can be
+  given up early by that much, and opens again when the clock is put right. But if it stays wrong for
+  about as long as the jump, the gap stays given up. A clock that's behind is noticed only by the
+  station's newest reading, so for a silent gauge it can shorten the wait by as long as that silence.
+  The alternative is for the service to say the time in each reply.
 
 ## Rules that must always hold
 1. A live reading that's due never waits behind a historical request that hasn't started.
@@ -48,5 +49,4 @@
 - Ids have only ASCII letters, digits, `-`, `_` and `.`, don't begin with a dot, and have to differ by
   more than case. Intervals are whole seconds, up to 366 days.
 - Misses that are dated in the future came from a wrong clock, so `gaps` lists those times as open, and
-  they're asked for again at their day's next visit. For a day that was finished, that's at the next start,
-  if their date is still in the future then.
+  they're asked for again at their day's next visit, which is due within 6 hours.

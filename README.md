@@ -78,7 +78,8 @@ Filling gaps:
   it finished. The day that has been due for longest goes next, and neither a new reading nor another
   day's visit puts a day off.
 - A visit reports a day finished only from the file that it read. Each time on the station's schedule that
-  day, up to that reading, has to have a level there, or two misses that are `--give-up-after` apart.
+  day, up to that reading, has to have a level there, or two misses that are `--give-up-after` apart. If
+  the second is dated after that reading, the day isn't finished, and is due again within 6 hours.
 - A visit asks for each of those times that has never been asked for, or whose wait is over. Otherwise the
   day is due again when the first wait ends, which is at most 6 hours after that time's last miss. After a
   failure, it's due again within an hour.

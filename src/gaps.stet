@@ -6,7 +6,7 @@ import ./utc { Time }
 pub type Patience = Int where 1 <= it <= 1 << 41
 
 const shortest_wait = 5 * 60
-const longest_wait = 6 * 60 * 60
+pub const longest_wait = 6 * 60 * 60
 
 // Whether the observation is saved, or the service has said that it lacks it on two occasions that
 // are `patience` apart.

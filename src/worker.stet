@@ -185,8 +185,13 @@ fn Worker.backfill(self, station: Station, check: backlog.Check) -> backlog.Outc
   claim Service.history.calls.size <= 1
 
   record = @archive.read(station.id, check.day)
-  match gaps.need(record, station.slots_on(check.day, check.newest), @patience, utc.now()) {
-    :nothing => :finished
+  slots = station.slots_on(check.day, check.newest)
+  match gaps.need(record, slots, @patience, utc.now()) {
+    :nothing if gaps.need(record, slots, @patience, check.newest) is :nothing => :finished
+
+    // A gap was given up after the newest reading, so perhaps by a clock that's ahead. If that's
+    // put right, a later visit finds the gap open again.
+    :nothing => :check_again(1s * gaps.longest_wait)
     :wait(seconds) => :check_again(1s * seconds)
     :ask(first, last) => {
       observations = @service.history(station.id, first, last)
