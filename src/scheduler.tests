@@ -65,6 +65,30 @@ test "history that fails leaves an attempt for the live reading" {
   expect scheduler.idle_time(start + 900s) == 59s
 }
 
+// Runs one station until each of its good days has been visited, and returns how long that took.
+// `is_bad` says which days always fail, from the newest to the oldest.
+fn time_to_visit_good_days(is_bad: [Bool], budget: Int) -> Duration {
+  var scheduler = scheduler_for(1, 1, budget), now = start, left = is_bad.count(bad => not bad)
+  newest = Time((is_bad.size - 1) * 86_400)
+  while left > 0 {
+    match scheduler.start(now) {
+      none => now += scheduler.idle_time(now)
+      some(:live(_)) => scheduler.end_live(0, :answered(newest, newest), now)
+      some(:history(_, check)) => {
+        fails_again = is_bad[is_bad.size - 1 - check.day]
+        scheduler.end_history(0, check, if fails_again { :failed } else { :finished }, now)
+        if not fails_again { left -= 1 }
+      }
+    }
+  }
+
+  now - start
+}
+
+test "three months that keep failing don't hold up the year before them" {
+  expect time_to_visit_good_days(List.filled(90, true) + List.filled(365, false), 5) <= 4h
+}
+
 test "a reading that's late is asked for again before the next is due" {
   station = Station { id: "avon", interval: 900, since: 0 }
   expect wait_for_next_reading(station, 900, 910) == 890s
