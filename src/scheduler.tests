@@ -89,6 +89,17 @@ test "three months that keep failing don't hold up the year before them" {
   expect time_to_visit_good_days(List.filled(90, true) + List.filled(365, false), 5) <= 4h
 }
 
+type Stretches = List<(u8, Bool)> where it.size <= 4
+
+test "wherever the bad days are, each holds up the good ones for about one refill" (
+  stretches: Stretches,
+  budget: u8,
+) {
+  is_bad = stretches.flat_map(((days, bad)) => List.filled(days, bad)) + [false]
+  refills = is_bad.count(bad => bad) + is_bad.size / 100 + 1
+  expect time_to_visit_good_days(is_bad, Int(budget) % 5 + 2) <= 1m * refills
+}
+
 test "a reading that's late is asked for again before the next is due" {
   station = Station { id: "avon", interval: 900, since: 0 }
   expect wait_for_next_reading(station, 900, 910) == 890s
