@@ -75,8 +75,9 @@ Saving:
 
 Filling gaps:
 - Each day up to a station's newest saved reading joins its backlog, and leaves only when a visit reports
-  it finished. The day that has been due for longest goes next, and neither a new reading nor another
-  day's visit puts a day off.
+  it finished. The day that has been due for longest goes next, except that for 100 visits after a retry
+  fails, days that are being retried go behind the others that are due. Neither a new reading nor another
+  day's visit makes a day fall due later.
 - A visit reports a day finished only from the file that it read. Each time on the station's schedule that
   day, up to that reading, has to have a level there, or two misses that are `--give-up-after` apart. If
   the second is dated after that reading, the day isn't finished, and is due again within 6 hours.
@@ -110,6 +111,7 @@ Most of these run the whole program against a fake service on a simulated machin
   time, and that stations whose live requests keep failing leave half of the slots' time to the others.
 - That a free slot asks for a live reading on time, and that a late one is asked for again soon.
 - That a gap which the service keeps lacking is given up in the end.
+- That each day that keeps failing holds up a station's other days for about one refill.
 - That saved levels survive kills, power cuts, a full disk and two saves at once, and that a restart fills
   the rest. That a second worker is kept out.
 - The whole output of `gaps`, with neighboring times joined into one row, against a model on generated

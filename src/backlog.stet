@@ -9,8 +9,14 @@ import ./utc { Day, Time }
 const first_pause = 5s
 const longest_pause = 1h
 
+// Each failure costs the station a refill of its budget. So when a day fails twice running, the
+// days that haven't failed go first for this many visits, or each would wait for every bad day.
+const full_head_start = 100
+
 // `pause` is how long the day will be put off if this visit fails.
 data Visit { due: MonotonicTime, pause: Duration = first_pause } where 5s <= pause <= 1h
+
+fn Visit.is_retry(self) -> Bool { @pause > first_pause }
 
 // A visit that has been handed out, which is to look for gaps up to `newest`.
 pub data Check { day: Day, newest: Time }
@@ -25,6 +31,7 @@ pub type Backlog {
   pub readonly newest: Time? = none,
   swept_to: Day,  // Once there's a reading, the days before this one have yet to be queued.
   visits: Map<Day, Visit> = Map(),
+  head_start: Size = 0,  // How many more visits may go ahead of retries.
   pub readonly next_due: MonotonicTime? = none,
 }
   claim if @newest is none { @visits.is_empty() and @swept_to == utc.day_of(@since) }
@@ -104,14 +111,33 @@ pub fn Backlog.extend_to(edit self, reading: Time, now: MonotonicTime) {
   @next_due = earliest(@visits)
 }
 
-// Returns the visit that has been due for longest. It stays in the backlog until it's finished.
-pub fn Backlog.next(self) -> Check? {
+// Returns the visit to make now. It stays in the backlog until it's finished.
+pub fn Backlog.next(self, now: MonotonicTime) -> Check? {
   claim (result is none) == (@next_due is none)
+  claim if result is some(check) { @newest == check.newest and @visits.has(check.day) }
+
+  // It's the one that has been due for longest, except that during a head start, a retry waits for
+  // every other visit that's due.
   claim if result is some(check) {
-    @newest == check.newest and @next_due is some(due) and @is_due_by(check.day, due)
+    chosen = @visits[check.day]
+    every _, visit in @visits {
+      if @head_start > 0 and chosen.is_retry() != visit.is_retry() {
+        if chosen.is_retry() {
+          chosen.due <= visit.due and now < visit.due
+        } else {
+          chosen.due <= max(visit.due, now)
+        }
+      } else {
+        chosen.due <= visit.due
+      }
+    }
   }
 
-  visit = try @visits.entry_list().min_by(visit => visit.value.due)
+  visit = try @visits.entry_list().min_by(visit => {
+    goes_first = @head_start > 0 and not visit.value.is_retry() and visit.value.due <= now
+    (not goes_first, visit.value.due)
+  })
+
   Check { day: visit.key, newest: try @newest }
 }
 
@@ -139,6 +165,16 @@ pub fn Backlog.settle(edit self, check: Check, outcome: Outcome, now: MonotonicT
   claim if check.day == old @swept_to and check.day > utc.day_of(@since) {
     @swept_to == check.day - 1 and @is_due_by(@swept_to, now)
   }
+
+  // A head start runs out, unless another retry has had its turn and failed.
+  claim if outcome is :failed and (old @visits)[check.day].is_retry() {
+    @head_start == 100
+  } else {
+    @head_start == max(old @head_start - 1, 0)
+  }
+
+  has_failed_again = outcome is :failed and @visits[check.day].is_retry()
+  @head_start = if has_failed_again { full_head_start } else { max(@head_start - 1, 0) }
 
   is_outdated = @newest != check.newest and check.day >= utc.day_of(check.newest)
   match outcome {

@@ -5,7 +5,7 @@ const start = MonotonicTime.distant_past() + 1h
 fn Backlog.finish_due(edit self, now: MonotonicTime) -> List<Day> {
   var days = List<Day>()
   while @next_due is some(due) and due <= now {
-    check = @next() else panic("a visit is due")
+    check = @next(now) else panic("a visit is due")
     @settle(check, :finished, now)
     days.push(check.day)
   }
@@ -16,7 +16,7 @@ fn Backlog.finish_due(edit self, now: MonotonicTime) -> List<Day> {
 test "the first reading begins a sweep from the newest day to the oldest" {
   var backlog = Backlog.new(2 * day + 10)
   backlog.extend_to(2 * day + 9, start)
-  expect backlog.next() is none
+  expect backlog.next(start) is none
 
   backlog.extend_to(5 * day, start)
   expect backlog.finish_due(start) == [5, 4, 3, 2]
@@ -40,7 +40,7 @@ test "a new gap doesn't wait for the end of a long sweep" {
   backlog.settle(Check { day: 1000, newest: 1000 * day }, :finished, start)
   backlog.extend_to(1000 * day + 10, start + 1s)
   backlog.settle(Check { day: 999, newest: 1000 * day }, :finished, start + 2s)
-  expect backlog.next() == Check { day: 1000, newest: 1000 * day + 10 }
+  expect backlog.next(start + 2s) == Check { day: 1000, newest: 1000 * day + 10 }
 }
 
 test "a new gap gets its turn even if a reading arrives before every visit" {
@@ -48,7 +48,7 @@ test "a new gap gets its turn even if a reading arrives before every visit" {
   for turn in 0..6 {
     now = start + 1m * turn
     backlog.extend_to(1000 * day + 60 * turn, now)
-    check = backlog.next() else panic("a visit is due")
+    check = backlog.next(now) else panic("a visit is due")
     backlog.settle(check, :finished, now + 1s)
     days.push(check.day)
   }
@@ -76,4 +76,17 @@ test "a day that keeps failing is put off for longer each time, and the sweep go
   }
 
   expect pauses == [5, 10, 20, 40, 80, 160, 320, 640, 1280, 2560, 3600, 3600]
+}
+
+test "a day that has failed twice doesn't wait for the end of a long sweep" {
+  var backlog = Backlog.new(0), days = List<Day>()
+  backlog.extend_to(1000 * day, start)
+  for turn in 0..105 {
+    now = start + 1m * turn
+    check = backlog.next(now) else panic("a visit is due")
+    backlog.settle(check, if check.day == 1000 { :failed } else { :finished }, now)
+    days.push(check.day)
+  }
+
+  expect days == [1000, 999, 1000] + List.filled_by(100, index => Day(998 - index)) + [1000, 898]
 }

@@ -201,8 +201,8 @@ pub fn Scheduler.start(edit self, now: MonotonicTime) -> Job? {
     }
   }
 
-  // History is for the day that has been due for longest, and that day stays in the backlog.
-  claim if result is some(:history(station, check)) { @polls[station].backlog.next() == check }
+  // History is for the day that's next in the backlog, and that day stays there.
+  claim if result is some(:history(station, check)) { @polls[station].backlog.next(now) == check }
   claim every index, poll in @polls {
     identical(poll, Poll { ..old @polls[index], live: poll.live, history: poll.history })
   }
@@ -216,7 +216,7 @@ pub fn Scheduler.start(edit self, now: MonotonicTime) -> Job? {
   }
 
   station = try @next_in_line(:history, now)
-  check = @polls[station].backlog.next() else panic("a backlog that's due has a visit")
+  check = @polls[station].backlog.next(now) else panic("a backlog that's due has a visit")
   @turns += 1
   @polls[station].history = Lane { is_busy: true, last_turn: @turns }
   :history(station, check)
