@@ -8,7 +8,16 @@
   failing. Once it's due, it goes first like any other. The price is that after a long outage in which
   requests hang, a station's pause can outlast its interval: with 200 stations and the default options,
   it's up to 17 minutes. The alternative is to retry at every interval, and let history starve.
-- **Should retry budgets outlast a restart?** They don't: each run begins with full budgets.
+- **Is a late reading due for as long as it's missing?** It's asked for about five times an interval,
+  ahead of history and at no cost to a budget. So if silent gauges' usual requests would take a fifth of
+  the slots' time, no station gets any history until they report again. The alternative is to put those
+  extra requests behind history, which would delay late readings by up to an interval during a sweep.
+- **Should a station be backfilled while its live requests fail?** It isn't, beyond the last reading that
+  this run saved. So if the service keeps giving one reading dated 2036 as its latest, nothing more is
+  saved for that station, though the log and `gaps` show it. The alternative is to look for gaps up to
+  the clock, and to keep part of the budget for history.
+- **Should retry budgets outlast a restart?** They don't: each run begins with full budgets, so a worker
+  that's restarted often can fail more often than they allow. The alternative is to save them.
 - **May the service correct a level?** It's taken that it doesn't. The first level saved is kept.
 - **How far can the machine's clock be trusted?** Misses are dated by it. If it jumps ahead, a gap can be
   given up early by that much, and opens again when the clock is put right. But if it stays wrong for
@@ -38,6 +47,8 @@
   for 5 s, which doubles each time up to an hour.
 - A live reading that's late is asked for again after as long as it's overdue, but at least 10 s and at
   most a fifth of the interval. That isn't a failure.
+- Waits aren't shortened when the clock is put forward or the machine wakes from sleep. The next live
+  reading can then be late by up to one interval.
 - A latest reading that's dated more than 5 minutes ahead is a failed attempt.
 - A backfill is a failed attempt too, while the clock is more than 5 minutes behind the station's newest
   reading. Its misses would be backdated, and so given up too soon.

@@ -26,7 +26,8 @@ Then run the worker until Ctrl-C or SIGTERM, and list what's still missing at an
 | `--give-up-after` | 7d | How long the service has to lack an observation. Give `gaps` the same value |
 
 Progress and failures go to standard error. The exit code is 2 for a bad option or list of stations,
-and 1 if the folder is in use or can't be made, or if `gaps` can't read a file.
+and 1 if the folder is in use or can't be made, or if `gaps` can't read a file. It's 101 if `gaps` can't
+write its output.
 
 ## The files
 Each station has a file for each day in UTC, such as data/avon-bath/2027-01-01.csv:
@@ -98,7 +99,8 @@ Listing gaps:
 - They rely on Stet's library to replace a file atomically and durably, to end a request at its timeout,
   to send it only once on a new connection, and to refill a budget at the right rate.
 - They say when a job is due, and that the idle time which the scheduler gives ends by then. That the
-  worker really wakes up and gets to it is only tested.
+  worker really wakes up and gets to it is only tested. So is that it tells the scheduler the right time,
+  and how long a failure took.
 - They take the clock's word for the date. NOTES.md says what a wrong one can still do.
 
 ### Checked as it runs
