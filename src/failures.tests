@@ -211,6 +211,22 @@ test "failed requests never give a gap up" {
   })
 }
 
+test "a 202 or a 206 with an empty list isn't taken for a lack of observations" {
+  with_gauges(["avon"], today, () => {
+    path = "/stations/avon/observations"
+    body = `{"station":"avon","observations":[]}`
+    set_peer_behavior("gauges", Behavior { path, response: :status(each(202, 206)), body })
+    worker = start_worker()
+    wait(1m)
+    expect read_file(file_name("avon", today)) == header + row("avon", today + 9 * hour)
+    expect worker.stderr().contains("avon 2027-03-01: the backfill failed: ")
+
+    set_peer_behavior("gauges", Behavior { path })
+    wait(2m)
+    expect has_exactly("avon", today, today + 9 * hour)
+  })
+}
+
 test "a damaged file is reported and left alone, and the other days are filled" {
   with_gauges(["avon"], today - 48 * hour, () => {
     damaged = file_name("avon", today - 24 * hour)
