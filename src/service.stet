@@ -41,8 +41,14 @@ spec fn was_replied(station: stations.Id, observations: [Observation]) -> Bool {
   }
 }
 
+// Only a 200 is an answer. A 202 or a 206 may leave out observations that the service has.
+spec fn was_answered() -> Bool {
+  any web.Http.send(_, _, _) returned :ok(:response(response)) { response.status == 200 }
+}
+
 // Returns none if the station has never reported.
 pub fn Service.latest(self, station: stations.Id) -> Observation? {
+  claim if succeeds { was_answered() }
   claim web.Client.get_json.calls.size == 1
   claim if succeeds {
     if result is some(observation) {
@@ -69,6 +75,7 @@ pub fn Service.latest(self, station: stations.Id) -> Observation? {
 
 // Returns every observation that the service has from `first` to `last`, including both.
 pub fn Service.history(self, station: stations.Id, first: Time, last: Time) -> List<Observation> {
+  claim if succeeds { was_answered() }
   claim web.Client.get_json.calls.size == 1
   claim if succeeds { was_replied(station, result) }
   claim if succeeds {

@@ -47,6 +47,21 @@ test "a reply that can't be trusted is a failure, and not a lack of observations
   }
 }
 
+test "on both routes, a well-formed reply is an answer just if its status is 200" {
+  status = u16(each(200..600))
+  is_latest = each(true, false)
+  with Http = web.FakeHttp { replies: [web.reply(status, reply(reading(60)))] } {
+    is_answer = {
+      if is_latest { _ = service().latest("avon") } else { _ = service().history("avon", 60, 120) }
+      true
+    } catch _ {
+      false
+    }
+
+    expect is_answer == (status == 200)
+  }
+}
+
 test "an error isn't retried" {
   var http = web.FakeHttp { replies: [web.reply(each(404, 429, 503)), web.reply(200, reply(""))] }
   with Http = edit http {
