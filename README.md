@@ -49,8 +49,9 @@ count. To try again, raise that option, or delete the row while the worker is st
 
     {"station": "avon-bath", "observations": [{"time": "2027-01-01T00:00:00Z", "level_m": 1.25}]}
 
-Times are RFC 3339 in whole seconds, and levels are metres with up to three decimal places. Any other
-reply, including a 404, is a failed attempt.
+Times are RFC 3339 in whole seconds, and levels are metres with up to three decimal places. Only a 200
+is an answer. Any other reply, including a 202, a 206 or a 404, is a failed attempt, and nothing from it
+is saved or noted.
 
 ## What's proved and what's tested
 ### Proved
@@ -68,8 +69,8 @@ Requests:
   unless it's being stopped. It has the timeout, limits and patience that the command line gives.
 
 Saving:
-- A reply is accepted only if it's for the station that was asked about. Its observations are then
-  passed to the save with none dropped, added or changed, or else the job fails.
+- A reply is accepted only if it's a 200, and is for the station that was asked about. Its observations
+  are then passed to the save with none dropped, added or changed, or else the job fails.
 - A save writes to that station's file for the observations' day. It writes the record that the file held
   just then, with the new observations. No level is lost, changed or made up, and no time is there twice.
   Nothing else writes to a station's files.

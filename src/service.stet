@@ -31,7 +31,7 @@ data Reading { time: Text, level_m: Level }
 // Whether a reply for this station has had just these observations. One that was dropped from a
 // reply would count as missed.
 spec fn was_replied(station: stations.Id, observations: [Observation]) -> Bool {
-  any web.Client.get_json<Reply>(_, _) returned reply {
+  any web.Response.parse_json<Reply>(_) returned reply {
     reply.station == station
       and reply.observations.size == observations.size
       and every index, reading in reply.observations {
@@ -49,7 +49,7 @@ spec fn was_answered() -> Bool {
 // Returns none if the station has never reported.
 pub fn Service.latest(self, station: stations.Id) -> Observation? {
   claim if succeeds { was_answered() }
-  claim web.Client.get_json.calls.size == 1
+  claim web.Client.request.calls.size == 1
   claim if succeeds {
     if result is some(observation) {
       was_replied(station, [observation])
@@ -58,7 +58,7 @@ pub fn Service.latest(self, station: stations.Id) -> Observation? {
     }
   }
 
-  observations = @api.get_json<Reply>("/stations/{station}/latest").observations_of(station)
+  observations = @get("/stations/{station}/latest").observations_of(station)
   if observations.size > 1 {
     fail error.other("the reply has more than one latest reading")
   }
@@ -76,21 +76,34 @@ pub fn Service.latest(self, station: stations.Id) -> Observation? {
 // Returns every observation that the service has from `first` to `last`, including both.
 pub fn Service.history(self, station: stations.Id, first: Time, last: Time) -> List<Observation> {
   claim if succeeds { was_answered() }
-  claim web.Client.get_json.calls.size == 1
+  claim web.Client.request.calls.size == 1
   claim if succeeds { was_replied(station, result) }
   claim if succeeds {
     every observation in result { first <= observation.time <= last }
   }
 
-  reply = @api.get_json<Reply>(
-    "/stations/{station}/observations?from={utc.format(first)}&to={utc.format(last)}"
-  )
+  reply = @get("/stations/{station}/observations?from={utc.format(first)}&to={utc.format(last)}")
   observations = reply.observations_of(station)
   if observations.any(observation => not (first <= observation.time <= last)) {
     fail error.other("the reply has an observation that wasn't asked for")
   }
 
   observations
+}
+
+fn Service.get(self, path: Url) -> Reply {
+  request = web.Request {
+    headers: [("accept", "application/json")],
+    decompress: true,
+    allow_close_delimited: true,  // JSON that's cut off doesn't parse.
+  }
+
+  response = @api.request(path, request)
+  if response.status != 200 {
+    fail error.other("the reply's status is {response.status}, and not 200")
+  }
+
+  response.parse_json<Reply>()
 }
 
 fn Reply.observations_of(self, station: stations.Id) -> List<Observation> {
