@@ -7,6 +7,7 @@ import server/scenarios {
 import ./fake_service {
   FakeService, file_name, has_exactly, header, hour, row, start_worker, today, with_gauges,
 }
+import ./utc
 
 with scenarios, Peers = FakeService {}
 
@@ -101,6 +102,29 @@ test "slow calls time out, and many stations that hang don't starve another's hi
     expect hanging.all(station => requests_from(station).size >= 2)
     expect worker.stderr().contains("slow0: the latest reading failed: ")
     expect read_file(file_name("slow0", today)) is none
+  })
+}
+
+test "silent gauges don't stop another's history, and are still asked in every interval" {
+  silent = List.filled_by(6, index => "silent{index}")
+  (start, since) = (today + 9 * hour, today - 10 * 24 * hour)
+  with_gauges([], since, () => {
+    rows = silent.map(station => "{station},10s,{utc.format(today)}\n").join("")
+    write_file("stations.csv", "station,interval,since\n{rows}good,15m,{utc.format(since)}\n")
+    for station in silent {
+      Peers.intervals[station] = 10
+      Peers.silent_after[station] = start - hour
+    }
+
+    Peers.intervals["good"] = 15 * 60
+    Peers.delay_ms = 500
+    _ = start_worker("--max-requests 1")
+    wait(2m)
+    expect has_exactly("good", since, start, 15 * 60)
+    for station in silent {
+      intervals = requests_from(station).map(request => (request.at.seconds() - start) / 10)
+      for interval in 0..12 { expect intervals.has(interval) }
+    }
   })
 }
 

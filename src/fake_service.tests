@@ -1,5 +1,5 @@
-// A fake of the gauge service, and helpers for the tests that run the worker against it. Every
-// gauge reports on the hour, and each test begins on 2027-03-01 at 09:00 UTC.
+// A fake of the gauge service, and helpers for the tests that run the worker against it. A gauge
+// reports on the hour unless it's given an interval. Each test begins on 2027-03-01 at 09:00 UTC.
 import server/scenarios {
   FakeResponse, HostProcess, PeerRequest, Peers, peer_address, read_file, start_command,
 }
@@ -17,6 +17,8 @@ pub data Request { at: Moment, station: Text, range: (Time, Time)? }
 pub shared type FakeService {
   pub requests: List<Request> = [],
   pub lost: Set<Time> = Set(),  // It has no observation for these times.
+  pub intervals: Map<Text, Int> = Map(),
+  pub silent_after: Map<Text, Time> = Map(),  // These gauges have stopped reporting.
   pub delay_ms: Int = 0,
   pub clock_error: Duration = 0s,          // How far the worker's clock is ahead of the gauges'.
   pub failing: Set<Text> = Set(),          // These stations' requests get a 500.
@@ -38,12 +40,12 @@ pub FakeService is Peers {
       return FakeResponse { status: 500 }
     }
 
-    newest = (request.at - @clock_error).seconds() / hour * hour
-    (first, last) = range else (newest - 24 * hour, newest)
-    var times = List<Time>()
-    for at in first.ceil_div(hour) * hour..=min(last, newest) by hour {
-      if not @lost.has(at) { times.push(at) }
-    }
+    interval = @intervals.get(station) else hour
+    now = (request.at - @clock_error).seconds()
+    newest = min(now, @silent_after.get(station) else now) / interval * interval
+    (first, last) = range else (newest - 24 * interval, newest)
+    times = every_interval(first.ceil_div(interval) * interval, min(last, newest), interval)
+      .filter(at => not @lost.has(at))
 
     sent = if range is none { times.last_items(1) } else { times[..] }
     readings = sent.map(at => "\{\"time\":\"{utc.format(at)}\",\"level_m\":{level(station, at)}\}")
@@ -52,6 +54,10 @@ pub FakeService is Peers {
       delay_ms: if @hanging.has(station) { 60_000 } else { @delay_ms },
     }
   }
+}
+
+fn every_interval(first: Int, last: Int, interval: Int) -> List<Time> {
+  List.filled_by(max((last - first).floor_div(interval) + 1, 0), n => Time(first + n * interval))
 }
 
 fn query_time(request: PeerRequest, name: Str) -> Time {
@@ -79,10 +85,10 @@ pub fn file_name(station: Str, at: Time) -> Text {
   "data/{station}/{utc.format_day(utc.day_of(at))}.csv"
 }
 
-// Whether the files of those days hold each hour from `first` to `last` once, and nothing else.
-pub fn has_exactly(station: Str, first: Time, last: Time) -> Bool {
+// Whether the files of those days hold each time from `first` to `last` once, and nothing else.
+pub fn has_exactly(station: Str, first: Time, last: Time, interval: Int = hour) -> Bool {
   var expected = Map<Text, Text>()
-  for at in first..=last by hour {
+  for at in every_interval(first, last, interval) {
     expected.get_or_insert(file_name(station, at), header).add(row(station, at))
   }
 
