@@ -203,3 +203,60 @@ test "whatever happens, the limits hold and no wait is overslept" (steps: List<S
     }
   }
 }
+
+// What the service sees of a job. A live request is an extra if its station has already been asked
+// since its last time to report.
+type Seen = due | extra | history
+
+// Each silent gauge reports every 10 s, and there's time to ask all of them. The last station has
+// history that never ends. One request is made at a time, and the kinds are judged from outside.
+test "however many gauges are silent, history gets every other request that isn't due" (
+  gauges: u8,
+  load: u8,
+  start_ms: u16,
+) {
+  silent = Int(gauges) % 20 + 1
+  took = 8s / (silent + 1) * (Int(load) % 10 + 1) / 10
+  listed = List.filled_by(silent, index => Station { id: "s{index}", interval: 10, since: 0 })
+    + [Station { id: "good", interval: 86_400, since: -9000 * 86_400 }]
+  limits = Limits { max_requests: 1, budget: BucketLimit { n: 1, per: 1m, burst: 2 } }
+  var now = start + 1ms * start_ms, scheduler = Scheduler.new(listed, limits, now)
+  var last_asked = Map<Size, Int>(), seen = List<Seen>(), seen_days = Set<Day>()
+  while now < start + 3m {
+    began = midnight + (now - start).seconds()
+    job = scheduler.start(now) else panic("there's always history to do")
+    match job {
+      :live(station) => {
+        interval = began / listed[station].interval
+
+        // Every gauge is asked in every interval.
+        expect interval - (last_asked.get(station) else interval) <= 1
+        seen.push(if last_asked.get(station) == interval { :extra } else { :due })
+        last_asked[station] = interval
+
+        now += took
+        clock = midnight + (now - start).seconds()
+        scheduler.end_live(
+          station,
+          :answered(if station == silent { midnight } else { none }, clock),
+          now,
+        )
+      }
+      :history(station, check) => {
+        // As in the worker, a day takes one visit that makes a request and one that only reads.
+        if seen_days.add(check.day) {
+          seen.push(:history)
+          now += took
+          scheduler.end_history(station, check, :check_again(0s), now)
+        } else {
+          scheduler.end_history(station, check, :finished, now)
+        }
+      }
+    }
+  }
+
+  turns = seen.filter(kind => kind != :due)
+  for index in 1..turns.size {
+    expect turns[index - 1] == :history or turns[index] == :history
+  }
+}
