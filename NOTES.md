@@ -8,10 +8,9 @@
   failing. Once it's due, it goes first like any other. The price is that after a long outage in which
   requests hang, a station's pause can outlast its interval: with 200 stations and the default options,
   it's up to 17 minutes. The alternative is to retry at every interval, and let history starve.
-- **Is a late reading due for as long as it's missing?** It's asked for about five times an interval,
-  ahead of history and at no cost to a budget. So if silent gauges' usual requests would take a fifth of
-  the slots' time, no station gets any history until they report again. The alternative is to put those
-  extra requests behind history, which would delay late readings by up to an interval during a sweep.
+- **Does a visit that only reads a file use history's turn?** It doesn't: the turns are between requests.
+  Otherwise a restart beside silent gauges would wait for an extra request at each day that it already
+  has. The price is that with one slot, extra requests wait while a restart reads through those files.
 - **Should a station be backfilled while its live requests fail?** It isn't, beyond the last reading that
   this run saved. So if the service keeps giving one reading dated 2036 as its latest, nothing more is
   saved for that station, though the log and `gaps` show it. The alternative is to look for gaps up to
@@ -26,7 +25,7 @@
   The alternative is for the service to say the time in each reply.
 
 ## Rules that must always hold
-1. A live reading that's due never waits behind a historical request that hasn't started.
+1. A live reading that's due never waits behind history or an extra request that hasn't started.
 2. No more requests are in flight than I allowed, and none outlasts its timeout.
 3. A station never fails more often than its budget allows, and never spends another's budget.
 4. Every station gets its turn, however many of the others are failing.
@@ -34,6 +33,8 @@
 6. A gap stays open until its observations are in my files, whenever the worker is stopped.
 7. A gap is given up only because the service kept saying that it doesn't have it, and never because
    requests failed.
+8. However many gauges are silent, their extra requests never stop another station's history.
+9. A miss is noted only on a 200, and never for a time after the newest live reading saved.
 
 ## Other rules
 - Gaps are looked for only up to the newest live reading that this run has saved. So a station isn't
@@ -45,8 +46,14 @@
   reading.
 - A failed live request is tried again after 2 s at the soonest. A day whose backfill fails is put off
   for 5 s, which doubles each time up to an hour.
-- A live reading that's late is asked for again after as long as it's overdue, but at least 10 s and at
-  most a fifth of the interval. That isn't a failure.
+- A live reading is due at the start, at each of the station's times to report, and after a failure's
+  pause. If a time to report comes during a live request that doesn't bring its reading, that's due as
+  soon as the request is answered, unless the request took a whole interval.
+- A live reading that's late gets an extra request after as long as it's overdue, but at least 10 s and at
+  most a fifth of the interval. Being late isn't a failure, but an extra request that fails is a failed
+  live request.
+- Extra requests aren't due, and take turns with history. While both kinds are ready, neither starts twice
+  without the other starting in between. Neither waits when the other has nothing ready.
 - Waits aren't shortened when the clock is put forward or the machine wakes from sleep. The next live
   reading can then be late by up to one interval.
 - A latest reading that's dated more than 5 minutes ahead is a failed attempt.

@@ -2,7 +2,8 @@
 
 A worker that polls river gauges over HTTP and keeps a local copy of their observations complete. It
 saves each station's latest reading, works out from its own files which earlier ones are missing, and
-asks for those when no live reading is due. You can stop it at any moment and start it again.
+asks for those when no live reading is due. A reading that's late gets extra requests, which take turns
+with the historical ones. You can stop it at any moment and start it again.
 
 ## Running it
 Build it with `stet release`, which writes out/main. List the stations in stations.csv. Each reports
@@ -56,9 +57,12 @@ is saved or noted.
 ## What's proved and what's tested
 ### Proved
 Requests:
-- The scheduler starts no history while a live reading is due at a station that can afford to try it.
-  After an answer, the next live request is due by the station's next time to report. After a failure,
-  it's due within 2 s or twice as long as that station has been failing, whatever the others do.
+- The scheduler starts no history and no extra request while a live reading is due at a station that can
+  afford to try it. After an answer, the next is due at the station's next time to report, and sooner only
+  for one that came during the request. After a failure, it's due within 2 s or twice as long as that
+  station has been failing, whatever the others do.
+- While both are ready, extra requests and visits to history take turns. A visit that only reads a file
+  may give its turn back. No slot is left idle while either is ready.
 - It never has more jobs running than the limit, and a job calls the service at most once, on a
   connection of its own. Among the stations that are ready for the same kind of job, the one that has
   waited longest goes, and is then behind the others.
@@ -113,6 +117,8 @@ Most of these run the whole program against a fake service on a simulated machin
 - Timeouts, the number of requests that the service sees at once, how many failures a budget allows over
   time, and that stations whose live requests keep failing leave half of the slots' time to the others.
 - That a free slot asks for a live reading on time, and that a late one is asked for again soon.
+- That beside any number of silent gauges, history gets every other request that isn't due, and each
+  gauge is still asked in every interval if there's time for that.
 - That a gap which the service keeps lacking is given up in the end.
 - That each day that keeps failing holds up a station's other days for about one refill.
 - That saved levels survive kills, power cuts, a full disk and two saves at once, and that a restart fills

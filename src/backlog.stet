@@ -26,6 +26,10 @@ pub type Outcome =
   | check_again(Duration)
   | failed
 
+// A visit that has had an answer asks for the next at once. One that failed may have made a
+// request.
+pub fn Outcome.made_request(self) -> Bool { self is :failed or self == :check_again(0s) }
+
 pub type Backlog {
   pub readonly since: Time,
   pub readonly newest: Time? = none,

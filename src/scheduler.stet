@@ -3,6 +3,9 @@
 //
 // Each station has two lanes, one for live readings and one for history, with at most one request
 // in flight in each. So a station's live reading never waits for its own history.
+//
+// Live readings that are due go first. The extra requests for a reading that's late use the live
+// lane too, but take turns with history.
 import rate_limit { Bucket, BucketLimit }
 import ./backlog { Backlog }
 import ./stations { Station }
@@ -16,14 +19,13 @@ pub type RequestCount = Int where it >= 1, "has to be at least 1"
 // `budget` is each station's allowance of failed attempts, and how quickly it refills.
 pub data Limits { max_requests: RequestCount, budget: BucketLimit }
 
-pub type Kind = live | history
+pub type Kind = live | extra | history
 
-// `station` is a position in the list of stations.
+// `station` is a position in the list of stations. An extra request is a live job like any other.
 pub type Job = live(station: Size) | history(station: Size, check: backlog.Check)
 
-pub type LiveOutcome =
-  | answered(saved: Time?, clock: Time)  // The time of the reading, if any, and the time now.
-  | failed(took: Duration)
+// `saved` is the time of the reading, if any. `asked` and `clock` are when the job began and ended.
+pub type LiveOutcome = answered(saved: Time?, asked: Time, clock: Time) | failed(took: Duration)
 
 // `last_turn` counts the jobs of all stations, so the lowest has waited longest.
 data Lane { is_busy: Bool = false, last_turn: Int = 0 }
@@ -36,12 +38,21 @@ data Poll {
   budget: Bucket,
   live: Lane = Lane {},
   live_due: MonotonicTime,
+  extra_due: MonotonicTime? = none,
   failing: Failing? = none,
   history: Lane = Lane {},
   backlog: Backlog,
 }
 
-pub type Scheduler { limits: Limits, polls: List<Poll>, turns: Int = 0 }
+pub type Scheduler {
+  limits: Limits,
+  polls: List<Poll>,
+  turns: Int = 0,
+  last_extra: Int = 0,  // The turn of the last extra request.
+  // The turn of the last visit that made a request, of those that have ended.
+  last_history: Int = 0,
+}
+  claim @last_extra <= @turns and @last_history <= @turns
   claim every poll in @polls {
     poll.live.last_turn <= @turns and poll.history.last_turn <= @turns
   }
@@ -104,18 +115,18 @@ spec fn Job.station(self) -> Int {
   }
 }
 
-spec fn Job.kind(self) -> Kind {
-  if self is :live(_) { :live } else { :history }
-}
-
 fn Poll.lane(self, kind: Kind) -> Lane {
-  if kind is :live { @live } else { @history }
+  if kind is :history { @history } else { @live }
 }
 
 // Returns none if the lane is busy or has nothing to do.
 fn Poll.due(self, kind: Kind) -> MonotonicTime? {
   if @lane(kind).is_busy { return none }
-  if kind is :live { @live_due } else { @backlog.next_due }
+  match kind {
+    :live => @live_due
+    :extra => @extra_due
+    :history => @backlog.next_due
+  }
 }
 
 // A budget has to cover the failure of everything in flight. History also leaves one attempt for
@@ -127,6 +138,15 @@ fn Poll.can_afford(self, kind: Kind, budget: BucketLimit, now: MonotonicTime) ->
 
 fn Poll.is_ready(self, kind: Kind, budget: BucketLimit, now: MonotonicTime) -> Bool {
   @due(kind) is some(due) and due <= now and @can_afford(kind, budget, now)
+}
+
+// A live job is an extra request if its station's reading isn't due.
+spec fn Scheduler.kind_of(self, job: Job, now: MonotonicTime) -> Kind {
+  match job {
+    :live(station) if @polls.get(station) is some(poll) and poll.live_due <= now => :live
+    :live(_) => :extra
+    :history(_, _) => :history
+  }
 }
 
 spec fn Scheduler.is_first_in_line(self, station: Int, kind: Kind, now: MonotonicTime) -> Bool {
@@ -157,15 +177,35 @@ fn Scheduler.next_in_line(self, kind: Kind, now: MonotonicTime) -> Size? {
   best
 }
 
+// Whether history has had its turn since the last extra request. A visit that only read a file
+// doesn't count, or a restart would wait for an extra request at each day that it already has.
+fn Scheduler.is_extras_turn(self) -> Bool {
+  @last_history > @last_extra
+    or @polls.any(poll => poll.history.is_busy and poll.history.last_turn > @last_extra)
+}
+
+fn Scheduler.has_ready(self, kind: Kind, now: MonotonicTime) -> Bool {
+  @polls.any(poll => poll.is_ready(kind, @limits.budget, now))
+}
+
+fn Scheduler.next_kind(self, now: MonotonicTime) -> Kind {
+  if @has_ready(:live, now) { return :live }
+  if @has_ready(:extra, now) and (@is_extras_turn() or not @has_ready(:history, now)) {
+    :extra
+  } else {
+    :history
+  }
+}
+
 // Returns the job to do now, if there is one. The caller has to report how it ends.
 pub fn Scheduler.start(edit self, now: MonotonicTime) -> Job? {
-  // While a live reading is due and its station can afford it, no history starts, and no free slot
-  // is left idle.
+  // While a live reading is due and its station can afford it, no history or extra request starts,
+  // and no free slot is left idle.
   claim every poll in old @polls {
     if not poll.live.is_busy
         and poll.live_due <= now
         and poll.attempts_left(@limits, now) > poll.in_flight() {
-      result is some(:live(_))
+      (result is some(:live(station)) and old @polls[station].live_due <= now)
         or (result is none and (old self).in_flight() == @limits.max_requests)
     }
   }
@@ -178,6 +218,30 @@ pub fn Scheduler.start(edit self, now: MonotonicTime) -> Job? {
         and poll.attempts_left(@limits, now) >= 2 {
       result is not none or (old self).in_flight() == @limits.max_requests
     }
+  }
+
+  // Or while one can afford an extra request that's ready.
+  claim every poll in old @polls {
+    if not poll.live.is_busy
+        and poll.extra_due is some(due)
+        and due <= now
+        and poll.attempts_left(@limits, now) > poll.in_flight() {
+      result is not none or (old self).in_flight() == @limits.max_requests
+    }
+  }
+
+  // An extra request or a visit goes out of turn only if the other kind has nothing ready. Either
+  // passes the turn to the other, and nothing else here moves it.
+  claim if result is some(job) {
+    match (old self).kind_of(job, now) {
+      :extra => not @is_extras_turn()
+        and ((old self).is_extras_turn() or not (old self).has_ready(:history, now))
+      :history => @is_extras_turn()
+        and not ((old self).is_extras_turn() and (old self).has_ready(:extra, now))
+      :live => @is_extras_turn() == (old self).is_extras_turn()
+    }
+  } else {
+    identical(self, old self)
   }
 
   // Each job takes a slot.
@@ -193,11 +257,11 @@ pub fn Scheduler.start(edit self, now: MonotonicTime) -> Job? {
 
   // The station that has waited longest goes, and is then behind all the others.
   claim if result is some(job) {
-    (old self).is_first_in_line(job.station(), job.kind(), now) and every other in 0..@polls.size {
+    kind = (old self).kind_of(job, now)
+    (old self).is_first_in_line(job.station(), kind, now) and every other in 0..@polls.size {
       other == job.station()
         or (identical(@polls[other], old @polls[other])
-          and @polls[other].lane(job.kind()).last_turn
-            < @polls[job.station()].lane(job.kind()).last_turn)
+          and @polls[other].lane(kind).last_turn < @polls[job.station()].lane(kind).last_turn)
     }
   }
 
@@ -209,15 +273,16 @@ pub fn Scheduler.start(edit self, now: MonotonicTime) -> Job? {
 
   if @in_flight() >= @limits.max_requests { return none }
 
-  if @next_in_line(:live, now) is some(station) {
-    @turns += 1
+  kind = @next_kind(now)
+  station = try @next_in_line(kind, now)
+  @turns += 1
+  if kind is :extra { @last_extra = @turns }
+  if kind is :live | :extra {
     @polls[station].live = Lane { is_busy: true, last_turn: @turns }
     return :live(station)
   }
 
-  station = try @next_in_line(:history, now)
   check = @polls[station].backlog.next(now) else panic("a backlog that's due has a visit")
-  @turns += 1
   @polls[station].history = Lane { is_busy: true, last_turn: @turns }
   :history(station, check)
 }
@@ -227,6 +292,7 @@ pub fn Scheduler.start(edit self, now: MonotonicTime) -> Job? {
 spec fn Poll.longest_idle(self, kind: Kind, limits: Limits, now: MonotonicTime) -> Duration {
   (lane, due, needed) = match kind {
     :live => (@live, some(@live_due), @in_flight() + 1)
+    :extra => (@live, @extra_due, @in_flight() + 1)
     :history => (@history, @backlog.next_due, 2)
   }
 
@@ -286,7 +352,7 @@ pub fn Scheduler.end_live(edit self, station: Size, outcome: LiveOutcome, now: M
   claim not @polls[station].live.is_busy and @polls[station].history == old @polls[station].history
 
   // The next live request is due by the station's next time to report, or after a failure's pause.
-  claim if outcome is :answered(_, clock) {
+  claim if outcome is :answered(_, _, clock) {
     every at: Time {
       if @polls[station].station.reports_at(at) and at > clock {
         @polls[station].live_due <= now + 1s * (at - clock)
@@ -294,9 +360,21 @@ pub fn Scheduler.end_live(edit self, station: Size, outcome: LiveOutcome, now: M
     }
   }
 
+  // After an answer, it's due only for a time to report that came after the request, however late
+  // the reading is.
+  claim if outcome is :answered(_, asked, clock) {
+    (gauge, due) = (@polls[station].station, @polls[station].live_due)
+    slot = gauge.slot_at_or_before(clock)
+    due == now + 1s * (slot + gauge.interval - clock) or (due == now and asked < slot)
+  }
+
+  // No extra request cuts a failure's pause short, and the turn stays where it was.
+  claim outcome is not :failed(_) or @polls[station].extra_due is none
+  claim @is_extras_turn() == (old self).is_extras_turn()
+
   // However many others are failing, that pause is at most twice as long as this station has been.
   claim match outcome {
-    :answered(_, _) => @polls[station].failing is none
+    :answered(_, _, _) => @polls[station].failing is none
     :failed(took) => {
       since = (old @polls[station].failing)?.since else (now - took)
       @polls[station].failing?.since == since
@@ -305,7 +383,7 @@ pub fn Scheduler.end_live(edit self, station: Size, outcome: LiveOutcome, now: M
   }
 
   // A saved reading queues every day up to it that hasn't been queued, and no day is dropped.
-  claim if outcome is :answered(some(reading), _) {
+  claim if outcome is :answered(some(reading), _, _) {
     (before, after) = (old @polls[station].backlog, @polls[station].backlog)
     every at: Time {
       if @polls[station].station.since <= at <= reading {
@@ -320,20 +398,22 @@ pub fn Scheduler.end_live(edit self, station: Size, outcome: LiveOutcome, now: M
 
   // Only a saved reading moves the point that gaps are looked for up to.
   claim identical(@polls[station].backlog, old @polls[station].backlog)
-    or (outcome is :answered(some(reading), _) and @polls[station].backlog.newest == reading)
+    or (outcome is :answered(some(reading), _, _) and @polls[station].backlog.newest == reading)
 
   @polls[station].live.is_busy = false
   match outcome {
-    :answered(saved, clock) => {
+    :answered(saved, asked, clock) => {
       edit poll = @polls[station]
       poll.failing = none
-      poll.live_due = now + wait_for_next_reading(poll.station, saved, clock)
+      poll.live_due = now + wait_until_due(poll.station, saved, asked, clock)
+      poll.extra_due = wait_for_late_reading(poll.station, saved, clock).map(wait => now + wait)
       if saved is some(reading) { poll.backlog.extend_to(reading, now) }
     }
     :failed(took) => {
       since = @polls[station].failing?.since else (now - took)
       @polls[station].failing = Failing { since, took }
       @polls[station].live_due = now + @retry_pause(now - since)
+      @polls[station].extra_due = none
       @polls[station].charge(@limits.budget, now)
     }
   }
@@ -361,6 +441,16 @@ pub fn Scheduler.end_history(
   claim not @polls[station].history.is_busy and @polls[station].live == old @polls[station].live
 
   claim @polls[station].live_due == old @polls[station].live_due
+  claim @polls[station].extra_due == old @polls[station].extra_due
+
+  // A visit that made a request has used history's turn, and one that didn't can only give it back.
+  claim if (old @polls[station].history).is_busy {
+    if outcome.made_request() {
+      @is_extras_turn() == (old self).is_extras_turn()
+    } else {
+      (old self).is_extras_turn() or not @is_extras_turn()
+    }
+  }
 
   // The other days stay pending, in their places. This one leaves only if its file was found to be
   // finished up to the newest reading.
@@ -380,6 +470,10 @@ pub fn Scheduler.end_history(
     }
   }
 
+  if outcome.made_request() {
+    @last_history = max(@last_history, @polls[station].history.last_turn)
+  }
+
   edit poll = @polls[station]
   poll.history.is_busy = false
   poll.backlog.settle(check, outcome, now)
@@ -390,26 +484,44 @@ fn Poll.charge(edit self, budget: BucketLimit, now: MonotonicTime) {
   :allowed = @budget.try_take(budget, now) else panic("a job starts only if its failure is covered")
 }
 
-// A gauge's reading may reach the service late. It's then asked for again after as long as it has
-// been overdue, so a short delay is noticed soon, and a silent gauge is asked five times an
-// interval.
-fn wait_for_next_reading(station: Station, latest: Time?, clock: Time) -> Duration {
-  claim 1s <= result <= 1s * station.interval
+// A live reading is due at each time to report. If one of those came during the request, which then
+// didn't bring its reading, that's due at once. But a request that takes a whole interval would
+// always be followed by another, and keep its slot for ever.
+fn wait_until_due(station: Station, latest: Time?, asked: Time, clock: Time) -> Duration {
   claim every at: Time {
     if station.reports_at(at) and at > clock { result <= 1s * (at - clock) }
   }
 
-  until_next_slot = station.slot_at_or_before(clock) + station.interval - clock
-  awaited = if latest is some(reading) {
-    station.slot_at_or_before(reading) + station.interval
-  } else {
-    station.since
+  claim every at: Time {
+    if station.reports_at(at) and asked < at <= clock < asked + station.interval {
+      result == 0s or (latest is some(reading) and reading >= at)
+    }
   }
 
-  if awaited > clock { return 1s * until_next_slot }
+  slot = station.slot_at_or_before(clock)
+  is_owed = asked < slot and awaited(station, latest) <= clock
+  if is_owed and clock - asked < station.interval {
+    0s
+  } else {
+    1s * (slot + station.interval - clock)
+  }
+}
 
-  overdue = max(clock - awaited, shortest_late_wait)
-  1s * min(until_next_slot, min(overdue, station.interval.ceil_div(5)))
+// A gauge's reading may reach the service late. It's then asked for again after as long as it has
+// been overdue, so a short delay is noticed soon, and a silent gauge is asked five times an
+// interval. Returns none if it isn't late.
+fn wait_for_late_reading(station: Station, latest: Time?, clock: Time) -> Duration? {
+  claim if result is some(wait) { 1s <= wait <= 1s * station.interval }
+
+  overdue = clock - awaited(station, latest)
+  if overdue < 0 { return none }
+  1s * min(max(overdue, shortest_late_wait), station.interval.ceil_div(5))
+}
+
+// The time of the first reading after `latest`.
+fn awaited(station: Station, latest: Time?) -> Int {
+  reading = latest else return station.since
+  station.slot_at_or_before(reading) + station.interval
 }
 
 // Live retries go ahead of history, so enough stations that hang could keep every request slot busy

@@ -14,7 +14,7 @@ fn Scheduler.step(edit self, now: MonotonicTime) -> Text {
     none => "idle"
     some(:live(station)) => {
       clock = midnight + (now - start).seconds()
-      @end_live(station, :answered(clock - clock % 900, clock), now)
+      @end_live(station, :answered(clock - clock % 900, clock, clock), now)
       "live {station}"
     }
     some(:history(station, check)) => {
@@ -42,7 +42,7 @@ test "nothing starts while every slot is taken" {
   expect scheduler.start(start) == :live(0)
   expect scheduler.start(start) == :live(1)
   expect scheduler.start(start) is none
-  scheduler.end_live(0, :answered(midnight, midnight), start)
+  scheduler.end_live(0, :answered(midnight, midnight, midnight), start)
   expect scheduler.start(start) == :live(2)
 }
 
@@ -73,7 +73,7 @@ fn time_to_visit_good_days(is_bad: [Bool], budget: Int) -> Duration {
   while left > 0 {
     match scheduler.start(now) {
       none => now += scheduler.idle_time(now)
-      some(:live(_)) => scheduler.end_live(0, :answered(newest, newest), now)
+      some(:live(_)) => scheduler.end_live(0, :answered(newest, newest, newest), now)
       some(:history(_, check)) => {
         fails_again = is_bad[is_bad.size - 1 - check.day]
         scheduler.end_history(0, check, if fails_again { :failed } else { :finished }, now)
@@ -100,13 +100,74 @@ test "wherever the bad days are, each holds up the good ones for about one refil
   expect time_to_visit_good_days(is_bad, Int(budget) % 5 + 2) <= 1m * refills
 }
 
+// How long a station that has had this answer waits to ask again, and until its reading is due.
+fn waits_after(latest: Time?, asked: Time, clock: Time) -> (Duration, Duration) {
+  var scheduler = scheduler_for(1, 1)
+  _ = scheduler.start(start)
+  scheduler.end_live(0, :answered(latest, asked, clock), start)
+  poll = scheduler.polls[0]
+  (min(poll.extra_due else poll.live_due, poll.live_due) - start, poll.live_due - start)
+}
+
 test "a reading that's late is asked for again before the next is due" {
-  station = Station { id: "avon", interval: 900, since: 0 }
-  expect wait_for_next_reading(station, 900, 910) == 890s
-  expect wait_for_next_reading(station, 0, 901) == 10s
-  expect wait_for_next_reading(station, 0, 940) == 40s
-  expect wait_for_next_reading(station, each(0, none), 1810) == 180s
-  expect wait_for_next_reading(station, 0, 1790) == 10s
+  expect waits_after(900, 910, 910) == (890s, 890s)
+  expect waits_after(0, 901, 901) == (10s, 899s)
+  expect waits_after(0, 940, 940) == (40s, 860s)
+  expect waits_after(each(0, none), 1810, 1810) == (180s, 890s)
+  expect waits_after(0, 1790, 1790) == (10s, 10s)
+}
+
+test "a time to report that comes during a request is due at once, unless that took an interval" {
+  expect waits_after(0, 899, 901) == (0s, 0s)
+  expect waits_after(900, 899, 901) == (899s, 899s)
+  expect waits_after(0, 1, 901) == (10s, 899s)
+}
+
+// Returns one in which every station has history to do, and an extra request that's ready at 180 s.
+fn scheduler_with_silent(count: Int, max_requests: RequestCount) -> Scheduler {
+  var scheduler = scheduler_for(count, max_requests)
+  for station in 0..count {
+    _ = scheduler.start(start)
+    scheduler.end_live(station, :answered(midnight - 86_400, midnight, midnight), start)
+  }
+
+  scheduler
+}
+
+// Starts as many jobs as it can, and gives their lanes.
+fn Scheduler.fill_slots(edit self, now: MonotonicTime) -> Text {
+  var lanes = List<Text>()
+  while @start(now) is some(job) {
+    lanes.push(if job is :live(_) { "live" } else { "history" })
+  }
+
+  lanes.join(", ")
+}
+
+test "extra requests take turns with history, and readings that are due go ahead of both" {
+  (time, expected) = each(
+    (179s, "history, history, history, history"),
+    (180s, "history, live, history, live"),
+    (900s, "live, live, live, live"),
+  )
+  var scheduler = scheduler_with_silent(4, 4)
+  expect scheduler.fill_slots(start + time) == expected
+}
+
+test "extra requests don't wait when there's no history to do" {
+  var scheduler = scheduler_with_silent(3, 3)
+  while scheduler.step(start) != "idle" {}
+  expect scheduler.idle_time(start) == 180s
+  expect scheduler.fill_slots(start + 180s) == "live, live, live"
+}
+
+test "a visit that only reads a file doesn't use history's turn" {
+  var scheduler = scheduler_with_silent(1, 1)
+  outcome = each<backlog.Outcome>(:finished, :check_again(5m), :check_again(0s), :failed)
+  some(:history(_, check)) = scheduler.start(start + 180s) else panic("history goes first")
+  scheduler.end_history(0, check, outcome, start + 180s)
+  expect scheduler.fill_slots(start + 180s)
+    == if outcome is :failed or outcome == :check_again(0s) { "live" } else { "history" }
 }
 
 test "a failed live request is put off for longer while more stations are failing" {
@@ -118,7 +179,10 @@ test "a failed live request is put off for longer while more stations are failin
   // Stations that have recovered no longer count.
   now = start + 15s
   for station in 0..3 { expect scheduler.start(now) == :live(station) }
-  for station in 0..2 { scheduler.end_live(station, :answered(none, midnight), now) }
+  for station in 0..2 {
+    scheduler.end_live(station, :answered(none, midnight, midnight), now)
+  }
+
   scheduler.end_live(2, :failed(10s), now)
   expect scheduler.polls[2].live_due == now + 5s
 }
@@ -176,8 +240,9 @@ test "whatever happens, the limits hold and no wait is overslept" (steps: List<S
           :live(station) | :history(station, _) => if is_failure { failures[station].push(now) }
         }
 
-        // Each live reading is said to be late, so that the next is soon due.
-        answer = LiveOutcome.answered(midnight, midnight + 1795)
+        // Each live reading is said to be late, so that an extra request or the next is soon due.
+        clock = midnight + if which < 128 { 1795 } else { 901 }
+        answer = LiveOutcome.answered(midnight, clock, clock)
         match job {
           :live(station) =>
             scheduler.end_live(station, if is_failure { :failed(0s) } else { answer }, now)
@@ -238,7 +303,7 @@ test "however many gauges are silent, history gets every other request that isn'
         clock = midnight + (now - start).seconds()
         scheduler.end_live(
           station,
-          :answered(if station == silent { midnight } else { none }, clock),
+          :answered(if station == silent { midnight } else { none }, began, clock),
           now,
         )
       }

@@ -53,7 +53,8 @@ fn Worker.do_job(self, listed: [Station], job: Job) {
   // The report is for this job, and says what really happened to this station.
   claim before Schedule.end_live(index, outcome, _) {
     job == :live(index) and match outcome {
-      :answered(saved, clock) => (last utc.now() returned clock)
+      :answered(saved, asked, clock) => (utc.now() returned asked)
+        and (last utc.now() returned clock)
         and any Worker.poll(_, station) returned time { station == listed[index] and time == saved }
       :failed(_) => Worker.poll failed _
     }
@@ -72,8 +73,8 @@ fn Worker.do_job(self, listed: [Station], job: Job) {
 
   match job {
     :live(index) => {
-      began = Clock.monotonic()
-      outcome = scheduler.LiveOutcome.answered(@poll(listed[index]), utc.now()) catch e {
+      (began, asked) = (Clock.monotonic(), utc.now())
+      outcome = scheduler.LiveOutcome.answered(@poll(listed[index]), asked, utc.now()) catch e {
         if is_stopping() { return }
         Log.line("{label(listed[index])}: the latest reading failed: {e}")
         :failed(Clock.monotonic() - began)
