@@ -19,6 +19,7 @@ pub shared type FakeService {
   pub lost: Set<Time> = Set(),  // It has no observation for these times.
   pub intervals: Map<Text, Int> = Map(),
   pub silent_after: Map<Text, Time> = Map(),  // These gauges have stopped reporting.
+  pub misdated: Time? = none,  // It gives a reading with this time as every station's latest.
   pub delay_ms: Int = 0,
   pub clock_error: Duration = 0s,          // How far the worker's clock is ahead of the gauges'.
   pub failing: Set<Text> = Set(),          // These stations' requests get a 500.
@@ -44,9 +45,10 @@ pub FakeService is Peers {
     now = (request.at - @clock_error).seconds()
     newest = min(now, @silent_after.get(station) else now) / interval * interval
     (first, last) = range else (newest - 24 * interval, newest)
-    times = every_interval(first.ceil_div(interval) * interval, min(last, newest), interval)
+    var times = every_interval(first.ceil_div(interval) * interval, min(last, newest), interval)
       .filter(at => not @lost.has(at))
 
+    if range is none and @misdated is some(at) { times.push(at) }
     sent = if range is none { times.last_items(1) } else { times[..] }
     readings = sent.map(at => "\{\"time\":\"{utc.format(at)}\",\"level_m\":{level(station, at)}\}")
     FakeResponse {
