@@ -11,10 +11,8 @@
 - **Does a visit that only reads a file use history's turn?** It doesn't: the turns are between requests.
   Otherwise a restart beside silent gauges would wait for an extra request at each day that it already
   has. The price is that with one slot, extra requests wait while a restart reads through those files.
-- **Should a station be backfilled while its live requests fail?** It isn't, beyond the last reading that
-  this run saved. So if the service keeps giving one reading dated 2036 as its latest, nothing more is
-  saved for that station, though the log and `gaps` show it. The alternative is to look for gaps up to
-  the clock, and to keep part of the budget for history.
+- **Does a latest that fails or is empty end the misdating?** It doesn't: only a good reading does. Until
+  then, the gaps up to the last misdated reply are still asked for every 6 hours, and no later ones are.
 - **Should retry budgets outlast a restart?** They don't: each run begins with full budgets, so a worker
   that's restarted often can fail more often than they allow. The alternative is to save them.
 - **May the service correct a level?** It's taken that it doesn't. The first level saved is kept.
@@ -37,9 +35,10 @@
 9. A miss is noted only on a 200, and never for a time after the newest live reading saved.
 
 ## Other rules
-- Gaps are looked for only up to the newest live reading that this run has saved. So a station isn't
-  backfilled until one of its live requests has succeeded, and a silent gauge's times aren't asked for
-  or given up until it reports again. `gaps` lists them as open, up to the present.
+- Unless the latest reading is misdated, gaps are looked for only up to the newest live reading that this
+  run has saved. So a station whose latest has only failed or been empty isn't backfilled, and a silent
+  gauge's times aren't asked for or given up until it reports again. `gaps` lists them as open, up to the
+  present.
 - History is filled from the newest day to the oldest. A new gap doesn't wait for the end of that sweep.
 - A station has at most one live request and one historical request in flight.
 - Only failures spend a budget. History never takes a station's last attempt, which is kept for its live
@@ -56,7 +55,10 @@
   without the other starting in between. Neither waits when the other has nothing ready.
 - Waits aren't shortened when the clock is put forward or the machine wakes from sleep. The next live
   reading can then be late by up to one interval.
-- A latest reading that's dated more than 5 minutes ahead is a failed attempt.
+- A misdated latest reading isn't a failed attempt, and gets no extra requests. The latest is next asked
+  for at the station's next time to report.
+- While the misdating lasts, a time after the newest reading that has misses from an earlier run keeps
+  them unchanged. Unless it's given up, it's asked for as if it had none.
 - A backfill is a failed attempt too, while the clock is more than 5 minutes behind the station's newest
   reading. Its misses would be backdated, and so given up too soon.
 - A reading that isn't on the station's schedule is saved, and fills no gap.

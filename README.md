@@ -54,6 +54,12 @@ Times are RFC 3339 in whole seconds, and levels are metres with up to three deci
 is an answer. Any other reply, including a 202, a 206 or a 404, is a failed attempt, and nothing from it
 is saved or noted.
 
+A latest reading that's dated more than 5 minutes ahead is *misdated*. It's logged and never saved. After
+each such reply, the station's gaps are looked for up to the clock, so its real readings still arrive.
+Since the clock may be what's wrong, a time after the newest live reading that this run has saved gets no
+row if the service lacks it. It's asked for again after each such reply until it's a day old, and then
+every 6 hours. Once a latest reading is good again, the usual rules apply.
+
 ## What's proved and what's tested
 ### Proved
 Requests:
@@ -78,20 +84,27 @@ Saving:
 - A save writes to that station's file for the observations' day. It writes the record that the file held
   just then, with the new observations. No level is lost, changed or made up, and no time is there twice.
   Nothing else writes to a station's files.
+- A latest reading that's more than 5 minutes ahead isn't saved, and isn't charged as a failure. The next
+  live request is then at the station's next time to report.
 
 Filling gaps:
-- Each day up to a station's newest saved reading joins its backlog, and leaves only when a visit reports
-  it finished. The day that has been due for longest goes next, except that for 100 visits after a retry
-  fails, days that are being retried go behind the others that are due. Neither a new reading nor another
-  day's visit makes a day fall due later.
+- Each day up to a station's newest saved reading, or up to the clock after a misdated one, joins its
+  backlog, and leaves only when a visit reports it finished. The day that has been due for longest goes
+  next, except that for 100 visits after a retry fails, days that are being retried go behind the others
+  that are due. Neither a new reading nor another day's visit makes a day fall due later.
 - A visit reports a day finished only from the file that it read. Each time on the station's schedule that
   day, up to that reading, has to have a level there, or two misses that are `--give-up-after` apart. If
   the second is dated after that reading, the day isn't finished, and is due again within 6 hours.
 - A visit asks for each of those times that has never been asked for, or whose wait is over. Otherwise the
   day is due again when the first wait ends, which is at most 6 hours after that time's last miss. After a
   failure, it's due again within an hour.
-- Misses are noted only after the service has answered a request for those times. They're dated by the
-  clock, and never more than 5 minutes before the reading that the visit goes up to.
+- While the latest is misdated, the same goes for finishing a day, but up to the clock. Each such reply
+  makes the days of the last 24 hours due, where they're after the newest reading and the sweep has got to
+  them. A visit asks for each open time after that reading, except those that it's told have been asked
+  for, and the day is due again within 6 hours of the last visit that left none out.
+- Misses are noted only after the service has answered a request for those times with a 200, and never for
+  a time after the newest live reading saved. They're dated by the clock, and never more than 5 minutes
+  before that reading.
 
 Listing gaps:
 - For every station in the list, `gaps` finds exactly the times on its schedule, up to now, that have no
@@ -119,6 +132,8 @@ Most of these run the whole program against a fake service on a simulated machin
 - That a free slot asks for a live reading on time, and that a late one is asked for again soon.
 - That beside any number of silent gauges, history gets every other request that isn't due, and each
   gauge is still asked in every interval if there's time for that.
+- That beside a misdated reading, a time that the service lacks is asked for after each reply for a day,
+  and then every 6 hours, and no more often.
 - That a gap which the service keeps lacking is given up in the end.
 - That each day that keeps failing holds up a station's other days for about one refill.
 - That saved levels survive kills, power cuts, a full disk and two saves at once, and that a restart fills

@@ -4,22 +4,51 @@
 // Gaps lie between the station's start and its newest reading. The first reading begins a sweep
 // back through all of those days, one at a time, and each later reading adds the days since the one
 // before it.
+//
+// While the station's latest reading is misdated, gaps are also looked for from there up to the
+// clock. Those get no misses in the files, so the visits remember what they've asked for.
 import ./utc { Day, Time }
 
 const first_pause = 5s
 const longest_pause = 1h
 
+// After the newest reading, a time is asked for again at each misdated reply until it's this many
+// seconds old, and from then on after this wait.
+const recent_age = 24 * 60 * 60
+const older_wait = 6h
+
 // Each failure costs the station a refill of its budget. So when a day fails twice running, the
 // days that haven't failed go first for this many visits, or each would wait for every bad day.
 const full_head_start = 100
 
+// The day's gaps have been asked for up to `clock`. Once it expires, they're all asked for again.
+data Asked { clock: Time, expires: MonotonicTime }
+
 // `pause` is how long the day will be put off if this visit fails.
-data Visit { due: MonotonicTime, pause: Duration = first_pause } where 5s <= pause <= 1h
+data Visit { due: MonotonicTime, pause: Duration = first_pause, asked: Asked? = none }
+  where 5s <= pause <= 1h
 
 fn Visit.is_retry(self) -> Bool { @pause > first_pause }
 
-// A visit that has been handed out, which is to look for gaps up to `newest`.
-pub data Check { day: Day, newest: Time }
+// Returns the time up to which the day needn't be asked for again yet, or none if all of it is due.
+fn Visit.asked_to(self, day: Day, clock: Time, now: MonotonicTime) -> Time? {
+  asked = try @asked
+  time = if asked.clock == clock { clock } else { min(asked.clock, clock - recent_age) }
+  if now < asked.expires and time >= utc.first_second(day) { Time(time) } else { none }
+}
+
+// A visit that has been handed out, which is to look for gaps up to `newest`. If there's a `clock`,
+// it goes on up to that, but needn't ask for those later times that aren't after `asked_to`.
+pub data Check { day: Day, newest: Time?, clock: Time? = none, asked_to: Time? = none }
+
+// Whether the visit is to ask for this time, if it's open, whatever its misses say.
+pub fn Check.is_unasked(self, at: Time) -> Bool {
+  is_after(at, @newest) and not is_after(at, @clock) and is_after(at, @asked_to)
+}
+
+fn is_after(at: Time, limit: Time?) -> Bool {
+  if limit is some(time) { at > time } else { true }
+}
 
 pub type Outcome =
   | finished  // The file lacks nothing that's still worth asking for.
@@ -33,18 +62,18 @@ pub fn Outcome.made_request(self) -> Bool { self is :failed or self == :check_ag
 pub type Backlog {
   pub readonly since: Time,
   pub readonly newest: Time? = none,
-  swept_to: Day,  // Once there's a reading, the days before this one have yet to be queued.
+  pub readonly clock: Time? = none,  // The time of the last misdated reply, while that lasts.
+  swept_to: Day,  // Once a sweep has begun, the days before this one have yet to be queued.
   visits: Map<Day, Visit> = Map(),
   head_start: Size = 0,  // How many more visits may go ahead of retries.
   pub readonly next_due: MonotonicTime? = none,
 }
-  claim if @newest is none { @visits.is_empty() and @swept_to == utc.day_of(@since) }
+  claim if @newest is some(newest) { @since <= newest }
+  claim if @clock is some(clock) { @since <= clock and is_after(clock, @newest) }
   claim @next_due == earliest(@visits)
 
   // While there are days left to sweep, the visit that moves the sweep on is in the queue.
   claim if @swept_to > utc.day_of(@since) { @visits.has(@swept_to) }
-  claim every day, _ in @visits { day >= @swept_to }
-  claim if @newest is some(newest) { @swept_to <= utc.day_of(newest) }
 
 pub fn Backlog.new(since: Time) -> Backlog { Backlog { since, swept_to: utc.day_of(since) } }
 
@@ -60,6 +89,11 @@ fn earliest(visits: Map<Day, Visit>) -> MonotonicTime? {
 
 // Whether a reading this late has been saved.
 pub spec fn Backlog.reaches(self, at: Time) -> Bool { @newest is some(newest) and at <= newest }
+
+// Whether gaps are looked for as far as this time.
+pub spec fn Backlog.looks_at(self, at: Time) -> Bool {
+  @reaches(at) or (@clock is some(clock) and at <= clock)
+}
 
 // Whether the day's file is still going to be checked.
 pub spec fn Backlog.is_pending(self, day: Day) -> Bool {
@@ -90,10 +124,10 @@ pub fn Backlog.extend_to(edit self, reading: Time, now: MonotonicTime) {
     if @since <= at <= reading and not (old self).reaches(at) { @is_pending(utc.day_of(at)) }
   }
 
-  // Gaps will be looked for up to this reading, and its own day is due at once.
-  claim @since == old @since
+  // Gaps will be looked for up to this reading, and not the clock. Its own day is due at once.
+  claim @since == old @since and @clock is none
   claim if reading < @since or (old self).reaches(reading) {
-    identical(self, old self)
+    identical(self, Backlog { ..old self, clock: none })
   } else {
     @newest == reading and @is_due_by(utc.day_of(reading), now)
   }
@@ -101,24 +135,82 @@ pub fn Backlog.extend_to(edit self, reading: Time, now: MonotonicTime) {
   // No visit is put off. Otherwise frequent readings could keep today behind the sweep.
   claim every day: Day { @keeps(old self, day) }
 
-  if reading < @since or (@newest is some(newest) and reading <= newest) { return }
+  @clock = none
+  if reading < @since or not is_after(reading, @newest) { return }
   last_day = utc.day_of(reading)
-  if @newest is none { @swept_to = last_day }
-  for day in utc.day_of(@newest else reading)..last_day + 1 {
-    invariant every other: Day { @keeps(old self, other) }
-    invariant day <= last_day or @is_due_by(last_day, now)
-
-    @visits[day] = Visit { due: min(@visits.get(day)?.due else now, now) }
-  }
-
+  if @newest is none { @swept_to = max(@swept_to, last_day) }
+  queue(edit @visits, utc.day_of(@newest else reading), last_day, now)
   @newest = reading
   @next_due = earliest(@visits)
+}
+
+// Takes note that the latest reading was misdated, when the time was `clock`.
+pub fn Backlog.look_up_to(edit self, clock: Time, now: MonotonicTime) {
+  claim @since == old @since and @newest == old @newest
+  claim @clock is none or @clock == clock
+  claim every day: Day { @keeps(old self, day) }
+
+  // Every time up to the clock is looked at. Those that weren't before will be checked, and so will
+  // those after the newest reading that are less than a day old.
+  claim every at: Time {
+    if @since <= at <= clock and not @reaches(at) {
+      @looks_at(at)
+        and if (old self).looks_at(at) {
+          at <= clock - 24 * 60 * 60 or @is_due_by(utc.day_of(at), now)
+        } else {
+          @is_pending(utc.day_of(at))
+        }
+    }
+  }
+
+  looked_to = @clock else @newest
+  @clock = none
+  if clock < @since or not is_after(clock, @newest) { return }
+  last_day = utc.day_of(clock)
+  if looked_to is some(time) {
+    first = max(min(time, clock - recent_age), @newest else @since)
+    queue(edit @visits, utc.day_of(first), last_day, now)
+  } else {
+    @swept_to = max(@swept_to, last_day)
+    queue(edit @visits, last_day, last_day, now)
+  }
+
+  @clock = clock
+  @next_due = earliest(@visits)
+}
+
+// Makes each of these days due now, unless it's due already.
+fn queue(edit visits: Map<Day, Visit>, first: Day, last: Day, now: MonotonicTime) {
+  claim every day: Day {
+    if first <= day <= last {
+      visits.get(day) is some(visit) and visit.due == min((old visits).get(day)?.due else now, now)
+    } else {
+      visits.get(day) == (old visits).get(day)
+    }
+  }
+
+  for day in first..last + 1 {
+    visit = visits.get(day) else Visit { due: now }
+    visits[day] = Visit { due: min(visit.due, now), asked: visit.asked }
+  }
 }
 
 // Returns the visit to make now. It stays in the backlog until it's finished.
 pub fn Backlog.next(self, now: MonotonicTime) -> Check? {
   claim (result is none) == (@next_due is none)
-  claim if result is some(check) { @newest == check.newest and @visits.has(check.day) }
+  claim if result is some(check) {
+    @newest == check.newest and @clock == check.clock and @visits.has(check.day)
+  }
+
+  // A time is left out only if it has been asked for and that hasn't expired, and only if that was
+  // since the last misdated reply, or it's a day old.
+  claim if result is some(check) and check.asked_to is some(time) {
+    @visits[check.day].asked is some(asked)
+      and time <= asked.clock
+      and now < asked.expires
+      and @clock is some(clock)
+      and (asked.clock == clock or time <= clock - 24 * 60 * 60)
+  }
 
   // It's the one that has been due for longest, except that during a head start, a retry waits for
   // every other visit that's due.
@@ -142,28 +234,48 @@ pub fn Backlog.next(self, now: MonotonicTime) -> Check? {
     (not goes_first, visit.value.due)
   })
 
-  Check { day: visit.key, newest: try @newest }
+  asked_to = if @clock is some(clock) { visit.value.asked_to(visit.key, clock, now) } else { none }
+  Check { day: visit.key, newest: @newest, clock: @clock, asked_to }
+}
+
+// Whether the visit looked at all of its day that's now to be looked at.
+pub spec fn Backlog.is_covered_by(self, check: Check) -> Bool {
+  (@newest == check.newest and @clock == check.clock)
+    or (check.newest is some(newest) and utc.last_second(check.day) <= newest)
 }
 
 // Takes note of how the visit that `next` returned has ended.
 pub fn Backlog.settle(edit self, check: Check, outcome: Outcome, now: MonotonicTime) {
   require @visits.has(check.day)
 
-  // A day leaves only when its file was found to be finished, up to the newest reading.
+  // A day leaves only when its file was found to be finished, as far as gaps are looked for.
   claim every day: Day {
     if (old self).is_pending(day) and not @is_pending(day) {
-      day == check.day
-        and outcome is :finished
-        and (@newest == check.newest or utc.last_second(day) <= check.newest)
+      day == check.day and outcome is :finished and @is_covered_by(check)
     }
   }
 
-  claim @since == old @since and @newest == old @newest
+  claim @since == old @since and @newest == old @newest and @clock == old @clock
   claim every day: Day { day == check.day or @keeps(old self, day) }
 
   // A day that isn't finished is visited again in good time.
   claim if outcome is :check_again(wait) { @is_due_by(check.day, now + max(wait, 0s)) }
   claim if outcome is :failed { @is_due_by(check.day, now + 1h) }
+
+  // A visit that failed doesn't count as having asked. One that left times out doesn't put off the
+  // next that asks for all of them, which is due within 6 hours of the last.
+  claim if @visits.get(check.day) is some(visit) {
+    was = (old @visits)[check.day].asked
+    if outcome is :failed {
+      visit.asked == was
+    } else if visit.asked is some(asked) {
+      asked.clock == check.clock
+        and visit.due <= max(asked.expires, now)
+        and asked.expires == if check.asked_to is none { now + 6h } else { was?.expires else now }
+    } else {
+      check.clock is none
+    }
+  }
 
   // The sweep moves on however the visit has ended, so one bad day can't hold up the older ones.
   claim if check.day == old @swept_to and check.day > utc.day_of(@since) {
@@ -180,20 +292,28 @@ pub fn Backlog.settle(edit self, check: Check, outcome: Outcome, now: MonotonicT
   has_failed_again = outcome is :failed and @visits[check.day].is_retry()
   @head_start = if has_failed_again { full_head_start } else { max(@head_start - 1, 0) }
 
-  is_outdated = @newest != check.newest and check.day >= utc.day_of(check.newest)
+  visit = @visits[check.day]
+  expires = if check.asked_to is none { now + older_wait } else { visit.asked?.expires else now }
+  asked = check.clock.map(clock => Asked { clock, expires })
+  is_outdated = (@newest != check.newest or @clock != check.clock)
+    and is_after(utc.last_second(check.day), check.newest)
   match outcome {
-    :failed => {
-      pause = @visits[check.day].pause
-      @visits[check.day] = Visit { due: now + pause, pause: min(pause * 2, longest_pause) }
+    :failed => @visits[check.day] = Visit {
+      ..visit,
+      due: now + visit.pause,
+      pause: min(visit.pause * 2, longest_pause),
     }
-    :finished | :check_again(_) if is_outdated => @visits[check.day] = Visit { due: now }
-    :check_again(wait) => @visits[check.day] = Visit { due: now + wait }
+    :finished | :check_again(_) if is_outdated => @visits[check.day] = Visit { due: now, asked }
+    :check_again(wait) => @visits[check.day] = Visit {
+      due: min(now + wait, asked?.expires else (now + wait)),
+      asked,
+    }
     :finished => _ = @visits.swap_remove(check.day)
   }
 
   if check.day == @swept_to and @swept_to > utc.day_of(@since) {
     @swept_to -= 1
-    @visits[@swept_to] = Visit { due: now }
+    queue(edit @visits, @swept_to, @swept_to, now)
   }
 
   @next_due = earliest(@visits)

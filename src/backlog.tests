@@ -90,3 +90,36 @@ test "a day that has failed twice doesn't wait for the end of a long sweep" {
 
   expect days == [1000, 999, 1000] + List.filled_by(100, index => Day(998 - index)) + [1000, 898]
 }
+
+test "a misdated reply begins the sweep too, and the first good reading begins it again" {
+  var backlog = Backlog.new(2 * day + 10)
+  backlog.look_up_to(2 * day + 9, start)
+  expect backlog.next(start) is none
+
+  backlog.look_up_to(5 * day, start)
+  expect backlog.finish_due(start) == [5, 4, 3, 2]
+  backlog.look_up_to(5 * day + 10, start)
+  expect backlog.finish_due(start).sorted() == [4, 5]
+  backlog.extend_to(5 * day + 20, start)
+  expect backlog.finish_due(start) == [5, 4, 3, 2]
+}
+
+test "a misdated reply that arrives during a visit has the recent times asked for again" {
+  var backlog = Backlog.new(0)
+  backlog.look_up_to(10, start)
+  check = backlog.next(start) else panic("a visit is due")
+  backlog.look_up_to(20, start)
+  backlog.settle(check, each(:finished, :check_again(0s), :check_again(6h)), start)
+  expect backlog.next_due == start
+  expect backlog.next(start) == Check { day: 0, newest: none, clock: 20 }
+}
+
+test "a clock that's put back during the misdating doesn't hide new times" {
+  var backlog = Backlog.new(0)
+  backlog.look_up_to(9 * day, start)
+  _ = backlog.finish_due(start)
+  backlog.look_up_to(3 * day, start)
+  expect backlog.finish_due(start).sorted() == [2, 3]
+  backlog.look_up_to(6 * day, start)
+  expect backlog.finish_due(start).sorted() == [3, 4, 5, 6]
+}

@@ -107,6 +107,25 @@ pub fn need(record: Record, slots: [Time], patience: Patience, now: Time) -> Nee
   need
 }
 
+// Widens the need to ask for these times too.
+pub fn Need.and_ask(self, times: [Time]) -> Need {
+  claim if times.is_empty() { result == self }
+  claim every at in times { result is :ask(first, last) and first <= at <= last }
+  claim if self is :ask(from, to) { result is :ask(first, last) and first <= from and to <= last }
+
+  // The request reaches no further than that.
+  claim if result is :ask(first, last) {
+    (times.has(first) or (self is :ask(from, _) and first == from))
+      and (times.has(last) or (self is :ask(_, to) and last == to))
+  }
+
+  (some(earliest), some(latest)) = (times.min(), times.max()) else return self
+  match self {
+    :ask(first, last) => :ask(min(first, earliest), max(last, latest))
+    :nothing | :wait(_) => :ask(earliest, latest)
+  }
+}
+
 pub type State = open | given_up
 
 // Returns none if the observation is saved.

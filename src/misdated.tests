@@ -1,5 +1,7 @@
 // The worker while the service gives a reading from the future as a station's latest.
-import server/scenarios { Peers, read_file, wait }
+import server/scenarios {
+  Behavior, Peers, move_clock, read_file, run_command, set_peer_behavior, wait,
+}
 import ./fake_service {
   FakeService, file_name, has_exactly, hour, start_worker, today, with_gauges,
 }
@@ -24,6 +26,120 @@ test "it saves three days and keeps up, and never saves the misdated reading" {
     expect Peers.requests.map(request => request.range is none)
       == [true, false, true, false, true, false]
     expect read_file("data/avon/2036-01-01.csv") is none
+  })
+}
+
+test "a latest reading may be a little ahead of our clock, but not far" {
+  with_gauges(["avon"], today, () => {
+    lead = each(290, 310)
+    Peers.misdated = today + 9 * hour + lead
+    _ = start_worker()
+    wait(1s)
+    expect row_at(today + 9 * hour + lead) == if lead < 300 { :level } else { :absent }
+  })
+}
+
+// The hours since the start at which the service was asked for a range with this time in it.
+fn hours_asked(at: Time) -> List<Int> {
+  Peers.requests
+    .filter(request => request.range is some((first, last)) and first <= at <= last)
+    .map(request => (request.at.seconds() - today) / hour - 9)
+}
+
+test "a time that it lacks is asked for after each reply for a day, and then every 6 hours" {
+  with_gauges(["avon"], today - 72 * hour, () => {
+    (older, yesterday, recent) = (today - 50 * hour, today - 20 * hour, today - 12 * hour)
+    Peers.lost.extend([older, yesterday, recent])
+    Peers.misdated = far_ahead
+    _ = start_worker("--give-up-after 1s")
+    wait(13h + 1m)
+    expect hours_asked(older) == [0, 6, 12]
+    expect hours_asked(yesterday) == [0, 6, 12]
+    expect hours_asked(recent) == [0, 1, 2, 6, 12]
+    expect [older, yesterday, recent].all(at => row_at(at) == :absent)
+    gaps = run_command("gaps --stations stations.csv --data data --give-up-after 1s").stdout
+    expect gaps.count(",1,open\n") == 3
+
+    Peers.lost.clear()
+    wait(5h)
+    expect has_exactly("avon", today - 72 * hour, today + 27 * hour)
+  })
+}
+
+test "a gap before the newest reading keeps its own waits, and is given up as usual" {
+  with_gauges(["avon"], today, () => {
+    Peers.lost.extend([today + 2 * hour, today + 10 * hour])
+    _ = start_worker("--give-up-after 2h")
+    wait(1m)
+    Peers.misdated = far_ahead
+    wait(5h)
+    expect hours_asked(today + 2 * hour) == [0, 0, 0, 0, 0, 1, 2]
+    expect hours_asked(today + 10 * hour) == [1, 2, 3, 4, 5]
+    expect row_at(today + 10 * hour) == :absent
+  })
+}
+
+test "a miss from an earlier run is left as it is, and its level is still fetched" {
+  with_gauges(["avon"], today, () => {
+    Peers.lost.add(today + 2 * hour)
+    first = start_worker()
+    wait(6h)
+    first.signal(:kill)
+    before = read_file(file_name("avon", today)) else panic("it has been saved")
+
+    Peers.misdated = far_ahead
+    _ = start_worker()
+    wait(1h + 1m)
+    expect read_file(file_name("avon", today)) is some(text) and text.starts_with(before)
+
+    Peers.lost.clear()
+    wait(1h)
+    expect has_exactly("avon", today, today + 17 * hour)
+  })
+}
+
+test "once the latest is good again, a silent gauge's times aren't asked for" {
+  with_gauges(["avon"], today, () => {
+    Peers.silent_after["avon"] = today + 5 * hour
+    _ = start_worker()
+    wait(1m)
+    Peers.misdated = far_ahead
+    wait(1h)
+    Peers.misdated = none
+    wait(13h)
+    expect hours_asked(today + 6 * hour) == [0, 1]
+    expect has_exactly("avon", today, today + 5 * hour)
+  })
+}
+
+test "a latest that's empty or gets a 404 brings no history" {
+  with_gauges(["avon"], today, () => {
+    body = `{"station":"avon","observations":[]}`
+    response = scenarios.PeerResponse.status(each(200, 404))
+    set_peer_behavior("gauges", Behavior { path: "/stations/avon/latest", response, body })
+    _ = start_worker()
+    wait(10m)
+    expect Peers.requests.all(request => request.range is none)
+    expect read_file(file_name("avon", today)) is none
+  })
+}
+
+test "a clock that's behind notes no misses, and the rest is filled when it's put right" {
+  with_gauges(["avon"], today - 48 * hour, () => {
+    Peers.lost.add(today - 40 * hour)
+    error = each(30h, 100h)
+    move_clock(-error)
+    Peers.clock_error = -error
+    _ = start_worker()
+    wait(1m)
+    expect row_at(today - 41 * hour) == if error == 30h { :level } else { :absent }
+    expect row_at(today - 40 * hour) == :absent
+
+    move_clock(error)
+    Peers.clock_error = 0s
+    wait(1h)
+    expect row_at(today - 40 * hour) == :miss
+    expect has_exactly("avon", today - 24 * hour, today + 10 * hour)
   })
 }
 

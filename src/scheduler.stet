@@ -25,7 +25,10 @@ pub type Kind = live | extra | history
 pub type Job = live(station: Size) | history(station: Size, check: backlog.Check)
 
 // `saved` is the time of the reading, if any. `asked` and `clock` are when the job began and ended.
-pub type LiveOutcome = answered(saved: Time?, asked: Time, clock: Time) | failed(took: Duration)
+pub type LiveOutcome =
+  | answered(saved: Time?, asked: Time, clock: Time)
+  | misdated(clock: Time)  // The reading was dated in the future, and wasn't saved.
+  | failed(took: Duration)
 
 // `last_turn` counts the jobs of all stations, so the lowest has waited longest.
 data Lane { is_busy: Bool = false, last_turn: Int = 0 }
@@ -75,6 +78,7 @@ pub fn Scheduler.new(listed: [Station], limits: Limits, now: MonotonicTime) -> S
       and poll.attempts_left(limits, now) == limits.budget.burst
       and poll.live_due == now
       and poll.backlog.newest is none
+      and poll.backlog.next_due is none
   }
 
   polls = listed.map(station => Poll {
@@ -352,7 +356,7 @@ pub fn Scheduler.end_live(edit self, station: Size, outcome: LiveOutcome, now: M
   claim not @polls[station].live.is_busy and @polls[station].history == old @polls[station].history
 
   // The next live request is due by the station's next time to report, or after a failure's pause.
-  claim if outcome is :answered(_, _, clock) {
+  claim if outcome is :answered(_, _, clock) | :misdated(clock) {
     every at: Time {
       if @polls[station].station.reports_at(at) and at > clock {
         @polls[station].live_due <= now + 1s * (at - clock)
@@ -368,13 +372,19 @@ pub fn Scheduler.end_live(edit self, station: Size, outcome: LiveOutcome, now: M
     due == now + 1s * (slot + gauge.interval - clock) or (due == now and asked < slot)
   }
 
-  // No extra request cuts a failure's pause short, and the turn stays where it was.
-  claim outcome is not :failed(_) or @polls[station].extra_due is none
+  claim if outcome is :misdated(clock) {
+    gauge = @polls[station].station
+    @polls[station].live_due == now + 1s * (gauge.slot_at_or_before(clock) + gauge.interval - clock)
+  }
+
+  // No extra request follows a misdated reading or cuts a failure's pause short, and the turn stays
+  // where it was.
+  claim outcome is :answered(_, _, _) or @polls[station].extra_due is none
   claim @is_extras_turn() == (old self).is_extras_turn()
 
   // However many others are failing, that pause is at most twice as long as this station has been.
   claim match outcome {
-    :answered(_, _, _) => @polls[station].failing is none
+    :answered(_, _, _) | :misdated(_) => @polls[station].failing is none
     :failed(took) => {
       since = (old @polls[station].failing)?.since else (now - took)
       @polls[station].failing?.since == since
@@ -392,13 +402,32 @@ pub fn Scheduler.end_live(edit self, station: Size, outcome: LiveOutcome, now: M
     }
   }
 
+  // A misdated one does the same up to the clock.
+  claim if outcome is :misdated(clock) {
+    (before, after) = (old @polls[station].backlog, @polls[station].backlog)
+    every at: Time {
+      if @polls[station].station.since <= at <= clock {
+        after.looks_at(at) and (before.looks_at(at) or after.is_pending(utc.day_of(at)))
+      }
+    }
+  }
+
   claim every day: Day {
     @polls[station].backlog.keeps(old @polls[station].backlog, day)
   }
 
-  // Only a saved reading moves the point that gaps are looked for up to.
-  claim identical(@polls[station].backlog, old @polls[station].backlog)
-    or (outcome is :answered(some(reading), _, _) and @polls[station].backlog.newest == reading)
+  // Only a saved reading moves the point that misses are noted up to, and it ends the misdating. A
+  // failure or an empty reply changes nothing.
+  claim {
+    (before, after) = (old @polls[station].backlog, @polls[station].backlog)
+    match outcome {
+      :answered(some(reading), _, _) =>
+        after.clock is none and (after.newest == before.newest or after.newest == reading)
+      :misdated(clock) =>
+        after.newest == before.newest and (after.clock is none or after.clock == clock)
+      :answered(none, _, _) | :failed(_) => identical(after, before)
+    }
+  }
 
   @polls[station].live.is_busy = false
   match outcome {
@@ -408,6 +437,13 @@ pub fn Scheduler.end_live(edit self, station: Size, outcome: LiveOutcome, now: M
       poll.live_due = now + wait_until_due(poll.station, saved, asked, clock)
       poll.extra_due = wait_for_late_reading(poll.station, saved, clock).map(wait => now + wait)
       if saved is some(reading) { poll.backlog.extend_to(reading, now) }
+    }
+    :misdated(clock) => {
+      edit poll = @polls[station]
+      poll.failing = none
+      poll.live_due = now + wait_for_next_slot(poll.station, clock)
+      poll.extra_due = none
+      poll.backlog.look_up_to(clock, now)
     }
     :failed(took) => {
       since = @polls[station].failing?.since else (now - took)
@@ -453,8 +489,9 @@ pub fn Scheduler.end_history(
   }
 
   // The other days stay pending, in their places. This one leaves only if its file was found to be
-  // finished up to the newest reading.
+  // finished, as far as gaps are looked for.
   claim @polls[station].backlog.newest == old @polls[station].backlog.newest
+  claim @polls[station].backlog.clock == old @polls[station].backlog.clock
   claim every day: Day {
     day == check.day or @polls[station].backlog.keeps(old @polls[station].backlog, day)
   }
@@ -462,9 +499,7 @@ pub fn Scheduler.end_history(
   claim {
     after = @polls[station].backlog
     match outcome {
-      :finished => after.is_due_by(check.day, now)
-        or after.newest == check.newest
-        or utc.last_second(check.day) <= check.newest
+      :finished => after.is_due_by(check.day, now) or after.is_covered_by(check)
       :check_again(wait) => after.is_due_by(check.day, now + max(wait, 0s))
       :failed => after.is_due_by(check.day, now + 1h)
     }
@@ -489,22 +524,21 @@ fn Poll.charge(edit self, budget: BucketLimit, now: MonotonicTime) {
 // always be followed by another, and keep its slot for ever.
 fn wait_until_due(station: Station, latest: Time?, asked: Time, clock: Time) -> Duration {
   claim every at: Time {
-    if station.reports_at(at) and at > clock { result <= 1s * (at - clock) }
-  }
-
-  claim every at: Time {
     if station.reports_at(at) and asked < at <= clock < asked + station.interval {
       result == 0s or (latest is some(reading) and reading >= at)
     }
   }
 
-  slot = station.slot_at_or_before(clock)
-  is_owed = asked < slot and awaited(station, latest) <= clock
-  if is_owed and clock - asked < station.interval {
-    0s
-  } else {
-    1s * (slot + station.interval - clock)
+  is_owed = asked < station.slot_at_or_before(clock) and awaited(station, latest) <= clock
+  if is_owed and clock - asked < station.interval { 0s } else { wait_for_next_slot(station, clock) }
+}
+
+fn wait_for_next_slot(station: Station, clock: Time) -> Duration {
+  claim every at: Time {
+    if station.reports_at(at) and at > clock { result <= 1s * (at - clock) }
   }
+
+  1s * (station.slot_at_or_before(clock) + station.interval - clock)
 }
 
 // A gauge's reading may reach the service late. It's then asked for again after as long as it has

@@ -6,9 +6,6 @@ import ./records { Level, Observation }
 import ./stations
 import ./utc { Time }
 
-// How many seconds a gauge's clock may be ahead of ours.
-pub const max_clock_lead = 5 * 60
-
 pub type Service { api: web.Client }
   claim @api.retry is none and @api.network?.reuse == :never
 
@@ -50,6 +47,7 @@ spec fn was_answered() -> Bool {
 pub fn Service.latest(self, station: stations.Id) -> Observation? {
   claim if succeeds { was_answered() }
   claim web.Client.request.calls.size == 1
+  claim before web.Http.send(_, route, _) { route.network?.reuse == :never }
   claim if succeeds {
     if result is some(observation) {
       was_replied(station, [observation])
@@ -63,20 +61,14 @@ pub fn Service.latest(self, station: stations.Id) -> Observation? {
     fail error.other("the reply has more than one latest reading")
   }
 
-  observation = try observations.first()
-
-  // Accepting it would make a gap of every time up to it, and hide the real readings until then.
-  if observation.time > utc.now() + max_clock_lead {
-    fail error.other("the latest reading is dated in the future, at {utc.format(observation.time)}")
-  }
-
-  observation
+  observations.first()
 }
 
 // Returns every observation that the service has from `first` to `last`, including both.
 pub fn Service.history(self, station: stations.Id, first: Time, last: Time) -> List<Observation> {
   claim if succeeds { was_answered() }
   claim web.Client.request.calls.size == 1
+  claim before web.Http.send(_, route, _) { route.network?.reuse == :never }
   claim if succeeds { was_replied(station, result) }
   claim if succeeds {
     every observation in result { first <= observation.time <= last }

@@ -16,10 +16,8 @@ test "the latest reading is read, if there is one" {
   with Http = replying(reply("")) { expect service().latest("avon") is none }
 }
 
-test "a latest reading may be a little ahead of our clock, but not far" {
-  now = utc.now()
-  with Http = replying(reply(reading(now + 290))) { expect service().latest("avon") is not none }
-  with Http = replying(reply(each(reading(now + 310), "{reading(0)},{reading(60)}"))) {
+test "there can't be two latest readings" {
+  with Http = replying(reply("{reading(0)},{reading(60)}")) {
     expect service().latest("avon") fails error.Error { .. }
   }
 }

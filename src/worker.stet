@@ -6,10 +6,13 @@ import ./archive { Archive }
 import ./backlog
 import ./gaps
 import ./records { Record }
-import ./scheduler { Job, Scheduler }
+import ./scheduler { Job, LiveOutcome, Scheduler }
 import ./service { Service }
 import ./stations { Station }
 import ./utc { Day, Time }
+
+// How many seconds a gauge's clock may be ahead of ours.
+const max_clock_lead = 5 * 60
 
 pub data Worker { service: Service, archive: Archive, patience: gaps.Patience }
 
@@ -52,12 +55,12 @@ fn Worker.do_job(self, listed: [Station], job: Job) {
 
   // The report is for this job, and says what really happened to this station.
   claim before Schedule.end_live(index, outcome, _) {
-    job == :live(index) and match outcome {
-      :answered(saved, asked, clock) => (utc.now() returned asked)
-        and (last utc.now() returned clock)
-        and any Worker.poll(_, station) returned time { station == listed[index] and time == saved }
-      :failed(_) => Worker.poll failed _
-    }
+    job == :live(index)
+      and if outcome is :failed(_) {
+        Worker.poll failed _
+      } else {
+        any Worker.poll(_, station) returned found { station == listed[index] and found == outcome }
+      }
   }
 
   claim before Schedule.end_history(index, check, outcome, _) {
@@ -73,8 +76,8 @@ fn Worker.do_job(self, listed: [Station], job: Job) {
 
   match job {
     :live(index) => {
-      (began, asked) = (Clock.monotonic(), utc.now())
-      outcome = scheduler.LiveOutcome.answered(@poll(listed[index]), asked, utc.now()) catch e {
+      began = Clock.monotonic()
+      outcome = @poll(listed[index]) catch e {
         if is_stopping() { return }
         Log.line("{label(listed[index])}: the latest reading failed: {e}")
         :failed(Clock.monotonic() - began)
@@ -97,26 +100,50 @@ fn Worker.do_job(self, listed: [Station], job: Job) {
 // A claim can ask about this call, but not about one in `tasks`.
 fn is_stopping() -> Bool { tasks.is_canceled() }
 
-// Saves the station's latest reading, and returns its time.
-fn Worker.poll(self, station: Station) -> Time? {
+// Saves the station's latest reading, unless it's misdated.
+fn Worker.poll(self, station: Station) -> LiveOutcome {
   claim if succeeds {
     any Service.latest(_, requested) returned latest {
-      requested == station.id
-        and result == latest?.time
-        and if latest is some(reading) {
-          any Archive.save(archive, id, _, observations, _, _) returned _ {
-            archive == @archive and id == station.id and observations == [reading]
+      requested == station.id and match result {
+        :answered(saved, asked, clock) => (utc.now() returned asked)
+          and (last utc.now() returned clock)
+          and saved == latest?.time
+          and if latest is some(reading) {
+            any Archive.save(archive, id, _, observations, _, _) returned _ {
+              archive == @archive and id == station.id and observations == [reading]
+            }
           }
-        }
+        :misdated(clock) => (last utc.now() returned clock)
+          and latest is some(reading)
+          and reading.time > clock + 5 * 60
+        :failed(_) => false
+      }
     }
+  }
+
+  // A reading's date is never a failure, but one that's over 5 minutes ahead is never saved.
+  claim if fails { Service.latest failed _ or Archive.save failed _ }
+  claim before Archive.save(_, _, _, observations, _, now) {
+    (last utc.now() returned now) and every reading in observations { reading.time <= now + 5 * 60 }
   }
 
   // A live request says nothing about which observations are missing.
   claim before Archive.save(_, _, _, _, asked, _) { asked.is_empty() }
 
-  reading = try @service.latest(station.id)
-  _ = @archive.save(station.id, utc.day_of(reading.time), [reading], [], utc.now())
-  reading.time
+  asked = utc.now()
+  reading = @service.latest(station.id) else return :answered(none, asked, utc.now())
+  now = utc.now()
+
+  // Accepting it would make a gap of every time up to it, and hide the real readings until then.
+  if reading.time > now + max_clock_lead {
+    Log.line(
+      "{label(station)}: the latest reading is dated in the future, at {utc.format(reading.time)}"
+    )
+    return :misdated(now)
+  }
+
+  _ = @archive.save(station.id, utc.day_of(reading.time), [reading], [], now)
+  :answered(reading.time, asked, utc.now())
 }
 
 // Whether a visit that found this record has done what it needed. An observation may be forgotten
@@ -130,18 +157,28 @@ spec fn Worker.is_right(
   now: Time,
 ) -> Bool {
   outcome is not :failed and every at: Time {
-    if station.reports_at(at) and utc.day_of(at) == check.day and at <= check.newest {
-      if gaps.is_due(found, at, @patience, now) {
-        any Service.history(_, id, first, last) returned _ {
-          id == station.id and first <= at <= last
+    if station.reports_at(at) and utc.day_of(at) == check.day {
+      is_done = gaps.is_settled(found, at, @patience, check.newest else station.since)
+      if check.newest is some(newest) and at <= newest {
+        if gaps.is_due(found, at, @patience, now) {
+          was_requested(station, at)
+        } else {
+          is_done
+            or (outcome is :check_again(wait)
+              and (wait == 0s or not gaps.is_due(found, at, @patience, now + wait.seconds() - 1)))
         }
-      } else {
-        gaps.is_settled(found, at, @patience, check.newest)
-          or (outcome is :check_again(wait)
-            and (wait == 0s or not gaps.is_due(found, at, @patience, now + wait.seconds() - 1)))
+      } else if check.clock is some(clock) and at <= clock {
+        (is_done or outcome is :check_again(_))
+          and (was_requested(station, at)
+            or gaps.is_settled(found, at, @patience, now)
+            or (check.asked_to is some(time) and at <= time))
       }
     }
   }
+}
+
+spec fn was_requested(station: Station, at: Time) -> Bool {
+  any Service.history(_, id, first, last) returned _ { id == station.id and first <= at <= last }
 }
 
 // Reads one day's file, and makes at most one request for what it lacks.
@@ -162,7 +199,7 @@ fn Worker.backfill(self, station: Station, check: backlog.Check) -> backlog.Outc
   claim if succeeds { (result == :check_again(0s)) == (Service.history called) }
 
   // Misses are noted only beside the service's answer, for the station's times in the range that it
-  // was asked for, and are dated by the clock.
+  // was asked for, up to the newest reading. They're dated by the clock.
   claim before Archive.save(archive, id, day, observations, asked, now) {
     archive == @archive
       and id == station.id
@@ -170,13 +207,19 @@ fn Worker.backfill(self, station: Station, check: backlog.Check) -> backlog.Outc
       and last utc.now() returned now
       and any Service.history(_, requested, first, last) returned answer {
         requested == id and answer == observations and every at: Time {
-          asked.has(at) == (station.reports_at(at) and first <= at <= last)
+          asked.has(at)
+            == (station.reports_at(at)
+              and first <= at <= last
+              and check.newest is some(newest)
+              and at <= newest)
         }
       }
   }
 
   // A clock that's far behind can't backdate a miss, which would have it given up too soon.
-  claim before Archive.save(_, _, _, _, _, now) { now >= check.newest - 5 * 60 }
+  claim before Archive.save(_, _, _, _, _, now) {
+    if check.newest is some(newest) { now >= newest - 5 * 60 }
+  }
 
   // Every answer is saved, and no failure is hidden.
   claim if succeeds {
@@ -186,29 +229,48 @@ fn Worker.backfill(self, station: Station, check: backlog.Check) -> backlog.Outc
   claim Service.history.calls.size <= 1
 
   record = @archive.read(station.id, check.day)
-  slots = station.slots_on(check.day, check.newest)
-  match gaps.need(record, slots, @patience, utc.now()) {
-    :nothing if gaps.need(record, slots, @patience, check.newest) is :nothing => :finished
+  began = utc.now()
+  to_newest = slots_up_to(station, check.day, check.newest)
+  to_clock = slots_up_to(station, check.day, check.clock)
+  unasked = to_clock.filter(
+    slot => check.is_unasked(slot) and gaps.state(record, slot, @patience, began) == :open
+  )
 
-    // A gap was given up after the newest reading, so perhaps by a clock that's ahead. If that's
-    // put right, a later visit finds the gap open again.
+  trusted_date = check.newest else station.since
+  match gaps.need(record, to_newest, @patience, began).and_ask(unasked) {
+    :nothing
+      if gaps.need(record, to_newest, @patience, trusted_date) is :nothing
+        and gaps.need(record, to_clock, @patience, trusted_date) is :nothing => :finished
+
+    // A gap is after the newest reading, or was given up after it, so perhaps by a clock that's
+    // ahead. If that's put right, a later visit finds the gap open again.
     :nothing => :check_again(1s * gaps.longest_wait)
     :wait(seconds) => :check_again(1s * seconds)
     :ask(first, last) => {
       observations = @service.history(station.id, first, last)
       now = utc.now()
-      if check.newest > now + service.max_clock_lead {
-        fail error.other("the clock is behind the newest reading, at {utc.format(check.newest)}")
+      if check.newest is some(newest) and newest > now + max_clock_lead {
+        fail error.other("the clock is behind the newest reading, at {utc.format(newest)}")
       }
 
-      asked = station.slots(first, last)
+      // If the clock is what's wrong, a later time may not have come yet, so it gets no miss.
+      asked = to_newest.filter(slot => first <= slot <= last)
       saved = @archive.save(station.id, check.day, observations, asked, now)
-      @log_progress(station, asked, record, saved)
+      @log_progress(station, station.slots(first, last), record, saved)
 
       // The next visit reads the file again, so only what's really there counts as filled.
       :check_again(0s)
     }
   }
+}
+
+fn slots_up_to(station: Station, day: Day, limit: Time?) -> List<Time> {
+  claim every at: Time {
+    result.has(at)
+      == (station.reports_at(at) and utc.day_of(at) == day and limit is some(until) and at <= until)
+  }
+
+  if limit is some(until) { station.slots_on(day, until) } else { [] }
 }
 
 fn Worker.log_progress(self, station: Station, asked: [Time], was: Record, saved: Record) {
