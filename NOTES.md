@@ -1,26 +1,11 @@
 # Notes
 
 ## Open questions
-- **Is a retry of a failed live request "a live reading that's due"?** If it's due at once, enough
-  stations that hang can fill every request slot for ever, and the others get no turn for their
-  gaps. So a failed live request becomes due again only after a pause, which is long enough to leave
-  about half of the slots' time to the others, but at most twice as long as the station has been
-  failing. Once it's due, it goes first like any other. The price is that after a long outage in which
-  requests hang, a station's pause can outlast its interval: with 200 stations and the default options,
-  it's up to 17 minutes. The alternative is to retry at every interval, and let history starve.
 - **Does a visit that only reads a file use history's turn?** It doesn't: the turns are between requests.
   Otherwise a restart beside silent gauges would wait for an extra request at each day that it already
   has. The price is that with one slot, extra requests wait while a restart reads through those files.
 - **Does a latest that fails or is empty end the misdating?** It doesn't: only a good reading does. Until
   then, the gaps up to the last misdated reply are still asked for every 6 hours, and no later ones are.
-- **Should retry budgets outlast a restart?** They don't: each run begins with full budgets, so a worker
-  that's restarted often can fail more often than they allow. The alternative is to save them.
-- **May the service correct a level?** It's taken that it doesn't. The first level saved is kept.
-- **How far can the machine's clock be trusted?** Misses are dated by it. If it jumps ahead, a gap can be
-  given up early by that much, and opens again when the clock is put right. But if it stays wrong for
-  about as long as the jump, the gap stays given up. A clock that's behind is noticed only by the
-  station's newest reading, so for a silent gauge it can shorten the wait by as long as that silence.
-  The alternative is for the service to say the time in each reply.
 
 ## Rules that must always hold
 1. A live reading that's due never waits behind history or an extra request that hasn't started.
@@ -43,8 +28,14 @@
 - A station has at most one live request and one historical request in flight.
 - Only failures spend a budget. History never takes a station's last attempt, which is kept for its live
   reading.
-- A failed live request is tried again after 2 s at the soonest. A day whose backfill fails is put off
-  for 5 s, which doubles each time up to an hour.
+- Budgets start full after a restart, so a worker that's restarted often can fail more often than they
+  allow.
+- A failed live request is due again only after its pause, even one that outlasts the interval. The pause
+  is long enough to leave about half of the slots' time to the others. It's at least 2 s, and otherwise at
+  most twice as long as the station has been failing. After a long outage in which requests hang, it's up
+  to 17 minutes with 200 stations and the default options.
+- A day whose backfill fails is put off for 5 s, which doubles each time up to an hour.
+- The first level saved is kept, even if the service corrects it.
 - A live reading is due at the start, at each of the station's times to report, and after a failure's
   pause. If a time to report comes during a live request that doesn't bring its reading, that's due as
   soon as the request is answered, unless the request took a whole interval.
@@ -70,3 +61,7 @@
   more than case. Intervals are whole seconds, up to 366 days.
 - Misses that are dated in the future came from a wrong clock, so `gaps` lists those times as open, and
   they're asked for again at their day's next visit, which is due within 6 hours.
+- Misses are dated by the machine's clock. If it jumps ahead, a gap can be given up early by that much, and
+  opens again when the clock is put right. But if it stays wrong for about as long as the jump, the gap
+  stays given up. A clock that's behind is noticed only by the station's newest reading, so for a silent
+  gauge it can shorten the wait by as long as that silence.
