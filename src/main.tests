@@ -56,6 +56,44 @@ test "a damaged file is reported, and the other stations' gaps are listed" {
   })
 }
 
+test "a gap's state goes by --give-up-after, and a station that hasn't begun has none" {
+  with_stations("weir,366d,2019-01-01T00:00:00Z\nplanned,15m,2999-01-01T00:00:00Z", () => {
+    cells = Map.of_pairs([
+      (1, ",2020-01-02T01:00:00Z,2020-01-09T01:00:00Z"),
+      (2, ",2021-01-02T01:00:00Z,2021-01-02T03:00:00Z"),
+    ])
+    for year in 0..22 {
+      if year == 3 { continue }
+      at = utc.format(1_546_300_800 + year * 366 * 86_400)
+      row = "{at},{cells.get(year) else "1.250,,"}"
+      write_file("data/weir/{at[..10]}.csv", "time,level_m,first_missed,last_missed\n{row}\n")
+    }
+
+    (options, rows) = each(
+      (
+        "",
+        "weir,2020-01-02T00:00:00Z,2020-01-02T00:00:00Z,1,given_up\nweir,2021-01-02T00:00:00Z,2022-01-03T00:00:00Z,2,open\n",
+      ),
+      ("--give-up-after 8d", "weir,2020-01-02T00:00:00Z,2022-01-03T00:00:00Z,3,open\n"),
+      (
+        "--give-up-after 1s",
+        "weir,2020-01-02T00:00:00Z,2021-01-02T00:00:00Z,2,given_up\nweir,2022-01-03T00:00:00Z,2022-01-03T00:00:00Z,1,open\n",
+      ),
+    )
+    expect run_command("{gaps_command} {options}")
+      == CommandResult { stdout: "station,first,last,observations,state\n{rows}" }
+  })
+}
+
+test "a retry budget of 1 is refused by name" {
+  with_stations("weir,15m,2027-01-01T00:00:00Z", () => {
+    ended = run_command(
+      "run --stations stations.csv --data data --url http://127.0.0.1:9 --retry-budget 1"
+    )
+    expect ended.exit_code == 2 and ended.stdout == "" and ended.stderr.contains("retry-budget")
+  })
+}
+
 // What a file says of one time. The misses of `missed` are a second short of a week apart.
 table Cell         | columns: Str | state: Str {
   absent           | ""           | "open"
