@@ -143,6 +143,25 @@ test "a clock that's behind notes no misses, and the rest is filled when it's pu
   })
 }
 
+test "whatever fails, no miss is noted, and a restart saves the rest" {
+  with_gauges(["avon", "wye"], today + 7 * hour, () => {
+    Peers.misdated = far_ahead
+    Peers.lost.add(today + 7 * hour)
+    simulate(() => {
+      worker = start_worker()
+      wait(3s)
+      worker.signal(:kill)
+    })
+
+    _ = start_worker()
+    wait(5s)
+
+    // A fault may have moved the date, and some runs take a while.
+    newest = scenarios.checkpoint().at / 1000 / hour * hour
+    for station in ["avon", "wye"] { expect has_exactly(station, today + 8 * hour, newest) }
+  })
+}
+
 type Row = level | miss | absent
 
 fn row_at(at: Time) -> Row {
