@@ -99,9 +99,9 @@ Filling gaps:
   day is due again when the first wait ends, which is at most 6 hours after that time's last miss. After a
   failure, it's due again within an hour.
 - While the latest is misdated, the same goes for finishing a day, but up to the clock. Each such reply
-  makes the days of the last 24 hours due, where they're after the newest reading and the sweep has got to
-  them. A visit asks for each open time after that reading, except those that it's told have been asked
-  for, and the day is due again within 6 hours of the last visit that left none out.
+  makes the last 24 hours after the newest reading due at once, unless it begins the sweep. A visit asks
+  for each open time after that reading, except those that the backlog says have been asked for, and the
+  day is due again within 6 hours of the last visit that left none out.
 - Misses are noted only after the service has answered a request for those times with a 200, and never for
   a time after the newest live reading saved. They're dated by the clock, and never more than 5 minutes
   before that reading.
@@ -130,7 +130,7 @@ Most of these run the whole program against a fake service on a simulated machin
 - Timeouts, the number of requests that the service sees at once, how many failures a budget allows over
   time, and that stations whose live requests keep failing leave half of the slots' time to the others.
 - That a free slot asks for a live reading on time, and that a late one is asked for again soon.
-- That beside any number of silent gauges, history gets every other request that isn't due, and each
+- That with one slot and up to 20 silent gauges, history gets every other request that isn't due, and each
   gauge is still asked in every interval if there's time for that.
 - That beside a misdated reading, a time that the service lacks is asked for after each reply for a day,
   and then every 6 hours, and no more often.

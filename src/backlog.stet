@@ -150,16 +150,18 @@ pub fn Backlog.look_up_to(edit self, clock: Time, now: MonotonicTime) {
   claim @clock is none or @clock == clock
   claim every day: Day { @keeps(old self, day) }
 
-  // Every time up to the clock is looked at. Those that weren't before will be checked, and so will
-  // those after the newest reading that are less than a day old.
+  // Every time up to the clock is looked at, and those that weren't before will be checked.
   claim every at: Time {
-    if @since <= at <= clock and not @reaches(at) {
-      @looks_at(at)
-        and if (old self).looks_at(at) {
-          at <= clock - 24 * 60 * 60 or @is_due_by(utc.day_of(at), now)
-        } else {
-          @is_pending(utc.day_of(at))
-        }
+    if @since <= at <= clock {
+      @looks_at(at) and ((old self).looks_at(at) or @is_pending(utc.day_of(at)))
+    }
+  }
+
+  // Unless this begins the sweep, those after the newest reading and under a day old are due at
+  // once.
+  claim every at: Time {
+    if @since <= at <= clock < at + 24 * 60 * 60 and not @reaches(at) {
+      @is_due_by(utc.day_of(at), now) or not (old self).looks_at(@since)
     }
   }
 
