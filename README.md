@@ -98,10 +98,10 @@ Filling gaps:
 - A visit asks for each of those times that has never been asked for, or whose wait is over. Otherwise the
   day is due again when the first wait ends, which is at most 6 hours after that time's last miss. After a
   failure, it's due again within an hour.
-- While the latest is misdated, the same goes for finishing a day, but up to the clock. Each such reply
-  makes the last 24 hours after the newest reading due at once, unless it begins the sweep. A visit asks
-  for each open time after that reading, except those that the backlog says have been asked for, and the
-  day is due again within 6 hours of the last visit that left none out.
+- While the latest is misdated, a day is finished only if none of its times up to the clock is open. Each
+  such reply makes the last 24 hours after the newest reading due at once, unless it begins the sweep. A
+  visit asks for each open time after that reading, except those that the backlog says have been asked
+  for, and the day is due again within 6 hours of the last visit that left none out.
 - Misses are noted only after the service has answered a request for those times with a 200, and never for
   a time after the newest live reading saved. They're dated by the clock, and never more than 5 minutes
   before that reading.
