@@ -1,14 +1,16 @@
 # Notes
 
 ## Open questions
-- **Does a visit that only reads a file use history's turn?** It doesn't: the turns are between requests.
-  Otherwise a restart beside silent gauges would wait for an extra request at each day that it already
-  has. The price is that with one slot, extra requests wait while a restart reads through those files.
-- **Does a latest that fails or is empty end the misdating?** It doesn't: only a good reading does. Until
-  then, the gaps up to the last misdated reply are still asked for every 6 hours, and no later ones are.
+- **Does `since` limit a recheck?** It doesn't: "as far as gaps are looked for" only sets where the request
+  ends. It begins at midnight, and a day before `since` is rechecked if it has a level. Otherwise moving
+  `since` forward would leave provisional levels uncorrected. The price is that a recheck also saves any
+  levels that the service has for such a day before `since`.
+- **What if a time with ignored corrections gets a first level?** Its rows count from then on, so an old
+  one can be its current level until a recheck corrects it. That happens if a day's file is deleted
+  without its corrections.
 
 ## Rules that must always hold
-1. A live reading that's due never waits behind history or an extra request that hasn't started.
+1. A live reading that's due never waits behind history, a recheck or an extra request that hasn't started.
 2. No more requests are in flight than I allowed, and none outlasts its timeout.
 3. A station never fails more often than its budget allows, and never spends another's budget.
 4. Every station gets its turn, however many of the others are failing.
@@ -18,6 +20,10 @@
    requests failed.
 8. However many gauges are silent, their extra requests never stop another station's history.
 9. A miss is noted only on a 200, and never for a time after the newest live reading saved.
+10. No first level or correction is ever lost or changed, whenever the worker is stopped, and no correction
+    repeats the level before it.
+11. A recheck never starts ahead of a due live reading or a ready backfill.
+12. `series` gives each time once, at its current level.
 
 ## Other rules
 - Unless the latest reading is misdated, gaps are looked for only up to the newest live reading that this
@@ -25,7 +31,8 @@
   gauge's times aren't asked for or given up until it reports again. `gaps` lists them as open, up to the
   present.
 - History is filled from the newest day to the oldest. A new gap doesn't wait for the end of that sweep.
-- A station has at most one live request and one historical request in flight.
+- A station has at most one live request and one historical request in flight. A recheck is a historical
+  request, and counts as history in the rules on budgets and turns with extra requests.
 - Only failures spend a budget. History never takes a station's last attempt, which is kept for its live
   reading.
 - Budgets start full after a restart, so a worker that's restarted often can fail more often than they
@@ -34,8 +41,21 @@
   is long enough to leave about half of the slots' time to the others. It's at least 2 s, and otherwise at
   most twice as long as the station has been failing. After a long outage in which requests hang, it's up
   to 17 minutes with 200 stations and the default options.
-- A day whose backfill fails is put off for 5 s, which doubles each time up to an hour.
-- The first level saved is kept, even if the service corrects it.
+- A day whose backfill or recheck fails is put off for 5 s, which doubles each time up to an hour. The two
+  have separate pauses.
+- A day's file keeps the first level saved. Only a recheck makes a correction, so a live reading or a
+  backfill that brings another level for that time changes nothing.
+- A backfill is ready if it's due, its station has no historical request in flight, and it can afford one.
+  So one station's long backfill leaves the spare slots to the others' rechecks.
+- Stations take turns at rechecks whatever their backfills do. A day that turns out to need no request
+  doesn't use its station's turn.
+- A station isn't rechecked until its gaps are looked for, and nor is a day that begins after that point.
+- When a day was last rechecked isn't saved, so each start has all of them due, the newest first. A day
+  whose file has only misses keeps its place in line if it gets a level before its turn.
+- A day that a wrong clock puts outside `--recheck` is due again within 6 hours of the clock being put right.
+- If a station's folder can't be listed at the start, that's logged, and its days are due for a recheck only
+  as its backfill gets through them.
+- `--recheck-every` does nothing without `--recheck`.
 - A live reading is due at the start, at each of the station's times to report, and after a failure's
   pause. If a time to report comes during a live request that doesn't bring its reading, that's due as
   soon as the request is answered, unless the request took a whole interval.
@@ -44,10 +64,14 @@
   live request.
 - Extra requests aren't due, and take turns with history. While both kinds are ready, neither starts twice
   without the other starting in between. Neither waits when the other has nothing ready.
+- A visit that only reads a file doesn't use history's turn, since the turns are between requests. So with
+  one slot, extra requests wait while a restart reads through the files that it already has.
 - Waits aren't shortened when the clock is put forward or the machine wakes from sleep. The next live
   reading can then be late by up to one interval.
 - A misdated latest reading isn't a failed attempt, and gets no extra requests. The latest is next asked
   for at the station's next time to report.
+- Only a good reading ends the misdating, and not a latest that fails or is empty. Until then, the gaps up to
+  the last misdated reply are still asked for every 6 hours, and no later ones are.
 - While the misdating lasts, a time after the newest reading that has misses from an earlier run keeps
   them unchanged. Unless it's given up, it's asked for as if it had none.
 - A backfill is a failed attempt too, while the clock is more than 5 minutes behind the station's newest
@@ -65,3 +89,4 @@
   opens again when the clock is put right. But if it stays wrong for about as long as the jump, the gap
   stays given up. A clock that's behind is noticed only by the station's newest reading, so for a silent
   gauge it can shorten the wait by as long as that silence.
+- `series` prints just its header if the range is empty, as when a station hasn't begun.
