@@ -1,6 +1,8 @@
-// The local copy: a folder for each station, with a CSV file for each day.
+// The local copy: a folder for each station, with a CSV file for each day, and another for a day's
+// corrections if it has any.
 import error
 import io
+import ./corrections { Correction }
 import ./records { Observation, Record }
 import ./stations
 import ./utc { Day, Time }
@@ -9,6 +11,10 @@ pub data Archive { folder: Path }
 
 fn Archive.file(self, station: stations.Id, day: Day) -> Path {
   "{@folder}/{station}/{utc.format_day(day)}.csv"
+}
+
+fn Archive.corrections_file(self, station: stations.Id, day: Day) -> Path {
+  "{@folder}/{station}/{utc.format_day(day)}.corrections.csv"
 }
 
 // Whether the record is what a day's file holds. `contents` is none if there's no file.
@@ -31,6 +37,20 @@ pub fn Archive.read(self, station: stations.Id, day: Day) -> Record {
   file = @file(station, day)
   contents = io.read(file) catch io.Error { reason: :missing, .. } { return Record.empty(day) }
   parse(file, day, contents)
+}
+
+// Returns the day's corrections in the order that they were made. A day with no file has none.
+pub fn Archive.read_corrections(self, station: stations.Id, day: Day) -> List<Correction> {
+  claim never uses files except [io.read]
+  claim before io.read(path, _) { path == @corrections_file(station, day) }
+  claim if succeeds {
+    (any io.read(_, _) returned contents { corrections.from_csv(day, contents) == result })
+      or (io.read failed io.Error { reason: :missing, .. } and result.is_empty())
+  }
+
+  file = @corrections_file(station, day)
+  contents = io.read(file) catch io.Error { reason: :missing, .. } { return [] }
+  parse_corrections(file, day, contents)
 }
 
 // Keeps other workers out until the lock is dropped, since they would double the service's load.
@@ -88,4 +108,8 @@ pub fn Archive.save(
 
 fn parse(file: Path, day: Day, contents: [u8]) -> Record {
   Record.from_csv(day, contents) catch e { fail error.other("{file} is damaged: {e}") }
+}
+
+fn parse_corrections(file: Path, day: Day, contents: [u8]) -> List<Correction> {
+  corrections.from_csv(day, contents) catch e { fail error.other("{file} is damaged: {e}") }
 }
