@@ -24,11 +24,29 @@ Then run the worker until Ctrl-C or SIGTERM, and list what's still missing at an
 | `--timeout` | 10s | A request that takes longer has failed |
 | `--retry-budget` | 5 | Each station's allowance of failed attempts, which is at least 2 |
 | `--refill` | 1m | How long a station takes to get one attempt back |
-| `--give-up-after` | 7d | How long the service has to lack an observation. Give `gaps` the same value |
+| `--give-up-after` | 7d | How long the service has to lack an observation. Give `gaps` and `series` the same value |
 
 Progress and failures go to standard error. The exit code is 2 for a bad option or list of stations,
-and 1 if the folder is in use or can't be made, or if `gaps` can't read a file. It's 101 if `gaps` can't
-write its output.
+and 1 if the folder is in use or can't be made, or if `gaps` or `series` can't read a file. It's 101 if
+they can't write their output.
+
+## A station's series
+This prints one station's levels, oldest first. You can run it while the worker runs.
+
+    out/main series --stations stations.csv --data data --id avon-bath [--from TIME] [--to TIME]
+
+    time,level_m,first_level_m,state
+    2027-01-01T00:00:00Z,1.370,1.250,corrected
+    2027-01-01T00:15:00Z,,,open
+    2027-01-01T00:30:00Z,1.260,1.260,saved
+
+There's a row for each scheduled time in the range, and for each level that was saved off the schedule.
+`level_m` is the current level, and the state is `corrected` if that differs from the first. A time with no
+level is `open` or `given_up`, as in `gaps`.
+
+The range includes both ends. It defaults to the station's `since` and the present, and never goes past the
+present. Give times as you give `since`. An unlisted id, a bad time or a `--from` after `--to` is exit code 2.
+If either of a day's files is damaged or can't be read, the output ends before that day, with exit code 1.
 
 ## The files
 Each station has a file for each day in UTC, such as data/avon-bath/2027-01-01.csv:
@@ -41,6 +59,16 @@ A row with no level says when the service first and last answered that it didn't
 observation. It's asked for again after 5 minutes, and then less and less often, but at least every 6
 hours. **It's given up once those two answers are `--give-up-after` apart.** Failed requests don't
 count. To try again, raise that option, or delete the row while the worker is stopped.
+
+A day's corrections, if it has any, are in a second file, such as data/avon-bath/2027-01-01.corrections.csv:
+
+    time,level_m,fetched
+    2027-01-01T00:00:00Z,1.370,2027-01-04T09:00:00Z
+
+They're in the order that they were made, and `fetched` is the clock's time. A time's current level is its
+last row here, whatever the dates, or else its first level, which stays in the day's file. Rows for a time
+with no first level are ignored. **If you delete a day, delete its two files together,** or the old
+corrections will apply to the levels that are fetched next.
 
 ## The gauge service
 | Request | `observations` in the reply |

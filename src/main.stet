@@ -10,9 +10,10 @@ import web
 import ./archive { Archive }
 import ./report
 import ./scheduler
+import ./series
 import ./service
 import ./stations { Station }
-import ./utc
+import ./utc { Time }
 import ./worker { Worker }
 
 // There's no way round the claims on the archive's saves, or on the worker's requests.
@@ -35,7 +36,7 @@ claim before Worker.run(worker, _, limits) {
   }
 }
 
-// Both commands cover every station in the list.
+// `run` and `gaps` cover every station in the list.
 claim before Worker.run(_, listed, _) { read_stations returned listed }
 claim before print_gaps(_, listed, _) { read_stations returned listed }
 
@@ -43,6 +44,23 @@ claim before print_gaps(_, listed, _) { read_stations returned listed }
 claim before print_gaps(archive, _, give_up_after) {
   any cli.read<Options> returned options {
     archive.folder == options.data.path() and give_up_after == options.give_up_after
+  }
+}
+
+// So does `series`, for the station and the range that were asked for.
+claim before print_series(archive, station, from, to, give_up_after) {
+  any cli.read<Options> returned options {
+    options.command is :series(query)
+      and archive.folder == options.data.path()
+      and give_up_after == options.give_up_after
+      and station.id == query.id
+      and (any read_stations returned listed { listed.has(station) })
+      and (if query.from is some(text) { utc.parse(text) == from } else { from == station.since })
+      and (if query.to is some(text) {
+        to is not none and utc.parse(text) == to
+      } else {
+        to is none
+      })
   }
 }
 
@@ -55,8 +73,9 @@ data Options {
 }
 
 type Command =
-  | run(Run)  // poll the stations and fill their gaps, until stopped
-  | gaps      // list the observations that are missing
+  | run(Run)        // poll the stations and fill their gaps, until stopped
+  | gaps            // list the observations that are missing
+  | series(Series)  // print a station's levels, with their corrections
 
 data Run {
   url: cli.Setting,                          // the gauge service
@@ -65,6 +84,15 @@ data Run {
   retry_budget: Allowance = 5,               // each station's allowance of failed attempts
   refill: RefillTime = 1m,                   // a station gets one attempt back in this time
 }
+
+data Series {
+  id: Text,         // the station
+  from: TimeText?,  // the first time, or else the station's since
+  to: TimeText?,    // the last time, or else the present
+}
+
+type TimeText = Text
+  where utc.parse(it) is not none, "has to be a time in whole seconds, such as 2027-01-01T00:00:00Z"
 
 type Length = Duration where it >= 1s, "has to be at least 1s"
 
@@ -77,6 +105,7 @@ Options is cli.Cli {
 }
 
 Run is cli.Cli { url as "--url URL" }
+Series is cli.Cli { id as "--id ID", from as "--from TIME", to as "--to TIME" }
 
 fn read_stations(file: Path) -> List<Station> {
   text = io.read_text(file)
@@ -123,6 +152,75 @@ fn print_rows(station: Station, found: [report.Gap]) {
   for gap in found { Console.print(report.row(station, gap)) }
 }
 
+fn run_series(archive: Archive, listed: [Station], give_up_after: Length, query: Series) -> u8 {
+  station = listed.first_where(station => station.id == query.id)
+    else return io.report(2, "gauges: {query.id} isn't in the list of stations")
+  (from, to) = (query.from.map(text => time_of(text)), query.to.map(text => time_of(text)))
+  if from is some(first) and to is some(last) and first > last {
+    return cli.report(cli.invalid("gauges", "--from is after --to"))
+  }
+
+  print_series(archive, station, from else station.since, to, give_up_after) catch e {
+    return io.report(1, "gauges: {e}")
+  }
+
+  0
+}
+
+fn time_of(text: TimeText) -> Time { utc.parse(text) else panic("its type has checked it") }
+
+// Prints a day at a time, and stops before one whose files can't be read.
+fn print_series(archive: Archive, station: Station, from: Time, to: Time?, give_up_after: Length) {
+  // A day's rows come from its own two files, and from the range up to the present.
+  claim before series.rows(gauge, record, made, first, last, patience, now) {
+    gauge == station
+      and (first, last, patience) == (from, min(to else now, now), give_up_after.seconds())
+      and (utc.now returned now)
+      and (last Archive.read(archive, station.id, record.day) returned found
+        and identical(found, record))
+      and last Archive.read_corrections(archive, station.id, record.day) returned made
+  }
+
+  // The days go in order, each once, and only those in the range are read.
+  claim before Archive.read(_, _, day) {
+    day == utc.day_of(from) + Archive.read.calls.size and any utc.now() returned now {
+      from <= min(to else now, now) and day <= utc.day_of(min(to else now, now))
+    }
+  }
+
+  // No day is left out unless a file can't be read, and each is printed as it was found.
+  claim fails == (Archive.read failed _ or Archive.read_corrections failed _)
+  claim if succeeds {
+    any utc.now() returned now {
+      until = min(to else now, now)
+      from > until or print_day.calls.size == utc.day_of(until) - utc.day_of(from) + 1
+    }
+  }
+
+  claim before print_day(rows) {
+    (last series.rows returned rows) and series.rows.calls.size == print_day.calls.size + 1
+  }
+
+  now = utc.now()
+  until = min(to else now, now)
+  Console.print(series.header)
+  if from > until { return }
+
+  for day in utc.day_of(from)..utc.day_of(until) + 1 {
+    invariant print_day.calls.size == day - utc.day_of(from)
+
+    record = archive.read(station.id, day)
+    made = archive.read_corrections(station.id, day)
+    print_day(series.rows(station, record, made, from, until, give_up_after.seconds(), now))
+  }
+}
+
+fn print_day(rows: [series.Row]) {
+  claim io.printed() == rows.flat_map(row => "{row.to_csv()}\n".bytes)
+
+  for row in rows { Console.print(row.to_csv()) }
+}
+
 fn run_worker(archive: Archive, listed: [Station], give_up_after: Length, run: Run) -> u8 {
   url = settings.parse_url(run.url.setting())
     else return cli.report(cli.invalid("gauges", "--url has to be an http or https URL"))
@@ -148,5 +246,6 @@ fn main() -> u8 {
   match options.command {
     :run(run) => run_worker(archive, listed, options.give_up_after, run)
     :gaps => print_gaps(archive, listed, options.give_up_after)
+    :series(query) => run_series(archive, listed, options.give_up_after, query)
   }
 }

@@ -1,0 +1,256 @@
+// These tests run `series` on a simulated machine. Each begins on 2027-03-01 at 09:00 UTC.
+import server/scenarios { CommandResult, run_command, write_file }
+import ./main
+import ./utc
+
+with scenarios
+
+fn run_series(options: Str) -> CommandResult {
+  run_command("series --stations stations.csv --data data {options}")
+}
+
+fn printed(rows: Str) -> Text { "time,level_m,first_level_m,state\n{rows}" }
+
+// The corrections of 2023-03-04 are damaged.
+fn with_weir(scene: fn()) {
+  list = "station,interval,since\nweir,6h,2023-03-01T00:00:00Z\nplanned,15m,2999-01-01T00:00:00Z\n"
+  scenarios.run(main.main, autostart: false, files: [("stations.csv", list)], () => {
+    write_file(
+      "data/weir/2023-03-01.csv",
+      """
+        time,level_m,first_missed,last_missed
+        2023-03-01T00:00:00Z,1.200,,
+        2023-03-01T06:00:00Z,1.250,,
+        2023-03-01T12:00:00Z,9.999,,
+        2023-03-01T13:07:00Z,0.020,,
+        2023-03-01T18:00:00Z,1.100,,
+
+        """,
+    )
+    write_file(
+      "data/weir/2023-03-01.corrections.csv",
+      """
+        time,level_m,fetched
+        2023-03-01T06:00:00Z,1.370,2023-03-04T09:00:00Z
+        2023-03-01T12:00:00Z,1.300,2023-03-04T09:00:00Z
+        2023-03-01T18:00:00Z,1.220,2023-03-04T09:00:00Z
+        2023-03-01T13:07:00Z,-0.050,2023-03-05T09:00:00Z
+        2023-03-01T18:00:00Z,1.100,2023-03-05T09:00:00Z
+        2023-03-01T12:00:00Z,1.310,2023-03-02T09:00:00Z
+
+        """,
+    )
+    write_file(
+      "data/weir/2023-03-02.csv",
+      """
+        time,level_m,first_missed,last_missed
+        2023-03-02T00:00:00Z,,2023-03-02T07:00:00Z,2023-03-09T07:00:00Z
+        2023-03-02T06:00:00Z,,2023-03-02T07:00:01Z,2023-03-09T07:00:00Z
+        2023-03-02T09:30:00Z,,2023-03-02T10:00:00Z,2023-03-02T10:00:00Z
+        2023-03-02T18:00:00Z,0.000,,
+
+        """,
+    )
+    write_file(
+      "data/weir/2023-03-02.corrections.csv",
+      """
+        time,level_m,fetched
+        2023-03-02T00:00:00Z,2.000,2023-03-04T09:00:00Z
+        2023-03-02T12:00:00Z,2.000,2023-03-04T09:00:00Z
+
+        """,
+    )
+    write_file(
+      "data/weir/2023-03-04.csv",
+      """
+        time,level_m,first_missed,last_missed
+        2023-03-04T00:00:00Z,0.900,,
+
+        """,
+    )
+    write_file(
+      "data/weir/2023-03-04.corrections.csv",
+      """
+        time,level_m,fetched
+        2023-03-05T00:00:00Z,0.950,2023-03-06T09:00:00Z
+
+        """,
+    )
+    scene()
+  })
+}
+
+test "each time is printed once, with its current and first levels" {
+  with_weir(() => {
+    expect run_series("--id weir --to 2023-03-02T18:00:00Z") == CommandResult {
+      stdout: printed("""
+        2023-03-01T00:00:00Z,1.200,1.200,saved
+        2023-03-01T06:00:00Z,1.370,1.250,corrected
+        2023-03-01T12:00:00Z,1.310,9.999,corrected
+        2023-03-01T13:07:00Z,-0.050,0.020,corrected
+        2023-03-01T18:00:00Z,1.100,1.100,saved
+        2023-03-02T00:00:00Z,,,given_up
+        2023-03-02T06:00:00Z,,,open
+        2023-03-02T12:00:00Z,,,open
+        2023-03-02T18:00:00Z,0.000,0.000,saved
+
+        """),
+    }
+  })
+}
+
+test "the range may have an offset, and a state goes by --give-up-after" {
+  with_weir(() => {
+    expect run_series(
+      "--id weir --from 2023-03-01T14:07:00+01:00 --to 2023-03-02T11:59:59Z --give-up-after 6d"
+    )
+      == CommandResult {
+        stdout: printed("""
+          2023-03-01T13:07:00Z,-0.050,0.020,corrected
+          2023-03-01T18:00:00Z,1.100,1.100,saved
+          2023-03-02T00:00:00Z,,,given_up
+          2023-03-02T06:00:00Z,,,given_up
+
+          """),
+      }
+  })
+}
+
+test "nothing is scheduled before since" {
+  with_weir(() => {
+    expect run_series("--id weir --from 2023-02-27T00:00:00Z --to 2023-03-01T00:00:00Z")
+      == CommandResult { stdout: printed("2023-03-01T00:00:00Z,1.200,1.200,saved\n") }
+  })
+}
+
+test "a damaged file ends the output before its day" {
+  with_weir(() => {
+    expect run_series("--id weir --from 2023-03-02T18:00:00Z") == CommandResult {
+      exit_code: 1,
+      stderr: "gauges: \"data/weir/2023-03-04.corrections.csv\" is damaged: line 2: it's for another day\n",
+      stdout: printed("""
+        2023-03-02T18:00:00Z,0.000,0.000,saved
+        2023-03-03T00:00:00Z,,,open
+        2023-03-03T06:00:00Z,,,open
+        2023-03-03T12:00:00Z,,,open
+        2023-03-03T18:00:00Z,,,open
+
+        """),
+    }
+  })
+}
+
+test "days outside the range aren't read" {
+  with_weir(() => {
+    expect run_series("--id weir --from 2023-03-05T00:00:00Z --to 2023-03-05T06:00:00Z")
+      == CommandResult {
+        stdout: printed("""
+          2023-03-05T00:00:00Z,,,open
+          2023-03-05T06:00:00Z,,,open
+
+          """),
+      }
+  })
+}
+
+test "it never goes past the present" {
+  with_weir(() => {
+    expect run_series("--id planned --to 2999-01-02T00:00:00Z")
+      == CommandResult { stdout: printed("") }
+  })
+}
+
+test "an unlisted id, a bad time or a backward range is refused with no output" {
+  with_weir(() => {
+    (options, named) = each(
+      ("--id mill", "mill"),
+      ("--id WEIR", "WEIR"),
+      ("--id weir --from 2023-03-02", "--from"),
+      ("--id weir --to 2023-03-02T00:00:00.5Z", "--to"),
+      ("--id weir --from 2023-03-02T00:00:01Z --to 2023-03-02T00:00:00Z", "--from is after --to"),
+    )
+    ended = run_series(options)
+    expect ended.exit_code == 2 and ended.stdout == "" and ended.stderr.contains(named)
+  })
+}
+
+test "either file ends the output if it's damaged or unreadable, unless the range is empty" {
+  with_weir(() => {
+    name = each("2023-03-03.csv", "2023-03-03.corrections.csv")
+    write_file(each("data/weir/{name}", "data/weir/{name}/makes-it-a-folder"), "oops")
+    ended = run_series("--id weir --from 2023-03-02T18:00:00Z")
+    expect ended.exit_code == 1 and ended.stderr.contains(name)
+    expect ended.stdout == printed("2023-03-02T18:00:00Z,0.000,0.000,saved\n")
+
+    write_file("stations.csv", "station,interval,since\nweir,6h,2023-03-03T12:00:00Z\n")
+    expect run_series("--id weir --to 2023-03-03T06:00:00Z")
+      == CommandResult { stdout: printed("") }
+  })
+}
+
+test "gaps doesn't read the corrections" {
+  with_weir(() => {
+    expect run_command("gaps --stations stations.csv --data data").exit_code == 0
+  })
+}
+
+// What the files say of an hour, counted from the start of 2027-02-27. The present is hour 57.
+type Hour = Int where 0 <= it < 64
+type Metres = Int where -1 <= it <= 1
+type Fact = level(Hour, Metres) | correction(Hour, Metres) | missed(Hour) | given_up(Hour)
+
+fn hour_text(hour: Int) -> Text { utc.format(1_803_686_400 + hour * 3600) }
+
+test "the series agrees with a plain walk through the hours" (
+  facts: List<Fact>,
+  since: Hour,
+  step: Hour,
+  from: Hour?,
+  to: Hour?,
+) {
+  interval = step % 30 + 1
+  var files = Map<Text, Text>(), said = Map<Int, Fact>(), corrected = Map<Int, Int>()
+  for index, fact in facts {
+    (hour, cells) = match fact {
+      :level(hour, metres) => (hour, "{metres},,")
+      :correction(hour, metres) => (hour, "{metres},{hour_text(-index)}")
+      :missed(hour) => (hour, ",{hour_text(0)},{hour_text(1)}")
+      :given_up(hour) => (hour, ",{hour_text(-168)},{hour_text(0)}")
+    }
+
+    (name, row) = ("data/weir/{hour_text(hour)[..10]}", "{hour_text(hour)},{cells}\n")
+    if fact is :correction(_, metres) {
+      files.get_or_insert("{name}.corrections.csv", "time,level_m,fetched\n").add(row)
+      corrected[hour] = metres
+    } else if not said.has(hour) {
+      files.get_or_insert("{name}.csv", "time,level_m,first_missed,last_missed\n").add(row)
+      said[hour] = fact
+    }
+  }
+
+  var expected = ""
+  for hour in Int(from else since)..min(Int(to else 57), 57) + 1 {
+    if said.get(hour) is some(:level(_, first)) {
+      current = corrected.get(hour) else first
+      state = if current == first { "saved" } else { "corrected" }
+      expected.add("{hour_text(hour)},{current}.000,{first}.000,{state}\n")
+    } else if hour >= since and (hour - since) % interval == 0 {
+      state = if said.get(hour) is some(:given_up(_)) { "given_up" } else { "open" }
+      expected.add("{hour_text(hour)},,,{state}\n")
+    }
+  }
+
+  var options = "--id weir"
+  if from is some(hour) { options.add(" --from {hour_text(hour)}") }
+  if to is some(hour) { options.add(" --to {hour_text(hour)}") }
+  list = "station,interval,since\nweir,{interval}h,{hour_text(since)}\n"
+  scenarios.run(main.main, autostart: false, files: [("stations.csv", list)], () => {
+    for name, contents in files { write_file(name, contents) }
+    ended = run_series(options)
+    if from is some(first) and to is some(last) and first > last {
+      expect ended.exit_code == 2 and ended.stdout == ""
+    } else {
+      expect ended == CommandResult { stdout: printed(expected) }
+    }
+  })
+}
