@@ -106,6 +106,54 @@ pub fn Archive.save(
   record
 }
 
+// Saves the corrections in a recheck's reply, and returns how many there were. `record` has to have
+// been saved, so that a crash can't leave a correction with no first level. This file too is
+// replaced whole and durably.
+pub fn Archive.correct(
+  self,
+  station: stations.Id,
+  record: Record,
+  reply: [Observation],
+  now: Time,
+) -> Size {
+  // It changes only that station's corrections for that day. It does so just if there are new ones,
+  // and then succeeds only if they were saved.
+  claim never uses files except [io.read, io.update]
+  claim before io.update(path, _, _, _) { path == @corrections_file(station, record.day) }
+  claim io.update.calls.size <= 1
+  claim if succeeds {
+    any Archive.read_corrections(archive, id, day) returned made {
+      (archive, id, day) == (self, station, record.day)
+        and if corrections.find(record, made, reply, now).is_empty() {
+          io.update never called
+        } else {
+          io.update returned _
+        }
+    }
+  }
+
+  var found = corrections.find(record, @read_corrections(station, record.day), reply, now)
+  if found.is_empty() { return 0 }
+
+  file = @corrections_file(station, record.day)
+  io.update(file, contents => {
+    // What's written is what the file held just then, followed by the corrections to that.
+    claim if succeeds {
+      result == corrections.append(contents, found) and match contents {
+        none => found == corrections.find(record, [], reply, now)
+        some(saved) => corrections.from_csv(record.day, saved) returns made
+          and found == corrections.find(record, made, reply, now)
+      }
+    }
+
+    made = if contents is some(saved) { parse_corrections(file, record.day, saved) } else { [] }
+    found = corrections.find(record, made, reply, now)
+    corrections.append(contents, found)
+  })
+
+  found.size
+}
+
 fn parse(file: Path, day: Day, contents: [u8]) -> Record {
   Record.from_csv(day, contents) catch e { fail error.other("{file} is damaged: {e}") }
 }

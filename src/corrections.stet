@@ -3,7 +3,7 @@
 import csv
 import error
 import system
-import ./records { Level, Record }
+import ./records { Level, Observation, Record }
 import ./utc { Day, Time }
 
 // `fetched` is when the level was received, by the clock. It has no say in which level is current.
@@ -31,9 +31,81 @@ pub fn current_levels(record: Record, made: [Correction]) -> Map<Time, Level> {
   levels
 }
 
+// If a reply has a time twice, the first counts.
+spec fn replied_level(reply: [Observation], at: Time) -> Level? {
+  reply.first_where(observation => observation.time == at)?.level
+}
+
+// Returns the corrections that a recheck's reply calls for, after those that have been made.
+pub fn find(
+  record: Record,
+  made: [Correction],
+  reply: [Observation],
+  now: Time,
+) -> List<Correction> {
+  // Each is from the reply, and is for a time that has a first level.
+  claim every correction in result {
+    correction.fetched == now
+      and replied_level(reply, correction.time) == correction.level
+      and record.level_at(correction.time) is not none
+  }
+
+  // None repeats the level before it.
+  claim every correction in result {
+    current_level(record, made, correction.time) != correction.level
+  }
+
+  claim every later in 0..result.size {
+    every earlier in 0..later { result[earlier].time != result[later].time }
+  }
+
+  // No change is overlooked, even one back to the first level.
+  claim every at: Time {
+    if replied_level(reply, at) is some(level)
+        and current_level(record, made, at) is some(current) {
+      level == current or result.any(correction => correction.time == at)
+    }
+  }
+
+  var unanswered = current_levels(record, made), found = List<Correction>()
+  for done, observation in reply {
+    invariant every at: Time {
+      was = current_level(record, made, at)
+      if replied_level(reply[..done], at) is some(level) {
+        not unanswered.has(at)
+          and (was is none or level == was or found.any(correction => correction.time == at))
+      } else {
+        unanswered.get(at) == was
+      }
+    }
+
+    current = unanswered.swap_remove(observation.time) else continue
+    if observation.level != current {
+      found.push(Correction { time: observation.time, level: observation.level, fetched: now })
+    }
+  }
+
+  found
+}
+
 // ## The file
 
 const columns: List<Text> = ["time", "level_m", "fetched"]
+
+// Returns the file with a row added for each correction. `contents` is none if there's no file yet.
+pub fn append(contents: [u8]?, found: [Correction]) -> List<u8> {
+  claim if contents is some(saved) { result.starts_with(saved) }
+
+  var file = concat([contents else "{columns.join(",")}\n".bytes])
+  for correction in found {
+    if file.last() != '\n' { file.push('\n') }  // An editor may have left the last line unended.
+    file.extend(
+      "{utc.format(correction.time)},{correction.level.text()},{utc.format(correction.fetched)}\n"
+    )
+  }
+
+  file
+}
 
 // Returns the corrections in the order that they were made.
 pub fn from_csv(day: Day, contents: [u8]) -> List<Correction> fails error.Error {
