@@ -9,8 +9,8 @@
 // clock. Those get no misses in the files, so the visits remember what they've asked for.
 import ./utc { Day, Time }
 
-const first_pause = 5s
-const longest_pause = 1h
+pub const first_pause = 5s
+pub const longest_pause = 1h
 
 // After the newest reading, a time is asked for again at each misdated reply until it's this many
 // seconds old, and from then on after this wait.
