@@ -17,8 +17,10 @@ import ./utc { Time }
 import ./worker { Worker }
 
 // There's no way round the claims on the archive's saves, or on the worker's requests.
-claim never uses files except [files.read, Archive.lock, Archive.save]
-claim never uses Archive.save except [Worker.poll, Worker.backfill]
+claim never uses files except [files.read, Archive.lock, Archive.save, Archive.correct]
+claim never uses Archive.save except [Worker.poll, Worker.backfill, Worker.recheck]
+claim never uses Archive.correct except [Worker.recheck]
+claim never uses Archive.read_corrections except [Worker.recheck, print_series]
 claim never uses network except [service.Service.latest, service.Service.history]
 
 // Each request has its own connection, so the client never repeats one that no budget has paid for.

@@ -35,7 +35,7 @@ data Visit { due: MonotonicTime, pause: Duration = first_pause, notes: Int = 0 }
   where 5s <= pause <= 1h
 
 // A visit that has been handed out, which is to ask for the day up to `until`.
-pub data Check { day: Day, until: Time, policy: Policy, notes: Int }
+pub data Check { day: Day, until: Time, policy: Policy, notes: Int } where utc.day_of(until) == day
 
 pub type Outcome = rechecked | no_level | outside_window(wait: Duration) | failed
 
@@ -109,7 +109,6 @@ pub fn Rechecks.next(self) -> Check? {
   claim if result is some(check) {
     @due(check.day) == @next_due
       and check.policy == @policy
-      and utc.day_of(check.until) == check.day
       and @until is some(time)
       and check.until == min(time, utc.last_second(check.day))
   }

@@ -24,6 +24,12 @@ pub fn Record.level_at(self, at: Time) -> Level? {
   if @entries.get(at) is some(:observed(level)) { level } else { none }
 }
 
+pub fn Record.has_level(self) -> Bool {
+  claim result == any at: Time { @level_at(at) is not none }
+
+  @entries.any((_, entry) => entry is :observed(_))
+}
+
 // Adds the observations whose times have no level yet.
 pub fn Record.add(edit self, observations: [Observation]) {
   require observations.all(observation => utc.day_of(observation.time) == @day)

@@ -5,6 +5,7 @@ import tasks
 import ./archive { Archive }
 import ./backlog
 import ./gaps
+import ./rechecks
 import ./records { Record }
 import ./scheduler { Job, LiveOutcome, Scheduler }
 import ./service { Service }
@@ -281,6 +282,65 @@ fn Worker.log_progress(self, station: Station, asked: [Time], was: Record, saved
   Log.line(
     "{label(station)} {utc.format_day(saved.day)}: {filled} filled, {open.size - filled - given_up} still missing, {given_up} given up"
   )
+}
+
+// Asks for one day again, and saves what's new or has changed.
+fn Worker.recheck(self, station: Station, check: rechecks.Check) -> rechecks.Outcome {
+  // A day is left out only if the clock puts it outside the window, or its file has no level.
+  claim if succeeds {
+    any utc.now() returned now {
+      match check.policy.wait_for_window(check.day, now) {
+        some(wait) => result == :outside_window(wait)
+        none => any Archive.read(archive, id, day) returned found {
+          (archive, id, day) == (@archive, station.id, check.day)
+            and result == if found.has_level() { :rechecked } else { :no_level }
+        }
+      }
+    }
+  }
+
+  // Otherwise there's one request, for the whole day as far as gaps are looked for.
+  claim Service.history.calls.size <= 1
+  claim if succeeds { (result is :rechecked) == (Service.history called) }
+  claim before Service.history(_, id, first, last) {
+    (id, first, last) == (station.id, check.day * 86_400, check.until)
+  }
+
+  // The reply's new levels are saved first, with no misses, and then its corrections to those.
+  claim before Archive.save(archive, id, day, observations, asked, _) {
+    (archive, id, day) == (@archive, station.id, check.day)
+      and asked.is_empty()
+      and Service.history returned observations
+  }
+
+  claim before Archive.correct(archive, id, record, reply, now) {
+    (archive, id) == (@archive, station.id)
+      and (last Archive.save returned saved and identical(saved, record))
+      and (Service.history returned reply)
+      and last utc.now() returned now
+  }
+
+  // No failure is hidden.
+  claim if succeeds and result is :rechecked { Archive.correct returned _ }
+
+  if check.policy.wait_for_window(check.day, utc.now()) is some(wait) {
+    return :outside_window(wait)
+  }
+
+  if not @archive.read(station.id, check.day).has_level() { return :no_level }
+
+  // If they're damaged, the service isn't troubled for a reply that couldn't be saved.
+  _ = @archive.read_corrections(station.id, check.day)
+
+  reply = @service.history(station.id, utc.first_second(check.day), check.until)
+  now = utc.now()
+  saved = @archive.save(station.id, check.day, reply, [], now)
+  corrected = @archive.correct(station.id, saved, reply, now)
+  if corrected > 0 {
+    Log.line("{label(station)} {utc.format_day(check.day)}: {corrected} corrected")
+  }
+
+  :rechecked
 }
 
 // An id has only plain characters, so it needs no quotes in the log.
