@@ -95,6 +95,13 @@ pub spec fn Backlog.looks_at(self, at: Time) -> Bool {
   @reaches(at) or (@clock is some(clock) and at <= clock)
 }
 
+// Returns how far gaps are looked for, or none if they aren't yet.
+pub fn Backlog.looked_to(self) -> Time? {
+  claim every at: Time { @looks_at(at) == (result is some(time) and at <= time) }
+
+  @clock else @newest
+}
+
 // Whether the day's file is still going to be checked.
 pub spec fn Backlog.is_pending(self, day: Day) -> Bool {
   @visits.has(day) or utc.day_of(@since) <= day < @swept_to
@@ -165,7 +172,7 @@ pub fn Backlog.look_up_to(edit self, clock: Time, now: MonotonicTime) {
     }
   }
 
-  looked_to = @clock else @newest
+  looked_to = @looked_to()
   @clock = none
   if clock < @since or not is_after(clock, @newest) { return }
   last_day = utc.day_of(clock)

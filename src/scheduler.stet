@@ -5,9 +5,11 @@
 // in flight in each. So a station's live reading never waits for its own history.
 //
 // Live readings that are due go first. The extra requests for a reading that's late use the live
-// lane too, but take turns with history.
+// lane too, but take turns with history. Rechecks use the history lane and its turns, when no
+// station's backfill is ready.
 import rate_limit { Bucket, BucketLimit }
 import ./backlog { Backlog }
+import ./rechecks { Rechecks }
 import ./stations { Station }
 import ./utc { Day, Time }
 
@@ -17,12 +19,19 @@ const shortest_late_wait = 10  // seconds
 pub type RequestCount = Int where it >= 1, "has to be at least 1"
 
 // `budget` is each station's allowance of failed attempts, and how quickly it refills.
-pub data Limits { max_requests: RequestCount, budget: BucketLimit }
+pub data Limits {
+  max_requests: RequestCount,
+  budget: BucketLimit,
+  recheck: rechecks.Policy? = none,
+}
 
-pub type Kind = live | extra | history
+pub type Kind = live | extra | history | recheck
 
 // `station` is a position in the list of stations. An extra request is a live job like any other.
-pub type Job = live(station: Size) | history(station: Size, check: backlog.Check)
+pub type Job =
+  | live(station: Size)
+  | history(station: Size, check: backlog.Check)
+  | recheck(station: Size, check: rechecks.Check)
 
 // `saved` is the time of the reading, if any. `asked` and `clock` are when the job began and ended.
 pub type LiveOutcome =
@@ -45,6 +54,10 @@ data Poll {
   failing: Failing? = none,
   history: Lane = Lane {},
   backlog: Backlog,
+  rechecks: Rechecks?,  // This is none if they're off.
+  // The turn of the last recheck that made a request. The lane's own turn won't do, since a station
+  // that reports often has many visits, and would always be last in line.
+  last_recheck: Int = 0,
 }
 
 pub type Scheduler {
@@ -57,10 +70,18 @@ pub type Scheduler {
 }
   claim @last_extra <= @turns and @last_history <= @turns
   claim every poll in @polls {
-    poll.live.last_turn <= @turns and poll.history.last_turn <= @turns
+    poll.live.last_turn <= @turns
+      and poll.history.last_turn <= @turns
+      and poll.last_recheck <= poll.history.last_turn
   }
   claim @polls.sum(poll => poll.in_flight()) <= @limits.max_requests
   claim every poll in @polls { poll.backlog.since == poll.station.since }
+
+  // Rechecks are as the limits say, and go as far as gaps are looked for.
+  claim every poll in @polls {
+    poll.rechecks?.policy == @limits.recheck
+      and if poll.rechecks is some(days) { days.until == poll.backlog.looked_to() }
+  }
 
   // A position always stands for the same station.
   claim every method {
@@ -86,9 +107,43 @@ pub fn Scheduler.new(listed: [Station], limits: Limits, now: MonotonicTime) -> S
     budget: Bucket.full(limits.budget, now),
     live_due: now,
     backlog: Backlog.new(station.since),
+    rechecks: limits.recheck.map(policy => Rechecks.new(policy)),
   })
 
   Scheduler { limits, polls }
+}
+
+// Makes the days that the station has at the start due for a recheck.
+pub fn Scheduler.note_saved(edit self, station: Size, days: [Day], now: MonotonicTime) {
+  claim every index, poll in @polls {
+    identical(poll, Poll { ..old @polls[index], rechecks: poll.rechecks })
+  }
+
+  claim every day in days { @polls[station].will_recheck(day) }
+
+  edit known = @polls[station].rechecks else return
+  for day in days { known.note(day, now) }
+}
+
+// Whether the day is in line for a recheck, unless those are off or it's too old for one.
+spec fn Poll.will_recheck(self, day: Day) -> Bool {
+  if @rechecks is some(days) { days.due(day) is not none or days.is_over(day) }
+}
+
+// Whether each day that was in line for a recheck is still due at the same time.
+spec fn Poll.keeps_rechecks(self, was: Poll) -> Bool {
+  every day: Day {
+    if was.rechecks is some(before) and before.due(day) is some(due) {
+      @rechecks is some(after) and after.due(day) == due
+    }
+  }
+}
+
+// Brings the rechecks up to date after another job, which may have saved a level on this day.
+fn Poll.update_rechecks(edit self, day: Day?, now: MonotonicTime) {
+  edit days = @rechecks else return
+  days.look_up_to(@backlog.looked_to())
+  if day is some(saved) { days.note(saved, now) }
 }
 
 fn Poll.in_flight(self) -> Int {
@@ -115,12 +170,16 @@ fn less_one(take bucket: Bucket, limit: BucketLimit, now: MonotonicTime) -> Buck
 
 spec fn Job.station(self) -> Int {
   match self {
-    :live(station) | :history(station, _) => station
+    :live(station) | :history(station, _) | :recheck(station, _) => station
   }
 }
 
 fn Poll.lane(self, kind: Kind) -> Lane {
-  if kind is :history { @history } else { @live }
+  match kind {
+    :live | :extra => @live
+    :history => @history
+    :recheck => Lane { ..@history, last_turn: @last_recheck }
+  }
 }
 
 // Returns none if the lane is busy or has nothing to do.
@@ -130,13 +189,14 @@ fn Poll.due(self, kind: Kind) -> MonotonicTime? {
     :live => @live_due
     :extra => @extra_due
     :history => @backlog.next_due
+    :recheck => @rechecks?.next_due
   }
 }
 
 // A budget has to cover the failure of everything in flight. History also leaves one attempt for
 // the live lane, whether or not that's in flight, so that it can't spend what a live reading needs.
 fn Poll.can_afford(self, kind: Kind, budget: BucketLimit, now: MonotonicTime) -> Bool {
-  needed = if kind is :history or @history.is_busy { 2 } else { 1 }
+  needed = if (kind is :history | :recheck) or @history.is_busy { 2 } else { 1 }
   @budget.remaining(budget, now) >= needed
 }
 
@@ -150,6 +210,7 @@ spec fn Scheduler.kind_of(self, job: Job, now: MonotonicTime) -> Kind {
     :live(station) if @polls.get(station) is some(poll) and poll.live_due <= now => :live
     :live(_) => :extra
     :history(_, _) => :history
+    :recheck(_, _) => :recheck
   }
 }
 
@@ -194,17 +255,23 @@ fn Scheduler.has_ready(self, kind: Kind, now: MonotonicTime) -> Bool {
 
 fn Scheduler.next_kind(self, now: MonotonicTime) -> Kind {
   if @has_ready(:live, now) { return :live }
-  if @has_ready(:extra, now) and (@is_extras_turn() or not @has_ready(:history, now)) {
+  historical: Kind = if @limits.recheck is none or @has_ready(:history, now) {
+    :history
+  } else {
+    :recheck
+  }
+
+  if @has_ready(:extra, now) and (@is_extras_turn() or not @has_ready(historical, now)) {
     :extra
   } else {
-    :history
+    historical
   }
 }
 
 // Returns the job to do now, if there is one. The caller has to report how it ends.
 pub fn Scheduler.start(edit self, now: MonotonicTime) -> Job? {
-  // While a live reading is due and its station can afford it, no history or extra request starts,
-  // and no free slot is left idle.
+  // While a live reading is due and its station can afford it, no other kind of job starts, and no
+  // free slot is left idle.
   claim every poll in old @polls {
     if not poll.live.is_busy
         and poll.live_due <= now
@@ -224,7 +291,27 @@ pub fn Scheduler.start(edit self, now: MonotonicTime) -> Job? {
     }
   }
 
-  // Or while one can afford an extra request that's ready.
+  // Or a recheck that's due.
+  claim every poll in old @polls {
+    if not poll.history.is_busy
+        and poll.rechecks?.next_due is some(due)
+        and due <= now
+        and poll.attempts_left(@limits, now) >= 2 {
+      result is not none or (old self).in_flight() == @limits.max_requests
+    }
+  }
+
+  // But no recheck starts while any station could start a backfill.
+  claim every poll in old @polls {
+    if not poll.history.is_busy
+        and poll.backlog.next_due is some(due)
+        and due <= now
+        and poll.attempts_left(@limits, now) >= 2 {
+      result is not some(:recheck(_, _))
+    }
+  }
+
+  // Nor is a slot left idle while a station can afford an extra request that's ready.
   claim every poll in old @polls {
     if not poll.live.is_busy
         and poll.extra_due is some(due)
@@ -239,8 +326,9 @@ pub fn Scheduler.start(edit self, now: MonotonicTime) -> Job? {
   claim if result is some(job) {
     match (old self).kind_of(job, now) {
       :extra => not @is_extras_turn()
-        and ((old self).is_extras_turn() or not (old self).has_ready(:history, now))
-      :history => @is_extras_turn()
+        and ((old self).is_extras_turn()
+          or not ((old self).has_ready(:history, now) or (old self).has_ready(:recheck, now)))
+      :history | :recheck => @is_extras_turn()
         and not ((old self).is_extras_turn() and (old self).has_ready(:extra, now))
       :live => @is_extras_turn() == (old self).is_extras_turn()
     }
@@ -253,24 +341,39 @@ pub fn Scheduler.start(edit self, now: MonotonicTime) -> Job? {
 
   // The station could pay for the failure of all that it has in flight, and history never takes its
   // last attempt.
-  claim if result is some(:live(station) | :history(station, _)) {
+  claim if result is some(:live(station) | :history(station, _) | :recheck(station, _)) {
     @polls[station].attempts_left(@limits, now) >= @polls[station].in_flight()
   }
 
-  claim if result is some(:history(station, _)) { @polls[station].attempts_left(@limits, now) >= 2 }
+  claim if result is some(:history(station, _) | :recheck(station, _)) {
+    @polls[station].attempts_left(@limits, now) >= 2
+  }
 
-  // The station that has waited longest goes, and is then behind all the others.
+  // The station that has waited longest goes, and is then behind all the others. For a recheck,
+  // that comes when it has ended.
   claim if result is some(job) {
     kind = (old self).kind_of(job, now)
     (old self).is_first_in_line(job.station(), kind, now) and every other in 0..@polls.size {
       other == job.station()
         or (identical(@polls[other], old @polls[other])
-          and @polls[other].lane(kind).last_turn < @polls[job.station()].lane(kind).last_turn)
+          and @polls[other].lane(kind).last_turn
+            < if kind is :recheck {
+              @polls[job.station()].history.last_turn
+            } else {
+              @polls[job.station()].lane(kind).last_turn
+            })
     }
   }
 
   // History is for the day that's next in the backlog, and that day stays there.
   claim if result is some(:history(station, check)) { @polls[station].backlog.next(now) == check }
+  claim if result is some(:recheck(station, check)) {
+    @polls[station].rechecks is some(days)
+      and days.next() == check
+      and days.due(check.day) is some(due)
+      and due <= now
+  }
+
   claim every index, poll in @polls {
     identical(poll, Poll { ..old @polls[index], live: poll.live, history: poll.history })
   }
@@ -286,8 +389,13 @@ pub fn Scheduler.start(edit self, now: MonotonicTime) -> Job? {
     return :live(station)
   }
 
-  check = @polls[station].backlog.next(now) else panic("a backlog that's due has a visit")
   @polls[station].history = Lane { is_busy: true, last_turn: @turns }
+  if kind is :recheck {
+    check = @polls[station].rechecks?.next() else panic("rechecks that are due have a visit")
+    return :recheck(station, check)
+  }
+
+  check = @polls[station].backlog.next(now) else panic("a backlog that's due has a visit")
   :history(station, check)
 }
 
@@ -298,6 +406,7 @@ spec fn Poll.longest_idle(self, kind: Kind, limits: Limits, now: MonotonicTime) 
     :live => (@live, some(@live_due), @in_flight() + 1)
     :extra => (@live, @extra_due, @in_flight() + 1)
     :history => (@history, @backlog.next_due, 2)
+    :recheck => (@history, @rechecks?.next_due, 2)
   }
 
   match due {
@@ -429,6 +538,14 @@ pub fn Scheduler.end_live(edit self, station: Size, outcome: LiveOutcome, now: M
     }
   }
 
+  // A saved reading's day is in line for a recheck, and no recheck is moved.
+  claim if outcome is :answered(some(reading), _, _) {
+    @polls[station].will_recheck(utc.day_of(reading))
+  }
+
+  claim @polls[station].keeps_rechecks(old @polls[station])
+  claim @polls[station].last_recheck == old @polls[station].last_recheck
+
   @polls[station].live.is_busy = false
   match outcome {
     :answered(saved, asked, clock) => {
@@ -437,6 +554,7 @@ pub fn Scheduler.end_live(edit self, station: Size, outcome: LiveOutcome, now: M
       poll.live_due = now + wait_until_due(poll.station, saved, asked, clock)
       poll.extra_due = wait_for_late_reading(poll.station, saved, clock).map(wait => now + wait)
       if saved is some(reading) { poll.backlog.extend_to(reading, now) }
+      poll.update_rechecks(saved.map(reading => utc.day_of(reading)), now)
     }
     :misdated(clock) => {
       edit poll = @polls[station]
@@ -444,6 +562,7 @@ pub fn Scheduler.end_live(edit self, station: Size, outcome: LiveOutcome, now: M
       poll.live_due = now + wait_for_next_slot(poll.station, clock)
       poll.extra_due = none
       poll.backlog.look_up_to(clock, now)
+      poll.update_rechecks(none, now)
     }
     :failed(took) => {
       since = @polls[station].failing?.since else (now - took)
@@ -505,6 +624,11 @@ pub fn Scheduler.end_history(
     }
   }
 
+  // The day is in line for a recheck, and no recheck is moved.
+  claim outcome is :failed or @polls[station].will_recheck(check.day)
+  claim @polls[station].keeps_rechecks(old @polls[station])
+  claim @polls[station].last_recheck == old @polls[station].last_recheck
+
   if outcome.made_request() {
     @last_history = max(@last_history, @polls[station].history.last_turn)
   }
@@ -512,6 +636,68 @@ pub fn Scheduler.end_history(
   edit poll = @polls[station]
   poll.history.is_busy = false
   poll.backlog.settle(check, outcome, now)
+  if outcome is :failed {
+    poll.charge(@limits.budget, now)
+  } else {
+    poll.update_rechecks(check.day, now)
+  }
+}
+
+pub fn Scheduler.end_recheck(
+  edit self,
+  station: Size,
+  check: rechecks.Check,
+  outcome: rechecks.Outcome,
+  now: MonotonicTime,
+) {
+  // It's charged as history is.
+  claim every other in 0..@polls.size {
+    other == station or identical(@polls[other], old @polls[other])
+  }
+
+  claim outcome is :failed or identical(@polls[station].budget, old @polls[station].budget)
+  claim if outcome is :failed {
+    @polls[station].is_charged(old @polls[station], @limits, now)
+  }
+
+  // It frees this job's slot, and leaves the station's live readings and backlog alone.
+  claim {
+    (before, after) = (old @polls[station], @polls[station])
+    identical(after, Poll {
+      ..before,
+      budget: after.budget,
+      history: Lane { ..before.history, is_busy: false },
+      rechecks: after.rechecks,
+      last_recheck: if outcome.made_request() {
+        before.history.last_turn
+      } else {
+        before.last_recheck
+      },
+    })
+  }
+
+  // One that made a request has used history's turn, and one that didn't can only give it back.
+  claim if (old @polls[station].history).is_busy {
+    if outcome.made_request() {
+      @is_extras_turn() == (old self).is_extras_turn()
+    } else {
+      (old self).is_extras_turn() or not @is_extras_turn()
+    }
+  }
+
+  claim (old @polls[station].rechecks) is some(before)
+    and @polls[station].rechecks is some(after)
+    and after.is_settled(before, check, outcome, now)
+
+  if outcome.made_request() {
+    @last_history = max(@last_history, @polls[station].history.last_turn)
+    @polls[station].last_recheck = @polls[station].history.last_turn
+  }
+
+  edit poll = @polls[station]
+  poll.history.is_busy = false
+  edit days = poll.rechecks else panic("a recheck starts only if they're on")
+  days.settle(check, outcome, now)
   if outcome is :failed { poll.charge(@limits.budget, now) }
 }
 

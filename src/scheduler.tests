@@ -2,9 +2,14 @@ const start = MonotonicTime.distant_past() + 1h
 const midnight = 10 * 86_400
 
 // Each station reports every 15 minutes, and has ten days of history to check.
-fn scheduler_for(count: Int, max_requests: RequestCount, budget: Int = 3) -> Scheduler {
+fn scheduler_for(
+  count: Int,
+  max_requests: RequestCount,
+  budget: Int = 3,
+  recheck: rechecks.Policy? = none,
+) -> Scheduler {
   listed = List.filled_by(count, index => Station { id: "s{index}", interval: 900, since: 0 })
-  limits = Limits { max_requests, budget: BucketLimit { n: 1, per: 1m, burst: budget } }
+  limits = Limits { max_requests, budget: BucketLimit { n: 1, per: 1m, burst: budget }, recheck }
   Scheduler.new(listed, limits, start)
 }
 
@@ -20,6 +25,10 @@ fn Scheduler.step(edit self, now: MonotonicTime) -> Text {
     some(:history(station, check)) => {
       @end_history(station, check, :finished, now)
       "history {station}"
+    }
+    some(:recheck(station, check)) => {
+      @end_recheck(station, check, :rechecked, now)
+      "recheck {station}"
     }
   }
 }
@@ -79,6 +88,7 @@ fn time_to_visit_good_days(is_bad: [Bool], budget: Int) -> Duration {
         scheduler.end_history(0, check, if fails_again { :failed } else { :finished }, now)
         if not fails_again { left -= 1 }
       }
+      some(:recheck(_, _)) => panic("they're off")
     }
   }
 
@@ -226,8 +236,12 @@ test "failing stations leave half of the slots' time, and are put off no longer 
 type Step = begin | end(which: u8, is_failure: Bool) | pass(seconds: u8)
 
 // The limits are judged from the jobs and failures alone, as the service would see them.
-test "whatever happens, the limits hold and no wait is overslept" (steps: List<Step>) {
+test "whatever happens, the limits hold and no wait is overslept" (
+  steps: List<Step>,
+  has_rechecks: Bool,
+) {
   var scheduler = scheduler_for(3, 4), now = start, running = List<Job>()
+  if has_rechecks { scheduler = scheduler_with_rechecks(3, 4, 10s) }
   var failures = List.filled(3, List<MonotonicTime>())
   for step in steps + steps + steps {
     match step {
@@ -237,7 +251,9 @@ test "whatever happens, the limits hold and no wait is overslept" (steps: List<S
         if running.is_empty() { continue }
         job = running.remove(Int(which) % running.size)
         match job {
-          :live(station) | :history(station, _) => if is_failure { failures[station].push(now) }
+          :live(station) | :history(station, _) | :recheck(station, _) => if is_failure {
+            failures[station].push(now)
+          }
         }
 
         // Each live reading is said to be late, so that an extra request or the next is soon due.
@@ -248,6 +264,12 @@ test "whatever happens, the limits hold and no wait is overslept" (steps: List<S
             scheduler.end_live(station, if is_failure { :failed(0s) } else { answer }, now)
           :history(station, check) =>
             scheduler.end_history(station, check, if is_failure { :failed } else { :finished }, now)
+          :recheck(station, check) => scheduler.end_recheck(
+            station,
+            check,
+            if is_failure { :failed } else { :rechecked },
+            now,
+          )
         }
       }
     }
@@ -317,6 +339,7 @@ test "however many gauges are silent, history gets every other request that isn'
           scheduler.end_history(station, check, :finished, now)
         }
       }
+      :recheck(_, _) => panic("they're off")
     }
   }
 
@@ -324,4 +347,76 @@ test "however many gauges are silent, history gets every other request that isn'
   for index in 1..turns.size {
     expect turns[index - 1] == :history or turns[index] == :history
   }
+}
+
+// Returns one in which every station has finished its backfill, and has three days to recheck.
+fn scheduler_with_rechecks(
+  count: Int,
+  max_requests: RequestCount,
+  period: Duration = 24h,
+) -> Scheduler {
+  var scheduler =
+    scheduler_for(count, max_requests, recheck: rechecks.Policy { window: 24h, period })
+  _ = scheduler.steps(count * 12, start)
+  scheduler
+}
+
+test "rechecks come after live readings and every station's backfill, and stations take turns" {
+  var scheduler = scheduler_for(2, 1, recheck: rechecks.Policy { window: 24h, period: 24h })
+  for station in 0..2 { scheduler.note_saved(station, [9, 10], start) }
+  expect not scheduler.steps(24, start).contains("recheck")
+  expect scheduler.steps(3, start) == "recheck 0, recheck 1, recheck 0"
+  expect scheduler.steps(8, start + 900s)
+    == "live 0, live 1, history 1, history 0, recheck 1, recheck 0, recheck 1, idle"
+}
+
+test "a station isn't rechecked until its gaps are looked for" {
+  var scheduler = scheduler_for(1, 2, recheck: rechecks.Policy { window: 24h, period: 24h })
+  scheduler.note_saved(0, [10], start)
+  expect scheduler.fill_slots(start) == "live"
+  scheduler.end_live(0, :answered(none, midnight, midnight), start)
+  expect scheduler.start(start) is none
+}
+
+test "a recheck shares its station's history lane, and doesn't hold up its live reading" {
+  var scheduler = scheduler_with_rechecks(1, 3)
+  expect scheduler.start(start) is some(:recheck(0, _))
+  expect scheduler.start(start) is none
+  expect scheduler.steps(2, start + 900s) == "live 0, idle"
+}
+
+test "rechecks that fail leave an attempt for the live reading" {
+  var scheduler = scheduler_with_rechecks(1, 2)
+  for _ in 0..2 {
+    some(:recheck(_, check)) = scheduler.start(start + 899s) else panic("it can afford two")
+    scheduler.end_recheck(0, check, :failed, start + 899s)
+  }
+
+  expect scheduler.steps(2, start + 900s) == "live 0, idle"
+}
+
+test "a station that has a visit before every recheck still gets its turns" {
+  var scheduler = scheduler_with_rechecks(2, 1)
+  for second in 1..=4 {
+    scheduler.end_live(1, :answered(midnight + second, midnight, midnight), start)
+    expect scheduler.steps(2, start) == "history 1, recheck {(second - 1) % 2}"
+  }
+}
+
+test "a recheck that makes no request doesn't use its station's turn" {
+  var scheduler = scheduler_with_rechecks(2, 1)
+  outcome = each<rechecks.Outcome>(:no_level, :outside_window(6h), :rechecked, :failed)
+  some(:recheck(0, check)) = scheduler.start(start) else panic("the first station goes first")
+  scheduler.end_recheck(0, check, outcome, start)
+  expect scheduler.step(start)
+    == if outcome is :rechecked | :failed { "recheck 1" } else { "recheck 0" }
+}
+
+test "rechecks take turns with extra requests" {
+  var scheduler = scheduler_with_rechecks(4, 4)
+  for station in 0..4 {
+    scheduler.end_live(station, :answered(none, midnight, midnight), start)
+  }
+
+  expect scheduler.fill_slots(start + 180s) == "history, live, history, live"
 }

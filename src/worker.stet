@@ -17,7 +17,7 @@ const max_clock_lead = 5 * 60
 
 pub data Worker { service: Service, archive: Archive, patience: gaps.Patience }
 
-shared port Schedule = Scheduler { start, idle_time, end_live, end_history }
+shared port Schedule = Scheduler { start, idle_time, end_live, end_history, end_recheck }
 
 // Runs until it's canceled. It can stop at any point, since all that lasts is in the archive.
 pub fn Worker.run(self, listed: [Station], limits: scheduler.Limits) {
@@ -51,8 +51,14 @@ pub fn Worker.run(self, listed: [Station], limits: scheduler.Limits) {
 fn Worker.do_job(self, listed: [Station], job: Job) {
   // A job makes at most one request, and is reported once, unless the worker is being stopped.
   claim Service.latest.calls.size + Service.history.calls.size <= 1
-  claim Schedule.end_live.calls.size + Schedule.end_history.calls.size <= 1
-  claim Schedule.end_live called or Schedule.end_history called or is_stopping returned true
+  claim Schedule.end_live.calls.size
+      + Schedule.end_history.calls.size
+      + Schedule.end_recheck.calls.size
+    <= 1
+  claim Schedule.end_live called
+    or Schedule.end_history called
+    or Schedule.end_recheck called
+    or is_stopping returned true
 
   // The report is for this job, and says what really happened to this station.
   claim before Schedule.end_live(index, outcome, _) {
@@ -70,6 +76,17 @@ fn Worker.do_job(self, listed: [Station], job: Job) {
         Worker.backfill failed _
       } else {
         any Worker.backfill(_, station, checked) returned found {
+          station == listed[index] and checked == check and found == outcome
+        }
+      }
+  }
+
+  claim before Schedule.end_recheck(index, check, outcome, _) {
+    job == :recheck(index, check)
+      and if outcome is :failed {
+        Worker.recheck failed _
+      } else {
+        any Worker.recheck(_, station, checked) returned found {
           station == listed[index] and checked == check and found == outcome
         }
       }
@@ -94,6 +111,15 @@ fn Worker.do_job(self, listed: [Station], job: Job) {
       }
 
       Schedule.end_history(index, check, outcome, Clock.monotonic())
+    }
+    :recheck(index, check) => {
+      outcome = @recheck(listed[index], check) catch e {
+        if is_stopping() { return }
+        Log.line("{label(listed[index])} {utc.format_day(check.day)}: the recheck failed: {e}")
+        :failed
+      }
+
+      Schedule.end_recheck(index, check, outcome, Clock.monotonic())
     }
   }
 }
