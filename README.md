@@ -24,11 +24,23 @@ Then run the worker until Ctrl-C or SIGTERM, and list what's still missing at an
 | `--timeout` | 10s | A request that takes longer has failed |
 | `--retry-budget` | 5 | Each station's allowance of failed attempts, which is at least 2 |
 | `--refill` | 1m | How long a station takes to get one attempt back |
+| `--recheck` | off | Ask again for the days of this last stretch of time, such as `30d`, to get corrections |
+| `--recheck-every` | 24h | How long after a day's last successful recheck it's due again |
 | `--give-up-after` | 7d | How long the service has to lack an observation. Give `gaps` and `series` the same value |
 
 Progress and failures go to standard error. The exit code is 2 for a bad option or list of stations,
 and 1 if the folder is in use or can't be made, or if `gaps` or `series` can't read a file. It's 101 if
 they can't write their output.
+
+## Rechecks
+The service's levels are provisional for weeks. With `--recheck 30d`, each day that has a level and overlaps
+the last 30 days is asked for again, in one request for the whole day, as far as gaps are looked for. It's
+due at the start or when it gets its first level, and then `--recheck-every` after each success.
+
+A level that differs from the time's current one is saved as a correction, and the log says how many there
+were. A level for a time that has none is saved as usual, even if it was given up. A time that the reply
+lacks stays as it was. Rechecks wait until no live reading is due and no station's backfill is ready, and
+otherwise count as historical requests.
 
 ## A station's series
 This prints one station's levels, oldest first. You can run it while the worker runs.
@@ -68,7 +80,8 @@ A day's corrections, if it has any, are in a second file, such as data/avon-bath
 They're in the order that they were made, and `fetched` is the clock's time. A time's current level is its
 last row here, whatever the dates, or else its first level, which stays in the day's file. Rows for a time
 with no first level are ignored. **If you delete a day, delete its two files together,** or the old
-corrections will apply to the levels that are fetched next.
+corrections will apply to the levels that are fetched next. A damaged file of corrections is never
+overwritten. It fails that day's rechecks and stops `series`, but nothing else reads it.
 
 ## The gauge service
 | Request | `observations` in the reply |

@@ -53,6 +53,12 @@ pub fn Archive.read_corrections(self, station: stations.Id, day: Day) -> List<Co
   parse_corrections(file, day, contents)
 }
 
+// Returns the days that the station has a file for.
+pub fn Archive.days(self, station: stations.Id) -> List<Day> {
+  names = io.list_names("{@folder}/{station}") catch io.Error { reason: :missing, .. } { return [] }
+  names.filter_map(name => utc.parse_day(try name.strip_suffix(".csv")))
+}
+
 // Keeps other workers out until the lock is dropped, since they would double the service's load.
 pub fn Archive.lock(self) -> io.Lock {
   io.make_folders(@folder)

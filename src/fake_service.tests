@@ -16,7 +16,8 @@ pub data Request { at: Moment, station: Text, range: (Time, Time)? }
 
 pub shared type FakeService {
   pub requests: List<Request> = [],
-  pub lost: Set<Time> = Set(),  // It has no observation for these times.
+  pub lost: Set<Time> = Set(),           // It has no observation for these times.
+  pub revised: Map<Time, Text> = Map(),  // It now gives these levels for these times.
   pub intervals: Map<Text, Int> = Map(),
   pub silent_after: Map<Text, Time> = Map(),  // These gauges have stopped reporting.
   pub misdated: Time? = none,  // It gives a reading with this time as every station's latest.
@@ -50,7 +51,11 @@ pub FakeService is Peers {
 
     if range is none and @misdated is some(at) { times.push(at) }
     sent = if range is none { times.last_items(1) } else { times[..] }
-    readings = sent.map(at => "\{\"time\":\"{utc.format(at)}\",\"level_m\":{level(station, at)}\}")
+    readings = sent.map(at => {
+      metres = @revised.get(at) else level(station, at)
+      "\{\"time\":\"{utc.format(at)}\",\"level_m\":{metres}\}"
+    })
+
     FakeResponse {
       body: "\{\"station\":\"{station}\",\"observations\":[{readings.join(",")}]\}",
       delay_ms: if @hanging.has(station) { 60_000 } else { @delay_ms },

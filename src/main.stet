@@ -8,6 +8,7 @@ import settings
 import sockets
 import web
 import ./archive { Archive }
+import ./rechecks
 import ./report
 import ./scheduler
 import ./series
@@ -35,6 +36,8 @@ claim before Worker.run(worker, _, limits) {
       and worker.service.timeout() == run.timeout
       and limits.max_requests == run.max_requests
       and limits.budget == rate_limit.BucketLimit { n: 1, per: run.refill, burst: run.retry_budget }
+      and limits.recheck?.window == run.recheck
+      and if limits.recheck is some(policy) { policy.period == run.recheck_every }
   }
 }
 
@@ -80,11 +83,13 @@ type Command =
   | series(Series)  // print a station's levels, with their corrections
 
 data Run {
-  url: cli.Setting,                          // the gauge service
+  url: cli.Setting,  // the gauge service
   max_requests: scheduler.RequestCount = 4,  // have at most N requests in flight
-  timeout: Length = 10s,                     // a request that takes longer has failed
-  retry_budget: Allowance = 5,               // each station's allowance of failed attempts
-  refill: RefillTime = 1m,                   // a station gets one attempt back in this time
+  timeout: Length = 10s,  // a request that takes longer has failed
+  retry_budget: Allowance = 5,  // each station's allowance of failed attempts
+  refill: RefillTime = 1m,  // a station gets one attempt back in this time
+  recheck: Length?,  // ask again for the days of this last stretch of time, to get corrections
+  recheck_every: Length = 24h,  // how often each of those days is asked for
 }
 
 data Series {
@@ -231,7 +236,8 @@ fn run_worker(archive: Archive, listed: [Station], give_up_after: Length, run: R
 
   worker = Worker { service: gauges, archive, patience: give_up_after.seconds() }
   budget = rate_limit.BucketLimit { n: 1, per: run.refill, burst: run.retry_budget }
-  limits = scheduler.Limits { max_requests: run.max_requests, budget }
+  recheck = run.recheck.map(window => rechecks.Policy { window, period: run.recheck_every })
+  limits = scheduler.Limits { max_requests: run.max_requests, budget, recheck }
 
   // The worker logs each failure itself, with its station.
   with Http = client.new_pool(quiet: true) {

@@ -77,6 +77,8 @@ test "options that are out of range are refused" {
       "--refill 0s",
       "--refill 25d",
       "--give-up-after 0s",
+      "--recheck 999ms",
+      "--recheck 30d --recheck-every 0s",
       "--url ftp://gauges",
     )
     expect start_worker(option).wait_for_exit(1s) == 2

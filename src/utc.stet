@@ -34,10 +34,14 @@ pub fn format(at: Time) -> Text { "{time.Timestamp.of(Moment.from_seconds(at))}"
 
 pub fn format_day(day: Day) -> Text { "{time.Date.from_day_number(day)}" }
 
+pub fn parse_day(text: Str) -> Day? { day_of(try parse("{text}T00:00:00Z")) }
+
 expect parse("1970-01-02T01:00:00+01:00") == 86_400
 expect parse("1970-01-01T00:00:00.5Z") is none
 expect format(-1) == "1969-12-31T23:59:59Z"
 expect format_day(day_of(-1)) == "1969-12-31"
+expect parse_day("1969-12-31") == -1
+expect parse_day("1969-12-31.corrections") is none
 
 test "a time reads back as it was written" (at: Time) { expect parse(format(at)) == at }
 

@@ -17,7 +17,14 @@ const max_clock_lead = 5 * 60
 
 pub data Worker { service: Service, archive: Archive, patience: gaps.Patience }
 
-shared port Schedule = Scheduler { start, idle_time, end_live, end_history, end_recheck }
+shared port Schedule = Scheduler {
+  note_saved,
+  start,
+  idle_time,
+  end_live,
+  end_history,
+  end_recheck,
+}
 
 // Runs until it's canceled. It can stop at any point, since all that lasts is in the archive.
 pub fn Worker.run(self, listed: [Station], limits: scheduler.Limits) {
@@ -31,6 +38,8 @@ pub fn Worker.run(self, listed: [Station], limits: scheduler.Limits) {
 
   job_started = tasks.Notify.new()
   with Schedule = Scheduler.new(listed, limits, Clock.monotonic()) {
+    if limits.recheck is some(policy) { @note_saved_days(listed, policy) }
+
     // Each task has one request in flight at a time, and a station has at most two.
     tasks.each_index(
       min(limits.max_requests, 2 * listed.size),
@@ -45,6 +54,21 @@ pub fn Worker.run(self, listed: [Station], limits: scheduler.Limits) {
         }
       },
     )
+  }
+}
+
+// Makes the days that have a file due for a recheck. The backfill would come to most of them too,
+// but not to those before a station's `since`.
+fn Worker.note_saved_days(self, listed: [Station], policy: rechecks.Policy) {
+  (now, began) = (utc.now(), Clock.monotonic())
+  for index, station in listed {
+    days = @archive.days(station.id) catch e {
+      if is_stopping() { return }
+      Log.line("{label(station)}: its days can't be listed: {e}")
+      continue
+    }
+
+    Schedule.note_saved(index, days.filter(day => not policy.is_past(day, now)), began)
   }
 }
 

@@ -1,0 +1,165 @@
+// The worker with --recheck, against a service that corrects its levels.
+import server/scenarios { Peers, read_file, run_command, wait, write_file }
+import ./fake_service {
+  FakeService, file_name, has_exactly, header, hour, row, start_worker, today, with_gauges,
+}
+import ./utc { Time }
+
+with scenarios, Peers = FakeService {}
+
+const day = 24 * hour
+const corrections_header = "time,level_m,fetched\n"
+
+fn corrections_file(at: Time) -> Text { file_name("avon", at).replace(".csv", ".corrections.csv") }
+
+fn ranges_asked() -> List<(Time, Time)> { Peers.requests.filter_map(request => request.range) }
+
+// The hours since the start at which the service was asked for a range from this time.
+fn hours_asked(from: Time) -> List<Int> {
+  Peers.requests
+    .filter(request => request.range?.0 == from)
+    .map(request => (request.at.seconds() - today) / hour - 9)
+}
+
+// Gives the station the service's levels for these hours, as an earlier run would have.
+fn save_levels(station: Str, first: Time, last: Time) {
+  var files = Map<Text, Text>()
+  for at in first..=last by hour {
+    files.get_or_insert(file_name(station, at), header).add(row(station, at))
+  }
+
+  for name, contents in files { write_file(name, contents) }
+}
+
+fn series_rows(options: Str = "") -> List<Text> {
+  output = run_command("series --stations stations.csv --data data --id avon {options}").stdout
+  output.lines()[1..].map(line => copy line)
+}
+
+test "a week that the service raises is corrected, and its first levels are kept" {
+  with_gauges(["avon"], today - 8 * day, () => {
+    worker = start_worker("--recheck 30d --recheck-every 10m")
+    wait(1m)
+    expect not worker.stderr().contains("corrected")
+    expect read_file(corrections_file(today - day)) is none
+
+    for at in today - 7 * day..today by hour { Peers.revised[at] = "0.12" }
+    wait(30m)
+    expect has_exactly("avon", today - 8 * day, today + 9 * hour)
+    expect worker.stderr().count(": 24 corrected\n") == 7
+    expect worker.stderr().contains("avon 2027-02-28: 24 corrected\n")
+    expect read_file(corrections_file(today - day)) is some(text)
+      and text.starts_with("{corrections_header}2027-02-28T00:00:00Z,0.120,2027-03-01T09:10:00Z\n")
+      and text.lines().size == 25
+
+    rows = series_rows()
+    expect rows.size == 8 * 24 + 10
+    expect rows.count(line => line.contains(",0.120,4.") and line.ends_with(",corrected")) == 7 * 24
+
+    Peers.revised.clear()
+    wait(10m)
+    expect read_file(corrections_file(today - day))?.lines().size == 49
+    expect series_rows().all(line => line.ends_with(",saved"))
+  })
+}
+
+test "without --recheck, nothing is asked for again or corrected" {
+  with_gauges(["avon"], today - day, () => {
+    save_levels("avon", today - day, today + 9 * hour)
+    for at in today - day..=today + 9 * hour by hour { Peers.revised[at] = "0.12" }
+    _ = start_worker(each("", "--recheck-every 1s"))
+    wait(1m)
+    expect ranges_asked().is_empty()
+    expect series_rows().all(line => line.ends_with(",saved"))
+  })
+}
+
+test "each start asks for the whole of each day in the window, up to the newest reading" {
+  with_gauges(["avon"], today - 5 * day, () => {
+    save_levels("avon", today - 5 * day, today + 9 * hour)
+    Peers.silent_after["avon"] = today + 7 * hour
+    for _ in 0..2 {
+      Peers.requests.clear()
+      worker = start_worker("--recheck 34h")
+      wait(5s)
+      worker.signal(:kill)
+      expect ranges_asked()
+        == [(today, today + 7 * hour), (today - day, today - 1), (today - 2 * day, today - day - 1)]
+    }
+  })
+}
+
+test "a day is rechecked from its first level until it leaves the window" {
+  with_gauges(["avon"], today - day, () => {
+    save_levels("avon", today - day, today + 9 * hour)
+    _ = start_worker("--recheck 20h --recheck-every 4h")
+    wait(20h + 1m)
+    expect hours_asked(today - day) == [0, 4, 8]
+    expect hours_asked(today) == [0, 4, 8, 12, 16, 20]
+    expect hours_asked(today + day) == [15, 19]
+  })
+}
+
+test "a day is rechecked every 24 hours by default, and not while it has no level" {
+  with_gauges(["avon"], today - 2 * day, () => {
+    save_levels("avon", today - 2 * day, today - day - hour)
+    for at in today - day..today by hour { Peers.lost.add(at) }
+    _ = start_worker("--recheck 30d --give-up-after 1s")
+    wait(24h + 1m)
+    expect hours_asked(today - 2 * day) == [0, 24]
+    expect not ranges_asked().has((today - day, today - 1))
+  })
+}
+
+test "a day that the backfill gives its first level goes after those that had one at the start" {
+  with_gauges(["avon"], today - 2 * day, () => {
+    save_levels("avon", today - 2 * day, today - 2 * day)
+    Peers.delay_ms = 1000
+    _ = start_worker("--recheck 30d")
+    wait(1m)
+    expect ranges_asked()[3..].map(range => range.0) == [today - 2 * day, today, today - day]
+  })
+}
+
+test "a level from before since is corrected too, however long the window" {
+  with_gauges(["avon"], today + 5 * hour, () => {
+    save_levels("avon", today - 3 * day, today - 3 * day)
+    Peers.revised[today - 3 * day] = "1"
+    _ = start_worker("--recheck {each("4d", "9999999d")}")
+    wait(5s)
+    expect read_file(corrections_file(today - 3 * day))
+      == "{corrections_header}2027-02-26T00:00:00Z,1.000,2027-03-01T09:00:00Z\n"
+    expect ranges_asked()[1..]
+      == [(today - 3 * day, today - 2 * day - 1), (today, today + 9 * hour)]
+  })
+}
+
+test "a gap that was given up is filled by a recheck, which notes no misses" {
+  with_gauges(["avon"], today, () => {
+    Peers.lost.add(today + 2 * hour)
+    _ = start_worker("--recheck 1d --recheck-every 10m --give-up-after 1s")
+    wait(1m)
+    given_up = read_file(file_name("avon", today))
+    expect series_rows("--give-up-after 1s")[2] == "2027-03-01T02:00:00Z,,,given_up"
+
+    Peers.lost.add(today + 3 * hour)
+    wait(10m)
+    expect read_file(file_name("avon", today)) == given_up
+
+    Peers.lost.clear()
+    wait(10m)
+    expect has_exactly("avon", today, today + 9 * hour)
+    expect read_file(corrections_file(today)) is none
+  })
+}
+
+test "live readings and backfill go first, and then the stations take turns" {
+  with_gauges(["a", "b", "c"], today - 3 * day, () => {
+    for station in ["a", "b"] { save_levels(station, today - 3 * day, today + 9 * hour) }
+    Peers.delay_ms = 1000
+    _ = start_worker("--recheck 30d --max-requests 1")
+    wait(1m)
+    expect Peers.requests.map(request => request.station).join("")
+      == "abc" + "cccc" + "abc".repeat(4)
+  })
+}
