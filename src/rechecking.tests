@@ -1,5 +1,8 @@
 // The worker with --recheck, against a service that corrects its levels.
-import server/scenarios { Peers, read_file, run_command, wait, write_file }
+import server/scenarios {
+  Behavior, Peers, move_clock, power_loss, read_file, remove_file, run_command, set_disk_fault,
+  set_peer_behavior, wait, write_file,
+}
 import ./fake_service {
   FakeService, file_name, has_exactly, header, hour, row, start_worker, today, with_gauges,
 }
@@ -161,5 +164,159 @@ test "live readings and backfill go first, and then the stations take turns" {
     wait(1m)
     expect Peers.requests.map(request => request.station).join("")
       == "abc" + "cccc" + "abc".repeat(4)
+  })
+}
+
+// ## On a bad day
+
+test "rechecks that fail are put off, and spend the budget but for the last attempt" {
+  with_gauges(["avon"], today, () => {
+    save_levels("avon", today, today + 9 * hour)
+    Peers.failing_history.add("avon")
+    worker = start_worker("--recheck 1d --retry-budget 4 --refill 2m")
+    wait(4m + 30s)
+    asked = Peers.requests.filter(request => request.range is not none)
+    expect asked.map(request => request.at.seconds() - today - 9 * hour) == [0, 5, 15, 120, 240]
+    expect worker.stderr().count("avon 2027-03-01: the recheck failed: ") == 5
+
+    Peers.failing_history.clear()
+    Peers.revised[today] = "1"
+    wait(2m)
+    expect series_rows()[0].ends_with(",corrected")
+  })
+}
+
+test "a 206 corrects nothing" {
+  with_gauges(["avon"], today, () => {
+    save_levels("avon", today, today + 9 * hour)
+    body = `{"station":"avon","observations":[{"time":"2027-03-01T00:00:00Z","level_m":1}]}`
+    path = "/stations/avon/observations"
+    set_peer_behavior("gauges", Behavior { path, response: :status(206), body })
+    _ = start_worker("--recheck 1d")
+    wait(1m)
+    expect read_file(corrections_file(today)) is none
+  })
+}
+
+test "damaged corrections are left alone, and fail only that day's rechecks" {
+  with_gauges(["avon"], today - day, () => {
+    write_file(corrections_file(today), "oops")
+    worker = start_worker("--recheck 30d --recheck-every 10m")
+    wait(1m)
+    for at in [today - day, today] { Peers.revised[at] = "1" }
+    wait(1h)
+    expect worker.stderr().contains("2027-03-01.corrections.csv\" is damaged: line 1")
+    expect read_file(corrections_file(today)) == "oops"
+    expect has_exactly("avon", today - day, today + 10 * hour)
+    expect worker.stderr().contains("avon 2027-02-28: 1 corrected")
+
+    remove_file(corrections_file(today))
+    wait(1h)
+    expect worker.stderr().contains("avon 2027-03-01: 1 corrected")
+  })
+}
+
+test "a station whose folder can't be listed is reported, and rechecked once that's mended" {
+  with_gauges(["avon"], today - day, () => {
+    write_file("data/avon", "not a folder")
+    worker = start_worker("--recheck 30d")
+    wait(1s)
+    expect worker.stderr().contains("avon: its days can't be listed: ")
+
+    remove_file("data/avon")
+    save_levels("avon", today - day, today + 9 * hour)
+    wait(1m)
+    expect ranges_asked() == [(today, today + 9 * hour), (today - day, today - 1)]
+  })
+}
+
+test "while the latest reading is misdated, a recheck goes up to the clock" {
+  with_gauges(["avon"], today, () => {
+    save_levels("avon", today, today + 9 * hour)
+    Peers.misdated = today + 999 * day
+    Peers.revised[today] = "1"
+    wait(20m)
+    _ = start_worker("--recheck 1d")
+    wait(1m)
+    expect ranges_asked() == [(today, today + 9 * hour + 20 * 60)]
+    expect series_rows()[0].ends_with(",corrected")
+  })
+}
+
+test "a clock that's wrong for a while doesn't end the rechecks" {
+  with_gauges(["avon"], today - day, () => {
+    _ = start_worker("--recheck 3d --recheck-every 1h")
+    wait(1m)
+    error = each(200h, -200h)
+    move_clock(error)
+    Peers.clock_error = error
+    Peers.requests.clear()
+    wait(2h)
+    expect not ranges_asked().has((today - day, today - 1))
+
+    move_clock(-error)
+    Peers.clock_error = 0s
+    Peers.revised[today - day] = "1"
+    wait(6h)
+    expect series_rows()[0].ends_with(",corrected")
+  })
+}
+
+test "a live reading and a recheck that are saved at once are both kept, as series reads them" {
+  with_gauges(["avon"], today, () => {
+    save_levels("avon", today + hour, today + 9 * hour)
+    Peers.lost.add(today)
+    _ = start_worker("--recheck 1d --recheck-every {3600 - each(0..4)}s --give-up-after 1s")
+    wait(59m + 55s)
+    Peers.lost.clear()
+    Peers.revised[today + hour] = "1"
+    Peers.delay_ms = 1000
+    set_disk_fault(:slow(300ms))
+    for _ in 0..10 {
+      rows = series_rows()
+      expect rows[1].ends_with(",4.073,4.073,saved") or rows[1].ends_with(",1.000,4.073,corrected")
+      wait(1s)
+    }
+
+    wait(30s)
+    expect has_exactly("avon", today, today + 10 * hour)
+    expect series_rows()[1].ends_with(",1.000,4.073,corrected")
+  })
+}
+
+test "a correction that has been logged survives a power cut" {
+  with_gauges(["avon"], today, () => {
+    worker = start_worker("--recheck 1d --recheck-every 1m")
+    wait(1s)
+    Peers.revised[today] = "1"
+    wait(1m)
+    expect worker.stderr().contains("1 corrected")
+    power_loss()
+    expect series_rows()[0] == "2027-03-01T00:00:00Z,1.000,4.072,corrected"
+  })
+}
+
+// The service has none of what the files begin with, so nothing that's lost could be fetched again.
+test "whatever fails, no level or correction is lost, and a restart makes each correction once" {
+  with_gauges(["avon"], today + 8 * hour, () => {
+    first_levels = "2027-03-01T08:00:00Z,7.000,,\n2027-03-01T09:00:00Z,7.000,,\n"
+    earlier = "{corrections_header}2027-03-01T08:00:00Z,8.000,2027-03-01T08:30:00Z\n"
+    write_file(file_name("avon", today), header + first_levels)
+    write_file(corrections_file(today), earlier)
+    simulate(() => {
+      worker = start_worker("--recheck 9999d --recheck-every 2s")
+      wait(3s)
+      worker.signal(:kill)
+    })
+
+    expect read_file(corrections_file(today)) is some(kept) and kept.starts_with(earlier)
+    _ = start_worker("--recheck 9999d")
+    wait(5s)
+    new_levels = List.filled_by(8, n => row("avon", today + n * hour)).join("")
+    expect read_file(file_name("avon", today)) is some(text)
+      and text.starts_with(header + new_levels + first_levels)
+    made = read_file(corrections_file(today))?.strip_prefix(earlier) else panic("it was kept")
+    expect made.lines().map(line => line.cut_last(',').0).join(" ")
+      == "2027-03-01T08:00:00Z,4.080 2027-03-01T09:00:00Z,4.081"
   })
 }
