@@ -141,6 +141,8 @@ spec fn Poll.keeps_rechecks(self, was: Poll) -> Bool {
 
 // Brings the rechecks up to date after another job, which may have saved a level on this day.
 fn Poll.update_rechecks(edit self, day: Day?, now: MonotonicTime) {
+  claim identical(self, Poll { ..old self, rechecks: @rechecks })
+
   edit days = @rechecks else return
   days.look_up_to(@backlog.looked_to())
   if day is some(saved) { days.note(saved, now) }
