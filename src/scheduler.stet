@@ -54,7 +54,8 @@ data Poll {
   failing: Failing? = none,
   history: Lane = Lane {},
   backlog: Backlog,
-  rechecks: Rechecks?,  // This is none if they're off.
+  // This is none if they're off. The box keeps a poll small, since each job scans them all.
+  rechecks: Box<Rechecks>?,
   // The turn of the last recheck that made a request. The lane's own turn won't do, since a station
   // that reports often has many visits, and would always be last in line.
   last_recheck: Int = 0,
@@ -107,7 +108,7 @@ pub fn Scheduler.new(listed: [Station], limits: Limits, now: MonotonicTime) -> S
     budget: Bucket.full(limits.budget, now),
     live_due: now,
     backlog: Backlog.new(station.since),
-    rechecks: limits.recheck.map(policy => Rechecks.new(policy)),
+    rechecks: limits.recheck.map(policy => Box.of(Rechecks.new(policy))),
   })
 
   Scheduler { limits, polls }
@@ -233,12 +234,12 @@ fn Scheduler.next_in_line(self, kind: Kind, now: MonotonicTime) -> Size? {
 
   var best: Size? = none
   for index, poll in @polls {
-    if not poll.is_ready(kind, @limits.budget, now) { continue }
+    // Most stations are ruled out by their turn, which is quicker to test than their budget.
     if best is some(rival) and @polls[rival].lane(kind).last_turn <= poll.lane(kind).last_turn {
       continue
     }
 
-    best = index
+    if poll.is_ready(kind, @limits.budget, now) { best = index }
   }
 
   best
