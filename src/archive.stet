@@ -86,6 +86,7 @@ pub fn Archive.save(
   claim before io.update(path, _, _, _) { path == @file(station, day) }
   claim io.update.calls.size <= 1
   claim if succeeds { io.update returned _ }
+  claim if succeeds { result.day == day }
 
   io.make_folders("{@folder}/{station}")
   file = @file(station, day)

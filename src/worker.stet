@@ -364,7 +364,7 @@ fn Worker.recheck(self, station: Station, check: rechecks.Check) -> rechecks.Out
   }
 
   claim before Archive.correct(archive, id, record, reply, now) {
-    (archive, id) == (@archive, station.id)
+    (archive, id, record.day) == (@archive, station.id, check.day)
       and (last Archive.save returned saved and identical(saved, record))
       and (Service.history returned reply)
       and last utc.now() returned now
