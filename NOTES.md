@@ -53,6 +53,8 @@
 - When a day was last rechecked isn't saved, so each start has all of them due, the newest first. A day
   whose file has only misses keeps its place in line if it gets a level before its turn.
 - A day that a wrong clock puts outside `--recheck` is due again within 6 hours of the clock being put right.
+  But a clock that's far ahead can drop days until the next start: those before `since` if it's wrong at the
+  start, and any day while the station is misdated.
 - If a station's folder can't be listed at the start, that's logged, and its days are due for a recheck only
   as its backfill gets through them.
 - `--recheck-every` does nothing without `--recheck`.

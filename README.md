@@ -3,7 +3,8 @@
 A worker that polls river gauges over HTTP and keeps a local copy of their observations complete. It
 saves each station's latest reading, works out from its own files which earlier ones are missing, and
 asks for those when no live reading is due. A reading that's late gets extra requests, which take turns
-with the historical ones. You can stop it at any moment and start it again.
+with the historical ones. It can also fetch the service's later corrections, and print a station's series.
+You can stop it at any moment and start it again.
 
 ## Running it
 Build it with `stet release`, which writes out/main. List the stations in stations.csv. Each reports
@@ -104,15 +105,17 @@ every 6 hours. Once a latest reading is good again, the usual rules apply.
 ## What's proved and what's tested
 ### Proved
 Requests:
-- The scheduler starts no history and no extra request while a live reading is due at a station that can
-  afford to try it. After an answer, the next is due at the station's next time to report, and sooner only
-  for one that came during the request. After a failure, it's due within 2 s or twice as long as that
+- The scheduler starts no history, recheck or extra request while a live reading is due at a station that
+  can afford to try it. After an answer, the next is due at the station's next time to report, and sooner
+  only for one that came during the request. After a failure, it's due within 2 s or twice as long as that
   station has been failing, whatever the others do.
+- It starts no recheck while any station could start a backfill. Otherwise a recheck counts as history in
+  this list.
 - While both are ready, extra requests and visits to history take turns. A visit that only reads a file
   may give its turn back. No slot is left idle while either is ready.
 - It never has more jobs running than the limit, and a job calls the service at most once, on a
   connection of its own. Among the stations that are ready for the same kind of job, the one that has
-  waited longest goes, and is then behind the others.
+  waited longest goes, and is then behind the others. A recheck that needed no request keeps its place.
 - It starts a job only if the station's budget could pay for all of its jobs failing, and starts history
   only with an attempt to spare. Each failure is charged once, to its own station, and nothing else is.
   The end of a job leaves other stations' budgets and due times alone.
@@ -124,7 +127,7 @@ Saving:
   are then passed to the save with none dropped, added or changed, or else the job fails.
 - A save writes to that station's file for the observations' day. It writes the record that the file held
   just then, with the new observations. No level is lost, changed or made up, and no time is there twice.
-  Nothing else writes to a station's files.
+  Nothing else writes to a station's files, except that a recheck saves corrections.
 - A latest reading that's more than 5 minutes ahead isn't saved, and isn't charged as a failure. The next
   live request is then at the station's next time to report.
 
@@ -147,14 +150,32 @@ Filling gaps:
   a time after the newest live reading saved. They're dated by the clock, and never more than 5 minutes
   before that reading.
 
+Rechecks:
+- With `--recheck`, a day is in line once a live reading is saved on it or a backfill has got through it,
+  unless it's too old. It leaves only when it's too old or its file has no level. The day due longest goes
+  next. It's due again `--recheck-every` after a success, and 5 s to an hour after a failure, and no other
+  job moves that.
+- Unless it fails, a recheck makes a request just if the day overlaps the window and has a level. That's for
+  the whole day, as far as gaps are looked for. The reply's new levels are saved first, with no misses.
+- Each level that differs from its time's current one becomes a correction, dated by the clock, and nothing
+  else does. So none repeats the level before it. Of two in a reply for one time, the first counts.
+- Corrections are added after the bytes that their file held just then, and only if those could be read.
+- Only rechecks and `series` read corrections.
+
+The series:
+- It reads just the days in the range, in order, up to the present, and stops early only at one whose files
+  can't be read. Each day's rows are printed: one for each time in the range that's scheduled or has a
+  level, oldest first, with its current and first levels, or else its state by the same rule as `gaps`.
+
 Listing gaps:
 - For every station in the list, `gaps` finds exactly the times on its schedule, up to now, that have no
   level in its files. Each is in one gap, which is open or given up by the same rule as the worker's, and
   each gap is printed. Exit code 0 means that every station's files were read.
 
 ### Where the proofs stop
-- They're about records, and not text. Turning a record into CSV and back, reading JSON, times and the
-  list of stations, and spelling a file's name, a request's URL or a row of `gaps` are only tested.
+- They're about records, and not text. Turning a record or a correction into CSV and back, reading JSON,
+  times and the list of stations, and spelling a file's name, a request's URL or a row of `gaps` or `series`
+  are only tested. That includes choosing between `saved` and `corrected`.
 - They rely on Stet's library to replace a file atomically and durably, to end a request at its timeout,
   to send it only once on a new connection, and to refill a budget at the right rate.
 - They say when a job is due, and that the idle time which the scheduler gives ends by then. That the
@@ -163,8 +184,8 @@ Listing gaps:
 - They take the clock's word for the date. NOTES.md says what a wrong one can still do.
 
 ### Checked as it runs
-- A budget has an attempt left when a failure is charged, and a day is in the backlog when its visit ends.
-  If not, the worker panics.
+- A budget has an attempt left when a failure is charged, and a day is in the backlog, or in line for a
+  recheck, when its visit ends. If not, the worker panics.
 
 ### Only tested
 Most of these run the whole program against a fake service on a simulated machine.
@@ -179,7 +200,10 @@ Most of these run the whole program against a fake service on a simulated machin
 - That each day that keeps failing holds up a station's other days for about one refill.
 - That saved levels survive kills, power cuts, a full disk and two saves at once, and that a restart fills
   the rest. That a second worker is kept out.
-- The whole output of `gaps`, with neighboring times joined into one row, against a model on generated
-  files.
+- That corrections survive kills, power cuts and a failing disk, and that a restart makes none twice.
+- That the days with a file are due for a recheck at the start, including those before `since`, that the
+  pause after a failure doubles, and what's logged.
+- The whole output of `gaps`, with neighboring times joined into one row, and of `series`, against models on
+  generated files. The exit codes of `series`, and running it beside the worker.
 
-test/run.py and test/budget.py run the built program over a real socket.
+The scripts in test/ run the built program over a real socket.
