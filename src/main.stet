@@ -214,7 +214,7 @@ fn print_series(archive: Archive, station: Station, from: Time, to: Time?, give_
   if from > until { return }
 
   for day in utc.day_of(from)..utc.day_of(until) + 1 {
-    invariant print_day.calls.size == day - utc.day_of(from)
+    invariant print_day.calls.size == series.rows.calls.size == day - utc.day_of(from)
 
     record = archive.read(station.id, day)
     made = archive.read_corrections(station.id, day)
