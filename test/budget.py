@@ -32,12 +32,17 @@ class Gauges(http.server.BaseHTTPRequestHandler):
         pass
 
 
+class Server(http.server.ThreadingHTTPServer):
+    def handle_error(self, *_):
+        pass  # The worker hangs up when it's killed.
+
+
 def logged_failures():
     with open("log") as file:
         return file.read().count("bad: the latest reading failed")
 
 
-server = http.server.ThreadingHTTPServer(("127.0.0.1", int(os.environ["PORT"])), Gauges)
+server = Server(("127.0.0.1", int(os.environ["PORT"])), Gauges)
 threading.Thread(target=server.serve_forever, daemon=True).start()
 
 # The good station is asked every second, so a client that kept connections would always have one.
