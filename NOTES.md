@@ -1,13 +1,13 @@
 # Notes
 
 ## Open questions
-- **Does `since` limit a recheck?** It doesn't: "as far as gaps are looked for" only sets where the request
-  ends. It begins at midnight, and a day before `since` is rechecked if it has a level. Otherwise moving
-  `since` forward would leave provisional levels uncorrected. The price is that a recheck also saves any
-  levels that the service has for such a day before `since`.
-- **What if a time with ignored corrections gets a first level?** Its rows count from then on, so an old
-  one can be its current level until a recheck corrects it. That happens if a day's file is deleted
-  without its corrections.
+- **Should a bad latest reading get extra requests?** It does, since it counts as a reply with no reading.
+  So while it stays bad, the station is asked about five times an interval, as a silent gauge is, and each
+  reply is logged. Rule 15 is taken to mean no more requests than if the service lacked the reading. It also
+  follows that a station whose latest has been bad since the start isn't backfilled or rechecked.
+- **May a time whose level stays bad be given up?** It is. For rule 7, a bad level counts as the service
+  saying that it doesn't have the observation, so a backfill notes a miss, with the usual waits. The files
+  don't tell the two apart. A recheck still saves the level if it's mended later.
 
 ## Rules that must always hold
 1. A live reading that's due never waits behind history, a recheck or an extra request that hasn't started.
@@ -24,6 +24,9 @@
     repeats the level before it.
 11. A recheck never starts ahead of a due live reading or a ready backfill.
 12. `series` gives each time once, at its current level.
+13. A bad level never costs me a good one in the same reply.
+14. Every level that's saved is exactly one that the service gave for that time.
+15. A level that stays bad never sets off a stream of repeated requests.
 
 ## Other rules
 - Unless the latest reading is misdated, gaps are looked for only up to the newest live reading that this
@@ -50,6 +53,10 @@
 - Stations take turns at rechecks whatever their backfills do. A day that turns out to need no request
   doesn't use its station's turn.
 - A station isn't rechecked until its gaps are looked for, and nor is a day that begins after that point.
+- `since` doesn't limit a recheck. It begins at midnight, and a day before `since` is rechecked if it has a
+  level. So it also saves any levels that the service has for such a day before `since`.
+- If a time with ignored corrections gets a first level, its rows count from then on, so an old one can be
+  its current level until a recheck corrects it.
 - When a day was last rechecked isn't saved, so each start has all of them due, the newest first. A day
   whose file has only misses keeps its place in line if it gets a level before its turn.
 - A day that a wrong clock puts outside `--recheck` is due again within 6 hours of the clock being put right.
@@ -79,6 +86,11 @@
 - A backfill is a failed attempt too, while the clock is more than 5 minutes behind the station's newest
   reading. Its misses would be backdated, and so given up too soon.
 - A reading that isn't on the station's schedule is saved, and fills no gap.
+- The log counts every bad level in a reply, even one whose time is there twice or already has a level. A
+  reply that fails is logged only as a failure.
+- A latest reply with two readings fails even if their levels are bad, or they're for one time. So does any
+  reply with a bare `NaN`, which is broken JSON, or with `level_m` twice in one observation.
+- A latest reading with a bad level isn't misdated, whatever its time, and doesn't end a misdating.
 - A file that can't be read or saved is a failed attempt for its station. A damaged file, or one with
   extra columns, is logged and never overwritten. Deleting it has that day fetched again.
 - The list of stations is read once, at the start. A file that's deleted after its day was finished is
