@@ -1,9 +1,135 @@
-// A bad level makes a file damaged.
-import server/scenarios { CommandResult, run_command, write_file }
-import ./fake_service { header }
+// A bad level is skipped in a reply, but makes a file damaged.
+import server/scenarios {
+  Behavior, CommandResult, Peers, read_file, run_command, set_peer_behavior, wait, write_file,
+}
+import ./fake_service {
+  FakeService, absent, file_name, has_exactly, header, hour, reading, row, start_worker, today,
+  with_gauges,
+}
 import ./main
+import ./utc { Time }
 
-with scenarios
+with scenarios, Peers = FakeService {}
+
+// ## In a reply
+
+// The row of a time that was missed once, as the test began.
+fn missed_row(at: Time) -> Text {
+  "{utc.format(at)},,2027-03-01T09:00:00Z,2027-03-01T09:00:00Z\n"
+}
+
+// Has the service give these readings for every range.
+fn always_reply(readings: [Text]) {
+  body = "\{\"station\":\"avon\",\"observations\":[{readings.join(",")}]\}"
+  path = "/stations/avon/observations"
+  set_peer_behavior("gauges", Behavior { path, response: :status(200), body })
+}
+
+// The minutes since the test began.
+fn minute_of(request: fake_service.Request) -> Int {
+  (request.at.seconds() - today - 9 * hour) / 60
+}
+
+const corrections_file = "data/avon/2027-03-01.corrections.csv"
+
+test "a backfill saves the rest of the day, and the bad level's time once that's mended" {
+  with_gauges(["avon"], today + 6 * hour, () => {
+    Peers.revised[today + 7 * hour] = each("null", "1.2345", `"ice"`, absent)
+    _ = start_worker()
+    wait(1m)
+    expect read_file(file_name("avon", today))
+      == header
+        + row("avon", today + 6 * hour)
+        + missed_row(today + 7 * hour)
+        + row("avon", today + 8 * hour)
+        + row("avon", today + 9 * hour)
+
+    Peers.revised.clear()
+    wait(5m)
+    expect has_exactly("avon", today + 6 * hour, today + 9 * hour)
+  })
+}
+
+test "a recheck makes the other corrections, and a time with a bad level keeps its current one" {
+  with_gauges(["avon"], today, () => {
+    _ = start_worker("--recheck 1d --recheck-every 10m")
+    wait(1m)
+    Peers.revised[today] = "1"
+    wait(10m)
+    for at in [today, today + hour] { Peers.revised[at] = each("null", "1.2345") }
+    Peers.revised[today + 2 * hour] = "2"
+    wait(10m)
+    expect has_exactly("avon", today, today + 9 * hour)
+    expect read_file(corrections_file) == """
+      time,level_m,fetched
+      2027-03-01T00:00:00Z,1.000,2027-03-01T09:10:00Z
+      2027-03-01T02:00:00Z,2.000,2027-03-01T09:20:00Z
+
+      """
+  })
+}
+
+test "a latest reading with a bad level is treated as no reading is, whatever its time" {
+  with_gauges(["avon"], today, () => {
+    is_empty = each(true, false)
+    if is_empty {
+      for at in today - 24 * hour..today + 24 * hour by hour { Peers.lost.add(at) }
+    } else {
+      for n in [9, 10, 999] { Peers.revised[today + n * hour] = "null" }
+      Peers.misdated = each<Time?>(none, today + 999 * hour)
+    }
+
+    _ = start_worker("--retry-budget 2 --refill 24h")
+    wait(1h + 1m)
+    expect Peers.requests.all(request => request.range is none)
+    expect Peers.requests.map(request => minute_of(request)) == [0, 12, 24, 36, 48, 60]
+    expect read_file(file_name("avon", today)) is none
+  })
+}
+
+// What the service sends as a level, and what that's saved as.
+table Sent | json: Str | saved: Str? {
+  low      | "1.25"    | "1.250"
+  high     | `"2"`     | "2.000"
+  too_fine | "1.2345"  | none
+  null     | "null"    | none
+  left_out | absent    | none
+}
+
+type EarlyHour = Int where 0 <= it < 4
+type Reply = List<(EarlyHour, Sent)> where it.size <= 12
+
+test "each time's first good level counts, in a backfill and in a recheck" (reply: Reply) {
+  with_gauges(["avon"], today, () => {
+    // The middle two hours have a level already, so the backfill asks for all four.
+    kept = [1, 2].map(n => "{utc.format(today + n * hour)},1.250,,\n").join("")
+    write_file(file_name("avon", today), header + kept)
+    Peers.silent_after["avon"] = today + 4 * hour
+    always_reply(reply.map(((n, sent)) => reading(today + n * hour, sent.json)))
+    is_rechecked = each(false, true)
+    worker = start_worker(if is_rechecked { "--recheck 1d" } else { "" })
+    wait(1s)
+
+    var rows = "", corrections = List<Text>()
+    for n in 0..4 {
+      at = Time(today + n * hour)
+      good = reply.filter_map(((other, sent)) => if other == n { sent.saved } else { none }).first()
+      if n is 1 | 2 {
+        rows.add("{utc.format(at)},1.250,,\n")
+        if good == "2.000" {
+          corrections.push("{utc.format(at)},2.000,2027-03-01T09:00:00Z")
+        }
+      } else {
+        rows.add(if good is some(level) { "{utc.format(at)},{level},,\n" } else { missed_row(at) })
+      }
+    }
+
+    expect read_file(file_name("avon", today)) == header + rows + row("avon", today + 4 * hour)
+    made = read_file(corrections_file).map(text => text.lines()[1..].sorted().join(" ")) else ""
+    expect made == if is_rechecked { corrections.join(" ") } else { "" }
+    expect not worker.stderr().contains("failed")
+  })
+}
 
 // ## In a file
 

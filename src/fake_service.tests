@@ -51,16 +51,21 @@ pub FakeService is Peers {
 
     if range is none and @misdated is some(at) { times.push(at) }
     sent = if range is none { times.last_items(1) } else { times[..] }
-    readings = sent.map(at => {
-      metres = @revised.get(at) else level(station, at)
-      "\{\"time\":\"{utc.format(at)}\",\"level_m\":{metres}\}"
-    })
-
+    readings = sent.map(at => reading(at, @revised.get(at) else level(station, at)))
     FakeResponse {
       body: "\{\"station\":\"{station}\",\"observations\":[{readings.join(",")}]\}",
       delay_ms: if @hanging.has(station) { 60_000 } else { @delay_ms },
     }
   }
+}
+
+// As a level, this leaves `level_m` out.
+pub const absent = ""
+
+// Returns one observation's JSON.
+pub fn reading(at: Time, metres: Str) -> Text {
+  member = if metres == absent { "" } else { ",\"level_m\":{metres}" }
+  "\{\"time\":\"{utc.format(at)}\"{member}\}"
 }
 
 fn every_interval(first: Int, last: Int, interval: Int) -> List<Time> {

@@ -23,19 +23,37 @@ pub fn at(url: Url, timeout: Duration) -> Service {
 }
 
 data Reply is Json { station: Text, observations: List<Reading> }
-data Reading { time: Text, level_m: Level }
 
-// Whether a reply for this station has had just these observations. One that was dropped from a
-// reply would count as missed.
-spec fn was_replied(station: stations.Id, observations: [Observation]) -> Bool {
+// The level is read on its own, so that a bad one doesn't fail the whole reply.
+data Reading { time: Text, level_m: json.RawJson? }
+
+// Returns none if the level is bad, which is if it's absent or isn't exactly a Level.
+fn Reading.level(self) -> Level? { json.try_decode<Level>(try @level_m?.text()) }
+
+// A reply's observations with good levels, and the time of each bad level, in the reply's order.
+pub data Answer { observations: List<Observation> = [], skipped: List<Time> = [] }
+
+// Whether a reply for this station has had just these good and bad levels. A good one that was
+// dropped from a reply would count as missed.
+spec fn was_replied(station: stations.Id, answer: Answer) -> Bool {
   any web.Response.parse_json<Reply>(_) returned reply {
-    reply.station == station
-      and reply.observations.size == observations.size
-      and every index, reading in reply.observations {
-        utc.parse(reading.time) == observations[index].time
-          and reading.level_m == observations[index].level
-      }
+    reply.station == station and answer.is_from(reply.observations)
   }
+}
+
+spec fn Answer.is_from(self, readings: [Reading]) -> Bool {
+  good = readings.filter_map(reading => Observation {
+    time: try utc.parse(reading.time),
+    level: try reading.level(),
+  })
+
+  bad = readings.filter_map(reading => if reading.level() is none {
+    utc.parse(reading.time)
+  } else {
+    none
+  })
+
+  @observations == good and @skipped == bad and good.size + bad.size == readings.size
 }
 
 // Only a 200 is an answer. A 202 or a 206 may leave out observations that the service has.
@@ -43,44 +61,41 @@ spec fn was_answered() -> Bool {
   any web.Http.send(_, _, _) returned :ok(:response(response)) { response.status == 200 }
 }
 
-// Returns none if the station has never reported.
-pub fn Service.latest(self, station: stations.Id) -> Observation? {
+// The answer has no observation if the station has never reported, or its latest level is bad.
+pub fn Service.latest(self, station: stations.Id) -> Answer {
   claim if succeeds { was_answered() }
   claim web.Client.request.calls.size == 1
   claim before web.Http.send(_, route, _) { route.network?.reuse == :never }
-  claim if succeeds {
-    if result is some(observation) {
-      was_replied(station, [observation])
-    } else {
-      was_replied(station, [])
-    }
-  }
+  claim if succeeds { was_replied(station, result) }
+  claim if succeeds { result.observations.size + result.skipped.size <= 1 }
 
-  observations = @get("/stations/{station}/latest").observations_of(station)
-  if observations.size > 1 {
+  answer = @get("/stations/{station}/latest").answer_for(station)
+  if answer.observations.size + answer.skipped.size > 1 {
     fail error.other("the reply has more than one latest reading")
   }
 
-  observations.first()
+  answer
 }
 
 // Returns every observation that the service has from `first` to `last`, including both.
-pub fn Service.history(self, station: stations.Id, first: Time, last: Time) -> List<Observation> {
+pub fn Service.history(self, station: stations.Id, first: Time, last: Time) -> Answer {
   claim if succeeds { was_answered() }
   claim web.Client.request.calls.size == 1
   claim before web.Http.send(_, route, _) { route.network?.reuse == :never }
   claim if succeeds { was_replied(station, result) }
   claim if succeeds {
-    every observation in result { first <= observation.time <= last }
+    (every observation in result.observations { first <= observation.time <= last })
+      and every at in result.skipped { first <= at <= last }
   }
 
   reply = @get("/stations/{station}/observations?from={utc.format(first)}&to={utc.format(last)}")
-  observations = reply.observations_of(station)
-  if observations.any(observation => not (first <= observation.time <= last)) {
+  answer = reply.answer_for(station)
+  if answer.observations.any(observation => not (first <= observation.time <= last))
+      or answer.skipped.any(at => not (first <= at <= last)) {
     fail error.other("the reply has an observation that wasn't asked for")
   }
 
-  observations
+  answer
 }
 
 fn Service.get(self, path: Url) -> Reply {
@@ -98,13 +113,19 @@ fn Service.get(self, path: Url) -> Reply {
   response.parse_json<Reply>()
 }
 
-fn Reply.observations_of(self, station: stations.Id) -> List<Observation> {
+fn Reply.answer_for(self, station: stations.Id) -> Answer {
   if @station != station {
     fail error.other("the reply is for another station, {@station}")
   }
 
-  @observations.map(reading => Observation {
-    time: utc.parse(reading.time) else fail error.other("the reply has a bad time, {reading.time}"),
-    level: reading.level_m,
-  })
+  var answer = Answer {}
+  for reading in @observations {
+    time = utc.parse(reading.time) else fail error.other("the reply has a bad time, {reading.time}")
+    match reading.level() {
+      some(level) => answer.observations.push(Observation { time, level })
+      none => answer.skipped.push(time)
+    }
+  }
+
+  answer
 }

@@ -154,7 +154,8 @@ fn is_stopping() -> Bool { tasks.is_canceled() }
 // Saves the station's latest reading, unless it's misdated.
 fn Worker.poll(self, station: Station) -> LiveOutcome {
   claim if succeeds {
-    any Service.latest(_, requested) returned latest {
+    any Service.latest(_, requested) returned answer {
+      latest = answer.observations.first()
       requested == station.id and match result {
         :answered(saved, asked, clock) => (utc.now() returned asked)
           and (last utc.now() returned clock)
@@ -182,7 +183,8 @@ fn Worker.poll(self, station: Station) -> LiveOutcome {
   claim before Archive.save(_, _, _, _, asked, _) { asked.is_empty() }
 
   asked = utc.now()
-  reading = @service.latest(station.id) else return :answered(none, asked, utc.now())
+  answer = @service.latest(station.id)
+  reading = answer.observations.first() else return :answered(none, asked, utc.now())
   now = utc.now()
 
   // Accepting it would make a gap of every time up to it, and hide the real readings until then.
@@ -257,7 +259,7 @@ fn Worker.backfill(self, station: Station, check: backlog.Check) -> backlog.Outc
       and day == check.day
       and last utc.now() returned now
       and any Service.history(_, requested, first, last) returned answer {
-        requested == id and answer == observations and every at: Time {
+        requested == id and answer.observations == observations and every at: Time {
           asked.has(at)
             == (station.reports_at(at)
               and first <= at <= last
@@ -298,7 +300,7 @@ fn Worker.backfill(self, station: Station, check: backlog.Check) -> backlog.Outc
     :nothing => :check_again(1s * gaps.longest_wait)
     :wait(seconds) => :check_again(1s * seconds)
     :ask(first, last) => {
-      observations = @service.history(station.id, first, last)
+      answer = @service.history(station.id, first, last)
       now = utc.now()
       if check.newest is some(newest) and newest > now + max_clock_lead {
         fail error.other("the clock is behind the newest reading, at {utc.format(newest)}")
@@ -306,7 +308,9 @@ fn Worker.backfill(self, station: Station, check: backlog.Check) -> backlog.Outc
 
       // If the clock is what's wrong, a later time may not have come yet, so it gets no miss.
       asked = to_newest.filter(slot => first <= slot <= last)
-      saved = @archive.save(station.id, check.day, observations, asked, now)
+
+      // A time with a bad level gets a miss too, or the next visit would ask for it again at once.
+      saved = @archive.save(station.id, check.day, answer.observations, asked, now)
       @log_progress(station, station.slots(first, last), record, saved)
 
       // The next visit reads the file again, so only what's really there counts as filled.
@@ -360,13 +364,13 @@ fn Worker.recheck(self, station: Station, check: rechecks.Check) -> rechecks.Out
   claim before Archive.save(archive, id, day, observations, asked, _) {
     (archive, id, day) == (@archive, station.id, check.day)
       and asked.is_empty()
-      and Service.history returned observations
+      and any Service.history returned answer { answer.observations == observations }
   }
 
   claim before Archive.correct(archive, id, record, reply, now) {
     (archive, id, record.day) == (@archive, station.id, check.day)
       and (last Archive.save returned saved and identical(saved, record))
-      and (Service.history returned reply)
+      and (any Service.history returned answer { answer.observations == reply })
       and last utc.now() returned now
   }
 
@@ -382,10 +386,10 @@ fn Worker.recheck(self, station: Station, check: rechecks.Check) -> rechecks.Out
   // If they're damaged, the service isn't troubled for a reply that couldn't be saved.
   _ = @archive.read_corrections(station.id, check.day)
 
-  reply = @service.history(station.id, utc.first_second(check.day), check.until)
+  answer = @service.history(station.id, utc.first_second(check.day), check.until)
   now = utc.now()
-  saved = @archive.save(station.id, check.day, reply, [], now)
-  corrected = @archive.correct(station.id, saved, reply, now)
+  saved = @archive.save(station.id, check.day, answer.observations, [], now)
+  corrected = @archive.correct(station.id, saved, answer.observations, now)
   if corrected > 0 {
     Log.line("{label(station)} {utc.format_day(check.day)}: {corrected} corrected")
   }
