@@ -79,11 +79,42 @@ test "a latest reading with a bad level is treated as no reading is, whatever it
       Peers.misdated = each<Time?>(none, today + 999 * hour)
     }
 
-    _ = start_worker("--retry-budget 2 --refill 24h")
+    worker = start_worker("--retry-budget 2 --refill 24h")
     wait(1h + 1m)
     expect Peers.requests.all(request => request.range is none)
     expect Peers.requests.map(request => minute_of(request)) == [0, 12, 24, 36, 48, 60]
+    logged = worker.stderr()
+    expect logged.lines().size == if is_empty { 0 } else { 6 }
+    expect logged.lines().all(line => line.starts_with("avon: 1 skipped for a bad level"))
     expect read_file(file_name("avon", today)) is none
+  })
+}
+
+test "each reply gets one line, with how many levels were skipped and the earliest time" {
+  with_gauges(["avon"], today, () => {
+    always_reply([
+      reading(today + 5 * hour, "null"),
+      reading(today + hour, "1"),
+      reading(today + 2 * hour, "1.2345"),
+      reading(today + 2 * hour, "1"),
+      reading(today + 5 * hour, absent),
+    ])
+    worker = start_worker("--recheck 1d")
+    wait(1m)
+    skipped = "avon: 3 skipped for a bad level, the earliest at 2027-03-01T02:00:00Z\n"
+    expect worker.stderr()
+      == "{skipped}avon 2027-03-01: 2 filled, 7 still missing, 0 given up\n{skipped}"
+  })
+}
+
+test "a reply that fails beside a bad level saves nothing, and is logged only as a failure" {
+  with_gauges(["avon"], today, () => {
+    always_reply([reading(today, "1"), reading(today - hour, "null")])
+    worker = start_worker()
+    wait(1s)
+    expect read_file(file_name("avon", today)) == header + row("avon", today + 9 * hour)
+    expect worker.stderr()
+      == "avon 2027-03-01: the backfill failed: the reply has an observation that wasn't asked for\n"
   })
 }
 

@@ -184,6 +184,7 @@ fn Worker.poll(self, station: Station) -> LiveOutcome {
 
   asked = utc.now()
   answer = @service.latest(station.id)
+  log_skipped(station, answer.skipped)
   reading = answer.observations.first() else return :answered(none, asked, utc.now())
   now = utc.now()
 
@@ -301,6 +302,7 @@ fn Worker.backfill(self, station: Station, check: backlog.Check) -> backlog.Outc
     :wait(seconds) => :check_again(1s * seconds)
     :ask(first, last) => {
       answer = @service.history(station.id, first, last)
+      log_skipped(station, answer.skipped)
       now = utc.now()
       if check.newest is some(newest) and newest > now + max_clock_lead {
         fail error.other("the clock is behind the newest reading, at {utc.format(newest)}")
@@ -387,6 +389,7 @@ fn Worker.recheck(self, station: Station, check: rechecks.Check) -> rechecks.Out
   _ = @archive.read_corrections(station.id, check.day)
 
   answer = @service.history(station.id, utc.first_second(check.day), check.until)
+  log_skipped(station, answer.skipped)
   now = utc.now()
   saved = @archive.save(station.id, check.day, answer.observations, [], now)
   corrected = @archive.correct(station.id, saved, answer.observations, now)
@@ -395,6 +398,14 @@ fn Worker.recheck(self, station: Station, check: rechecks.Check) -> rechecks.Out
   }
 
   :rechecked
+}
+
+// Logs one line if a reply had bad levels at these times.
+fn log_skipped(station: Station, skipped: [Time]) {
+  earliest = skipped.min() else return
+  Log.line(
+    "{label(station)}: {skipped.size} skipped for a bad level, the earliest at {utc.format(earliest)}"
+  )
 }
 
 // An id has only plain characters, so it needs no quotes in the log.
