@@ -13,6 +13,11 @@ with scenarios, Peers = FakeService {}
 
 // ## In a reply
 
+const corrections_file = "data/avon/2027-03-01.corrections.csv"
+
+// With this budget, one failed attempt would stop the station's history for a day.
+const tight_budget = "--retry-budget 2 --refill 24h"
+
 // The row of a time that was missed once, as the test began.
 fn missed_row(at: Time) -> Text {
   "{utc.format(at)},,2027-03-01T09:00:00Z,2027-03-01T09:00:00Z\n"
@@ -29,8 +34,6 @@ fn always_reply(readings: [Text]) {
 fn minute_of(request: fake_service.Request) -> Int {
   (request.at.seconds() - today - 9 * hour) / 60
 }
-
-const corrections_file = "data/avon/2027-03-01.corrections.csv"
 
 test "a backfill saves the rest of the day, and the bad level's time once that's mended" {
   with_gauges(["avon"], today + 6 * hour, () => {
@@ -79,7 +82,7 @@ test "a latest reading with a bad level is treated as no reading is, whatever it
       Peers.misdated = each<Time?>(none, today + 999 * hour)
     }
 
-    worker = start_worker("--retry-budget 2 --refill 24h")
+    worker = start_worker(tight_budget)
     wait(1h + 1m)
     expect Peers.requests.all(request => request.range is none)
     expect Peers.requests.map(request => minute_of(request)) == [0, 12, 24, 36, 48, 60]
@@ -159,6 +162,64 @@ test "each time's first good level counts, in a backfill and in a recheck" (repl
     made = read_file(corrections_file).map(text => text.lines()[1..].sorted().join(" ")) else ""
     expect made == if is_rechecked { corrections.join(" ") } else { "" }
     expect not worker.stderr().contains("failed")
+  })
+}
+
+// ## A level that stays bad
+
+// The minutes at which the service was asked for a range with this time in it.
+fn minutes_asked(at: Time) -> List<Int> {
+  Peers.requests
+    .filter(request => request.range is some((first, last)) and first <= at <= last)
+    .map(request => minute_of(request))
+}
+
+test "a day of bad levels spends no budget, is asked for less and less often, and is given up" {
+  with_gauges(["avon"], today - 24 * hour, () => {
+    for at in today - 24 * hour..today by hour { Peers.revised[at] = "null" }
+    worker = start_worker("{tight_budget} --give-up-after 1h {each("", "--recheck 30d")}")
+    wait(8h + 1m)
+    expect minutes_asked(today - hour) == [0, 5, 10, 20, 40, 60]
+    expect worker.stderr().count("avon: 24 skipped") == 6
+    expect run_command("gaps --stations stations.csv --data data --give-up-after 1h").stdout
+      == "station,first,last,observations,state\navon,2027-02-28T00:00:00Z,2027-02-28T23:00:00Z,24,given_up\n"
+  })
+}
+
+test "a recheck whose levels are all bad has succeeded, and changes nothing" {
+  with_gauges(["avon"], today, () => {
+    _ = start_worker("{tight_budget} --recheck 1d --recheck-every 10m")
+    wait(1m)
+    Peers.requests.clear()
+    for at in today..=today + 9 * hour by hour { Peers.revised[at] = "null" }
+    wait(30m)
+    expect minutes_asked(today) == [10, 20, 30]
+    expect has_exactly("avon", today, today + 9 * hour)
+    expect read_file(corrections_file) is none
+  })
+}
+
+test "a latest that stays bad is asked for five times an interval, and then as a gap" {
+  with_gauges(["avon"], today, () => {
+    bad = today + 10 * hour
+    Peers.revised[bad] = "null"
+    _ = start_worker(tight_budget)
+    wait(2h + 30m)
+    live = Peers.requests.filter(request => request.range is none)
+    expect live.map(request => minute_of(request)) == [0, 60, 72, 84, 96, 108, 120]
+    expect minutes_asked(bad) == [120, 125, 130, 140]
+  })
+}
+
+test "beside a misdated reading, a bad level is asked for only as often as one that's lacking" {
+  with_gauges(["avon"], today - 72 * hour, () => {
+    (older, recent) = (today - 50 * hour, today - 12 * hour)
+    for at in [older, recent] { Peers.revised[at] = "null" }
+    Peers.misdated = today + 999 * hour
+    _ = start_worker(tight_budget)
+    wait(7h)
+    expect minutes_asked(older) == [0, 360]
+    expect minutes_asked(recent) == [0, 60, 120, 360]
   })
 }
 
