@@ -56,6 +56,13 @@ spec fn Answer.is_from(self, readings: [Reading]) -> Bool {
   @observations == good and @skipped == bad and good.size + bad.size == readings.size
 }
 
+// Whether the reply is for this station, and each of its times can be read and is in this range.
+spec fn Reply.is_within(self, station: stations.Id, first: Int, last: Int) -> Bool {
+  @station == station and every reading in @observations {
+    utc.parse(reading.time) is some(at) and first <= at <= last
+  }
+}
+
 // Only a 200 is an answer. A 202 or a 206 may leave out observations that the service has.
 spec fn was_answered() -> Bool {
   any web.Http.send(_, _, _) returned :ok(:response(response)) { response.status == 200 }
@@ -68,6 +75,16 @@ pub fn Service.latest(self, station: stations.Id) -> Answer {
   claim before web.Http.send(_, route, _) { route.network?.reuse == :never }
   claim if succeeds { was_replied(station, result) }
   claim if succeeds { result.observations.size + result.skipped.size <= 1 }
+
+  // Once a reply is parsed, its levels can't fail it.
+  claim if fails {
+    Service.get failed _
+      or any Service.get returned reply {
+        reply.station != station
+          or reply.observations.size > 1
+          or any reading in reply.observations { utc.parse(reading.time) is none }
+      }
+  }
 
   answer = @get("/stations/{station}/latest").answer_for(station)
   if answer.observations.size + answer.skipped.size > 1 {
@@ -86,6 +103,12 @@ pub fn Service.history(self, station: stations.Id, first: Time, last: Time) -> A
   claim if succeeds {
     (every observation in result.observations { first <= observation.time <= last })
       and every at in result.skipped { first <= at <= last }
+  }
+
+  // Once a reply is parsed, its levels can't fail it.
+  claim if fails {
+    Service.get failed _
+      or any Service.get returned reply { not reply.is_within(station, first, last) }
   }
 
   reply = @get("/stations/{station}/observations?from={utc.format(first)}&to={utc.format(last)}")
@@ -114,12 +137,16 @@ fn Service.get(self, path: Url) -> Reply {
 }
 
 fn Reply.answer_for(self, station: stations.Id) -> Answer {
+  claim if succeeds { result.is_from(@observations) }
+
   if @station != station {
     fail error.other("the reply is for another station, {@station}")
   }
 
   var answer = Answer {}
-  for reading in @observations {
+  for done, reading in @observations {
+    invariant answer.is_from(@observations[..done])
+
     time = utc.parse(reading.time) else fail error.other("the reply has a bad time, {reading.time}")
     match reading.level() {
       some(level) => answer.observations.push(Observation { time, level })
