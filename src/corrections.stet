@@ -3,7 +3,7 @@
 import csv
 import error
 import system
-import ./records { Level, Observation, Record }
+import ./records { Level, Observation, Record, replied_level }
 import ./utc { Day, Time }
 
 // `fetched` is when the level was received, by the clock. It has no say in which level is current.
@@ -29,11 +29,6 @@ pub fn current_levels(record: Record, made: [Correction]) -> Map<Time, Level> {
   }
 
   levels
-}
-
-// If a reply has a time twice, the first counts.
-spec fn replied_level(reply: [Observation], at: Time) -> Level? {
-  reply.first_where(observation => observation.time == at)?.level
 }
 
 // Returns the corrections that a recheck's reply calls for, after those that have been made.

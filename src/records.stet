@@ -9,6 +9,11 @@ pub type Level = Decimal(3)
 
 pub data Observation { time: Time, level: Level }
 
+// If a reply has a time twice, the first counts.
+pub spec fn replied_level(reply: [Observation], at: Time) -> Level? {
+  reply.first_where(observation => observation.time == at)?.level
+}
+
 // When the service first and last answered that it doesn't have an observation.
 pub data Misses { first: Time, last: Time }
 
@@ -49,7 +54,16 @@ pub fn Record.add(edit self, observations: [Observation]) {
     }
   }
 
-  for observation in observations {
+  // Of two for one time, the first counts.
+  claim every at: Time {
+    if (old self).level_at(at) is none { @level_at(at) == replied_level(observations, at) }
+  }
+
+  for done, observation in observations {
+    invariant every at: Time {
+      @level_at(at) == ((old self).level_at(at) else replied_level(observations[..done], at))
+    }
+
     if @level_at(observation.time) is none {
       @entries[observation.time] = :observed(observation.level)
     }
@@ -107,10 +121,8 @@ pub spec fn Record.is_update_of(
   @day == was.day and every at: Time {
     if was.level_at(at) is some(level) {
       @level_at(at) == level
-    } else if observations.any(observation => observation.time == at) {
-      any observation in observations {
-        observation.time == at and @level_at(at) == observation.level
-      }
+    } else if replied_level(observations, at) is some(level) {
+      @level_at(at) == level
     } else if asked.has(at) {
       @level_at(at) is none and @is_noted(at, was, now)
     } else {
