@@ -1,6 +1,7 @@
 #!/usr/bin/env python3
 # Runs the built program, $PROGRAM, against a service at $PORT that raises its levels. The worker is
-# killed several times while it corrects them, and `series` is read all the while.
+# killed several times while it corrects them, and `series` is read all the while. Some
+# levels are bad at first, both in the backfill and when they're raised.
 import datetime
 import glob
 import http.server
@@ -13,11 +14,12 @@ import urllib.parse
 
 DAY = 86400
 RAISE = 120  # millimetres
+BAD_LEVELS = [{"level_m": None}, {"level_m": 1.2345}, {"level_m": "ice"}, {}]
 midnight = int(time.time()) // DAY * DAY
 
 # Each station's times. "dense" has the largest file that a day can have.
 schedules = {"weir": range(midnight - 7 * DAY, midnight, 900), "dense": range(midnight - DAY, midnight)}
-service = {"raised": 0}
+service = {"raised": 0, "has_bad_levels": False}
 
 
 def stamp(seconds):
@@ -31,6 +33,16 @@ def level(at, raised):
     return (at % 9973 + raised) / 1000
 
 
+# This is never a station's latest, without which there would be no history.
+def is_bad(at):
+    return service["has_bad_levels"] and (midnight - at) % 7 == 0
+
+
+def reading(at, raised):
+    members = BAD_LEVELS[at % len(BAD_LEVELS)] if is_bad(at) else {"level_m": level(at, raised)}
+    return {"time": stamps[at], **members}
+
+
 class Gauges(http.server.BaseHTTPRequestHandler):
     protocol_version = "HTTP/1.1"
 
@@ -39,7 +51,7 @@ class Gauges(http.server.BaseHTTPRequestHandler):
         station, query = url.path.split("/")[2], dict(urllib.parse.parse_qsl(url.query))
         schedule, raised = schedules[station], service["raised"]
         times = [at for at in schedule if query["from"] <= stamps[at] <= query["to"]] if query else schedule[-1:]
-        readings = [{"time": stamps[at], "level_m": level(at, raised)} for at in times]
+        readings = [reading(at, raised) for at in times]
         body = json.dumps({"station": station, "observations": readings}).encode()
         self.send_response(200)
         self.send_header("Content-Length", str(len(body)))
@@ -72,13 +84,21 @@ def start_worker():
         return subprocess.Popen(command(f"run {options}"), stderr=log)
 
 
-def run_until_current():
-    raised, deadline = service["raised"], time.monotonic() + 40
-    state = "corrected" if raised else "saved"
+def expected_row(at):
+    raised = service["raised"]
+    if is_bad(at) and not raised:
+        return f"{stamps[at]},,,open"
+    change = 0 if is_bad(at) else raised
+    return f"{stamps[at]},{level(at, change):.3f},{level(at, 0):.3f},{'corrected' if change else 'saved'}"
+
+
+def run_until_current(has_bad_levels=False):
+    service["has_bad_levels"] = has_bad_levels
+    deadline = time.monotonic() + 40
     worker = start_worker()
     try:
         for station, schedule in schedules.items():
-            expected = [f"{stamps[at]},{level(at, raised):.3f},{level(at, 0):.3f},{state}" for at in schedule]
+            expected = [expected_row(at) for at in schedule]
             while series(station) != expected:
                 assert time.monotonic() < deadline, open("log").read()
                 time.sleep(0.2)
@@ -94,15 +114,19 @@ with open("stations.csv", "w") as file:
     for station, schedule in schedules.items():
         file.write(f"{station},{schedule.step}s,{stamp(schedule.start)}\n")
 
+run_until_current(has_bad_levels=True)
+assert f"dense: {DAY // 7} skipped" in open("log").read()
 run_until_current()
 assert not glob.glob("data/*/*.corrections.csv")
 
 service["raised"] = RAISE
+service["has_bad_levels"] = True
 for lifetime in (0.05, 0.2, 0.4, 0.6, 0.8):
     worker = start_worker()
     time.sleep(lifetime)
     worker.kill()
     worker.wait()
+run_until_current(has_bad_levels=True)
 run_until_current()
 
 service["raised"] = 0
