@@ -3,11 +3,11 @@
 ## Open questions
 - **Should a bad latest reading get extra requests?** It does, since it counts as a reply with no reading.
   So while it stays bad, the station is asked about five times an interval, as a silent gauge is, and each
-  reply is logged. Rule 15 is taken to mean no more requests than if the service lacked the reading. It also
+  reply is logged. Rule 15 is taken to mean no more requests than if the reply had left it out. It also
   follows that a station whose latest has been bad since the start isn't backfilled or rechecked.
 - **May a time whose level stays bad be given up?** It is. For rule 7, a bad level counts as the service
   saying that it doesn't have the observation, so a backfill notes a miss, with the usual waits. The files
-  don't tell the two apart. A recheck still saves the level if it's mended later.
+  don't tell the two apart. If it's mended after that, only a recheck of its day saves it.
 
 ## Rules that must always hold
 1. A live reading that's due never waits behind history, a recheck or an extra request that hasn't started.

@@ -69,9 +69,9 @@ Each station has a file for each day in UTC, such as data/avon-bath/2027-01-01.c
     2027-01-01T00:15:00Z,,2027-01-06T09:00:00Z,2027-01-06T09:05:00Z
 
 A row with no level says when the service first and last answered that it didn't have that
-observation. It's asked for again after 5 minutes, and then less and less often, but at least every 6
-hours. **It's given up once those two answers are `--give-up-after` apart.** Failed requests don't
-count. To try again, raise that option, or delete the row while the worker is stopped.
+observation, or gave a bad level for it. It's asked for again after 5 minutes, and then less and less often,
+but at least every 6 hours. **It's given up once those two answers are `--give-up-after` apart.** Failed
+requests don't count. To try again, raise that option, or delete the row while the worker is stopped.
 
 A day's corrections, if it has any, are in a second file, such as data/avon-bath/2027-01-01.corrections.csv:
 
@@ -95,6 +95,17 @@ overwritten. It fails that day's rechecks and stops `series`, but nothing else r
 Times are RFC 3339 in whole seconds, and levels are metres with up to three decimal places. Only a 200
 is an answer. Any other reply, including a 202, a 206 or a 404, is a failed attempt, and nothing from it
 is saved or noted.
+
+A level is *bad* if `level_m` is absent or can't be saved exactly, such as `null`, `"ice"` or 1.2345. It's never
+rounded. Its observation is skipped, as if the service lacked it, and the rest of the reply is used. That
+isn't a failed attempt, even if every level is bad. So a backfill notes a miss, a time that has a level keeps
+it, and a bad latest reading counts as a reply with none. If a reply has a time twice, its first good level
+counts. Each such reply gets one line in the log:
+
+    avon-bath: 2 skipped for a bad level, the earliest at 2027-01-01T00:15:00Z
+
+Broken JSON, or a time that's unreadable or wasn't asked for, fails the whole reply, even beside a bad level.
+A bad level in one of your files makes that file damaged.
 
 A latest reading that's dated more than 5 minutes ahead is *misdated*. It's logged and never saved. After
 each such reply, the station's gaps are looked for up to the clock, so its real readings still arrive.
@@ -124,9 +135,13 @@ Requests:
 
 Saving:
 - A reply is accepted only if it's a 200, and is for the station that was asked about. Its observations
-  are then passed to the save with none dropped, added or changed, or else the job fails.
+  with good levels are then passed to the save in order, with none dropped, added or changed, or else the job
+  fails.
+- Once its JSON has been read, a reply is refused only for its station, a time that's unreadable or wasn't
+  asked for, or a second latest reading, and never for a level.
 - A save writes to that station's file for the observations' day. It writes the record that the file held
   just then, with the new observations. No level is lost, changed or made up, and no time is there twice.
+  Of two good levels in a reply for one time, the first counts.
   Nothing else writes to a station's files, except that a recheck saves corrections.
 - A latest reading that's more than 5 minutes ahead isn't saved, and isn't charged as a failure. The next
   live request is then at the station's next time to report.
@@ -175,7 +190,8 @@ Listing gaps:
 ### Where the proofs stop
 - They're about records, and not text. Turning a record or a correction into CSV and back, reading JSON,
   times and the list of stations, and spelling a file's name, a request's URL or a row of `gaps` or `series`
-  are only tested. That includes choosing between `saved` and `corrected`.
+  are only tested. That includes choosing between `saved` and `corrected`, and telling a good level from a
+  bad one without rounding it.
 - They rely on Stet's library to replace a file atomically and durably, to end a request at its timeout,
   to send it only once on a new connection, and to refill a budget at the right rate.
 - They say when a job is due, and that the idle time which the scheduler gives ends by then. That the
@@ -196,6 +212,8 @@ Most of these run the whole program against a fake service on a simulated machin
   gauge is still asked in every interval if there's time for that.
 - That beside a misdated reading, a time that the service lacks is asked for after each reply for a day,
   and then every 6 hours, and no more often.
+- That a level which stays bad spends no budget and is asked for no more often than one that the service
+  lacks, or for a latest reading, than after an empty reply. The line that's logged for it.
 - That a gap which the service keeps lacking is given up in the end.
 - That each day that keeps failing holds up a station's other days for about one refill.
 - That saved levels survive kills, power cuts, a full disk and two saves at once, and that a restart fills
