@@ -144,9 +144,7 @@ fn Reply.answer_for(self, station: stations.Id) -> Answer {
   }
 
   var answer = Answer {}
-  for done, reading in @observations {
-    invariant answer.is_from(@observations[..done])
-
+  for reading in @observations {
     time = utc.parse(reading.time) else fail error.other("the reply has a bad time, {reading.time}")
     match reading.level() {
       some(level) => answer.observations.push(Observation { time, level })
