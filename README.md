@@ -115,30 +115,38 @@ every 6 hours. Once a latest reading is good again, the usual rules apply.
 
 ## What's proved and what's tested
 ### Proved
+A *job* is a live request, a recheck or a *visit*, which reads one day's file and asks for what it lacks. A
+station's *backlog* is the days that still need a visit. Its *newest reading* is the newest live one that this
+run has saved, whatever the files already hold. **A station isn't backfilled or rechecked until this run has
+had a latest reading with a good level from it.**
+
 Requests:
 - The scheduler starts no history, recheck or extra request while a live reading is due at a station that
-  can afford to try it. After an answer, the next is due at the station's next time to report, and sooner
-  only for one that came during the request. After a failure, it's due within 2 s or twice as long as that
-  station has been failing, whatever the others do.
-- It starts no recheck while any station could start a backfill. Otherwise a recheck counts as history in
-  this list.
+  can afford to try it.
+- After an answer, a live reading is due at the station's next time to report, and sooner only if such a
+  time came during the request. After a failure, it's due within 2 s or twice as long as that station has
+  been failing, whatever the others do.
+- No recheck starts while any station could start a backfill. Otherwise a recheck counts as history in this
+  list.
 - While both are ready, extra requests and visits to history take turns. A visit that only reads a file
   may give its turn back. No slot is left idle while either is ready.
-- It never has more jobs running than the limit, and a job calls the service at most once, on a
-  connection of its own. Among the stations that are ready for the same kind of job, the one that has
-  waited longest goes, and is then behind the others. A recheck that needed no request keeps its place.
-- It starts a job only if the station's budget could pay for all of its jobs failing, and starts history
+- No more jobs run at once than the limit, and a job calls the service at most once, on a connection of its
+  own.
+- Among the stations that are ready for the same kind of job, the one that has waited longest goes, and is
+  then behind the others. A recheck that needed no request keeps its place.
+- A job starts only if the station's budget could pay for all of its jobs failing, and history starts
   only with an attempt to spare. Each failure is charged once, to its own station, and nothing else is.
   The end of a job leaves other stations' budgets and due times alone.
 - The worker makes requests only for the scheduler's jobs. It reports each one as it really ended,
-  unless it's being stopped. It has the timeout, limits and patience that the command line gives.
+  unless it's being stopped. It has the timeout, limits and `--give-up-after` that the command line gives.
 
 Saving:
-- A reply is accepted only if it's a 200, and is for the station that was asked about. Its observations
-  with good levels are then passed to the save in order, with none dropped, added or changed, or else the job
-  fails.
-- Once its JSON has been read, a reply is refused only for its station, a time that's unreadable or wasn't
-  asked for, or a second latest reading, and never for a level.
+- A reply is accepted only if it's a 200, and is for the station that was asked about. Unless the job
+  then fails or the reading is misdated, each of its good levels is passed to the save unchanged.
+- A bad level never fails a reply. That's proved only for the step that checks a reply's station and times.
+  That it can't fail the reading of the JSON, or the backfill or recheck afterwards, is only tested.
+- A backfill or a recheck saves no level that wasn't in its reply. For a live request, that's only tested, as
+  is that a bad latest reading saves nothing.
 - A save writes to that station's file for the observations' day. It writes the record that the file held
   just then, with the new observations. No level is lost, changed or made up, and no time is there twice.
   Of two good levels in a reply for one time, the first counts.
@@ -147,22 +155,23 @@ Saving:
   live request is then at the station's next time to report.
 
 Filling gaps:
-- Each day up to a station's newest saved reading, or up to the clock after a misdated one, joins its
-  backlog, and leaves only when a visit reports it finished. The day that has been due for longest goes
-  next, except that for 100 visits after a retry fails, days that are being retried go behind the others
-  that are due. Neither a new reading nor another day's visit makes a day fall due later.
+- Each day from `since` to a station's newest reading, or to the clock after a misdated one, joins its
+  backlog, and leaves only when a visit reports it finished.
+- The day that has been due for longest goes next, except that for 100 visits after a retry fails, days that
+  are being retried go behind the others that are due. Neither a new reading nor another day's visit makes a
+  day fall due later.
 - A visit reports a day finished only from the file that it read. Each time on the station's schedule that
-  day, up to that reading, has to have a level there, or two misses that are `--give-up-after` apart. If
-  the second is dated after that reading, the day isn't finished, and is due again within 6 hours.
+  day, up to the newest reading, has to have a level there, or two misses that are `--give-up-after` apart.
+  If the second is dated after that reading, the day isn't finished, and is due again within 6 hours.
 - A visit asks for each of those times that has never been asked for, or whose wait is over. Otherwise the
   day is due again when the first wait ends, which is at most 6 hours after that time's last miss. After a
   failure, it's due again within an hour.
-- While the latest is misdated, a day is finished only if none of its times up to the clock is open. Each
-  such reply makes the last 24 hours after the newest reading due at once, unless it begins the sweep. A
-  visit asks for each open time after that reading, except those that the backlog says have been asked
-  for, and the day is due again within 6 hours of the last visit that left none out.
+- While the latest is misdated, a day is finished only if none of its times up to the clock is open. Once
+  gaps are being looked for, each misdated reply has the last 24 hours due for a visit at once, as far back
+  as the newest reading. A visit asks for each open time after that reading, but may leave out those that
+  have been asked for already. The day is due again within 6 hours of the last visit that left none out.
 - Misses are noted only after the service has answered a request for those times with a 200, and never for
-  a time after the newest live reading saved. They're dated by the clock, and never more than 5 minutes
+  a time after the newest reading. They're dated by the clock, and never more than 5 minutes
   before that reading.
 
 Rechecks:
@@ -170,8 +179,9 @@ Rechecks:
   unless it's too old. It leaves only when it's too old or its file has no level. The day due longest goes
   next. It's due again `--recheck-every` after a success, and 5 s to an hour after a failure, and no other
   job moves that.
-- Unless it fails, a recheck makes a request just if the day overlaps the window and has a level. That's for
-  the whole day, as far as gaps are looked for. The reply's new levels are saved first, with no misses.
+- Unless it fails, a recheck makes a request if the day overlaps the `--recheck` stretch and has a level, and
+  not otherwise. It asks for the whole day, as far as gaps are looked for. The reply's new levels are saved
+  first, with no misses.
 - Each level that differs from its time's current one becomes a correction, dated by the clock, and nothing
   else does. So none repeats the level before it. Of two in a reply for one time, the first counts.
 - Corrections are added after the bytes that their file held just then, and only if those could be read.
