@@ -26,6 +26,8 @@ pub shared type FakeService {
   pub failing: Set<Text> = Set(),          // These stations' requests get a 500.
   pub failing_history: Set<Text> = Set(),  // These get one only for a range.
   pub hanging: Set<Text> = Set(),          // These are answered after a minute.
+  pub hanging_history: Set<Text> = Set(),  // These are that slow only for a range.
+  pub kept_from: Time? = none,             // A range that ends before this gets a 404.
 }
 
 pub FakeService is Peers {
@@ -42,6 +44,10 @@ pub FakeService is Peers {
       return FakeResponse { status: 500 }
     }
 
+    if range is some((_, to)) and @kept_from is some(oldest) and to < oldest {
+      return FakeResponse { status: 404 }
+    }
+
     interval = @intervals.get(station) else hour
     now = (request.at - @clock_error).seconds()
     newest = min(now, @silent_after.get(station) else now) / interval * interval
@@ -52,9 +58,10 @@ pub FakeService is Peers {
     if range is none and @misdated is some(at) { times.push(at) }
     sent = if range is none { times.last_items(1) } else { times[..] }
     readings = sent.map(at => reading(at, @revised.get(at) else level(station, at)))
+    hangs = @hanging.has(station) or (range is not none and @hanging_history.has(station))
     FakeResponse {
       body: "\{\"station\":\"{station}\",\"observations\":[{readings.join(",")}]\}",
-      delay_ms: if @hanging.has(station) { 60_000 } else { @delay_ms },
+      delay_ms: if hangs { 60_000 } else { @delay_ms },
     }
   }
 }

@@ -186,6 +186,30 @@ test "rechecks that fail are put off, and spend the budget but for the last atte
   })
 }
 
+test "a year of old days that the service refuses doesn't stop the week's corrections" {
+  with_gauges(["avon"], today - 395 * day, () => {
+    save_levels("avon", today - 30 * day, today + 9 * hour)
+    Peers.kept_from = today - 30 * day
+    for at in today - 7 * day..today by hour { Peers.revised[at] = "2.5" }
+    worker = start_worker("--recheck 7d --refill 1s")
+    wait(90s)
+    expect worker.stderr().count(": 24 corrected\n") == 7
+    expect worker.stderr().count("the backfill failed") >= 90
+  })
+}
+
+test "30 stations whose history times out don't stop another's corrections" {
+  slow = List.filled_by(30, index => "slow{index}")
+  with_gauges(slow + ["avon"], today - 30 * day, () => {
+    save_levels("avon", today - 30 * day, today + 9 * hour)
+    Peers.hanging_history.extend(slow)
+    Peers.revised[today] = "2.5"
+    worker = start_worker("--recheck 7d")
+    wait(4m)
+    expect worker.stderr().contains("avon 2027-03-01: 1 corrected\n")
+  })
+}
+
 test "a 206 corrects nothing" {
   with_gauges(["avon"], today, () => {
     save_levels("avon", today, today + 9 * hour)
