@@ -420,3 +420,90 @@ test "rechecks take turns with extra requests" {
 
   expect scheduler.fill_slots(start + 180s) == "history, live, history, live"
 }
+
+// How the service treats one kind of a station's historical requests.
+type Treatment = answers | refuses | hangs | refuses_every_other
+
+data Gauge { backfill: Treatment, recheck: Treatment }
+type Gauges = List<Gauge> where 1 <= it.size <= 5
+
+data Running { end: MonotonicTime, job: Job, is_failure: Bool }
+
+// Every station always has a recheck that's due, and a backfill too unless those are all answered.
+test "whichever history keeps failing, every station's rechecks go on, and so does its backfill" (
+  gauges: Gauges,
+  slots: u8,
+  attempts: u8,
+  seconds: u8,
+) {
+  listed = List.filled_by(gauges.size, index => Station {
+    id: "s{index}",
+    interval: 86_400,
+    since: if gauges[index].backfill is :answers { 0 } else { -9000 * 86_400 },
+  })
+
+  limits = Limits {
+    max_requests: Int(slots) % 4 + 1,
+    budget: BucketLimit { n: 1, per: 1s * (Int(seconds) % 20 + 1), burst: Int(attempts) % 4 + 2 },
+    recheck: rechecks.Policy { window: 24h * 99, period: 1s },
+  }
+
+  var scheduler = Scheduler.new(listed, limits, start), now = start, running = List<Running>()
+  days = List.filled_by(60, age => Day(10 - age))
+  for station in 0..listed.size { scheduler.note_saved(station, days, start) }
+
+  var made = Map<(Size, Kind), List<MonotonicTime>>()
+  while now < start + 10m {
+    while scheduler.start(now) is some(job) {
+      (station, kind, treatment) = match job {
+        :live(station) => (station, Kind.live, Treatment.answers)
+        :history(station, _) => (station, Kind.history, gauges[station].backfill)
+        :recheck(station, _) => (station, Kind.recheck, gauges[station].recheck)
+      }
+
+      edit times = made.get_or_insert((station, kind), [])
+      times.push(now)
+      is_failure = match treatment {
+        :answers => false
+        :refuses | :hangs => true
+        :refuses_every_other => times.size % 2 == 0
+      }
+
+      running.push(Running {
+        end: now + if treatment is :hangs { 5s } else { 1s },
+        job,
+        is_failure,
+      })
+    }
+
+    idle = if running.size < limits.max_requests { scheduler.idle_time(now) } else { 1h }
+    if running.find_min_by(job => job.end) is some(next) and running[next].end <= now + idle {
+      Running { end, job, is_failure } = running.remove(next)
+      now = end
+      match job {
+        :live(station) => scheduler.end_live(station, :answered(midnight, midnight, midnight), now)
+        :history(station, check) => {
+          answer: backlog.Outcome = if gauges[station].backfill is :answers {
+            :finished
+          } else {
+            :check_again(0s)
+          }
+
+          scheduler.end_history(station, check, if is_failure { :failed } else { answer }, now)
+        }
+        :recheck(station, check) =>
+          scheduler.end_recheck(station, check, if is_failure { :failed } else { :rechecked }, now)
+      }
+    } else {
+      now += idle
+    }
+  }
+
+  for station, gauge in gauges {
+    for kind in [Kind.history, :recheck] {
+      if kind is :history and gauge.backfill is :answers { continue }
+      times = [start] + (made.get((station, kind)) else []) + [now]
+      for index in 1..times.size { expect times[index] - times[index - 1] <= 2m }
+    }
+  }
+}
