@@ -22,11 +22,12 @@
 9. A miss is noted only on a 200, and never for a time after the newest live reading saved.
 10. No first level or correction is ever lost or changed, whenever the worker is stopped, and no correction
     repeats the level before it.
-11. A recheck never starts ahead of a due live reading or a ready backfill.
+11. A recheck never starts ahead of a due live reading, or of a ready backfill that isn't failing.
 12. `series` gives each time once, at its current level.
 13. A bad level never costs me a good one in the same reply.
 14. Every level that's saved is exactly one that the service gave for that time.
 15. A level that stays bad never sets off a stream of repeated requests.
+16. History that keeps failing, at any station, never stops a station's rechecks.
 
 ## Other rules
 - Unless the latest reading is misdated, gaps are looked for only up to the newest live reading that this
@@ -50,8 +51,13 @@
   backfill that brings another level for that time changes nothing.
 - A backfill is ready if it's due, its station has no historical request in flight, and it can afford one.
   So one station's long backfill leaves the spare slots to the others' rechecks.
-- Stations take turns at rechecks whatever their backfills do. A day that turns out to need no request
-  doesn't use its station's turn.
+- Stations take turns at rechecks, except that one with a failing backfill waits for that to have its turn.
+  So other stations' rechecks that time out can slow a station's to one in each round.
+- A day that turns out to need no request uses no turn, whether it's a recheck's or a failing backfill's.
+- A backfill has failed, and hasn't been answered, if its file or its answer can't be read or saved. A
+  recheck's answer doesn't end the failing, but a restart does.
+- A failing backfill that's waiting for a recheck also waits for the backfills that go ahead of that
+  recheck. Otherwise it keeps its place among them.
 - A station isn't rechecked until its gaps are looked for, and nor is a day that begins after that point.
 - `since` doesn't limit a recheck. It begins at midnight, and a day before `since` is rechecked if it has a
   level. So it also saves any levels that the service has for such a day before `since`.

@@ -43,6 +43,10 @@ were. A level for a time that has none is saved as usual, even if it was given u
 lacks stays as it was. Rechecks wait until no live reading is due and no station's backfill is ready, and
 otherwise count as historical requests.
 
+From when a station's backfill fails until one gets an answer, it's *failing*, and only takes turns with
+rechecks: with all stations' for the slots, and with its own station's for the budget. So old days that the
+service keeps refusing don't stop your corrections.
+
 ## A station's series
 This prints one station's levels, oldest first. You can run it while the worker runs.
 
@@ -126,8 +130,11 @@ Requests:
 - After an answer, a live reading is due at the station's next time to report, and sooner only if such a
   time came during the request. After a failure, it's due within 2 s or twice as long as that station has
   been failing, whatever the others do.
-- No recheck starts while any station could start a backfill. Otherwise a recheck counts as history in this
-  list.
+- No recheck starts while any station could start a backfill that isn't failing. Otherwise a recheck counts
+  as history in this list.
+- A backfill is failing from a failure until an answer. While it and its station's recheck are both due, they
+  take turns. So do all the failing backfills and all the rechecks, while both are ready. A job that makes no
+  request may give its turn back.
 - While both are ready, extra requests and visits to history take turns. A visit that only reads a file
   may give its turn back. No slot is left idle while either is ready.
 - No more jobs run at once than the limit, and a job calls the service at most once, on a connection of its
@@ -225,6 +232,7 @@ Most of these run the whole program against a fake service on a simulated machin
 - That a level which stays bad spends no budget and is asked for no more often than one that the service
   lacks, or for a latest reading, than after an empty reply. The line that's logged for it.
 - That a gap which the service keeps lacking is given up in the end.
+- That every station goes on getting its rechecks and its backfills, whichever of those keep failing.
 - That each day that keeps failing holds up a station's other days for about one refill.
 - That saved levels survive kills, power cuts, a full disk and two saves at once, and that a restart fills
   the rest. That a second worker is kept out.

@@ -52,12 +52,12 @@ fn is_after(at: Time, limit: Time?) -> Bool {
 
 pub type Outcome =
   | finished  // The file lacks nothing that's still worth asking for.
-  | check_again(Duration)
+  | check_again(Duration)  // There's nothing to ask for yet.
+  | answered  // The service's answer has been saved, and the file is to be read again at once.
   | failed
 
-// A visit that has had an answer asks for the next at once. One that failed may have made a
-// request.
-pub fn Outcome.made_request(self) -> Bool { self is :failed or self == :check_again(0s) }
+// A visit that failed may have made a request.
+pub fn Outcome.made_request(self) -> Bool { self is :answered | :failed }
 
 pub type Backlog {
   pub readonly since: Time,
@@ -269,6 +269,7 @@ pub fn Backlog.settle(edit self, check: Check, outcome: Outcome, now: MonotonicT
 
   // A day that isn't finished is visited again in good time.
   claim if outcome is :check_again(wait) { @is_due_by(check.day, now + max(wait, 0s)) }
+  claim if outcome is :answered { @is_due_by(check.day, now) }
   claim if outcome is :failed { @is_due_by(check.day, now + 1h) }
 
   // A visit that failed doesn't count as having asked. One that left times out doesn't put off the
@@ -312,6 +313,7 @@ pub fn Backlog.settle(edit self, check: Check, outcome: Outcome, now: MonotonicT
       due: now + visit.pause,
       pause: min(visit.pause * 2, longest_pause),
     }
+    :answered => @visits[check.day] = Visit { due: now, asked }
     :finished | :check_again(_) if is_outdated => @visits[check.day] = Visit { due: now, asked }
     :check_again(wait) => @visits[check.day] = Visit {
       due: min(now + wait, asked?.expires else (now + wait)),

@@ -109,7 +109,7 @@ test "a misdated reply that arrives during a visit has the recent times asked fo
   backlog.look_up_to(10, start)
   check = backlog.next(start) else panic("a visit is due")
   backlog.look_up_to(20, start)
-  backlog.settle(check, each(:finished, :check_again(0s), :check_again(6h)), start)
+  backlog.settle(check, each(:finished, :answered, :check_again(6h)), start)
   expect backlog.next_due == start
   expect backlog.next(start) == Check { day: 0, newest: none, clock: 20 }
 }

@@ -6,7 +6,9 @@
 //
 // Live readings that are due go first. The extra requests for a reading that's late use the live
 // lane too, but take turns with history. Rechecks use the history lane and its turns, when no
-// station's backfill is ready.
+// station's backfill is ready. But a backfill that's failing may never end, so it only takes turns
+// with them: with its own station's, for the lane and the budget, and with all of them for the
+// slots.
 import rate_limit { Bucket, BucketLimit }
 import ./backlog { Backlog }
 import ./rechecks { Rechecks }
@@ -25,7 +27,8 @@ pub data Limits {
   recheck: rechecks.Policy? = none,
 }
 
-pub type Kind = live | extra | history | recheck
+// `history` is any station's backfill, and `healthy_history` leaves out those that are failing.
+pub type Kind = live | extra | history | healthy_history | recheck
 
 // `station` is a position in the list of stations. An extra request is a live job like any other.
 pub type Job =
@@ -40,7 +43,12 @@ pub type LiveOutcome =
   | failed(took: Duration)
 
 // `last_turn` counts the jobs of all stations, so the lowest has waited longest.
-data Lane { is_busy: Bool = false, last_turn: Int = 0 }
+data Lane { is_busy: Bool = false, last_turn: Int = 0, is_recheck: Bool = false }
+
+// A station's backfill is failing from when one fails until one is answered. `next` says whether it
+// or the station's recheck goes first, if both are due.
+type Backfill = healthy | failing(next: Turn)
+type Turn = backfill | recheck
 
 // A run of failed live requests: when the first began, and how long the last took.
 data Failing { since: MonotonicTime, took: Duration }
@@ -54,6 +62,7 @@ data Poll {
   failing: Failing? = none,
   history: Lane = Lane {},
   backlog: Backlog,
+  backfill: Backfill = :healthy,
   // This is none if they're off. The box keeps a poll small, since each job scans them all.
   rechecks: Box<Rechecks>?,
   // The turn of the last recheck that made a request. The lane's own turn won't do, since a station
@@ -68,8 +77,12 @@ pub type Scheduler {
   last_extra: Int = 0,  // The turn of the last extra request.
   // The turn of the last visit that made a request, of those that have ended.
   last_history: Int = 0,
+  // The same, for just the failing backfills and just the rechecks.
+  last_failing: Int = 0,
+  last_recheck: Int = 0,
 }
   claim @last_extra <= @turns and @last_history <= @turns
+  claim @last_failing <= @turns and @last_recheck <= @turns
   claim every poll in @polls {
     poll.live.last_turn <= @turns
       and poll.history.last_turn <= @turns
@@ -180,7 +193,7 @@ spec fn Job.station(self) -> Int {
 fn Poll.lane(self, kind: Kind) -> Lane {
   match kind {
     :live | :extra => @live
-    :history => @history
+    :history | :healthy_history => @history
     :recheck => Lane { ..@history, last_turn: @last_recheck }
   }
 }
@@ -191,7 +204,7 @@ fn Poll.due(self, kind: Kind) -> MonotonicTime? {
   match kind {
     :live => @live_due
     :extra => @extra_due
-    :history => @backlog.next_due
+    :history | :healthy_history => @backlog.next_due
     :recheck => @rechecks?.next_due
   }
 }
@@ -199,12 +212,27 @@ fn Poll.due(self, kind: Kind) -> MonotonicTime? {
 // A budget has to cover the failure of everything in flight. History also leaves one attempt for
 // the live lane, whether or not that's in flight, so that it can't spend what a live reading needs.
 fn Poll.can_afford(self, kind: Kind, budget: BucketLimit, now: MonotonicTime) -> Bool {
-  needed = if (kind is :history | :recheck) or @history.is_busy { 2 } else { 1 }
+  needed = if (kind is :live | :extra) and not @history.is_busy { 1 } else { 2 }
   @budget.remaining(budget, now) >= needed
 }
 
+fn Poll.is_due(self, kind: Kind, now: MonotonicTime) -> Bool {
+  @due(kind) is some(due) and due <= now
+}
+
+// Whether a failing backfill keeps the station out of the line for this kind of job.
+fn Poll.stands_aside(self, kind: Kind, now: MonotonicTime) -> Bool {
+  :failing(next) = @backfill else return false
+  match kind {
+    :live | :extra => false
+    :history => next is :recheck and @is_due(:recheck, now)
+    :healthy_history => true
+    :recheck => next is :backfill and @is_due(:history, now)
+  }
+}
+
 fn Poll.is_ready(self, kind: Kind, budget: BucketLimit, now: MonotonicTime) -> Bool {
-  @due(kind) is some(due) and due <= now and @can_afford(kind, budget, now)
+  @is_due(kind, now) and not @stands_aside(kind, now) and @can_afford(kind, budget, now)
 }
 
 // A live job is an extra request if its station's reading isn't due.
@@ -212,6 +240,7 @@ spec fn Scheduler.kind_of(self, job: Job, now: MonotonicTime) -> Kind {
   match job {
     :live(station) if @polls.get(station) is some(poll) and poll.live_due <= now => :live
     :live(_) => :extra
+    :history(_, _) if @is_recheck_owed(now) => :healthy_history
     :history(_, _) => :history
     :recheck(_, _) => :recheck
   }
@@ -256,10 +285,43 @@ fn Scheduler.has_ready(self, kind: Kind, now: MonotonicTime) -> Bool {
   @polls.any(poll => poll.is_ready(kind, @limits.budget, now))
 }
 
+// Whether it has a failing backfill in flight, or a recheck, as `job` says.
+fn Poll.is_taking(self, job: Turn) -> Bool {
+  @history.is_busy and match job {
+    :backfill => not @history.is_recheck and @backfill is :failing(_)
+    :recheck => @history.is_recheck
+  }
+}
+
+// Returns the turn of the last failing backfill, or recheck. One that's in flight counts until it
+// turns out to have needed no request.
+fn Scheduler.last_turn(self, job: Turn) -> Int {
+  spec ended = if job is :backfill { @last_failing } else { @last_recheck }
+  claim ended <= result <= @turns
+  claim every poll in @polls { not poll.is_taking(job) or poll.history.last_turn <= result }
+  claim result == ended
+    or any poll in @polls { poll.is_taking(job) and poll.history.last_turn == result }
+
+  var last = if job is :backfill { @last_failing } else { @last_recheck }
+  for poll in @polls {
+    if poll.is_taking(job) { last = max(last, poll.history.last_turn) }
+  }
+
+  last
+}
+
+fn Scheduler.is_rechecks_turn(self) -> Bool { @last_turn(:backfill) > @last_turn(:recheck) }
+
+// Whether the failing backfills have to wait for a recheck.
+fn Scheduler.is_recheck_owed(self, now: MonotonicTime) -> Bool {
+  @limits.recheck is not none and @is_rechecks_turn() and @has_ready(:recheck, now)
+}
+
 fn Scheduler.next_kind(self, now: MonotonicTime) -> Kind {
   if @has_ready(:live, now) { return :live }
-  historical: Kind = if @limits.recheck is none or @has_ready(:history, now) {
-    :history
+  backfill: Kind = if @is_recheck_owed(now) { :healthy_history } else { :history }
+  historical: Kind = if @limits.recheck is none or @has_ready(backfill, now) {
+    backfill
   } else {
     :recheck
   }
@@ -304,9 +366,10 @@ pub fn Scheduler.start(edit self, now: MonotonicTime) -> Job? {
     }
   }
 
-  // But no recheck starts while any station could start a backfill.
+  // But no recheck starts while any station could start a backfill that isn't failing.
   claim every poll in old @polls {
     if not poll.history.is_busy
+        and poll.backfill is :healthy
         and poll.backlog.next_due is some(due)
         and due <= now
         and poll.attempts_left(@limits, now) >= 2 {
@@ -314,7 +377,22 @@ pub fn Scheduler.start(edit self, now: MonotonicTime) -> Job? {
     }
   }
 
-  // Nor is a slot left idle while a station can afford an extra request that's ready.
+  // A failing backfill never takes the turn of a recheck, whether its own station's or another's,
+  // and a recheck never takes its turn. Either passes the turn to the other.
+  claim if result is some(:history(station, _)) and @polls[station].backfill is :failing(next) {
+    not (next is :recheck and (old @polls[station]).is_due(:recheck, now))
+      and not ((old self).is_rechecks_turn() and (old self).has_ready(:recheck, now))
+      and @is_rechecks_turn()
+  } else if result is some(:recheck(station, _)) {
+    not (@polls[station].backfill is :failing(:backfill)
+        and (old @polls[station]).is_due(:history, now))
+      and ((old self).is_rechecks_turn() or not (old self).has_ready(:history, now))
+      and not @is_rechecks_turn()
+  } else {
+    @is_rechecks_turn() == (old self).is_rechecks_turn()
+  }
+
+  // No slot is left idle while a station can afford an extra request that's ready.
   claim every poll in old @polls {
     if not poll.live.is_busy
         and poll.extra_due is some(due)
@@ -331,7 +409,7 @@ pub fn Scheduler.start(edit self, now: MonotonicTime) -> Job? {
       :extra => not @is_extras_turn()
         and ((old self).is_extras_turn()
           or not ((old self).has_ready(:history, now) or (old self).has_ready(:recheck, now)))
-      :history | :recheck => @is_extras_turn()
+      :history | :healthy_history | :recheck => @is_extras_turn()
         and not ((old self).is_extras_turn() and (old self).has_ready(:extra, now))
       :live => @is_extras_turn() == (old self).is_extras_turn()
     }
@@ -392,7 +470,7 @@ pub fn Scheduler.start(edit self, now: MonotonicTime) -> Job? {
     return :live(station)
   }
 
-  @polls[station].history = Lane { is_busy: true, last_turn: @turns }
+  @polls[station].history = Lane { is_busy: true, last_turn: @turns, is_recheck: kind is :recheck }
   if kind is :recheck {
     check = @polls[station].rechecks?.next() else panic("rechecks that are due have a visit")
     return :recheck(station, check)
@@ -408,7 +486,7 @@ spec fn Poll.longest_idle(self, kind: Kind, limits: Limits, now: MonotonicTime) 
   (lane, due, needed) = match kind {
     :live => (@live, some(@live_due), @in_flight() + 1)
     :extra => (@live, @extra_due, @in_flight() + 1)
-    :history => (@history, @backlog.next_due, 2)
+    :history | :healthy_history => (@history, @backlog.next_due, 2)
     :recheck => (@history, @rechecks?.next_due, 2)
   }
 
@@ -489,10 +567,12 @@ pub fn Scheduler.end_live(edit self, station: Size, outcome: LiveOutcome, now: M
     @polls[station].live_due == now + 1s * (gauge.slot_at_or_before(clock) + gauge.interval - clock)
   }
 
-  // No extra request follows a misdated reading or cuts a failure's pause short, and the turn stays
-  // where it was.
+  // No extra request follows a misdated reading or cuts a failure's pause short, and the turns stay
+  // where they were.
   claim outcome is :answered(_, _, _) or @polls[station].extra_due is none
   claim @is_extras_turn() == (old self).is_extras_turn()
+  claim @is_rechecks_turn() == (old self).is_rechecks_turn()
+  claim @polls[station].backfill == old @polls[station].backfill
 
   // However many others are failing, that pause is at most twice as long as this station has been.
   claim match outcome {
@@ -610,6 +690,18 @@ pub fn Scheduler.end_history(
     }
   }
 
+  // The backfill is failing from a failure until an answer, and its station's recheck is then next.
+  claim @polls[station].backfill == match outcome {
+    :failed => Backfill.failing(:recheck)
+    :answered => Backfill.healthy
+    :finished | :check_again(_) => old @polls[station].backfill
+  }
+
+  // Only a visit that made no request can give a failing backfill's turn back.
+  claim if outcome.made_request() and not (old @polls[station].history).is_recheck {
+    @is_rechecks_turn() or not (old self).is_rechecks_turn()
+  }
+
   // The other days stay pending, in their places. This one leaves only if its file was found to be
   // finished, as far as gaps are looked for.
   claim @polls[station].backlog.newest == old @polls[station].backlog.newest
@@ -623,6 +715,7 @@ pub fn Scheduler.end_history(
     match outcome {
       :finished => after.is_due_by(check.day, now) or after.is_covered_by(check)
       :check_again(wait) => after.is_due_by(check.day, now + max(wait, 0s))
+      :answered => after.is_due_by(check.day, now)
       :failed => after.is_due_by(check.day, now + 1h)
     }
   }
@@ -633,7 +726,13 @@ pub fn Scheduler.end_history(
   claim @polls[station].last_recheck == old @polls[station].last_recheck
 
   if outcome.made_request() {
-    @last_history = max(@last_history, @polls[station].history.last_turn)
+    turn = @polls[station].history.last_turn
+    @last_history = max(@last_history, turn)
+    if outcome is :failed or @polls[station].backfill is :failing(_) {
+      @last_failing = max(@last_failing, turn)
+    }
+
+    @polls[station].backfill = if outcome is :failed { :failing(:recheck) } else { :healthy }
   }
 
   edit poll = @polls[station]
@@ -663,13 +762,19 @@ pub fn Scheduler.end_recheck(
     @polls[station].is_charged(old @polls[station], @limits, now)
   }
 
-  // It frees this job's slot, and leaves the station's live readings and backlog alone.
+  // It frees this job's slot, and leaves the station's live readings and backlog alone. After a
+  // request, a backfill that's failing is next.
   claim {
     (before, after) = (old @polls[station], @polls[station])
     identical(after, Poll {
       ..before,
       budget: after.budget,
       history: Lane { ..before.history, is_busy: false },
+      backfill: if outcome.made_request() and before.backfill is :failing(_) {
+        :failing(:backfill)
+      } else {
+        before.backfill
+      },
       rechecks: after.rechecks,
       last_recheck: if outcome.made_request() {
         before.history.last_turn
@@ -688,13 +793,23 @@ pub fn Scheduler.end_recheck(
     }
   }
 
+  // It has used the rechecks' turn too.
+  claim if outcome.made_request()
+      and (old @polls[station].history).is_busy
+      and (old @polls[station].history).is_recheck {
+    @is_rechecks_turn() == (old self).is_rechecks_turn()
+  }
+
   claim (old @polls[station].rechecks) is some(before)
     and @polls[station].rechecks is some(after)
     and after.is_settled(before, check, outcome, now)
 
   if outcome.made_request() {
-    @last_history = max(@last_history, @polls[station].history.last_turn)
-    @polls[station].last_recheck = @polls[station].history.last_turn
+    turn = @polls[station].history.last_turn
+    @last_history = max(@last_history, turn)
+    @last_recheck = max(@last_recheck, turn)
+    @polls[station].last_recheck = turn
+    if @polls[station].backfill is :failing(_) { @polls[station].backfill = :failing(:backfill) }
   }
 
   edit poll = @polls[station]

@@ -173,11 +173,11 @@ test "extra requests don't wait when there's no history to do" {
 
 test "a visit that only reads a file doesn't use history's turn" {
   var scheduler = scheduler_with_silent(1, 1)
-  outcome = each<backlog.Outcome>(:finished, :check_again(5m), :check_again(0s), :failed)
+  outcome = each<backlog.Outcome>(:finished, :check_again(5m), :answered, :failed)
   some(:history(_, check)) = scheduler.start(start + 180s) else panic("history goes first")
   scheduler.end_history(0, check, outcome, start + 180s)
   expect scheduler.fill_slots(start + 180s)
-    == if outcome is :failed or outcome == :check_again(0s) { "live" } else { "history" }
+    == if outcome is :answered | :failed { "live" } else { "history" }
 }
 
 test "a failed live request is put off for longer while more stations are failing" {
@@ -334,7 +334,7 @@ test "however many gauges are silent, history gets every other request that isn'
         if seen_days.add(check.day) {
           seen.push(:history)
           now += took
-          scheduler.end_history(station, check, :check_again(0s), now)
+          scheduler.end_history(station, check, :answered, now)
         } else {
           scheduler.end_history(station, check, :finished, now)
         }
@@ -421,6 +421,72 @@ test "rechecks take turns with extra requests" {
   expect scheduler.fill_slots(start + 180s) == "history, live, history, live"
 }
 
+// Returns one with ten days to backfill at each station, and to recheck at those that are listed.
+fn scheduler_with_both(count: Int, max_requests: RequestCount, rechecked: [Size]) -> Scheduler {
+  recheck = rechecks.Policy { window: 24h * 99, period: 24h }
+  var scheduler = scheduler_for(count, max_requests, budget: 99, recheck: recheck)
+  for station in rechecked {
+    scheduler.note_saved(station, List.filled_by(10, n => Day(n)), start)
+  }
+
+  for station in 0..count {
+    _ = scheduler.start(start)
+    scheduler.end_live(station, :misdated(midnight), start)
+  }
+
+  scheduler
+}
+
+// Runs the next job, which has to be a backfill, and returns its station.
+fn Scheduler.backfill(edit self, outcome: backlog.Outcome) -> Size {
+  some(:history(station, check)) = @start(start) else panic("a backfill is next")
+  @end_history(station, check, outcome, start)
+  station
+}
+
+test "a backfill takes turns with rechecks from a failure until an answer, and a read isn't a turn" {
+  var scheduler = scheduler_with_both(1, 1, [0])
+  for _ in 0..2 {
+    _ = scheduler.backfill(:failed)
+    some(:recheck(_, check)) = scheduler.start(start) else panic("it's the recheck's turn")
+    scheduler.end_recheck(0, check, :no_level, start)
+    expect scheduler.step(start) == "recheck 0"
+    _ = scheduler.backfill(each(:finished, :check_again(5m)))
+  }
+
+  for _ in 0..3 { _ = scheduler.backfill(:answered) }
+}
+
+test "a healthy backfill goes ahead of rechecks, and a failing one then waits with them" {
+  var scheduler = scheduler_with_both(2, 1, [1])
+  expect scheduler.backfill(:failed) == 0
+  for _ in 0..11 { expect scheduler.backfill(:finished) == 1 }
+  for _ in 0..3 {
+    expect scheduler.step(start) == "recheck 1"
+    expect scheduler.backfill(:failed) == 0
+  }
+}
+
+test "without rechecks, a failing backfill keeps its place among the others" {
+  var scheduler = scheduler_for(2, 1, budget: 99)
+  _ = scheduler.steps(2, start)
+  for _ in 0..3 {
+    expect scheduler.backfill(:failed) == 0
+    expect scheduler.backfill(:answered) == 1
+  }
+}
+
+test "failing backfills and rechecks take turns for the slots while they're in flight" {
+  var scheduler = scheduler_with_both(6, 6, [3, 4, 5])
+  for station in 0..6 { expect scheduler.backfill(:failed) == station }
+  var kinds = List<Text>()
+  while scheduler.start(start) is some(job) {
+    kinds.push(if job is :recheck(_, _) { "recheck" } else { "history" })
+  }
+
+  expect kinds.join(", ") == "recheck, history, recheck, history, recheck, history"
+}
+
 // How the service treats one kind of a station's historical requests.
 type Treatment = answers | refuses | hangs | refuses_every_other
 
@@ -445,11 +511,11 @@ test "whichever history keeps failing, every station's rechecks go on, and so do
   limits = Limits {
     max_requests: Int(slots) % 4 + 1,
     budget: BucketLimit { n: 1, per: 1s * (Int(seconds) % 20 + 1), burst: Int(attempts) % 4 + 2 },
-    recheck: rechecks.Policy { window: 24h * 99, period: 1s },
+    recheck: rechecks.Policy { window: 24h * 999, period: 1s },
   }
 
   var scheduler = Scheduler.new(listed, limits, start), now = start, running = List<Running>()
-  days = List.filled_by(60, age => Day(10 - age))
+  days = List.filled_by(200, age => Day(10 - age))  // Too many to all be put off by failures.
   for station in 0..listed.size { scheduler.note_saved(station, days, start) }
 
   var made = Map<(Size, Kind), List<MonotonicTime>>()
@@ -486,7 +552,7 @@ test "whichever history keeps failing, every station's rechecks go on, and so do
           answer: backlog.Outcome = if gauges[station].backfill is :answers {
             :finished
           } else {
-            :check_again(0s)
+            :answered
           }
 
           scheduler.end_history(station, check, if is_failure { :failed } else { answer }, now)

@@ -218,11 +218,12 @@ spec fn Worker.is_right(
           was_requested(station, at)
         } else {
           is_done
+            or outcome is :answered
             or (outcome is :check_again(wait)
-              and (wait == 0s or not gaps.is_due(found, at, @patience, now + wait.seconds() - 1)))
+              and not gaps.is_due(found, at, @patience, now + wait.seconds() - 1))
         }
       } else if check.clock is some(clock) and at <= clock {
-        (is_done or outcome is :check_again(_))
+        (is_done or outcome is :check_again(_) | :answered)
           and (was_requested(station, at)
             or gaps.is_settled(found, at, @patience, now)
             or (check.asked_to is some(time) and at <= time))
@@ -250,7 +251,7 @@ fn Worker.backfill(self, station: Station, check: backlog.Check) -> backlog.Outc
   claim if succeeds and result is :check_again(wait) { wait <= 6h }
 
   // A day is finished only on the word of its file, and never on that of a reply.
-  claim if succeeds { (result == :check_again(0s)) == (Service.history called) }
+  claim if succeeds { (result is :answered) == (Service.history called) }
 
   // Misses are noted only beside the service's answer, for the station's times in the range that it
   // was asked for, up to the newest reading. They're dated by the clock.
@@ -316,7 +317,7 @@ fn Worker.backfill(self, station: Station, check: backlog.Check) -> backlog.Outc
       @log_progress(station, station.slots(first, last), record, saved)
 
       // The next visit reads the file again, so only what's really there counts as filled.
-      :check_again(0s)
+      :answered
     }
   }
 }
