@@ -93,6 +93,36 @@ test "a latest reading with a bad level is treated as no reading is, whatever it
   })
 }
 
+test "a latest reading with a bad level doesn't hide two good days, or stop their rechecks" {
+  with_gauges(["avon"], today - 48 * hour, () => {
+    // The gauge has stopped on a bad level, which may be dated years ahead.
+    stop = each<Time>(today, today + 77_000 * hour)
+    Peers.silent_after["avon"] = today - hour
+    Peers.misdated = stop
+    Peers.revised[stop] = each("null", "1.2345")
+    worker = start_worker("{tight_budget} --recheck 7d --recheck-every 10m")
+    wait(1m)
+    expect has_exactly("avon", today - 48 * hour, today - hour)
+
+    Peers.revised[today - hour] = "1"
+    wait(10m)
+    expect worker.stderr().contains("avon 2027-02-28: 1 corrected\n")
+    expect read_file(file_name("avon", today)) == header
+  })
+}
+
+test "a gauge whose newest reading is always null has the rest saved" {
+  with_gauges(["avon"], today - 48 * hour, () => {
+    Peers.newest_level = "null"
+    _ = start_worker(tight_budget)
+    wait(1m)
+    for hours in 8..12 {
+      expect has_exactly("avon", today - 48 * hour, today + hours * hour)
+      wait(1h)
+    }
+  })
+}
+
 test "each reply gets one line, with how many levels were skipped and the earliest time" {
   with_gauges(["avon"], today, () => {
     always_reply([

@@ -21,6 +21,7 @@ pub shared type FakeService {
   pub intervals: Map<Text, Int> = Map(),
   pub silent_after: Map<Text, Time> = Map(),  // These gauges have stopped reporting.
   pub misdated: Time? = none,  // It gives a reading with this time as every station's latest.
+  pub newest_level: Text? = none,  // Each reading has this level until the next one comes.
   pub delay_ms: Int = 0,
   pub clock_error: Duration = 0s,          // How far the worker's clock is ahead of the gauges'.
   pub failing: Set<Text> = Set(),          // These stations' requests get a 500.
@@ -57,7 +58,11 @@ pub FakeService is Peers {
 
     if range is none and @misdated is some(at) { times.push(at) }
     sent = if range is none { times.last_items(1) } else { times[..] }
-    readings = sent.map(at => reading(at, @revised.get(at) else level(station, at)))
+    readings = sent.map(at => match @newest_level {
+      some(metres) if at == newest => reading(at, metres)
+      else => reading(at, @revised.get(at) else level(station, at))
+    })
+
     hangs = @hanging.has(station) or (range is not none and @hanging_history.has(station))
     FakeResponse {
       body: "\{\"station\":\"{station}\",\"observations\":[{readings.join(",")}]\}",
