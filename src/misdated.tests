@@ -171,11 +171,11 @@ fn row_at(at: Time) -> Row {
 }
 
 // What the latest route gives for an hour, and whether the worker is restarted as that hour begins.
-type Latest = good | misdated | failing
+type Latest = good | misdated | bad_level(is_null: Bool, is_ahead: Bool) | failing
 type Hours = List<(Latest, Bool)> where it.size <= 6
 type Lost = List<u8> where it.size <= 8
 
-test "whatever the latest reading's date, what the service has is saved, and only a good one brings misses" (
+test "whatever the latest reading's date or level, what the service has is saved, and only a good one brings misses" (
   hours: Hours,
   hours_before: u8,
   lost: Lost,
@@ -190,12 +190,18 @@ test "whatever the latest reading's date, what the service has is saved, and onl
     for index, (latest, is_restart) in hours {
       now = first_hour + index * hour
       Peers.misdated = if latest is :misdated { far_ahead } else { none }
+      if latest is :bad_level(is_null, is_ahead) {
+        at = Time(if is_ahead { far_ahead + 1 } else { now - 1 })
+        Peers.misdated = at
+        Peers.revised[at] = if is_null { "null" } else { "1.2345" }
+      }
+
       if latest is :failing { Peers.failing.add("avon") } else { Peers.failing.clear() }
       if is_restart and worker is some(running) { running.signal(:kill) }
       if is_restart or worker is none { worker = start_worker() }
       wait(10m)
 
-      if latest is :misdated { filled_to = now }
+      if latest is :misdated | :bad_level(_, _) { filled_to = now }
       if latest is :good {
         missed_to = now
         while Peers.lost.has(missed_to) { missed_to -= hour }

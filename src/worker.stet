@@ -173,6 +173,11 @@ fn Worker.poll(self, station: Station) -> LiveOutcome {
     }
   }
 
+  // Any reading, even one that can't be saved, has the station's gaps looked for.
+  claim if succeeds and result is :answered(none, _, _) {
+    any Service.latest returned answer { answer.observations.size + answer.skipped.size == 0 }
+  }
+
   // A reading's date is never a failure, but one that's over 5 minutes ahead is never saved.
   claim if fails { Service.latest failed _ or Archive.save failed _ }
   claim before Archive.save(_, _, _, observations, _, now) {
