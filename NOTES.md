@@ -1,10 +1,6 @@
 # Notes
 
 ## Open questions
-- **Should a bad latest reading get extra requests?** It does, since it counts as a reply with no reading.
-  So while it stays bad, the station is asked about five times an interval, as a silent gauge is, and each
-  reply is logged. Rule 15 is taken to mean no more requests than if the reply had left it out. It also
-  follows that a station whose latest has been bad since the start isn't backfilled or rechecked.
 - **May a time whose level stays bad be given up?** It is. For rule 7, a bad level counts as the service
   saying that it doesn't have the observation, so a backfill notes a miss, with the usual waits. The files
   don't tell the two apart. If it's mended after that, only a recheck of its day saves it.
@@ -30,7 +26,7 @@
 16. History that keeps failing, at any station, never stops a station's rechecks.
 
 ## Other rules
-- Unless the latest reading is misdated, gaps are looked for only up to the newest live reading that this
+- Unless the latest reading is rejected, gaps are looked for only up to the newest live reading that this
   run has saved. So a station whose latest has only failed or been empty isn't backfilled, and a silent
   gauge's times aren't asked for or given up until it reports again. `gaps` lists them as open, up to the
   present.
@@ -67,7 +63,7 @@
   whose file has only misses keeps its place in line if it gets a level before its turn.
 - A day that a wrong clock puts outside `--recheck` is due again within 6 hours of the clock being put right.
   But a clock that's far ahead can drop days until the next start: those before `since` if it's wrong at the
-  start, and any day while the station is misdated.
+  start, and any day while the station's latest is rejected.
 - If a station's folder can't be listed at the start, that's logged, and its days are due for a recheck only
   as its backfill gets through them.
 - `--recheck-every` does nothing without `--recheck`.
@@ -83,11 +79,11 @@
   one slot, extra requests wait while a restart reads through the files that it already has.
 - Waits aren't shortened when the clock is put forward or the machine wakes from sleep. The next live
   reading can then be late by up to one interval.
-- A misdated latest reading isn't a failed attempt, and gets no extra requests. The latest is next asked
+- A rejected latest reading isn't a failed attempt, and gets no extra requests. The latest is next asked
   for at the station's next time to report.
-- Only a good reading ends the misdating, and not a latest that fails or is empty. Until then, the gaps up to
-  the last misdated reply are still asked for every 6 hours, and no later ones are.
-- While the misdating lasts, a time after the newest reading that has misses from an earlier run keeps
+- Only a good reading ends a rejection, and not a latest that fails or is empty. Until then, the gaps up to
+  the last rejected reply are still asked for every 6 hours, and no later ones are.
+- While a rejection lasts, a time after the newest reading that has misses from an earlier run keeps
   them unchanged. Unless it's given up, it's asked for as if it had none.
 - A backfill is a failed attempt too, while the clock is more than 5 minutes behind the station's newest
   reading. Its misses would be backdated, and so given up too soon.
@@ -96,7 +92,7 @@
   reply that fails is logged only as a failure.
 - A latest reply with two readings fails even if their levels are bad, or they're for one time. So does any
   reply with a bare `NaN`, which is broken JSON, or with `level_m` twice in one observation.
-- A latest reading with a bad level isn't misdated, whatever its time, and doesn't end a misdating.
+- A latest reading with a bad level is logged only for that, even if it's misdated too.
 - A file that can't be read or saved is a failed attempt for its station. A damaged file, or one with
   extra columns, is logged and never overwritten. Deleting it has that day fetched again.
 - The list of stations is read once, at the start. A file that's deleted after its day was finished is

@@ -102,17 +102,17 @@ is saved or noted.
 
 A level is *bad* if `level_m` is absent or can't be saved exactly, such as `null`, `"ice"` or 1.2345. It's never
 rounded. Its observation is skipped, as if the service lacked it, and the rest of the reply is used. That
-isn't a failed attempt, even if every level is bad. So a backfill notes a miss, a time that has a level keeps
-it, and a bad latest reading counts as a reply with none. If a reply has a time twice, its first good level
-counts. Each such reply gets one line in the log:
+isn't a failed attempt, even if every level is bad. So a backfill notes a miss, and a time that has a level
+keeps it. If a reply has a time twice, its first good level counts. Each such reply gets one line in the log:
 
     avon-bath: 2 skipped for a bad level, the earliest at 2027-01-01T00:15:00Z
 
 Broken JSON, or a time that's unreadable or wasn't asked for, fails the whole reply, even beside a bad level.
 A bad level in one of your files makes that file damaged.
 
-A latest reading that's dated more than 5 minutes ahead is *misdated*. It's logged and never saved. After
-each such reply, the station's gaps are looked for up to the clock, so its real readings still arrive.
+A latest reading is *rejected* if its level is bad, or if it's *misdated*, which is more than 5 minutes ahead.
+It's logged and isn't saved, and gets no extra requests. After each such reply, the station's gaps are looked
+for up to the clock, so its good readings still arrive and its rechecks go on.
 Since the clock may be what's wrong, a time after the newest live reading that this run has saved gets no
 row if the service lacks it. It's asked for again after each such reply until it's a day old, and then
 every 6 hours. Once a latest reading is good again, the usual rules apply.
@@ -122,7 +122,7 @@ every 6 hours. Once a latest reading is good again, the usual rules apply.
 A *job* is a live request, a recheck or a *visit*, which reads one day's file and asks for what it lacks. A
 station's *backlog* is the days that still need a visit. Its *newest reading* is the newest live one that this
 run has saved, whatever the files already hold. **A station isn't backfilled or rechecked until this run has
-had a latest reading with a good level from it.**
+had a latest reading from it, even a rejected one.**
 
 Requests:
 - The scheduler starts no history, recheck or extra request while a live reading is due at a station that
@@ -152,17 +152,16 @@ Saving:
   then fails or the reading is misdated, each of its good levels is passed to the save unchanged.
 - A bad level never fails a reply. That's proved only for the step that checks a reply's station and times.
   That it can't fail the reading of the JSON, or the backfill or recheck afterwards, is only tested.
-- A backfill or a recheck saves no level that wasn't in its reply. For a live request, that's only tested, as
-  is that a bad latest reading saves nothing.
+- A backfill or a recheck saves no level that wasn't in its reply. For a live request, that's only tested.
 - A save writes to that station's file for the observations' day. It writes the record that the file held
   just then, with the new observations. No level is lost, changed or made up, and no time is there twice.
   Of two good levels in a reply for one time, the first counts.
   Nothing else writes to a station's files, except that a recheck saves corrections.
-- A latest reading that's more than 5 minutes ahead isn't saved, and isn't charged as a failure. The next
-  live request is then at the station's next time to report.
+- A latest reading that has a bad level or is more than 5 minutes ahead is rejected. It isn't saved, and
+  isn't charged as a failure. The next live request is then at the station's next time to report.
 
 Filling gaps:
-- Each day from `since` to a station's newest reading, or to the clock after a misdated one, joins its
+- Each day from `since` to a station's newest reading, or to the clock after a rejected one, joins its
   backlog, and leaves only when a visit reports it finished.
 - The day that has been due for longest goes next, except that for 100 visits after a retry fails, days that
   are being retried go behind the others that are due. Neither a new reading nor another day's visit makes a
@@ -173,8 +172,8 @@ Filling gaps:
 - A visit asks for each of those times that has never been asked for, or whose wait is over. Otherwise the
   day is due again when the first wait ends, which is at most 6 hours after that time's last miss. After a
   failure, it's due again within an hour.
-- While the latest is misdated, a day is finished only if none of its times up to the clock is open. Once
-  gaps are being looked for, each misdated reply has the last 24 hours due for a visit at once, as far back
+- While the latest is rejected, a day is finished only if none of its times up to the clock is open. Once
+  gaps are being looked for, each rejected reply has the last 24 hours due for a visit at once, as far back
   as the newest reading. A visit asks for each open time after that reading, but may leave out those that
   have been asked for already. The day is due again within 6 hours of the last visit that left none out.
 - Misses are noted only after the service has answered a request for those times with a 200, and never for
@@ -227,10 +226,10 @@ Most of these run the whole program against a fake service on a simulated machin
 - That a free slot asks for a live reading on time, and that a late one is asked for again soon.
 - That with one slot and up to 20 silent gauges, history gets every other request that isn't due, and each
   gauge is still asked in every interval if there's time for that.
-- That beside a misdated reading, a time that the service lacks is asked for after each reply for a day,
+- That beside a rejected reading, a time that the service lacks is asked for after each reply for a day,
   and then every 6 hours, and no more often.
 - That a level which stays bad spends no budget and is asked for no more often than one that the service
-  lacks, or for a latest reading, than after an empty reply. The line that's logged for it.
+  lacks. The line that's logged for it.
 - That a gap which the service keeps lacking is given up in the end.
 - That every station goes on getting its rechecks and its backfills, whichever of those keep failing.
 - That each day that keeps failing holds up a station's other days for about one refill.

@@ -5,14 +5,15 @@
 // back through all of those days, one at a time, and each later reading adds the days since the one
 // before it.
 //
-// While the station's latest reading is misdated, gaps are also looked for from there up to the
-// clock. Those get no misses in the files, so the visits remember what they've asked for.
+// While the station's latest reading is rejected, for its level or its date, gaps are also looked
+// for from there up to the clock. Those get no misses in the files, so the visits remember what
+// they've asked for.
 import ./utc { Day, Time }
 
 pub const first_pause = 5s
 pub const longest_pause = 1h
 
-// After the newest reading, a time is asked for again at each misdated reply until it's this many
+// After the newest reading, a time is asked for again at each rejected reply until it's this many
 // seconds old, and from then on after this wait.
 const recent_age = 24 * 60 * 60
 const older_wait = 6h
@@ -62,7 +63,7 @@ pub fn Outcome.made_request(self) -> Bool { self is :answered | :failed }
 pub type Backlog {
   pub readonly since: Time,
   pub readonly newest: Time? = none,
-  pub readonly clock: Time? = none,  // The time of the last misdated reply, while that lasts.
+  pub readonly clock: Time? = none,  // The time of the last rejected reply, while that lasts.
   swept_to: Day,  // Once a sweep has begun, the days before this one have yet to be queued.
   visits: Map<Day, Visit> = Map(),
   head_start: Size = 0,  // How many more visits may go ahead of retries.
@@ -151,7 +152,7 @@ pub fn Backlog.extend_to(edit self, reading: Time, now: MonotonicTime) {
   @next_due = earliest(@visits)
 }
 
-// Takes note that the latest reading was misdated, when the time was `clock`.
+// Takes note that the latest reading was rejected, when the time was `clock`.
 pub fn Backlog.look_up_to(edit self, clock: Time, now: MonotonicTime) {
   claim @since == old @since and @newest == old @newest
   claim @clock is none or @clock == clock
@@ -212,7 +213,7 @@ pub fn Backlog.next(self, now: MonotonicTime) -> Check? {
   }
 
   // A time is left out only if it has been asked for and that hasn't expired, and only if that was
-  // since the last misdated reply, or it's a day old.
+  // since the last rejected reply, or it's a day old.
   claim if result is some(check) and check.asked_to is some(time) {
     @visits[check.day].asked is some(asked)
       and time <= asked.clock

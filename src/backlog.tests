@@ -91,7 +91,7 @@ test "a day that has failed twice doesn't wait for the end of a long sweep" {
   expect days == [1000, 999, 1000] + List.filled_by(100, index => Day(998 - index)) + [1000, 898]
 }
 
-test "a misdated reply begins the sweep too, and the first good reading begins it again" {
+test "a rejected reply begins the sweep too, and the first good reading begins it again" {
   var backlog = Backlog.new(2 * day + 10)
   backlog.look_up_to(2 * day + 9, start)
   expect backlog.next(start) is none
@@ -104,7 +104,7 @@ test "a misdated reply begins the sweep too, and the first good reading begins i
   expect backlog.finish_due(start) == [5, 4, 3, 2]
 }
 
-test "a misdated reply that arrives during a visit has the recent times asked for again" {
+test "a rejected reply that arrives during a visit has the recent times asked for again" {
   var backlog = Backlog.new(0)
   backlog.look_up_to(10, start)
   check = backlog.next(start) else panic("a visit is due")
@@ -114,7 +114,7 @@ test "a misdated reply that arrives during a visit has the recent times asked fo
   expect backlog.next(start) == Check { day: 0, newest: none, clock: 20 }
 }
 
-test "a clock that's put back during the misdating doesn't hide new times" {
+test "a clock that's put back during the rejections doesn't hide new times" {
   var backlog = Backlog.new(0)
   backlog.look_up_to(9 * day, start)
   _ = backlog.finish_due(start)

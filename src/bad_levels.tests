@@ -72,24 +72,29 @@ test "a recheck makes the other corrections, and a time with a bad level keeps i
   })
 }
 
-test "a latest reading with a bad level is treated as no reading is, whatever its time" {
+test "an empty latest gets extra requests, and no history" {
   with_gauges(["avon"], today, () => {
-    is_empty = each(true, false)
-    if is_empty {
-      for at in today - 24 * hour..today + 24 * hour by hour { Peers.lost.add(at) }
-    } else {
-      for n in [9, 10, 999] { Peers.revised[today + n * hour] = "null" }
-      Peers.misdated = each<Time?>(none, today + 999 * hour)
-    }
-
+    for at in today - 24 * hour..today + 24 * hour by hour { Peers.lost.add(at) }
     worker = start_worker(tight_budget)
     wait(1h + 1m)
     expect Peers.requests.all(request => request.range is none)
     expect Peers.requests.map(request => minute_of(request)) == [0, 12, 24, 36, 48, 60]
-    logged = worker.stderr()
-    expect logged.lines().size == if is_empty { 0 } else { 6 }
-    expect logged.lines().all(line => line.starts_with("avon: 1 skipped for a bad level"))
+    expect worker.stderr() == ""
     expect read_file(file_name("avon", today)) is none
+  })
+}
+
+test "a latest reading with a bad level is treated as a misdated one is, whatever its time" {
+  with_gauges(["avon"], today, () => {
+    for n in [9, 10, 999] { Peers.revised[today + n * hour] = each("null", "1.2345") }
+    Peers.misdated = each<Time?>(none, today + 999 * hour)
+    worker = start_worker(tight_budget)
+    wait(1h + 1m)
+    expect Peers.requests.map(request => (minute_of(request), request.range is none))
+      == [(0, true), (0, false), (60, true), (60, false)]
+    logged = worker.stderr()
+    expect logged.count("skipped for a bad level") == 4 and not logged.contains("future")
+    expect has_exactly("avon", today, today + 8 * hour)
   })
 }
 
@@ -229,15 +234,15 @@ test "a recheck whose levels are all bad has succeeded, and changes nothing" {
   })
 }
 
-test "a latest that stays bad is asked for five times an interval, and then as a gap" {
+test "a latest that stays bad gets no extra requests, and is then asked for as a gap" {
   with_gauges(["avon"], today, () => {
     bad = today + 10 * hour
     Peers.revised[bad] = "null"
     _ = start_worker(tight_budget)
     wait(2h + 30m)
     live = Peers.requests.filter(request => request.range is none)
-    expect live.map(request => minute_of(request)) == [0, 60, 72, 84, 96, 108, 120]
-    expect minutes_asked(bad) == [120, 125, 130, 140]
+    expect live.map(request => minute_of(request)) == [0, 60, 120]
+    expect minutes_asked(bad) == [60, 120, 125, 130, 140]
   })
 }
 

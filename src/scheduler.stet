@@ -39,7 +39,8 @@ pub type Job =
 // `saved` is the time of the reading, if any. `asked` and `clock` are when the job began and ended.
 pub type LiveOutcome =
   | answered(saved: Time?, asked: Time, clock: Time)
-  | misdated(clock: Time)  // The reading was dated in the future, and wasn't saved.
+  // The reading had a bad level or was dated in the future, and wasn't saved.
+  | rejected(clock: Time)
   | failed(took: Duration)
 
 // `last_turn` counts the jobs of all stations, so the lowest has waited longest.
@@ -546,7 +547,7 @@ pub fn Scheduler.end_live(edit self, station: Size, outcome: LiveOutcome, now: M
   claim not @polls[station].live.is_busy and @polls[station].history == old @polls[station].history
 
   // The next live request is due by the station's next time to report, or after a failure's pause.
-  claim if outcome is :answered(_, _, clock) | :misdated(clock) {
+  claim if outcome is :answered(_, _, clock) | :rejected(clock) {
     every at: Time {
       if @polls[station].station.reports_at(at) and at > clock {
         @polls[station].live_due <= now + 1s * (at - clock)
@@ -562,12 +563,12 @@ pub fn Scheduler.end_live(edit self, station: Size, outcome: LiveOutcome, now: M
     due == now + 1s * (slot + gauge.interval - clock) or (due == now and asked < slot)
   }
 
-  claim if outcome is :misdated(clock) {
+  claim if outcome is :rejected(clock) {
     gauge = @polls[station].station
     @polls[station].live_due == now + 1s * (gauge.slot_at_or_before(clock) + gauge.interval - clock)
   }
 
-  // No extra request follows a misdated reading or cuts a failure's pause short, and the turns stay
+  // No extra request follows a rejected reading or cuts a failure's pause short, and the turns stay
   // where they were.
   claim outcome is :answered(_, _, _) or @polls[station].extra_due is none
   claim @is_extras_turn() == (old self).is_extras_turn()
@@ -576,7 +577,7 @@ pub fn Scheduler.end_live(edit self, station: Size, outcome: LiveOutcome, now: M
 
   // However many others are failing, that pause is at most twice as long as this station has been.
   claim match outcome {
-    :answered(_, _, _) | :misdated(_) => @polls[station].failing is none
+    :answered(_, _, _) | :rejected(_) => @polls[station].failing is none
     :failed(took) => {
       since = (old @polls[station].failing)?.since else (now - took)
       @polls[station].failing?.since == since
@@ -594,8 +595,8 @@ pub fn Scheduler.end_live(edit self, station: Size, outcome: LiveOutcome, now: M
     }
   }
 
-  // A misdated one does the same up to the clock.
-  claim if outcome is :misdated(clock) {
+  // A rejected one does the same up to the clock.
+  claim if outcome is :rejected(clock) {
     (before, after) = (old @polls[station].backlog, @polls[station].backlog)
     every at: Time {
       if @polls[station].station.since <= at <= clock {
@@ -608,14 +609,14 @@ pub fn Scheduler.end_live(edit self, station: Size, outcome: LiveOutcome, now: M
     @polls[station].backlog.keeps(old @polls[station].backlog, day)
   }
 
-  // Only a saved reading moves the point that misses are noted up to, and it ends the misdating. A
+  // Only a saved reading moves the point that misses are noted up to, and it ends the rejections. A
   // failure or an empty reply changes nothing.
   claim {
     (before, after) = (old @polls[station].backlog, @polls[station].backlog)
     match outcome {
       :answered(some(reading), _, _) =>
         after.clock is none and (after.newest == before.newest or after.newest == reading)
-      :misdated(clock) =>
+      :rejected(clock) =>
         after.newest == before.newest and (after.clock is none or after.clock == clock)
       :answered(none, _, _) | :failed(_) => identical(after, before)
     }
@@ -639,7 +640,7 @@ pub fn Scheduler.end_live(edit self, station: Size, outcome: LiveOutcome, now: M
       if saved is some(reading) { poll.backlog.extend_to(reading, now) }
       poll.update_rechecks(saved.map(reading => utc.day_of(reading)), now)
     }
-    :misdated(clock) => {
+    :rejected(clock) => {
       edit poll = @polls[station]
       poll.failing = none
       poll.live_due = now + wait_for_next_slot(poll.station, clock)

@@ -431,7 +431,7 @@ fn scheduler_with_both(count: Int, max_requests: RequestCount, rechecked: [Size]
 
   for station in 0..count {
     _ = scheduler.start(start)
-    scheduler.end_live(station, :misdated(midnight), start)
+    scheduler.end_live(station, :rejected(midnight), start)
   }
 
   scheduler

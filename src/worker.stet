@@ -151,7 +151,7 @@ fn Worker.do_job(self, listed: [Station], job: Job) {
 // A claim can ask about this call, but not about one in `tasks`.
 fn is_stopping() -> Bool { tasks.is_canceled() }
 
-// Saves the station's latest reading, unless it's misdated.
+// Saves the station's latest reading, unless it's rejected for its level or its date.
 fn Worker.poll(self, station: Station) -> LiveOutcome {
   claim if succeeds {
     any Service.latest(_, requested) returned answer {
@@ -165,9 +165,12 @@ fn Worker.poll(self, station: Station) -> LiveOutcome {
               archive == @archive and id == station.id and observations == [reading]
             }
           }
-        :misdated(clock) => (last utc.now() returned clock)
-          and latest is some(reading)
-          and reading.time > clock + 5 * 60
+        :rejected(clock) => (last utc.now() returned clock)
+          and (Archive.save never called)
+          and match latest {
+            some(reading) => reading.time > clock + 5 * 60
+            none => not answer.skipped.is_empty()
+          }
         :failed(_) => false
       }
     }
@@ -190,15 +193,16 @@ fn Worker.poll(self, station: Station) -> LiveOutcome {
   asked = utc.now()
   answer = @service.latest(station.id)
   log_skipped(station, answer.skipped)
-  reading = answer.observations.first() else return :answered(none, asked, utc.now())
   now = utc.now()
+  if not answer.skipped.is_empty() { return :rejected(now) }
+  reading = answer.observations.first() else return :answered(none, asked, now)
 
   // Accepting it would make a gap of every time up to it, and hide the real readings until then.
   if reading.time > now + max_clock_lead {
     Log.line(
       "{label(station)}: the latest reading is dated in the future, at {utc.format(reading.time)}"
     )
-    return :misdated(now)
+    return :rejected(now)
   }
 
   _ = @archive.save(station.id, utc.day_of(reading.time), [reading], [], now)

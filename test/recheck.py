@@ -33,7 +33,6 @@ def level(at, raised):
     return (at % 9973 + raised) / 1000
 
 
-# This is never a station's latest, without which there would be no history.
 def is_bad(at):
     return service["has_bad_levels"] and (midnight - at) % 7 == 0
 
