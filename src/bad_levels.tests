@@ -221,6 +221,47 @@ test "a day of bad levels spends no budget, is asked for less and less often, an
   })
 }
 
+fn listed_gaps(options: Str = "") -> List<Text> {
+  output = run_command("gaps --stations stations.csv --data data {options}").stdout
+  output.lines()[1..].map(line => copy line)
+}
+
+test "a reading that the service has isn't given up, and is fetched once it's mended" {
+  with_gauges(["avon"], today - hour, () => {
+    at = today - hour
+    missed = "{header}{utc.format(at)},,2027-02-21T09:00:00Z,2027-02-21T09:00:00Z\n"
+    write_file(file_name("avon", at), missed)
+    Peers.revised[at] = "1.2345"
+    first = start_worker(tight_budget)
+    wait(1h)
+    first.signal(:kill)
+    _ = start_worker(tight_budget)
+    wait(7h + 1m)
+    expect listed_gaps() == ["avon,2027-02-28T23:00:00Z,2027-02-28T23:00:00Z,1,open"]
+    expect read_file(file_name("avon", at)) == missed
+
+    Peers.revised[at] = "1.234"
+    wait(12h)
+    expect read_file(file_name("avon", at)) == "{header}{utc.format(at)},1.234,,\n"
+    expect minutes_asked(at) == [0, 60, 420, 780]
+  })
+}
+
+test "a whole day that the service has isn't given up, and is asked for every 6 hours" {
+  with_gauges(["avon"], today - 24 * hour, () => {
+    for at in today - 24 * hour..today by hour { Peers.revised[at] = "1.2345" }
+    _ = start_worker("{tight_budget} --give-up-after 1h {each("", "--recheck 30d")}")
+    wait(13h + 1m)
+    expect listed_gaps("--give-up-after 1h")
+      == ["avon,2027-02-28T00:00:00Z,2027-02-28T23:00:00Z,24,open"]
+    expect minutes_asked(today - hour) == [0, 360, 720]
+
+    Peers.revised.clear()
+    wait(5h)
+    expect has_exactly("avon", today - 24 * hour, today + 27 * hour)
+  })
+}
+
 test "a recheck whose levels are all bad has succeeded, and changes nothing" {
   with_gauges(["avon"], today, () => {
     _ = start_worker("{tight_budget} --recheck 1d --recheck-every 10m")
