@@ -188,8 +188,10 @@ test "each time's first good level counts, in a backfill and in a recheck" (repl
         if good == "2.000" {
           corrections.push("{utc.format(at)},2.000,2027-03-01T09:00:00Z")
         }
-      } else {
-        rows.add(if good is some(level) { "{utc.format(at)},{level},,\n" } else { missed_row(at) })
+      } else if good is some(level) {
+        rows.add("{utc.format(at)},{level},,\n")
+      } else if not reply.has((n, :too_fine)) {
+        rows.add(missed_row(at))
       }
     }
 
@@ -296,6 +298,91 @@ test "beside a misdated reading, a bad level is asked for only as often as one t
     wait(7h)
     expect minutes_asked(older) == [0, 360]
     expect minutes_asked(recent) == [0, 60, 120, 360]
+  })
+}
+
+// What the service gives for a time, and whether that says that it lacks the reading.
+table Given | json: Str? | is_lacking: Bool {
+  good      | "1.250"    | false
+  nothing   | none       | true
+  null      | "null"     | true
+  left_out  | absent     | true
+  too_fine  | "1.2345"   | false
+  word      | `"ice"`    | false
+}
+
+// A stretch of time in which the service gives these for the last three hours of yesterday.
+data Spell { given: [Given; 3], length: u8, is_restart: Bool }
+type Spells = List<Spell> where it.size <= 5
+
+// What the service has said of one time. `garbled` counts this run's latest answers in a row that
+// gave neither a good level nor a lack of one.
+data Said { is_saved: Bool = false, misses: List<Time> = [], asked: Int, garbled: Int = 0 }
+
+fn Said.is_open(self) -> Bool {
+  not @is_saved and (@misses.is_empty() or @misses[@misses.size - 1] - @misses[0] < 10 * hour)
+}
+
+test "only a lack of a reading is a miss, and an open time is asked for neither too seldom nor too often" (
+  spells: Spells,
+) {
+  set_time_limit(120s)
+  times = [3, 2, 1].map(n => Time(today - n * hour))
+  with_gauges(["avon"], times[0], () => {
+    var worker: scenarios.HostProcess? = none, now = today + 9 * hour
+    var said = List.filled(3, Said { asked: now })
+    for spell in spells {
+      Peers.requests.clear()
+      Peers.lost.clear()
+      for index, at in times {
+        if spell.given[index].json is some(json) {
+          Peers.revised[at] = json
+        } else {
+          Peers.lost.add(at)
+        }
+      }
+
+      if spell.is_restart or worker is none {
+        if worker is some(running) { running.signal(:kill) }
+        for edit of_time in said { of_time.garbled = 0 }
+        worker = start_worker("{tight_budget} --give-up-after 10h")
+      }
+
+      seconds = Int(spell.length) % 25 * 37 * 60 + 7
+      wait(1s * seconds)
+      now += seconds
+
+      var rows = ""
+      for index, at in times {
+        edit of_time = said[index]
+        for request in Peers.requests {
+          some((first, last)) = request.range else continue
+          if not (first <= at <= last) { continue }
+          waited = request.at.seconds() - of_time.asked
+          if of_time.is_open() { expect waited <= 6 * hour + 1 }
+
+          // A time in the middle of a range may be there only for the sake of its ends.
+          if (at == first or at + hour > last) and of_time.garbled > 0 {
+            expect waited >= if of_time.garbled == 1 { 5 * 60 } else { 6 * hour }
+          }
+
+          given = spell.given[index]
+          of_time.asked = request.at.seconds()
+          of_time.garbled = if given is :too_fine | :word { of_time.garbled + 1 } else { 0 }
+          if given is :good { of_time.is_saved = true }
+          if given.is_lacking { of_time.misses.push(Time(of_time.asked)) }
+        }
+
+        if of_time.is_open() { expect now - of_time.asked <= 6 * hour + 1 }
+        if of_time.is_saved {
+          rows.add("{utc.format(at)},1.250,,\n")
+        } else if (of_time.misses.first(), of_time.misses.last()) is (some(first), some(last)) {
+          rows.add("{utc.format(at)},,{utc.format(first)},{utc.format(last)}\n")
+        }
+      }
+
+      expect read_file(file_name("avon", times[0])) == header + rows
+    }
   })
 }
 
