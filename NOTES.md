@@ -1,9 +1,7 @@
 # Notes
 
 ## Open questions
-- **May a time whose level stays bad be given up?** It is. For rule 7, a bad level counts as the service
-  saying that it doesn't have the observation, so a backfill notes a miss, with the usual waits. The files
-  don't tell the two apart. If it's mended after that, only a recheck of its day saves it.
+None.
 
 ## Rules that must always hold
 1. A live reading that's due never waits behind history, a recheck or an extra request that hasn't started.
@@ -13,7 +11,7 @@
 5. An observation that's saved is never lost, changed or saved twice.
 6. A gap stays open until its observations are in my files, whenever the worker is stopped.
 7. A gap is given up only because the service kept saying that it doesn't have it, and never because
-   requests failed.
+   requests failed or its level was garbled.
 8. However many gauges are silent, their extra requests never stop another station's history.
 9. A miss is noted only on a 200, and never for a time after the newest live reading saved.
 10. No first level or correction is ever lost or changed, whenever the worker is stopped, and no correction
@@ -88,6 +86,10 @@
 - A backfill is a failed attempt too, while the clock is more than 5 minutes behind the station's newest
   reading. Its misses would be backdated, and so given up too soon.
 - A reading that isn't on the station's schedule is saved, and fills no gap.
+- A garbled time rests for 6 hours after each answer. Its first rest in a run may be as short as 5 minutes, so
+  that it ends with the day's others and they share a request. A request for the times around it covers it too.
+- A garbled level doesn't undo an earlier miss. So a `null` after days of garbled levels can give the time up
+  at once, if its first miss is `--give-up-after` old. A quoted `"null"` or `""` is garbled.
 - The log counts every bad level in a reply, even one whose time is there twice or already has a level. A
   reply that fails is logged only as a failure.
 - A latest reply with two readings fails even if their levels are bad, or they're for one time. So does any

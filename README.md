@@ -73,7 +73,7 @@ Each station has a file for each day in UTC, such as data/avon-bath/2027-01-01.c
     2027-01-01T00:15:00Z,,2027-01-06T09:00:00Z,2027-01-06T09:05:00Z
 
 A row with no level says when the service first and last answered that it didn't have that
-observation, or gave a bad level for it. It's asked for again after 5 minutes, and then less and less often,
+observation. It's asked for again after 5 minutes, and then less and less often,
 but at least every 6 hours. **It's given up once those two answers are `--give-up-after` apart.** Failed
 requests don't count. To try again, raise that option, or delete the row while the worker is stopped.
 
@@ -101,11 +101,17 @@ is an answer. Any other reply, including a 202, a 206 or a 404, is a failed atte
 is saved or noted.
 
 A level is *bad* if `level_m` is absent or can't be saved exactly, such as `null`, `"ice"` or 1.2345. It's never
-rounded. Its observation is skipped, as if the service lacked it, and the rest of the reply is used. That
-isn't a failed attempt, even if every level is bad. So a backfill notes a miss, and a time that has a level
-keeps it. If a reply has a time twice, its first good level counts. Each such reply gets one line in the log:
+rounded. Its observation is skipped, and the rest of the reply is used. That isn't a failed attempt, even if
+every level is bad, and a time that has a level keeps it. If a reply has a time twice, its first good level
+counts. Each such reply gets one line in the log:
 
     avon-bath: 2 skipped for a bad level, the earliest at 2027-01-01T00:15:00Z
+
+A `null` or absent level says that the service lacks the reading, so a backfill notes a miss. Any other bad
+level is *garbled*, and is no miss, even beside a `null` for the same time. The time stays `open`, and is asked
+for again at least every 6 hours, and after each start. **Misses that are already in your files stand,** even
+those that an earlier version noted for a garbled level, so a time that was given up stays given up. To try it
+again, raise `--give-up-after`, or delete its row while the worker is stopped.
 
 Broken JSON, or a time that's unreadable or wasn't asked for, fails the whole reply, even beside a bad level.
 A bad level in one of your files makes that file damaged.
@@ -169,16 +175,18 @@ Filling gaps:
 - A visit reports a day finished only from the file that it read. Each time on the station's schedule that
   day, up to the newest reading, has to have a level there, or two misses that are `--give-up-after` apart.
   If the second is dated after that reading, the day isn't finished, and is due again within 6 hours.
-- A visit asks for each of those times that has never been asked for, or whose wait is over. Otherwise the
-  day is due again when the first wait ends, which is at most 6 hours after that time's last miss. After a
-  failure, it's due again within an hour.
+- A visit asks for each of those times that has never been asked for, or whose wait is over, unless it's
+  resting. Otherwise the day is due again when the first wait or rest ends. A wait ends at most 6 hours after
+  that time's last miss. After a failure, the day is due again within an hour.
+- Up to the newest reading, a scheduled time whose level is garbled in a backfill's reply gets a *rest* of 5
+  minutes to 6 hours, and sets off no request until that ends.
 - While the latest is rejected, a day is finished only if none of its times up to the clock is open. Once
   gaps are being looked for, each rejected reply has the last 24 hours due for a visit at once, as far back
   as the newest reading. A visit asks for each open time after that reading, but may leave out those that
   have been asked for already. The day is due again within 6 hours of the last visit that left none out.
 - Misses are noted only after the service has answered a request for those times with a 200, and never for
-  a time after the newest reading. They're dated by the clock, and never more than 5 minutes
-  before that reading.
+  a time that's garbled in that reply or is after the newest reading. They're dated by the clock, and never
+  more than 5 minutes before that reading.
 
 Rechecks:
 - With `--recheck`, a day is in line once a live reading is saved on it or a backfill has got through it,
@@ -206,8 +214,8 @@ Listing gaps:
 ### Where the proofs stop
 - They're about records, and not text. Turning a record or a correction into CSV and back, reading JSON,
   times and the list of stations, and spelling a file's name, a request's URL or a row of `gaps` or `series`
-  are only tested. That includes choosing between `saved` and `corrected`, and telling a good level from a
-  bad one without rounding it.
+  are only tested. That includes choosing between `saved` and `corrected`, telling a good level from a
+  bad one without rounding it, and telling a garbled one from a `null`.
 - They rely on Stet's library to replace a file atomically and durably, to end a request at its timeout,
   to send it only once on a new connection, and to refill a budget at the right rate.
 - They say when a job is due, and that the idle time which the scheduler gives ends by then. That the
@@ -229,7 +237,8 @@ Most of these run the whole program against a fake service on a simulated machin
 - That beside a rejected reading, a time that the service lacks is asked for after each reply for a day,
   and then every 6 hours, and no more often.
 - That a level which stays bad spends no budget and is asked for no more often than one that the service
-  lacks. The line that's logged for it.
+  lacks. The line that's logged for it. That a garbled time stays open across restarts, and that a day's
+  garbled times come to share a few requests.
 - That a gap which the service keeps lacking is given up in the end.
 - That every station goes on getting its rechecks and its backfills, whichever of those keep failing.
 - That each day that keeps failing holds up a station's other days for about one refill.

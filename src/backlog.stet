@@ -8,6 +8,7 @@
 // While the station's latest reading is rejected, for its level or its date, gaps are also looked
 // for from there up to the clock. Those get no misses in the files, so the visits remember what
 // they've asked for.
+import ./rests { Rests }
 import ./utc { Day, Time }
 
 pub const first_pause = 5s
@@ -39,8 +40,15 @@ fn Visit.asked_to(self, day: Day, clock: Time, now: MonotonicTime) -> Time? {
 }
 
 // A visit that has been handed out, which is to look for gaps up to `newest`. If there's a `clock`,
-// it goes on up to that, but needn't ask for those later times that aren't after `asked_to`.
-pub data Check { day: Day, newest: Time?, clock: Time? = none, asked_to: Time? = none }
+// it goes on up to that, but needn't ask for those later times that aren't after `asked_to`. Nor
+// need it ask for those that are `resting`.
+pub data Check {
+  day: Day,
+  newest: Time?,
+  clock: Time? = none,
+  asked_to: Time? = none,
+  resting: Rests = Map(),
+}
 
 // Whether the visit is to ask for this time, if it's open, whatever its misses say.
 pub fn Check.is_unasked(self, at: Time) -> Bool {
@@ -52,13 +60,13 @@ fn is_after(at: Time, limit: Time?) -> Bool {
 }
 
 pub type Outcome =
-  | finished  // The file lacks nothing that's still worth asking for.
-  | check_again(Duration)  // There's nothing to ask for yet.
-  | answered  // The service's answer has been saved, and the file is to be read again at once.
+  | finished                  // The file lacks nothing that's still worth asking for.
+  | check_again(Duration)     // There's nothing to ask for yet.
+  | answered(rests.Answered)  // It has been saved, and the file is to be read again at once.
   | failed
 
 // A visit that failed may have made a request.
-pub fn Outcome.made_request(self) -> Bool { self is :answered | :failed }
+pub fn Outcome.made_request(self) -> Bool { self is :answered(_) | :failed }
 
 pub type Backlog {
   pub readonly since: Time,
@@ -66,7 +74,8 @@ pub type Backlog {
   pub readonly clock: Time? = none,  // The time of the last rejected reply, while that lasts.
   swept_to: Day,  // Once a sweep has begun, the days before this one have yet to be queued.
   visits: Map<Day, Visit> = Map(),
-  head_start: Size = 0,  // How many more visits may go ahead of retries.
+  rests: Map<Day, Rests> = Map(),  // These are kept apart, since `next` copies the visits.
+  head_start: Size = 0,            // How many more visits may go ahead of retries.
   pub readonly next_due: MonotonicTime? = none,
 }
   claim if @newest is some(newest) { @since <= newest }
@@ -205,6 +214,9 @@ fn queue(edit visits: Map<Day, Visit>, first: Day, last: Day, now: MonotonicTime
   }
 }
 
+// When the time's rest ends, if it has had one.
+spec fn Backlog.rest_end(self, day: Day, at: Time) -> MonotonicTime? { @rests.get(day)?.get(at) }
+
 // Returns the visit to make now. It stays in the backlog until it's finished.
 pub fn Backlog.next(self, now: MonotonicTime) -> Check? {
   claim (result is none) == (@next_due is none)
@@ -220,6 +232,14 @@ pub fn Backlog.next(self, now: MonotonicTime) -> Check? {
       and now < asked.expires
       and @clock is some(clock)
       and (asked.clock == clock or time <= clock - 24 * 60 * 60)
+  }
+
+  // A garbled time rests until its rest ends, and no longer.
+  claim if result is some(check) {
+    every at: Time {
+      check.resting.get(at)
+        == if @rest_end(check.day, at) is some(end) and now < end { end } else { none }
+    }
   }
 
   // It's the one that has been due for longest, except that during a head start, a retry waits for
@@ -245,7 +265,8 @@ pub fn Backlog.next(self, now: MonotonicTime) -> Check? {
   })
 
   asked_to = if @clock is some(clock) { visit.value.asked_to(visit.key, clock, now) } else { none }
-  Check { day: visit.key, newest: @newest, clock: @clock, asked_to }
+  resting = if @rests.get(visit.key) is some(known) { rests.current(known, now) } else { Rests() }
+  Check { day: visit.key, newest: @newest, clock: @clock, asked_to, resting }
 }
 
 // Whether the visit looked at all of its day that's now to be looked at.
@@ -270,8 +291,31 @@ pub fn Backlog.settle(edit self, check: Check, outcome: Outcome, now: MonotonicT
 
   // A day that isn't finished is visited again in good time.
   claim if outcome is :check_again(wait) { @is_due_by(check.day, now + max(wait, 0s)) }
-  claim if outcome is :answered { @is_due_by(check.day, now) }
+  claim if outcome is :answered(_) { @is_due_by(check.day, now) }
   claim if outcome is :failed { @is_due_by(check.day, now + 1h) }
+
+  // A garbled time rests for 5 minutes to 6 hours, and its day is due again when that ends.
+  claim if outcome is :answered(answer) {
+    every at in answer.garbled {
+      @rest_end(check.day, at) is some(end) and now + 5m <= end <= now + 6h
+    }
+  }
+
+  claim if outcome is :check_again(_) {
+    every _, end in check.resting { @is_due_by(check.day, max(end, now)) }
+  }
+
+  // Only an answer for a time changes its rest, as long as its day has gaps.
+  claim every day: Day {
+    every at: Time {
+      @rest_end(day, at) == (old self).rest_end(day, at)
+        or (day == check.day and match outcome {
+          :answered(answer) => answer.first <= at <= answer.last or answer.garbled.has(at)
+          :finished => not @visits.has(day)
+          :check_again(_) | :failed => false
+        })
+    }
+  }
 
   // A visit that failed doesn't count as having asked. One that left times out doesn't put off the
   // next that asks for all of them, which is due within 6 hours of the last.
@@ -314,13 +358,19 @@ pub fn Backlog.settle(edit self, check: Check, outcome: Outcome, now: MonotonicT
       due: now + visit.pause,
       pause: min(visit.pause * 2, longest_pause),
     }
-    :answered => @visits[check.day] = Visit { due: now, asked }
-    :finished | :check_again(_) if is_outdated => @visits[check.day] = Visit { due: now, asked }
-    :check_again(wait) => @visits[check.day] = Visit {
-      due: min(now + wait, asked?.expires else (now + wait)),
-      asked,
+    :answered(answer) => {
+      @visits[check.day] = Visit { due: now, asked }
+      @rests[check.day] = rests.after(@rests.get(check.day) else Rests(), answer, now)
     }
-    :finished => _ = @visits.swap_remove(check.day)
+    :finished | :check_again(_) if is_outdated => @visits[check.day] = Visit { due: now, asked }
+    :check_again(wait) => {
+      due = min(now + wait, asked?.expires else (now + wait))
+      @visits[check.day] = Visit { due: min(due, check.resting.values().min() else due), asked }
+    }
+    :finished => {
+      _ = @visits.swap_remove(check.day)
+      _ = @rests.swap_remove(check.day)
+    }
   }
 
   if check.day == @swept_to and @swept_to > utc.day_of(@since) {

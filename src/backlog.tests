@@ -109,7 +109,8 @@ test "a rejected reply that arrives during a visit has the recent times asked fo
   backlog.look_up_to(10, start)
   check = backlog.next(start) else panic("a visit is due")
   backlog.look_up_to(20, start)
-  backlog.settle(check, each(:finished, :answered, :check_again(6h)), start)
+  answer = rests.Answered { first: 0, last: 10, garbled: [] }
+  backlog.settle(check, each(:finished, :answered(answer), :check_again(6h)), start)
   expect backlog.next_due == start
   expect backlog.next(start) == Check { day: 0, newest: none, clock: 20 }
 }

@@ -37,19 +37,20 @@ fn minute_of(request: fake_service.Request) -> Int {
 
 test "a backfill saves the rest of the day, and the bad level's time once that's mended" {
   with_gauges(["avon"], today + 6 * hour, () => {
-    Peers.revised[today + 7 * hour] = each("null", "1.2345", `"ice"`, absent)
+    (level, is_lacking) = each(("null", true), ("1.2345", false), (`"ice"`, false), (absent, true))
+    Peers.revised[today + 7 * hour] = level
     _ = start_worker()
     wait(1m)
     expect read_file(file_name("avon", today))
       == header
         + row("avon", today + 6 * hour)
-        + missed_row(today + 7 * hour)
+        + (if is_lacking { missed_row(today + 7 * hour) } else { "" })
         + row("avon", today + 8 * hour)
         + row("avon", today + 9 * hour)
 
     Peers.revised.clear()
-    wait(5m)
-    expect has_exactly("avon", today + 6 * hour, today + 9 * hour)
+    wait(if is_lacking { 5m } else { 6h })
+    expect has_exactly("avon", today + 6 * hour, today + hour * if is_lacking { 9 } else { 15 })
   })
 }
 
@@ -211,7 +212,7 @@ fn minutes_asked(at: Time) -> List<Int> {
     .map(request => minute_of(request))
 }
 
-test "a day of bad levels spends no budget, is asked for less and less often, and is given up" {
+test "a day of nulls spends no budget, is asked for less and less often, and is given up" {
   with_gauges(["avon"], today - 24 * hour, () => {
     for at in today - 24 * hour..today by hour { Peers.revised[at] = "null" }
     worker = start_worker("{tight_budget} --give-up-after 1h {each("", "--recheck 30d")}")
@@ -292,7 +293,7 @@ test "a latest that stays bad gets no extra requests, and is then asked for as a
 test "beside a misdated reading, a bad level is asked for only as often as one that's lacking" {
   with_gauges(["avon"], today - 72 * hour, () => {
     (older, recent) = (today - 50 * hour, today - 12 * hour)
-    for at in [older, recent] { Peers.revised[at] = "null" }
+    for at in [older, recent] { Peers.revised[at] = each("null", "1.2345") }
     Peers.misdated = today + 999 * hour
     _ = start_worker(tight_budget)
     wait(7h)
@@ -348,9 +349,10 @@ test "only a lack of a reading is a miss, and an open time is asked for neither 
         worker = start_worker("{tight_budget} --give-up-after 10h")
       }
 
-      seconds = Int(spell.length) % 25 * 37 * 60 + 7
-      wait(1s * seconds)
-      now += seconds
+      // A longer wait would move the clock in jumps, and wake the worker late.
+      steps = Int(spell.length) % 90 + 1
+      for _ in 0..steps { wait(599s) }
+      now += steps * 599
 
       var rows = ""
       for index, at in times {

@@ -694,7 +694,7 @@ pub fn Scheduler.end_history(
   // The backfill is failing from a failure until an answer, and its station's recheck is then next.
   claim @polls[station].backfill == match outcome {
     :failed => Backfill.failing(:recheck)
-    :answered => Backfill.healthy
+    :answered(_) => Backfill.healthy
     :finished | :check_again(_) => old @polls[station].backfill
   }
 
@@ -716,7 +716,7 @@ pub fn Scheduler.end_history(
     match outcome {
       :finished => after.is_due_by(check.day, now) or after.is_covered_by(check)
       :check_again(wait) => after.is_due_by(check.day, now + max(wait, 0s))
-      :answered => after.is_due_by(check.day, now)
+      :answered(_) => after.is_due_by(check.day, now)
       :failed => after.is_due_by(check.day, now + 1h)
     }
   }

@@ -1,5 +1,8 @@
+import ./rests
+
 const start = MonotonicTime.distant_past() + 1h
 const midnight = 10 * 86_400
+const answered = backlog.Outcome.answered(rests.Answered { first: 0, last: 0, garbled: [] })
 
 // Each station reports every 15 minutes, and has ten days of history to check.
 fn scheduler_for(
@@ -173,11 +176,11 @@ test "extra requests don't wait when there's no history to do" {
 
 test "a visit that only reads a file doesn't use history's turn" {
   var scheduler = scheduler_with_silent(1, 1)
-  outcome = each<backlog.Outcome>(:finished, :check_again(5m), :answered, :failed)
+  outcome = each<backlog.Outcome>(:finished, :check_again(5m), answered, :failed)
   some(:history(_, check)) = scheduler.start(start + 180s) else panic("history goes first")
   scheduler.end_history(0, check, outcome, start + 180s)
   expect scheduler.fill_slots(start + 180s)
-    == if outcome is :answered | :failed { "live" } else { "history" }
+    == if outcome is :answered(_) | :failed { "live" } else { "history" }
 }
 
 test "a failed live request is put off for longer while more stations are failing" {
@@ -334,7 +337,7 @@ test "however many gauges are silent, history gets every other request that isn'
         if seen_days.add(check.day) {
           seen.push(:history)
           now += took
-          scheduler.end_history(station, check, :answered, now)
+          scheduler.end_history(station, check, answered, now)
         } else {
           scheduler.end_history(station, check, :finished, now)
         }
@@ -454,7 +457,7 @@ test "a backfill takes turns with rechecks from a failure until an answer, and a
     _ = scheduler.backfill(each(:finished, :check_again(5m)))
   }
 
-  for _ in 0..3 { _ = scheduler.backfill(:answered) }
+  for _ in 0..3 { _ = scheduler.backfill(answered) }
 }
 
 test "a healthy backfill goes ahead of rechecks, and a failing one then waits with them" {
@@ -472,7 +475,7 @@ test "without rechecks, a failing backfill keeps its place among the others" {
   _ = scheduler.steps(2, start)
   for _ in 0..3 {
     expect scheduler.backfill(:failed) == 0
-    expect scheduler.backfill(:answered) == 1
+    expect scheduler.backfill(answered) == 1
   }
 }
 
@@ -552,7 +555,7 @@ test "whichever history keeps failing, every station's rechecks go on, and so do
           answer: backlog.Outcome = if gauges[station].backfill is :answers {
             :finished
           } else {
-            :answered
+            answered
           }
 
           scheduler.end_history(station, check, if is_failure { :failed } else { answer }, now)

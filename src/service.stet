@@ -30,8 +30,19 @@ data Reading { time: Text, level_m: json.RawJson? }
 // Returns none if the level is bad, which is if it's absent or isn't exactly a Level.
 fn Reading.level(self) -> Level? { json.try_decode<Level>(try @level_m?.text()) }
 
-// A reply's observations with good levels, and the time of each bad level, in the reply's order.
-pub data Answer { observations: List<Observation> = [], skipped: List<Time> = [] }
+// A level that's null or absent says that the service lacks the reading. Any other bad level is
+// garbled: the service has the reading, but not in a form that can be saved.
+fn Reading.is_garbled(self) -> Bool {
+  @level() is none and @level_m is some(level) and level.text() != "null"
+}
+
+// A reply's observations with good levels, the time of each bad level, and of those the ones that
+// are garbled, in the reply's order.
+pub data Answer {
+  observations: List<Observation> = [],
+  skipped: List<Time> = [],
+  garbled: List<Time> = [],
+}
 
 // Whether a reply for this station has had just these good and bad levels. A good one that was
 // dropped from a reply would count as missed.
@@ -53,7 +64,14 @@ spec fn Answer.is_from(self, readings: [Reading]) -> Bool {
     none
   })
 
-  @observations == good and @skipped == bad and good.size + bad.size == readings.size
+  garbled = readings.filter_map(reading => if reading.is_garbled() {
+    utc.parse(reading.time)
+  } else {
+    none
+  })
+
+  (@observations == good and @skipped == bad and @garbled == garbled)
+    and good.size + bad.size == readings.size
 }
 
 // Whether the reply is for this station, and each of its times can be read and is in this range.
@@ -148,7 +166,10 @@ fn Reply.answer_for(self, station: stations.Id) -> Answer {
     time = utc.parse(reading.time) else fail error.other("the reply has a bad time, {reading.time}")
     match reading.level() {
       some(level) => answer.observations.push(Observation { time, level })
-      none => answer.skipped.push(time)
+      none => {
+        answer.skipped.push(time)
+        if reading.is_garbled() { answer.garbled.push(time) }
+      }
     }
   }
 

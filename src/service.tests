@@ -78,6 +78,8 @@ test "a bad level is skipped on both routes, and is never rounded" {
   level = each(
     absent,
     "null",
+    " null\n",
+    `"null"`,
     "true",
     `"ice"`,
     `""`,
@@ -92,14 +94,17 @@ test "a bad level is skipped on both routes, and is never rounded" {
     "1e999",
     "9223372036854775.808",
   )
+  is_lacking = level.trim() is "null" | ""
   with Http = replying(reply(reading(60, level))) {
-    expect service().latest("avon") == Answer { skipped: [60] }
+    expect service().latest("avon")
+      == Answer { skipped: [60], garbled: if is_lacking { [] } else { [60] } }
   }
 
   with Http = replying(reply("{reading(120)},{reading(90, level)},{reading(60)}")) {
     expect service().history("avon", 60, 120) == Answer {
       observations: [Observation { time: 120, level: 1.25 }, Observation { time: 60, level: 1.25 }],
       skipped: [90],
+      garbled: if is_lacking { [] } else { [90] },
     }
   }
 }
@@ -160,7 +165,7 @@ test "a level is skipped just if a strict reader refuses it, and otherwise is th
   sent = reading(60, if is_quoted { json.quote(level) } else { level })
   expected = match json.try_decode<StrictReading>(sent) {
     some(strict) => Answer { observations: [Observation { time: 60, level: strict.level_m }] }
-    none => Answer { skipped: [60] }
+    none => Answer { skipped: [60], garbled: [60] }
   }
 
   with Http = replying(reply(sent)) { expect service().latest("avon") == expected }

@@ -7,6 +7,7 @@ import ./backlog
 import ./gaps
 import ./rechecks
 import ./records { Record }
+import ./rests
 import ./scheduler { Job, LiveOutcome, Scheduler }
 import ./service { Service }
 import ./stations { Station }
@@ -223,16 +224,18 @@ spec fn Worker.is_right(
     if station.reports_at(at) and utc.day_of(at) == check.day {
       is_done = gaps.is_settled(found, at, @patience, check.newest else station.since)
       if check.newest is some(newest) and at <= newest {
-        if gaps.is_due(found, at, @patience, now) {
+        if check.resting.has(at) {
+          is_done or outcome is :check_again(_) | :answered(_)
+        } else if gaps.is_due(found, at, @patience, now) {
           was_requested(station, at)
         } else {
           is_done
-            or outcome is :answered
+            or outcome is :answered(_)
             or (outcome is :check_again(wait)
               and not gaps.is_due(found, at, @patience, now + wait.seconds() - 1))
         }
       } else if check.clock is some(clock) and at <= clock {
-        (is_done or outcome is :check_again(_) | :answered)
+        (is_done or outcome is :check_again(_) | :answered(_))
           and (was_requested(station, at)
             or gaps.is_settled(found, at, @patience, now)
             or (check.asked_to is some(time) and at <= time))
@@ -242,7 +245,9 @@ spec fn Worker.is_right(
 }
 
 spec fn was_requested(station: Station, at: Time) -> Bool {
-  any Service.history(_, id, first, last) returned _ { id == station.id and first <= at <= last }
+  any Worker.fetch(_, gauge, _, _, first, last) returned _ {
+    gauge == station and first <= at <= last
+  }
 }
 
 // Reads one day's file, and makes at most one request for what it lacks.
@@ -260,22 +265,103 @@ fn Worker.backfill(self, station: Station, check: backlog.Check) -> backlog.Outc
   claim if succeeds and result is :check_again(wait) { wait <= 6h }
 
   // A day is finished only on the word of its file, and never on that of a reply.
-  claim if succeeds { (result is :answered) == (Service.history called) }
+  claim if succeeds { (result is :answered(_)) == (Service.history called) }
+
+  // It has just the one request, which a time that's resting never sets off.
+  claim never uses network except [Worker.fetch]
+  claim never uses Archive.save except [Worker.fetch]
+  claim Service.history.calls.size <= 1
+  claim before Worker.fetch(worker, gauge, checked, _, first, last) {
+    (worker.archive, gauge, checked) == (@archive, station, check)
+      and every at in [first, last] { not check.resting.has(at) or check.is_unasked(at) }
+  }
+
+  // Its answer is reported as it was, and no failure is hidden.
+  claim if succeeds {
+    (Worker.fetch never failed) and if result is :answered(answer) { Worker.fetch returned answer }
+  }
+
+  record = @archive.read(station.id, check.day)
+  began = utc.now()
+  to_newest = slots_up_to(station, check.day, check.newest)
+  to_clock = slots_up_to(station, check.day, check.clock)
+  unasked = to_clock.filter(
+    slot => check.is_unasked(slot) and gaps.state(record, slot, @patience, began) == :open
+  )
+
+  trusted_date = check.newest else station.since
+  awake = to_newest.filter(slot => not check.resting.has(slot))
+  prove every at: Time {
+    awake.has(at) == (to_newest.has(at) and not check.resting.has(at))
+  }
+
+  need = gaps.need(record, awake, @patience, began).and_ask(unasked)
+  prove every at: Time {
+    if awake.has(at) and gaps.is_due(record, at, @patience, began) {
+      need is :ask(first, last) and first <= at <= last
+    }
+  }
+
+  prove every at: Time {
+    if to_clock.has(at)
+        and check.is_unasked(at)
+        and not gaps.is_settled(record, at, @patience, began) {
+      need is :ask(first, last) and first <= at <= last
+    }
+  }
+
+  match need {
+    :nothing
+      if gaps.need(record, to_newest, @patience, trusted_date) is :nothing
+        and gaps.need(record, to_clock, @patience, trusted_date) is :nothing => :finished
+
+    // A gap is resting, or is after the newest reading. Or it was given up after that, so perhaps
+    // by a clock that's ahead. If that's put right, a later visit finds the gap open again.
+    :nothing => :check_again(1s * gaps.longest_wait)
+    :wait(seconds) => :check_again(1s * seconds)
+
+    // The next visit reads the file again, so only what's really there counts as filled.
+    :ask(first, last) => :answered(@fetch(station, check, record, first, last))
+  }
+}
+
+// Asks for the day's times from `first` to `last`, and saves the answer. `was` is for the log.
+fn Worker.fetch(
+  self,
+  station: Station,
+  check: backlog.Check,
+  was: Record,
+  first: Time,
+  last: Time,
+) -> rests.Answered {
+  proved require utc.day_of(first) == check.day and utc.day_of(last) == check.day
+
+  claim Service.history.calls.size == 1
+  claim before Service.history(_, id, from, to) { (id, from, to) == (station.id, first, last) }
 
   // Misses are noted only beside the service's answer, for the station's times in the range that it
-  // was asked for, up to the newest reading. They're dated by the clock.
+  // was asked for, up to the newest reading, and never for one that it garbled. They're dated by
+  // the clock.
   claim before Archive.save(archive, id, day, observations, asked, now) {
     archive == @archive
       and id == station.id
       and day == check.day
       and last utc.now() returned now
-      and any Service.history(_, requested, first, last) returned answer {
-        requested == id and answer.observations == observations and every at: Time {
+      and any Service.history returned answer {
+        answer.observations == observations and every at: Time {
           asked.has(at)
-            == (station.reports_at(at)
-              and first <= at <= last
-              and check.newest is some(newest)
-              and at <= newest)
+            == (can_miss(station, check, first, last, at) and not answer.garbled.has(at))
+        }
+      }
+  }
+
+  // Those that it garbled are reported instead, to be given a rest.
+  claim if succeeds {
+    (result.first, result.last) == (first, last)
+      and any Service.history returned answer {
+        every at: Time {
+          result.garbled.has(at)
+            == (can_miss(station, check, first, last, at) and answer.garbled.has(at))
         }
       }
   }
@@ -290,45 +376,31 @@ fn Worker.backfill(self, station: Station, check: backlog.Check) -> backlog.Outc
     Service.history never failed and after Service.history returned _ { Archive.save returned _ }
   }
 
-  claim Service.history.calls.size <= 1
-
-  record = @archive.read(station.id, check.day)
-  began = utc.now()
-  to_newest = slots_up_to(station, check.day, check.newest)
-  to_clock = slots_up_to(station, check.day, check.clock)
-  unasked = to_clock.filter(
-    slot => check.is_unasked(slot) and gaps.state(record, slot, @patience, began) == :open
-  )
-
-  trusted_date = check.newest else station.since
-  match gaps.need(record, to_newest, @patience, began).and_ask(unasked) {
-    :nothing
-      if gaps.need(record, to_newest, @patience, trusted_date) is :nothing
-        and gaps.need(record, to_clock, @patience, trusted_date) is :nothing => :finished
-
-    // A gap is after the newest reading, or was given up after it, so perhaps by a clock that's
-    // ahead. If that's put right, a later visit finds the gap open again.
-    :nothing => :check_again(1s * gaps.longest_wait)
-    :wait(seconds) => :check_again(1s * seconds)
-    :ask(first, last) => {
-      answer = @service.history(station.id, first, last)
-      log_skipped(station, answer.skipped)
-      now = utc.now()
-      if check.newest is some(newest) and newest > now + max_clock_lead {
-        fail error.other("the clock is behind the newest reading, at {utc.format(newest)}")
-      }
-
-      // If the clock is what's wrong, a later time may not have come yet, so it gets no miss.
-      asked = to_newest.filter(slot => first <= slot <= last)
-
-      // A time with a bad level gets a miss too, or the next visit would ask for it again at once.
-      saved = @archive.save(station.id, check.day, answer.observations, asked, now)
-      @log_progress(station, station.slots(first, last), record, saved)
-
-      // The next visit reads the file again, so only what's really there counts as filled.
-      :answered
-    }
+  answer = @service.history(station.id, first, last)
+  log_skipped(station, answer.skipped)
+  now = utc.now()
+  if check.newest is some(newest) and newest > now + max_clock_lead {
+    fail error.other("the clock is behind the newest reading, at {utc.format(newest)}")
   }
+
+  // If the clock is what's wrong, a later time may not have come yet, so it gets no miss. Nor does
+  // a time whose level is garbled, since the service has it.
+  slots = station.slots(first, last)
+  asked = slots.filter(slot => check.newest is some(newest) and slot <= newest)
+  (garbled, others) = split(asked, answer.garbled)
+  saved = @archive.save(station.id, check.day, answer.observations, others, now)
+  @log_progress(station, slots, was, saved)
+  rests.Answered { first, last, garbled }
+}
+
+spec fn can_miss(
+  station: Station,
+  check: backlog.Check,
+  first: Time,
+  last: Time,
+  at: Time,
+) -> Bool {
+  station.reports_at(at) and first <= at <= last and check.newest is some(newest) and at <= newest
 }
 
 fn slots_up_to(station: Station, day: Day, limit: Time?) -> List<Time> {
@@ -338,6 +410,15 @@ fn slots_up_to(station: Station, day: Day, limit: Time?) -> List<Time> {
   }
 
   if limit is some(until) { station.slots_on(day, until) } else { [] }
+}
+
+// Returns the slots that are among these times, and then the rest.
+fn split(slots: [Time], times: [Time]) -> (List<Time>, List<Time>) {
+  claim every at: Time { result.0.has(at) == (slots.has(at) and times.has(at)) }
+  claim every at: Time { result.1.has(at) == (slots.has(at) and not times.has(at)) }
+
+  among = Set.of(times)
+  (slots.filter(slot => among.has(slot)), slots.filter(slot => not among.has(slot)))
 }
 
 fn Worker.log_progress(self, station: Station, asked: [Time], was: Record, saved: Record) {
