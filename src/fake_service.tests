@@ -19,6 +19,7 @@ pub shared type FakeService {
   pub lost: Set<Time> = Set(),           // It has no observation for these times.
   pub revised: Map<Time, Text> = Map(),  // It now gives these levels for these times.
   pub intervals: Map<Text, Int> = Map(),
+  pub lateness: Int = 0,  // Every gauge stamps its readings this many seconds after its schedule.
   pub silent_after: Map<Text, Time> = Map(),  // These gauges have stopped reporting.
   pub misdated: Time? = none,  // It gives a reading with this time as every station's latest.
   pub newest_level: Text? = none,  // Each reading has this level until the next one comes.
@@ -51,10 +52,10 @@ pub FakeService is Peers {
 
     interval = @intervals.get(station) else hour
     now = (request.at - @clock_error).seconds()
-    newest = min(now, @silent_after.get(station) else now) / interval * interval
+    newest = (min(now, @silent_after.get(station) else now) - @lateness) / interval * interval + @lateness
     (first, last) = range else (newest - 24 * interval, newest)
-    var times = every_interval(first.ceil_div(interval) * interval, min(last, newest), interval)
-      .filter(at => not @lost.has(at))
+    earliest = (first - @lateness).ceil_div(interval) * interval + @lateness
+    var times = every_interval(earliest, min(last, newest), interval).filter(at => not @lost.has(at))
 
     if range is none and @misdated is some(at) { times.push(at) }
     sent = if range is none { times.last_items(1) } else { times[..] }

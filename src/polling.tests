@@ -41,6 +41,32 @@ test "it asks only for what its files lack, and keeps the levels that they have"
   })
 }
 
+// Runs the worker for a gauge that stamps its readings late, and returns the times that it saves.
+fn saved_when_late(since: Time, interval: Int, lateness: Int) -> List<Time> {
+  write_file("stations.csv", "station,interval,since\navon,{interval}s,{utc.format(since)}\n")
+  Peers.intervals["avon"] = interval
+  Peers.lateness = lateness
+  _ = start_worker()
+  wait(5s)
+
+  var saved = List<Time>()
+  for day in utc.day_of(since)..=utc.day_of(today) {
+    text = read_file(file_name("avon", utc.first_second(day))) else ""
+    for line in text.lines() {
+      if line.ends_with(",,") and utc.parse(line.cut(',').0) is some(at) { saved.push(at) }
+    }
+  }
+
+  saved
+}
+
+test "a gauge that stamps its readings 3 s late has all of five past days saved" {
+  with_gauges(["avon"], today, () => {
+    (interval, count) = each((hour, 120), (24 * hour, 5))
+    expect saved_when_late(today - 120 * hour, interval, 3).count(at => at < today) == count
+  })
+}
+
 test "a signal stops it, and a restart asks only for what was missed meanwhile" {
   with_gauges(["avon"], today - 30 * hour, () => {
     worker = start_worker()
