@@ -67,6 +67,22 @@ test "a gauge that stamps its readings 3 s late has all of five past days saved"
   })
 }
 
+test "however late a reading is stamped, it's saved if it's on the day of its scheduled time" (
+  minutes: u16,
+  seconds: u32,
+  count: u8,
+) {
+  interval = (Int(minutes) % 3000 + 1) * 60
+  lateness = Int(seconds) % interval
+  newest = (today + 9 * hour - lateness) / interval * interval + lateness
+  readings = List.filled_by(Int(count) % 12 + 1, age => Time(newest - age * interval)).reversed()
+  with_gauges(["avon"], today, () => {
+    expect saved_when_late(readings[0] - lateness, interval, lateness)
+      == readings.filter(at => at == newest or utc.day_of(at) == utc.day_of(at - lateness))
+    for (from, to) in ranges_asked() { expect utc.day_of(from) == utc.day_of(to) and to <= newest }
+  })
+}
+
 test "a signal stops it, and a restart asks only for what was missed meanwhile" {
   with_gauges(["avon"], today - 30 * hour, () => {
     worker = start_worker()
