@@ -85,7 +85,7 @@ None.
   them unchanged. Unless it's given up, it's asked for as if it had none.
 - A backfill is a failed attempt too, while the clock is more than 5 minutes behind the station's newest
   reading. Its misses would be backdated, and so given up too soon.
-- A reading that isn't on the station's schedule is saved, and fills no gap.
+- A gauge whose readings are all off its schedule has every scheduled time missed, and given up in the end.
 - A garbled time rests for 6 hours after each answer. Its first rest in a run may be as short as 5 minutes, so
   that it ends with the day's others and they share a request. A request for the times around it covers it too.
 - A garbled level doesn't undo an earlier miss. So a `null` after days of garbled levels can give the time up

@@ -100,6 +100,18 @@ Times are RFC 3339 in whole seconds, and levels are metres with up to three deci
 is an answer. Any other reply, including a 202, a 206 or a 404, is a failed attempt, and nothing from it
 is saved or noted.
 
+A backfill's range begins at the first scheduled time that it asks for, and ends one second before the scheduled
+time that follows the last. It stays within its day, and goes no further than gaps are looked for. A reading
+that's off the schedule is saved, but fills no gap. **Unless it's seen as the latest, such a reading can be left
+unfetched** if:
+- It's before its day's first scheduled time, or on a day that has none. That includes one that's before
+  `since`, one that's stamped early for the day's first time, and one that's stamped so late that it passes
+  midnight.
+- The scheduled time before it isn't asked for, because that has a level or was given up.
+- It reached the service, or came within how far gaps are looked for, only after that time was last asked for.
+
+A recheck fetches those too, for a day that has a level.
+
 A level is *bad* if `level_m` is absent or can't be saved exactly, such as `null`, `"ice"` or 1.2345. It's never
 rounded. Its observation is skipped, and the rest of the reply is used. That isn't a failed attempt, even if
 every level is bad, and a time that has a level keeps it. If a reply has a time twice, its first good level
@@ -178,6 +190,8 @@ Filling gaps:
 - A visit asks for each of those times that has never been asked for, or whose wait is over, unless it's
   resting. Otherwise the day is due again when the first wait or rest ends. A wait ends at most 6 hours after
   that time's last miss. After a failure, the day is due again within an hour.
+- A visit's range ends one second before the scheduled time after the last that it asks for, or sooner only at
+  the end of the day or of where gaps are looked for.
 - Up to the newest reading, a scheduled time whose level is garbled in a backfill's reply gets a *rest* of 5
   minutes to 6 hours, and sets off no request until that ends.
 - While the latest is rejected, a day is finished only if none of its times up to the clock is open. Once

@@ -48,7 +48,10 @@ pub data Check {
   clock: Time? = none,
   asked_to: Time? = none,
   resting: Rests = Map(),
-}
+} where if clock is some(time) { is_after(time, newest) } else { true }
+
+// Returns how far the visit looks for gaps.
+pub fn Check.looked_to(self) -> Time? { @clock else @newest }
 
 // Whether the visit is to ask for this time, if it's open, whatever its misses say.
 pub fn Check.is_unasked(self, at: Time) -> Bool {

@@ -52,10 +52,12 @@ pub FakeService is Peers {
 
     interval = @intervals.get(station) else hour
     now = (request.at - @clock_error).seconds()
-    newest = (min(now, @silent_after.get(station) else now) - @lateness) / interval * interval + @lateness
+    newest =
+      (min(now, @silent_after.get(station) else now) - @lateness) / interval * interval + @lateness
     (first, last) = range else (newest - 24 * interval, newest)
     earliest = (first - @lateness).ceil_div(interval) * interval + @lateness
-    var times = every_interval(earliest, min(last, newest), interval).filter(at => not @lost.has(at))
+    var times =
+      every_interval(earliest, min(last, newest), interval).filter(at => not @lost.has(at))
 
     if range is none and @misdated is some(at) { times.push(at) }
     sent = if range is none { times.last_items(1) } else { times[..] }

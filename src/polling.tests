@@ -1,5 +1,5 @@
 // The worker on a good day: what it asks for, and what it saves.
-import server/scenarios { Peers, read_file, wait, write_file }
+import server/scenarios { Peers, read_file, run_command, wait, write_file }
 import ./fake_service {
   FakeService, file_name, has_exactly, header, hour, row, start_worker, today, with_gauges,
 }
@@ -32,7 +32,7 @@ test "it asks only for what its files lack, and keeps the levels that they have"
     )
     _ = start_worker()
     wait(5s)
-    expect ranges_asked() == [(today + 2 * hour, today + 5 * hour)]
+    expect ranges_asked() == [(today + 2 * hour, today + 6 * hour - 1)]
     expect read_file(file_name("avon", today))
       == header
         + List
@@ -67,6 +67,18 @@ test "a gauge that stamps its readings 3 s late has all of five past days saved"
   })
 }
 
+test "a range ends with its day, or where gaps are looked for up to, and a late reading fills no gap" {
+  with_gauges(["avon"], today, () => {
+    is_misdated = each(false, true)
+    if is_misdated { Peers.misdated = today + 999 * hour }
+    _ = saved_when_late(today - 5 * hour, 7 * hour, 3)
+    until = if is_misdated { today + 9 * hour } else { today + 2 * hour + 3 }
+    expect ranges_asked() == [(today + 2 * hour, until), (today - 5 * hour, today - 1)]
+    expect run_command("gaps --stations stations.csv --data data").stdout
+      .ends_with("\navon,2027-02-28T19:00:00Z,2027-03-01T09:00:00Z,3,open\n")
+  })
+}
+
 test "however late a reading is stamped, it's saved if it's on the day of its scheduled time" (
   minutes: u16,
   seconds: u32,
@@ -94,7 +106,7 @@ test "a signal stops it, and a restart asks only for what was missed meanwhile" 
     wait(4h)
     _ = start_worker()
     wait(5s)
-    expect ranges_asked() == [(today + 10 * hour, today + 12 * hour)]
+    expect ranges_asked() == [(today + 10 * hour, today + 13 * hour - 1)]
     expect has_exactly("avon", today - 30 * hour, today + 13 * hour)
   })
 }

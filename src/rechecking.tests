@@ -110,7 +110,7 @@ test "a day is rechecked every 24 hours by default, and not while it has no leve
     _ = start_worker("--recheck 30d --give-up-after 1s")
     wait(24h + 1m)
     expect hours_asked(today - 2 * day) == [0, 24]
-    expect not ranges_asked().has((today - day, today - 1))
+    expect hours_asked(today - day) == [0, 0]  // These are the two backfills that give it up.
   })
 }
 

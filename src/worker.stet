@@ -325,7 +325,8 @@ fn Worker.backfill(self, station: Station, check: backlog.Check) -> backlog.Outc
   }
 }
 
-// Asks for the day's times from `first` to `last`, and saves the answer. `was` is for the log.
+// Asks for the day's scheduled times from `first` to `last`, and saves the answer. `was` is for the
+// log.
 fn Worker.fetch(
   self,
   station: Station,
@@ -335,9 +336,23 @@ fn Worker.fetch(
   last: Time,
 ) -> rests.Answered {
   proved require utc.day_of(first) == check.day and utc.day_of(last) == check.day
+  proved require check.looked_to() is some(limit) and last <= limit
 
   claim Service.history.calls.size == 1
-  claim before Service.history(_, id, from, to) { (id, from, to) == (station.id, first, last) }
+
+  // The range goes on until just before the next scheduled time, within the day and as far as gaps
+  // are looked for.
+  claim before Service.history(_, id, from, to) {
+    (id, from) == (station.id, first) and last <= to and every at: Time {
+      if at > last {
+        (at <= to)
+          == (at < last + station.interval
+            and utc.day_of(at) == check.day
+            and check.looked_to() is some(limit)
+            and at <= limit)
+      }
+    }
+  }
 
   // Misses are noted only beside the service's answer, for the station's times in the range that it
   // was asked for, up to the newest reading, and never for one that it garbled. They're dated by
@@ -376,7 +391,10 @@ fn Worker.fetch(
     Service.history never failed and after Service.history returned _ { Archive.save returned _ }
   }
 
-  answer = @service.history(station.id, first, last)
+  // A gauge may stamp its readings a little late.
+  limit = check.looked_to() else panic("a time is asked for only if gaps are looked for")
+  until = min(last + station.interval - 1, min(utc.last_second(check.day), limit))
+  answer = @service.history(station.id, first, until)
   log_skipped(station, answer.skipped)
   now = utc.now()
   if check.newest is some(newest) and newest > now + max_clock_lead {
