@@ -94,6 +94,86 @@ test "a retry budget of 1 is refused by name" {
   })
 }
 
+// The weir has a day's file, and the mill has no folder.
+fn with_weir_and_mill(scene: fn()) {
+  with_stations("weir,6h,2023-03-01T00:00:00Z\nmill,12h,2023-03-01T00:00:00Z\n", () => {
+    write_file(
+      "data/weir/2023-03-01.csv",
+      """
+        time,level_m,first_missed,last_missed
+        2023-03-01T00:00:00Z,1.200,,
+        2023-03-01T06:00:00Z,,2023-03-01T07:00:00Z,2023-03-08T07:00:00Z
+        2023-03-01T12:00:00Z,,2023-03-01T13:00:00Z,2023-03-08T12:59:59Z
+        2023-03-01T18:00:03Z,1.310,,
+
+        """,
+    )
+    scene()
+  })
+}
+
+const first_day = "series --to 2023-03-01T23:59:59Z"
+
+test "a --data that isn't a folder is named, and nothing is printed" {
+  with_weir_and_mill(() => {
+    command = each("gaps", "{first_day} --id weir", "series --id weir --to 2020-01-01T00:00:00Z")
+    folder = each("dtaa", "data/weir/2023-03-01.csv", "nowhere/data", "stations.csv/data")
+    ended = run_command("{command} --stations stations.csv --data {folder}")
+    expect ended.exit_code == 1 and ended.stdout == "" and ended.stderr.contains(folder)
+  })
+}
+
+test "a mistake that gives exit code 2 comes before a missing folder" {
+  with_weir_and_mill(() => {
+    (command, named) = each(
+      ("{first_day} --stations stations.csv --id lock", "lock"),
+      ("{first_day} --stations stations.csv --id weir --from 2024-01-01T00:00:00Z", "--from"),
+      ("gaps --stations stations.csv --give-up-after 0s", "--give-up-after"),
+      ("gaps --stations none.csv", "none.csv"),
+    )
+    ended = run_command("{command} --data dtaa")
+    expect ended.exit_code == 2 and ended.stdout == "" and ended.stderr.contains(named)
+  })
+}
+
+test "a station with no folder of its own is just open, beside one that has files" {
+  with_weir_and_mill(() => {
+    expect run_command("{first_day} --stations stations.csv --data data --id mill")
+      == CommandResult {
+        stdout: """
+          time,level_m,first_level_m,state
+          2023-03-01T00:00:00Z,,,open
+          2023-03-01T12:00:00Z,,,open
+
+          """,
+      }
+
+    expect run_command("{first_day} --stations stations.csv --data data --id weir")
+      == CommandResult {
+        stdout: """
+          time,level_m,first_level_m,state
+          2023-03-01T00:00:00Z,1.200,1.200,saved
+          2023-03-01T06:00:00Z,,,given_up
+          2023-03-01T12:00:00Z,,,open
+          2023-03-01T18:00:00Z,,,open
+          2023-03-01T18:00:03Z,1.310,1.310,saved
+
+          """,
+      }
+  })
+}
+
+test "the folder has to be there even if no station has begun" {
+  with_stations("planned,15m,2999-01-01T00:00:00Z\n", () => {
+    expect run_command(gaps_command)
+      == CommandResult { exit_code: 1, stderr: "gauges: \"data\": no such file or folder\n" }
+
+    write_file("data/notes.txt", "Nothing has been fetched yet.\n")
+    expect run_command(gaps_command)
+      == CommandResult { stdout: "station,first,last,observations,state\n" }
+  })
+}
+
 // What a file says of one time. The misses of `missed` are a second short of a week apart.
 table Cell         | columns: Str | state: Str {
   absent           | ""           | "open"
