@@ -69,6 +69,15 @@ claim before print_series(archive, station, from, to, give_up_after) {
   }
 }
 
+// A missing file is taken for an empty day, so no report is made unless the folder is there.
+claim never uses Archive.read except [Worker.run, print_gaps, print_series]
+claim before print_gaps(archive, _, _) { was_found(archive) }
+claim before print_series(archive, _, _, _, _) { was_found(archive) }
+
+spec fn was_found(archive: Archive) -> Bool {
+  any io.stat(path) returned some(found) { path == archive.folder and found.kind is :folder }
+}
+
 // Keeps a local copy of river gauges' observations complete.
 data Options {
   stations: cli.File,            // a CSV file with the columns station, interval and since
