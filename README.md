@@ -31,7 +31,8 @@ Then run the worker until Ctrl-C or SIGTERM, and list what's still missing at an
 
 Progress and failures go to standard error. The exit code is 2 for a bad option or list of stations,
 and 1 if the folder is in use or can't be made, or if `gaps` or `series` can't read a file. It's 101 if
-they can't write their output.
+they can't write their output. Only `run` makes the folder. If `--data` isn't an existing folder, `gaps` and
+`series` name it, print nothing and exit with 1. A station with no folder of its own is just open.
 
 ## Rechecks
 The service's levels are provisional for weeks. With `--recheck 30d`, each day that has a level and overlaps
@@ -221,6 +222,7 @@ The series:
   level, oldest first, with its current and first levels, or else its state by the same rule as `gaps`.
 
 Listing gaps:
+- Neither `gaps` nor `series` begins its report until it has found that `--data` is a folder.
 - For every station in the list, `gaps` finds exactly the times on its schedule, up to now, that have no
   level in its files. Each is in one gap, which is open or given up by the same rule as the worker's, and
   each gap is printed. Exit code 0 means that every station's files were read.

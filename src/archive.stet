@@ -59,6 +59,12 @@ pub fn Archive.days(self, station: stations.Id) -> List<Day> {
   names.filter_map(name => utc.parse_day(try name.strip_suffix(".csv")))
 }
 
+// Fails unless the folder is there. A mistyped one would look like an archive with nothing saved.
+pub fn Archive.check_exists(self) {
+  found = io.stat(@folder) else fail io.error(@folder, :missing)
+  if found.kind is not :folder { fail io.error(@folder, :not_folder) }
+}
+
 // Keeps other workers out until the lock is dropped, since they would double the service's load.
 pub fn Archive.lock(self) -> io.Lock {
   io.make_folders(@folder)

@@ -176,6 +176,7 @@ fn run_series(archive: Archive, listed: [Station], give_up_after: Length, query:
     return cli.report(cli.invalid("gauges", "--from is after --to"))
   }
 
+  archive.check_exists() catch e { return io.report(1, "gauges: {e}") }
   print_series(archive, station, from else station.since, to, give_up_after) catch e {
     return io.report(1, "gauges: {e}")
   }
@@ -262,7 +263,10 @@ fn main() -> u8 {
   archive = Archive { folder: options.data.path() }
   match options.command {
     :run(run) => run_worker(archive, listed, options.give_up_after, run)
-    :gaps => print_gaps(archive, listed, options.give_up_after)
+    :gaps => {
+      archive.check_exists() catch e { return io.report(1, "gauges: {e}") }
+      print_gaps(archive, listed, options.give_up_after)
+    }
     :series(query) => run_series(archive, listed, options.give_up_after, query)
   }
 }

@@ -165,11 +165,13 @@ test "a station with no folder of its own is just open, beside one that has file
 
 test "the folder has to be there even if no station has begun" {
   with_stations("planned,15m,2999-01-01T00:00:00Z\n", () => {
-    expect run_command(gaps_command)
-      == CommandResult { exit_code: 1, stderr: "gauges: \"data\": no such file or folder\n" }
+    // A simulated machine always has a folder called data.
+    command = "gaps --stations stations.csv --data levels"
+    expect run_command(command)
+      == CommandResult { exit_code: 1, stderr: "gauges: \"levels\": no such file or folder\n" }
 
-    write_file("data/notes.txt", "Nothing has been fetched yet.\n")
-    expect run_command(gaps_command)
+    write_file("levels/notes.txt", "Nothing has been fetched yet.\n")
+    expect run_command(command)
       == CommandResult { stdout: "station,first,last,observations,state\n" }
   })
 }

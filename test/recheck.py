@@ -113,6 +113,7 @@ with open("stations.csv", "w") as file:
     for station, schedule in schedules.items():
         file.write(f"{station},{schedule.step}s,{stamp(schedule.start)}\n")
 
+os.mkdir("data")  # `series` may run before the worker has made it.
 run_until_current(has_bad_levels=True)
 assert f"dense: {DAY // 7} skipped" in open("log").read()
 run_until_current()

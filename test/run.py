@@ -123,6 +123,11 @@ with open("stations.csv", "w") as file:
     for station, (interval, since) in stations.items():
         file.write(f"{station},{interval}s,{stamp(since)}\n")
 
+# Only the worker makes the folder.
+refused = subprocess.run(command("gaps"), capture_output=True, text=True)
+assert (refused.returncode, refused.stdout) == (1, "") and '"data"' in refused.stderr, refused
+assert not os.path.exists("data")
+
 for lifetime in (0.05, 0.1, 0.15, 0.2):
     worker = start_worker()
     time.sleep(lifetime)
