@@ -282,7 +282,8 @@ fn Scheduler.is_extras_turn(self) -> Bool {
     or @polls.any(poll => poll.history.is_busy and poll.history.last_turn > @last_extra)
 }
 
-fn Scheduler.has_ready(self, kind: Kind, now: MonotonicTime) -> Bool {
+// It's inline so that each scan is built for its own kind.
+inline fn Scheduler.has_ready(self, kind: Kind, now: MonotonicTime) -> Bool {
   @polls.any(poll => poll.is_ready(kind, @limits.budget, now))
 }
 
@@ -318,9 +319,9 @@ fn Scheduler.is_recheck_owed(self, now: MonotonicTime) -> Bool {
   @limits.recheck is not none and @is_rechecks_turn() and @has_ready(:recheck, now)
 }
 
-fn Scheduler.next_kind(self, now: MonotonicTime) -> Kind {
+// `backfill` says which stations' backfills may go.
+fn Scheduler.next_kind(self, backfill: Kind, now: MonotonicTime) -> Kind {
   if @has_ready(:live, now) { return :live }
-  backfill: Kind = if @is_recheck_owed(now) { :healthy_history } else { :history }
   historical: Kind = if @limits.recheck is none or @has_ready(backfill, now) {
     backfill
   } else {
@@ -462,8 +463,15 @@ pub fn Scheduler.start(edit self, now: MonotonicTime) -> Job? {
 
   if @in_flight() >= @limits.max_requests { return none }
 
-  kind = @next_kind(now)
-  station = try @next_in_line(kind, now)
+  var kind = @next_kind(:history, now)
+  var station = try @next_in_line(kind, now)
+
+  // Finding whose turn it is takes more scans, so that's left until a failing backfill would go.
+  if kind is :history and @polls[station].backfill is :failing(_) and @is_recheck_owed(now) {
+    kind = @next_kind(:healthy_history, now)
+    station = try @next_in_line(kind, now)
+  }
+
   @turns += 1
   if kind is :extra { @last_extra = @turns }
   if kind is :live | :extra {
