@@ -218,7 +218,9 @@ fn queue(edit visits: Map<Day, Visit>, first: Day, last: Day, now: MonotonicTime
 }
 
 // When the time's rest ends, if it has had one.
-spec fn Backlog.rest_end(self, day: Day, at: Time) -> MonotonicTime? { @rests.get(day)?.get(at) }
+pub spec fn Backlog.rest_end(self, day: Day, at: Time) -> MonotonicTime? {
+  @rests.get(day)?.get(at)
+}
 
 // Returns the visit to make now. It stays in the backlog until it's finished.
 pub fn Backlog.next(self, now: MonotonicTime) -> Check? {

@@ -630,6 +630,13 @@ pub fn Scheduler.end_live(edit self, station: Size, outcome: LiveOutcome, now: M
     }
   }
 
+  // No rest is cut short or drawn out.
+  claim every day: Day {
+    every at: Time {
+      @polls[station].backlog.rest_end(day, at) == (old @polls[station].backlog).rest_end(day, at)
+    }
+  }
+
   // A saved reading's day is in line for a recheck, and no recheck is moved.
   claim if outcome is :answered(some(reading), _, _) {
     @polls[station].will_recheck(utc.day_of(reading))
@@ -706,9 +713,26 @@ pub fn Scheduler.end_history(
     :finished | :check_again(_) => old @polls[station].backfill
   }
 
-  // Only a visit that made no request can give a failing backfill's turn back.
-  claim if outcome.made_request() and not (old @polls[station].history).is_recheck {
-    @is_rechecks_turn() or not (old self).is_rechecks_turn()
+  // A first failure counts as a failing backfill's turn, and a failing one that made no request can
+  // give its turn back. Nothing else here moves the turn.
+  claim if (old @polls[station].history).is_busy and not (old @polls[station].history).is_recheck {
+    (before, after) = ((old self).is_rechecks_turn(), @is_rechecks_turn())
+    match old @polls[station].backfill {
+      :healthy if outcome is :failed => after or not before
+      :failing(_) if not outcome.made_request() => before or not after
+      else => after == before
+    }
+  }
+
+  // A garbled time gets its rest, and the day is due again when a rest ends.
+  claim match outcome {
+    :answered(answer) => every at in answer.garbled {
+      @polls[station].backlog.rest_end(check.day, at) is some(end) and now + 5m <= end <= now + 6h
+    }
+    :check_again(_) => every _, end in check.resting {
+      @polls[station].backlog.is_due_by(check.day, max(end, now))
+    }
+    :finished | :failed => true
   }
 
   // The other days stay pending, in their places. This one leaves only if its file was found to be
@@ -802,11 +826,13 @@ pub fn Scheduler.end_recheck(
     }
   }
 
-  // It has used the rechecks' turn too.
-  claim if outcome.made_request()
-      and (old @polls[station].history).is_busy
-      and (old @polls[station].history).is_recheck {
-    @is_rechecks_turn() == (old self).is_rechecks_turn()
+  // The same goes for the rechecks' turn.
+  claim if (old @polls[station]).is_taking(:recheck) {
+    if outcome.made_request() {
+      @is_rechecks_turn() == (old self).is_rechecks_turn()
+    } else {
+      @is_rechecks_turn() or not (old self).is_rechecks_turn()
+    }
   }
 
   claim (old @polls[station].rechecks) is some(before)
