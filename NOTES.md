@@ -1,7 +1,8 @@
 # Notes
 
 ## Open questions
-None.
+- **Should a garbled level start the wait for giving up afresh?** It doesn't, since misses in the files stand.
+  So after days of garbled levels, one `null` gives the time up if its first miss is `--give-up-after` old.
 
 ## Rules that must always hold
 1. A live reading that's due never waits behind history, a recheck or an extra request that hasn't started.
@@ -86,10 +87,10 @@ None.
 - A backfill is a failed attempt too, while the clock is more than 5 minutes behind the station's newest
   reading. Its misses would be backdated, and so given up too soon.
 - A gauge whose readings are all off its schedule has every scheduled time missed, and given up in the end.
-- A garbled time rests for 6 hours after each answer. Its first rest in a run may be as short as 5 minutes, so
-  that it ends with the day's others and they share a request. A request for the times around it covers it too.
-- A garbled level doesn't undo an earlier miss. So a `null` after days of garbled levels can give the time up
-  at once, if its first miss is `--give-up-after` old. A quoted `"null"` or `""` is garbled.
+- Up to the newest reading, a garbled time rests for 6 hours after each answer. Its first rest in a run may
+  be as short as 5 minutes, so that it ends with the day's others and they share a request. A request for
+  the times around it covers it too. A later one is asked for just as one that the service lacks.
+- A quoted `"null"` or `""` is garbled.
 - The log counts every bad level in a reply, even one whose time is there twice or already has a level. A
   reply that fails is logged only as a failure.
 - A latest reply with two readings fails even if their levels are bad, or they're for one time. So does any

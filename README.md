@@ -41,8 +41,8 @@ due at the start or when it gets its first level, and then `--recheck-every` aft
 
 A level that differs from the time's current one is saved as a correction, and the log says how many there
 were. A level for a time that has none is saved as usual, even if it was given up. A time that the reply
-lacks stays as it was. Rechecks wait until no live reading is due and no station's backfill is ready, and
-otherwise count as historical requests.
+lacks stays as it was. Rechecks wait until no live reading is due and no backfill is ready, except one
+that's failing. Otherwise they count as historical requests.
 
 From when a station's backfill fails until one gets an answer, it's *failing*, and only takes turns with
 rechecks: with all stations' for the slots, and with its own station's for the budget. So old days that the
@@ -73,10 +73,10 @@ Each station has a file for each day in UTC, such as data/avon-bath/2027-01-01.c
     2027-01-01T00:00:00Z,1.250,,
     2027-01-01T00:15:00Z,,2027-01-06T09:00:00Z,2027-01-06T09:05:00Z
 
-A row with no level says when the service first and last answered that it didn't have that
-observation. It's asked for again after 5 minutes, and then less and less often,
-but at least every 6 hours. **It's given up once those two answers are `--give-up-after` apart.** Failed
-requests don't count. To try again, raise that option, or delete the row while the worker is stopped.
+A row with no level says when the service first and last answered that it didn't have that observation. It's
+asked for again after 5 minutes, and then less and less often, but at least every 6 hours. **It's given up
+once those two answers are `--give-up-after` apart.** Failed requests don't count. To try again, raise that
+option, or delete the row while the worker is stopped.
 
 A day's corrections, if it has any, are in a second file, such as data/avon-bath/2027-01-01.corrections.csv:
 
@@ -101,17 +101,17 @@ Times are RFC 3339 in whole seconds, and levels are metres with up to three deci
 is an answer. Any other reply, including a 202, a 206 or a 404, is a failed attempt, and nothing from it
 is saved or noted.
 
-A backfill's range begins at the first scheduled time that it asks for, and ends one second before the scheduled
-time that follows the last. It stays within its day, and goes no further than gaps are looked for. A reading
-that's off the schedule is saved, but fills no gap. **Unless it's seen as the latest, such a reading can be left
-unfetched** if:
+A backfill's range begins at the first scheduled time that it asks for, and ends one second before the
+scheduled time that follows the last. It stays within its day, and goes no further than gaps are looked for.
+A reading that's off the schedule is saved, but fills no gap. **Unless it's seen as the latest, such a
+reading can be left unfetched** if:
 - It's before its day's first scheduled time, or on a day that has none. That includes one that's before
   `since`, one that's stamped early for the day's first time, and one that's stamped so late that it passes
   midnight.
 - The scheduled time before it isn't asked for, because that has a level or was given up.
 - It reached the service, or came within how far gaps are looked for, only after that time was last asked for.
 
-A recheck fetches those too, for a day that has a level.
+A recheck fetches those too, but only for a day within `--recheck` that has a level.
 
 A level is *bad* if `level_m` is absent or can't be saved exactly, such as `null`, `"ice"` or 1.2345. It's never
 rounded. Its observation is skipped, and the rest of the reply is used. That isn't a failed attempt, even if
@@ -121,20 +121,20 @@ counts. Each such reply gets one line in the log:
     avon-bath: 2 skipped for a bad level, the earliest at 2027-01-01T00:15:00Z
 
 A `null` or absent level says that the service lacks the reading, so a backfill notes a miss. Any other bad
-level is *garbled*, and is no miss, even beside a `null` for the same time. The time stays `open`, and is asked
-for again at least every 6 hours, and after each start. **Misses that are already in your files stand,** even
-those that an earlier version noted for a garbled level, so a time that was given up stays given up. To try it
-again, raise `--give-up-after`, or delete its row while the worker is stopped.
+level is *garbled*, and is no miss, even beside a `null` for the same time. The time stays `open`, and is
+asked for again at least every 6 hours, and after each start. **Misses that are already in your files
+stand,** even those that an earlier version noted for a garbled level, so a time that was given up stays
+given up. To try it again, raise `--give-up-after`, or delete its row while the worker is stopped.
 
 Broken JSON, or a time that's unreadable or wasn't asked for, fails the whole reply, even beside a bad level.
 A bad level in one of your files makes that file damaged.
 
-A latest reading is *rejected* if its level is bad, or if it's *misdated*, which is more than 5 minutes ahead.
-It's logged and isn't saved, and gets no extra requests. After each such reply, the station's gaps are looked
-for up to the clock, so its good readings still arrive and its rechecks go on.
-Since the clock may be what's wrong, a time after the newest live reading that this run has saved gets no
-row if the service lacks it. It's asked for again after each such reply until it's a day old, and then
-every 6 hours. Once a latest reading is good again, the usual rules apply.
+A latest reading is *rejected* if its level is bad, or if it's *misdated*, which is more than 5 minutes
+ahead. It's logged and isn't saved, and gets no extra requests. After each such reply, the station's gaps
+are looked for up to the clock, so its good readings still arrive and its rechecks go on. Since the clock
+may be what's wrong, a time after the newest live reading that this run has saved gets no row if the service
+lacks it. It's asked for again after each such reply until it's a day old, and then every 6 hours. Once a
+latest reading is good again, the usual rules apply.
 
 ## What's proved and what's tested
 ### Proved
@@ -152,8 +152,8 @@ Requests:
 - No recheck starts while any station could start a backfill that isn't failing. Otherwise a recheck counts
   as history in this list.
 - A backfill is failing from a failure until an answer. While it and its station's recheck are both due, they
-  take turns. So do all the failing backfills and all the rechecks, while both are ready. A job that makes no
-  request may give its turn back.
+  take turns, and the one that's waiting doesn't count as ready. All the failing backfills also take turns
+  with all the rechecks, while both are ready. A job that makes no request may give its turn back.
 - While both are ready, extra requests and visits to history take turns. A visit that only reads a file
   may give its turn back. No slot is left idle while either is ready.
 - No more jobs run at once than the limit, and a job calls the service at most once, on a connection of its
