@@ -20,6 +20,15 @@ test "a bad list of stations is refused" {
   })
 }
 
+test "ids that differ only in case are refused" {
+  with_stations("weir,6h,2023-03-01T00:00:00Z\nWeir,1h,2023-03-01T00:00:00Z\n", () => {
+    expect run_command(gaps_command) == CommandResult {
+      exit_code: 2,
+      stderr: "gauges: \"stations.csv\": \"Weir\" is listed twice\n",
+    }
+  })
+}
+
 test "gaps are listed across days, with their state" {
   with_stations("avon,6h,2027-02-01T00:00:00Z\nwye,1h,2028-01-01T00:00:00Z", () => {
     write_file(
@@ -52,6 +61,34 @@ test "a damaged file is reported, and the other stations' gaps are listed" {
       exit_code: 1,
       stdout: "station,first,last,observations,state\nwye,2027-03-01T00:00:00Z,2027-03-01T06:00:00Z,2,open\n",
       stderr: "gauges: \"data/avon/2027-03-01.csv\" is damaged: line 1: the header is wrong\n",
+    }
+  })
+}
+
+test "a time that's there twice is damage, and misses that are dated in the future are open" {
+  with_stations("weir,6h,2023-03-01T00:00:00Z\nmill,366d,2019-01-01T00:00:00Z\n", () => {
+    header = "time,level_m,first_missed,last_missed\n"
+    write_file("data/weir/2023-03-01.csv", header + "2023-03-01T00:00:00Z,1.200,,\n".repeat(2))
+    write_file("data/mill/2019-01-01.corrections.csv", "oops\n")
+    cells = Map.of_pairs([
+      (1, ",2020-01-02T01:00:00Z,2099-01-01T00:00:00Z"),
+      (3, ",2022-01-03T01:00:00Z,2022-01-10T01:00:00Z"),
+    ])
+    for year in 0..23 {
+      if year == 2 { continue }
+      at = utc.format(1_546_300_800 + year * 366 * 86_400)
+      write_file("data/mill/{at[..10]}.csv", "{header}{at},{cells.get(year) else "1.250,,"}\n")
+    }
+
+    expect run_command(gaps_command) == CommandResult {
+      exit_code: 1,
+      stdout: """
+        station,first,last,observations,state
+        mill,2020-01-02T00:00:00Z,2021-01-02T00:00:00Z,2,open
+        mill,2022-01-03T00:00:00Z,2022-01-03T00:00:00Z,1,given_up
+
+        """,
+      stderr: "gauges: \"data/weir/2023-03-01.csv\" is damaged: line 3: it repeats a time\n",
     }
   })
 }
@@ -120,6 +157,16 @@ test "a --data that isn't a folder is named, and nothing is printed" {
     folder = each("dtaa", "data/weir/2023-03-01.csv", "nowhere/data", "stations.csv/data")
     ended = run_command("{command} --stations stations.csv --data {folder}")
     expect ended.exit_code == 1 and ended.stdout == "" and ended.stderr.contains(folder)
+  })
+}
+
+test "the worker refuses a --data that's a file, but a bad --url comes first" {
+  with_weir_and_mill(() => {
+    (scheme, exit_code, named) = each(("http", 1, "2023-03-01.csv"), ("ftp", 2, "--url"))
+    ended = run_command(
+      "run --stations stations.csv --data data/weir/2023-03-01.csv --url {scheme}://127.0.0.1:9"
+    )
+    expect ended.exit_code == exit_code and ended.stdout == "" and ended.stderr.contains(named)
   })
 }
 

@@ -194,6 +194,61 @@ test "gaps doesn't read the corrections" {
   })
 }
 
+// The list and the first day are as an editor might save them. The later days are damaged.
+fn with_edited_files(scene: fn()) {
+  list = "station,interval,since\r\nweir, 6h, 2023-03-01T06:00:00Z\r\n"
+  header = "time,level_m,first_missed,last_missed"
+  scenarios.run(main.main, autostart: false, files: [("stations.csv", list)], () => {
+    write_file(
+      "data/weir/2023-03-01.csv",
+      "\u{feff}{header}\r\n2023-03-01T18:00:00Z,1.3,,\r\n"
+        + "2023-03-01T07:00:00+01:00,\"1.250\",,\r\n2023-03-01T00:00:00Z,0.900,,\r\n",
+    )
+    write_file(
+      "data/weir/2023-03-01.corrections.csv",
+      "time,level_m,fetched\r\n2023-03-01T00:00:00Z,0.950,2023-03-04T09:00:00Z\r\n"
+        + "2023-03-01T18:00:00Z,1.42,2023-03-04T09:00:00Z",
+    )
+    write_file("data/weir/2023-03-02.csv", "{header},remarks\n2023-03-02T00:00:00Z,1.500,,,ice\n")
+    write_file("data/weir/2023-03-03.csv", "{header}\n2023-03-04T00:00:00Z,1.600,,\n")
+    write_file("data/weir/2023-03-05.csv", "{header}\n2023-03-05T00:00:00Z,1.700,,\n")
+    write_file("data/weir/2023-03-05.corrections.csv", "time,level_m,fetched,remarks\n")
+    scene()
+  })
+}
+
+const edited_rows = """
+  2023-03-01T06:00:00Z,1.250,1.250,saved
+  2023-03-01T12:00:00Z,,,open
+  2023-03-01T18:00:00Z,1.420,1.300,corrected
+
+  """
+
+test "files that an editor has saved are read, including a level from before since" {
+  with_edited_files(() => {
+    expect run_series("--id weir --from 2023-02-28T00:00:00Z --to 2023-03-01T23:59:59Z")
+      == CommandResult {
+        stdout: printed("2023-03-01T00:00:00Z,0.950,0.900,corrected\n{edited_rows}"),
+      }
+  })
+}
+
+test "an extra column, or a row for another day, ends the output before that file's day" {
+  with_edited_files(() => {
+    (range, rows, named) = each(
+      ("--to 2023-03-02T00:00:00Z", edited_rows, "2023-03-02.csv"),
+      ("--from 2023-03-03T00:00:00Z --to 2023-03-04T00:00:00Z", "", "2023-03-03.csv"),
+      (
+        "--from 2023-03-04T18:00:00Z --to 2023-03-05T00:00:00Z",
+        "2023-03-04T18:00:00Z,,,open\n",
+        "2023-03-05.corrections.csv",
+      ),
+    )
+    ended = run_series("--id weir {range}")
+    expect ended.exit_code == 1 and ended.stdout == printed(rows) and ended.stderr.contains(named)
+  })
+}
+
 // What the files say of an hour, counted from the start of 2027-02-27. The present is hour 57.
 type Hour = Int where 0 <= it < 64
 type Metres = Int where -1 <= it <= 1
