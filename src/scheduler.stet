@@ -1,14 +1,14 @@
 // Decides which request goes next. It uses no ports: the worker tells it the time and what
 // happened.
 //
-// Each station has two lanes, one for live readings and one for history, with at most one request
-// in flight in each. So a station's live reading never waits for its own history.
+// *History* is backfills and rechecks together. Each station has two lanes, one for live readings
+// and one for history, with at most one request in flight in each. So a station's live reading
+// never waits for its own history.
 //
 // Live readings that are due go first. The extra requests for a reading that's late use the live
-// lane too, but take turns with history. Rechecks use the history lane and its turns, when no
-// station's backfill is ready. But a backfill that's failing may never end, so it only takes turns
-// with them: with its own station's, for the lane and the budget, and with all of them for the
-// slots.
+// lane too, but take turns with history. Within history, backfills go ahead of rechecks. But a
+// backfill that's failing may never end, so it only takes turns with them: with its own station's,
+// for the lane and the budget, and with all of them for the slots.
 import rate_limit { Bucket, BucketLimit }
 import ./backlog { Backlog }
 import ./rechecks { Rechecks }
@@ -27,13 +27,13 @@ pub data Limits {
   recheck: rechecks.Policy? = none,
 }
 
-// `history` is any station's backfill, and `healthy_history` leaves out those that are failing.
-pub type Kind = live | extra | history | healthy_history | recheck
+// `backfill` is any station's, and `healthy_backfill` leaves out those that are failing.
+pub type Kind = live | extra | backfill | healthy_backfill | recheck
 
 // `station` is a position in the list of stations. An extra request is a live job like any other.
 pub type Job =
   | live(station: Size)
-  | history(station: Size, check: backlog.Check)
+  | backfill(station: Size, check: backlog.Check)
   | recheck(station: Size, check: rechecks.Check)
 
 // `saved` is the time of the reading, if any. `asked` and `clock` are when the job began and ended.
@@ -52,7 +52,7 @@ type Backfill = healthy | failing(next: Turn)
 type Turn = backfill | recheck
 
 // A run of failed live requests: when the first began, and how long the last took.
-data Failing { since: MonotonicTime, took: Duration }
+data LiveFailures { since: MonotonicTime, took: Duration }
 
 data Poll {
   station: Station,
@@ -60,7 +60,7 @@ data Poll {
   live: Lane = Lane {},
   live_due: MonotonicTime,
   extra_due: MonotonicTime? = none,
-  failing: Failing? = none,
+  live_failures: LiveFailures? = none,
   history: Lane = Lane {},
   backlog: Backlog,
   backfill: Backfill = :healthy,
@@ -187,14 +187,14 @@ fn less_one(take bucket: Bucket, limit: BucketLimit, now: MonotonicTime) -> Buck
 
 spec fn Job.station(self) -> Int {
   match self {
-    :live(station) | :history(station, _) | :recheck(station, _) => station
+    :live(station) | :backfill(station, _) | :recheck(station, _) => station
   }
 }
 
 fn Poll.lane(self, kind: Kind) -> Lane {
   match kind {
     :live | :extra => @live
-    :history | :healthy_history => @history
+    :backfill | :healthy_backfill => @history
     :recheck => Lane { ..@history, last_turn: @last_recheck }
   }
 }
@@ -205,7 +205,7 @@ fn Poll.due(self, kind: Kind) -> MonotonicTime? {
   match kind {
     :live => @live_due
     :extra => @extra_due
-    :history | :healthy_history => @backlog.next_due
+    :backfill | :healthy_backfill => @backlog.next_due
     :recheck => @rechecks?.next_due
   }
 }
@@ -226,9 +226,9 @@ fn Poll.stands_aside(self, kind: Kind, now: MonotonicTime) -> Bool {
   :failing(next) = @backfill else return false
   match kind {
     :live | :extra => false
-    :history => next is :recheck and @is_due(:recheck, now)
-    :healthy_history => true
-    :recheck => next is :backfill and @is_due(:history, now)
+    :backfill => next is :recheck and @is_due(:recheck, now)
+    :healthy_backfill => true
+    :recheck => next is :backfill and @is_due(:backfill, now)
   }
 }
 
@@ -241,8 +241,8 @@ spec fn Scheduler.kind_of(self, job: Job, now: MonotonicTime) -> Kind {
   match job {
     :live(station) if @polls.get(station) is some(poll) and poll.live_due <= now => :live
     :live(_) => :extra
-    :history(_, _) if @is_recheck_owed(now) => :healthy_history
-    :history(_, _) => :history
+    :backfill(_, _) if @is_recheck_owed(now) => :healthy_backfill
+    :backfill(_, _) => :backfill
     :recheck(_, _) => :recheck
   }
 }
@@ -348,7 +348,7 @@ pub fn Scheduler.start(edit self, now: MonotonicTime) -> Job? {
     }
   }
 
-  // Nor is a slot left idle while a station with two attempts left has history that's due.
+  // Nor is a slot left idle while a station with two attempts left has a backfill that's due.
   claim every poll in old @polls {
     if not poll.history.is_busy
         and poll.backlog.next_due is some(due)
@@ -381,14 +381,14 @@ pub fn Scheduler.start(edit self, now: MonotonicTime) -> Job? {
 
   // A failing backfill never takes the turn of a recheck, whether its own station's or another's,
   // and a recheck never takes its turn. Either passes the turn to the other.
-  claim if result is some(:history(station, _)) and @polls[station].backfill is :failing(next) {
+  claim if result is some(:backfill(station, _)) and @polls[station].backfill is :failing(next) {
     not (next is :recheck and (old @polls[station]).is_due(:recheck, now))
       and not ((old self).is_rechecks_turn() and (old self).has_ready(:recheck, now))
       and @is_rechecks_turn()
   } else if result is some(:recheck(station, _)) {
     not (@polls[station].backfill is :failing(:backfill)
-        and (old @polls[station]).is_due(:history, now))
-      and ((old self).is_rechecks_turn() or not (old self).has_ready(:history, now))
+        and (old @polls[station]).is_due(:backfill, now))
+      and ((old self).is_rechecks_turn() or not (old self).has_ready(:backfill, now))
       and not @is_rechecks_turn()
   } else {
     @is_rechecks_turn() == (old self).is_rechecks_turn()
@@ -404,14 +404,14 @@ pub fn Scheduler.start(edit self, now: MonotonicTime) -> Job? {
     }
   }
 
-  // An extra request or a visit goes out of turn only if the other kind has nothing ready. Either
+  // An extra request or history goes out of turn only if the other has nothing ready. Either
   // passes the turn to the other, and nothing else here moves it.
   claim if result is some(job) {
     match (old self).kind_of(job, now) {
       :extra => not @is_extras_turn()
         and ((old self).is_extras_turn()
-          or not ((old self).has_ready(:history, now) or (old self).has_ready(:recheck, now)))
-      :history | :healthy_history | :recheck => @is_extras_turn()
+          or not ((old self).has_ready(:backfill, now) or (old self).has_ready(:recheck, now)))
+      :backfill | :healthy_backfill | :recheck => @is_extras_turn()
         and not ((old self).is_extras_turn() and (old self).has_ready(:extra, now))
       :live => @is_extras_turn() == (old self).is_extras_turn()
     }
@@ -424,11 +424,11 @@ pub fn Scheduler.start(edit self, now: MonotonicTime) -> Job? {
 
   // The station could pay for the failure of all that it has in flight, and history never takes its
   // last attempt.
-  claim if result is some(:live(station) | :history(station, _) | :recheck(station, _)) {
+  claim if result is some(:live(station) | :backfill(station, _) | :recheck(station, _)) {
     @polls[station].attempts_left(@limits, now) >= @polls[station].in_flight()
   }
 
-  claim if result is some(:history(station, _) | :recheck(station, _)) {
+  claim if result is some(:backfill(station, _) | :recheck(station, _)) {
     @polls[station].attempts_left(@limits, now) >= 2
   }
 
@@ -448,8 +448,8 @@ pub fn Scheduler.start(edit self, now: MonotonicTime) -> Job? {
     }
   }
 
-  // History is for the day that's next in the backlog, and that day stays there.
-  claim if result is some(:history(station, check)) { @polls[station].backlog.next(now) == check }
+  // A backfill is for the day that's next in the backlog, and that day stays there.
+  claim if result is some(:backfill(station, check)) { @polls[station].backlog.next(now) == check }
   claim if result is some(:recheck(station, check)) {
     @polls[station].rechecks is some(days)
       and days.next() == check
@@ -463,12 +463,12 @@ pub fn Scheduler.start(edit self, now: MonotonicTime) -> Job? {
 
   if @in_flight() >= @limits.max_requests { return none }
 
-  var kind = @next_kind(:history, now)
+  var kind = @next_kind(:backfill, now)
   var station = try @next_in_line(kind, now)
 
   // Finding whose turn it is takes more scans, so that's left until a failing backfill would go.
-  if kind is :history and @polls[station].backfill is :failing(_) and @is_recheck_owed(now) {
-    kind = @next_kind(:healthy_history, now)
+  if kind is :backfill and @polls[station].backfill is :failing(_) and @is_recheck_owed(now) {
+    kind = @next_kind(:healthy_backfill, now)
     station = try @next_in_line(kind, now)
   }
 
@@ -486,7 +486,7 @@ pub fn Scheduler.start(edit self, now: MonotonicTime) -> Job? {
   }
 
   check = @polls[station].backlog.next(now) else panic("a backlog that's due has a visit")
-  :history(station, check)
+  :backfill(station, check)
 }
 
 // How long it is until the lane's job falls due, or if that's waiting for an attempt, the next
@@ -495,7 +495,7 @@ spec fn Poll.longest_idle(self, kind: Kind, limits: Limits, now: MonotonicTime) 
   (lane, due, needed) = match kind {
     :live => (@live, some(@live_due), @in_flight() + 1)
     :extra => (@live, @extra_due, @in_flight() + 1)
-    :history | :healthy_history => (@history, @backlog.next_due, 2)
+    :backfill | :healthy_backfill => (@history, @backlog.next_due, 2)
     :recheck => (@history, @rechecks?.next_due, 2)
   }
 
@@ -585,10 +585,10 @@ pub fn Scheduler.end_live(edit self, station: Size, outcome: LiveOutcome, now: M
 
   // However many others are failing, that pause is at most twice as long as this station has been.
   claim match outcome {
-    :answered(_, _, _) | :rejected(_) => @polls[station].failing is none
+    :answered(_, _, _) | :rejected(_) => @polls[station].live_failures is none
     :failed(took) => {
-      since = (old @polls[station].failing)?.since else (now - took)
-      @polls[station].failing?.since == since
+      since = (old @polls[station].live_failures)?.since else (now - took)
+      @polls[station].live_failures?.since == since
         and now + 2s <= @polls[station].live_due <= now + max(2s, (now - since) * 2)
     }
   }
@@ -649,7 +649,7 @@ pub fn Scheduler.end_live(edit self, station: Size, outcome: LiveOutcome, now: M
   match outcome {
     :answered(saved, asked, clock) => {
       edit poll = @polls[station]
-      poll.failing = none
+      poll.live_failures = none
       poll.live_due = now + wait_until_due(poll.station, saved, asked, clock)
       poll.extra_due = wait_for_late_reading(poll.station, saved, clock).map(wait => now + wait)
       if saved is some(reading) { poll.backlog.extend_to(reading, now) }
@@ -657,15 +657,15 @@ pub fn Scheduler.end_live(edit self, station: Size, outcome: LiveOutcome, now: M
     }
     :rejected(clock) => {
       edit poll = @polls[station]
-      poll.failing = none
+      poll.live_failures = none
       poll.live_due = now + wait_for_next_slot(poll.station, clock)
       poll.extra_due = none
       poll.backlog.look_up_to(clock, now)
       poll.update_rechecks(none, now)
     }
     :failed(took) => {
-      since = @polls[station].failing?.since else (now - took)
-      @polls[station].failing = Failing { since, took }
+      since = @polls[station].live_failures?.since else (now - took)
+      @polls[station].live_failures = LiveFailures { since, took }
       @polls[station].live_due = now + @retry_pause(now - since)
       @polls[station].extra_due = none
       @polls[station].charge(@limits.budget, now)
@@ -673,7 +673,7 @@ pub fn Scheduler.end_live(edit self, station: Size, outcome: LiveOutcome, now: M
   }
 }
 
-pub fn Scheduler.end_history(
+pub fn Scheduler.end_backfill(
   edit self,
   station: Size,
   check: backlog.Check,
@@ -785,7 +785,7 @@ pub fn Scheduler.end_recheck(
   outcome: rechecks.Outcome,
   now: MonotonicTime,
 ) {
-  // It's charged as history is.
+  // It's charged as a backfill is.
   claim every other in 0..@polls.size {
     other == station or identical(@polls[other], old @polls[other])
   }
@@ -902,6 +902,6 @@ fn awaited(station: Station, latest: Time?) -> Int {
 // station that has only just begun to fail isn't made to wait for all of those.
 fn Scheduler.retry_pause(self, failing_for: Duration) -> Duration {
   var one_round = 0s
-  for poll in @polls { one_round += poll.failing?.took else 0s }
+  for poll in @polls { one_round += poll.live_failures?.took else 0s }
   max(min(one_round * 2 / @limits.max_requests, failing_for * 2), shortest_retry_pause)
 }

@@ -4,7 +4,7 @@ const start = MonotonicTime.distant_past() + 1h
 const midnight = 10 * 86_400
 const answered = backlog.Outcome.answered(rests.Answered { first: 0, last: 0, garbled: [] })
 
-// Each station reports every 15 minutes, and has ten days of history to check.
+// Each station reports every 15 minutes, and has ten days to backfill.
 fn scheduler_for(
   count: Int,
   max_requests: RequestCount,
@@ -25,9 +25,9 @@ fn Scheduler.step(edit self, now: MonotonicTime) -> Text {
       @end_live(station, :answered(clock - clock % 900, clock, clock), now)
       "live {station}"
     }
-    some(:history(station, check)) => {
-      @end_history(station, check, :finished, now)
-      "history {station}"
+    some(:backfill(station, check)) => {
+      @end_backfill(station, check, :finished, now)
+      "backfill {station}"
     }
     some(:recheck(station, check)) => {
       @end_recheck(station, check, :rechecked, now)
@@ -42,11 +42,11 @@ fn Scheduler.steps(edit self, count: Int, now: MonotonicTime) -> Text {
   done.join(", ")
 }
 
-test "live readings go first, and stations take turns at history" {
+test "live readings go first, and stations take turns at backfills" {
   var scheduler = scheduler_for(2, 1)
-  expect scheduler.steps(5, start) == "live 0, live 1, history 0, history 1, history 0"
-  expect scheduler.steps(1, start + 899s) == "history 1"
-  expect scheduler.steps(4, start + 900s) == "live 0, live 1, history 0, history 1"
+  expect scheduler.steps(5, start) == "live 0, live 1, backfill 0, backfill 1, backfill 0"
+  expect scheduler.steps(1, start + 899s) == "backfill 1"
+  expect scheduler.steps(4, start + 900s) == "live 0, live 1, backfill 0, backfill 1"
 }
 
 test "nothing starts while every slot is taken" {
@@ -61,16 +61,16 @@ test "nothing starts while every slot is taken" {
 test "a live reading doesn't wait for its own station's history" {
   var scheduler = scheduler_for(1, 2)
   expect scheduler.step(start) == "live 0"
-  expect scheduler.start(start) is some(:history(0, _))
+  expect scheduler.start(start) is some(:backfill(0, _))
   expect scheduler.start(start + 900s) == :live(0)
 }
 
-test "history that fails leaves an attempt for the live reading" {
+test "a backfill that fails leaves an attempt for the live reading" {
   var scheduler = scheduler_for(1, 2)
   expect scheduler.step(start) == "live 0"
   for _ in 0..2 {
-    some(:history(station, check)) = scheduler.start(start + 899s) else panic("it can afford two")
-    scheduler.end_history(station, check, :failed, start + 899s)
+    some(:backfill(station, check)) = scheduler.start(start + 899s) else panic("it can afford two")
+    scheduler.end_backfill(station, check, :failed, start + 899s)
   }
 
   expect scheduler.steps(2, start + 900s) == "live 0, idle"
@@ -86,9 +86,9 @@ fn time_to_visit_good_days(is_bad: [Bool], budget: Int) -> Duration {
     match scheduler.start(now) {
       none => now += scheduler.idle_time(now)
       some(:live(_)) => scheduler.end_live(0, :answered(newest, newest, newest), now)
-      some(:history(_, check)) => {
+      some(:backfill(_, check)) => {
         fails_again = is_bad[is_bad.size - 1 - check.day]
-        scheduler.end_history(0, check, if fails_again { :failed } else { :finished }, now)
+        scheduler.end_backfill(0, check, if fails_again { :failed } else { :finished }, now)
         if not fails_again { left -= 1 }
       }
       some(:recheck(_, _)) => panic("they're off")
@@ -177,8 +177,8 @@ test "extra requests don't wait when there's no history to do" {
 test "a visit that only reads a file doesn't use history's turn" {
   var scheduler = scheduler_with_silent(1, 1)
   outcome = each<backlog.Outcome>(:finished, :check_again(5m), answered, :failed)
-  some(:history(_, check)) = scheduler.start(start + 180s) else panic("history goes first")
-  scheduler.end_history(0, check, outcome, start + 180s)
+  some(:backfill(_, check)) = scheduler.start(start + 180s) else panic("history goes first")
+  scheduler.end_backfill(0, check, outcome, start + 180s)
   expect scheduler.fill_slots(start + 180s)
     == if outcome is :answered(_) | :failed { "live" } else { "history" }
 }
@@ -254,7 +254,7 @@ test "whatever happens, the limits hold and no wait is overslept" (
         if running.is_empty() { continue }
         job = running.remove(Int(which) % running.size)
         match job {
-          :live(station) | :history(station, _) | :recheck(station, _) => if is_failure {
+          :live(station) | :backfill(station, _) | :recheck(station, _) => if is_failure {
             failures[station].push(now)
           }
         }
@@ -265,8 +265,12 @@ test "whatever happens, the limits hold and no wait is overslept" (
         match job {
           :live(station) =>
             scheduler.end_live(station, if is_failure { :failed(0s) } else { answer }, now)
-          :history(station, check) =>
-            scheduler.end_history(station, check, if is_failure { :failed } else { :finished }, now)
+          :backfill(station, check) => scheduler.end_backfill(
+            station,
+            check,
+            if is_failure { :failed } else { :finished },
+            now,
+          )
           :recheck(station, check) => scheduler.end_recheck(
             station,
             check,
@@ -332,14 +336,14 @@ test "however many gauges are silent, history gets every other request that isn'
           now,
         )
       }
-      :history(station, check) => {
+      :backfill(station, check) => {
         // As in the worker, a day takes one visit that makes a request and one that only reads.
         if seen_days.add(check.day) {
           seen.push(:history)
           now += took
-          scheduler.end_history(station, check, answered, now)
+          scheduler.end_backfill(station, check, answered, now)
         } else {
-          scheduler.end_history(station, check, :finished, now)
+          scheduler.end_backfill(station, check, :finished, now)
         }
       }
       :recheck(_, _) => panic("they're off")
@@ -370,7 +374,7 @@ test "rechecks come after live readings and every station's backfill, and statio
   expect not scheduler.steps(24, start).contains("recheck")
   expect scheduler.steps(3, start) == "recheck 0, recheck 1, recheck 0"
   expect scheduler.steps(8, start + 900s)
-    == "live 0, live 1, history 1, history 0, recheck 1, recheck 0, recheck 1, idle"
+    == "live 0, live 1, backfill 1, backfill 0, recheck 1, recheck 0, recheck 1, idle"
 }
 
 test "a station isn't rechecked until its gaps are looked for" {
@@ -402,7 +406,7 @@ test "a station that has a visit before every recheck still gets its turns" {
   var scheduler = scheduler_with_rechecks(2, 1)
   for second in 1..=4 {
     scheduler.end_live(1, :answered(midnight + second, midnight, midnight), start)
-    expect scheduler.steps(2, start) == "history 1, recheck {(second - 1) % 2}"
+    expect scheduler.steps(2, start) == "backfill 1, recheck {(second - 1) % 2}"
   }
 }
 
@@ -441,32 +445,32 @@ fn scheduler_with_both(count: Int, max_requests: RequestCount, rechecked: [Size]
 }
 
 // Runs the next job, which has to be a backfill, and returns its station.
-fn Scheduler.backfill(edit self, outcome: backlog.Outcome) -> Size {
-  some(:history(station, check)) = @start(start) else panic("a backfill is next")
-  @end_history(station, check, outcome, start)
+fn Scheduler.run_backfill(edit self, outcome: backlog.Outcome) -> Size {
+  some(:backfill(station, check)) = @start(start) else panic("a backfill is next")
+  @end_backfill(station, check, outcome, start)
   station
 }
 
 test "a backfill takes turns with rechecks from a failure until an answer, and a read isn't a turn" {
   var scheduler = scheduler_with_both(1, 1, [0])
   for _ in 0..2 {
-    _ = scheduler.backfill(:failed)
+    _ = scheduler.run_backfill(:failed)
     some(:recheck(_, check)) = scheduler.start(start) else panic("it's the recheck's turn")
     scheduler.end_recheck(0, check, :no_level, start)
     expect scheduler.step(start) == "recheck 0"
-    _ = scheduler.backfill(each(:finished, :check_again(5m)))
+    _ = scheduler.run_backfill(each(:finished, :check_again(5m)))
   }
 
-  for _ in 0..3 { _ = scheduler.backfill(answered) }
+  for _ in 0..3 { _ = scheduler.run_backfill(answered) }
 }
 
 test "a healthy backfill goes ahead of rechecks, and a failing one then waits with them" {
   var scheduler = scheduler_with_both(2, 1, [1])
-  expect scheduler.backfill(:failed) == 0
-  for _ in 0..11 { expect scheduler.backfill(:finished) == 1 }
+  expect scheduler.run_backfill(:failed) == 0
+  for _ in 0..11 { expect scheduler.run_backfill(:finished) == 1 }
   for _ in 0..3 {
     expect scheduler.step(start) == "recheck 1"
-    expect scheduler.backfill(:failed) == 0
+    expect scheduler.run_backfill(:failed) == 0
   }
 }
 
@@ -474,20 +478,20 @@ test "without rechecks, a failing backfill keeps its place among the others" {
   var scheduler = scheduler_for(2, 1, budget: 99)
   _ = scheduler.steps(2, start)
   for _ in 0..3 {
-    expect scheduler.backfill(:failed) == 0
-    expect scheduler.backfill(answered) == 1
+    expect scheduler.run_backfill(:failed) == 0
+    expect scheduler.run_backfill(answered) == 1
   }
 }
 
 test "failing backfills and rechecks take turns for the slots while they're in flight" {
   var scheduler = scheduler_with_both(6, 6, [3, 4, 5])
-  for station in 0..6 { expect scheduler.backfill(:failed) == station }
+  for station in 0..6 { expect scheduler.run_backfill(:failed) == station }
   var kinds = List<Text>()
   while scheduler.start(start) is some(job) {
-    kinds.push(if job is :recheck(_, _) { "recheck" } else { "history" })
+    kinds.push(if job is :recheck(_, _) { "recheck" } else { "backfill" })
   }
 
-  expect kinds.join(", ") == "recheck, history, recheck, history, recheck, history"
+  expect kinds.join(", ") == "recheck, backfill, recheck, backfill, recheck, backfill"
 }
 
 // How the service treats one kind of a station's historical requests.
@@ -526,7 +530,7 @@ test "whichever history keeps failing, every station's rechecks go on, and so do
     while scheduler.start(now) is some(job) {
       (station, kind, treatment) = match job {
         :live(station) => (station, Kind.live, Treatment.answers)
-        :history(station, _) => (station, Kind.history, gauges[station].backfill)
+        :backfill(station, _) => (station, Kind.backfill, gauges[station].backfill)
         :recheck(station, _) => (station, Kind.recheck, gauges[station].recheck)
       }
 
@@ -551,14 +555,14 @@ test "whichever history keeps failing, every station's rechecks go on, and so do
       now = end
       match job {
         :live(station) => scheduler.end_live(station, :answered(midnight, midnight, midnight), now)
-        :history(station, check) => {
+        :backfill(station, check) => {
           answer: backlog.Outcome = if gauges[station].backfill is :answers {
             :finished
           } else {
             answered
           }
 
-          scheduler.end_history(station, check, if is_failure { :failed } else { answer }, now)
+          scheduler.end_backfill(station, check, if is_failure { :failed } else { answer }, now)
         }
         :recheck(station, check) =>
           scheduler.end_recheck(station, check, if is_failure { :failed } else { :rechecked }, now)
@@ -569,8 +573,8 @@ test "whichever history keeps failing, every station's rechecks go on, and so do
   }
 
   for station, gauge in gauges {
-    for kind in [Kind.history, :recheck] {
-      if kind is :history and gauge.backfill is :answers { continue }
+    for kind in [Kind.backfill, :recheck] {
+      if kind is :backfill and gauge.backfill is :answers { continue }
       times = [start] + (made.get((station, kind)) else []) + [now]
       for index in 1..times.size { expect times[index] - times[index - 1] <= 2m }
     }

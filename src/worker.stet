@@ -23,7 +23,7 @@ shared port Schedule = Scheduler {
   start,
   idle_time,
   end_live,
-  end_history,
+  end_backfill,
   end_recheck,
 }
 
@@ -77,11 +77,11 @@ fn Worker.do_job(self, listed: [Station], job: Job) {
   // A job makes at most one request, and is reported once, unless the worker is being stopped.
   claim Service.latest.calls.size + Service.history.calls.size <= 1
   claim Schedule.end_live.calls.size
-      + Schedule.end_history.calls.size
+      + Schedule.end_backfill.calls.size
       + Schedule.end_recheck.calls.size
     <= 1
   claim Schedule.end_live called
-    or Schedule.end_history called
+    or Schedule.end_backfill called
     or Schedule.end_recheck called
     or is_stopping returned true
 
@@ -95,8 +95,8 @@ fn Worker.do_job(self, listed: [Station], job: Job) {
       }
   }
 
-  claim before Schedule.end_history(index, check, outcome, _) {
-    job == :history(index, check)
+  claim before Schedule.end_backfill(index, check, outcome, _) {
+    job == :backfill(index, check)
       and if outcome is :failed {
         Worker.backfill failed _
       } else {
@@ -128,14 +128,14 @@ fn Worker.do_job(self, listed: [Station], job: Job) {
 
       Schedule.end_live(index, outcome, Clock.monotonic())
     }
-    :history(index, check) => {
+    :backfill(index, check) => {
       outcome = @backfill(listed[index], check) catch e {
         if is_stopping() { return }
         Log.line("{label(listed[index])} {utc.format_day(check.day)}: the backfill failed: {e}")
         :failed
       }
 
-      Schedule.end_history(index, check, outcome, Clock.monotonic())
+      Schedule.end_backfill(index, check, outcome, Clock.monotonic())
     }
     :recheck(index, check) => {
       outcome = @recheck(listed[index], check) catch e {
