@@ -27,8 +27,8 @@ pub data Limits {
   recheck: rechecks.Policy? = none,
 }
 
-// `backfill` is any station's, and `healthy_backfill` leaves out those that are failing.
-pub type Kind = live | extra | backfill | healthy_backfill | recheck
+// Each kind of job has a line of the stations that are ready for it.
+type Kind = live | extra | backfill | recheck
 
 // `station` is a position in the list of stations. An extra request is a live job like any other.
 pub type Job =
@@ -194,7 +194,7 @@ spec fn Job.station(self) -> Int {
 fn Poll.lane(self, kind: Kind) -> Lane {
   match kind {
     :live | :extra => @live
-    :backfill | :healthy_backfill => @history
+    :backfill => @history
     :recheck => Lane { ..@history, last_turn: @last_recheck }
   }
 }
@@ -205,7 +205,7 @@ fn Poll.due(self, kind: Kind) -> MonotonicTime? {
   match kind {
     :live => @live_due
     :extra => @extra_due
-    :backfill | :healthy_backfill => @backlog.next_due
+    :backfill => @backlog.next_due
     :recheck => @rechecks?.next_due
   }
 }
@@ -227,7 +227,6 @@ fn Poll.stands_aside(self, kind: Kind, now: MonotonicTime) -> Bool {
   match kind {
     :live | :extra => false
     :backfill => next is :recheck and @is_due(:recheck, now)
-    :healthy_backfill => true
     :recheck => next is :backfill and @is_due(:backfill, now)
   }
 }
@@ -241,29 +240,53 @@ spec fn Scheduler.kind_of(self, job: Job, now: MonotonicTime) -> Kind {
   match job {
     :live(station) if @polls.get(station) is some(poll) and poll.live_due <= now => :live
     :live(_) => :extra
-    :backfill(_, _) if @is_recheck_owed(now) => :healthy_backfill
     :backfill(_, _) => :backfill
     :recheck(_, _) => :recheck
   }
 }
 
-spec fn Scheduler.is_first_in_line(self, station: Int, kind: Kind, now: MonotonicTime) -> Bool {
+// Whether the station is the one that has waited longest, among those that are ready. With
+// `only_healthy`, those whose backfill is failing are passed over.
+spec fn Scheduler.is_first_in_line(
+  self,
+  station: Int,
+  kind: Kind,
+  now: MonotonicTime,
+  only_healthy: Bool,
+) -> Bool {
   0 <= station < @polls.size
-    and @polls[station].is_ready(kind, @limits.budget, now)
+    and @is_in_line(@polls[station], kind, now, only_healthy)
     and every poll in @polls {
-      if poll.is_ready(kind, @limits.budget, now) {
+      if @is_in_line(poll, kind, now, only_healthy) {
         @polls[station].lane(kind).last_turn <= poll.lane(kind).last_turn
       }
     }
 }
 
-// Returns the station that has waited longest among those that are ready.
-fn Scheduler.next_in_line(self, kind: Kind, now: MonotonicTime) -> Size? {
-  claim (result is none) == @polls.all(poll => not poll.is_ready(kind, @limits.budget, now))
-  claim if result is some(station) { @is_first_in_line(station, kind, now) }
+spec fn Scheduler.is_in_line(
+  self,
+  poll: Poll,
+  kind: Kind,
+  now: MonotonicTime,
+  only_healthy: Bool,
+) -> Bool {
+  poll.is_ready(kind, @limits.budget, now) and (poll.backfill is :healthy or not only_healthy)
+}
+
+// It's inline so that each scan is built for its own kind.
+inline fn Scheduler.next_in_line(
+  self,
+  kind: Kind,
+  now: MonotonicTime,
+  only_healthy: Bool = false,
+) -> Size? {
+  claim (result is none) == every poll in @polls { not @is_in_line(poll, kind, now, only_healthy) }
+  claim if result is some(station) { @is_first_in_line(station, kind, now, only_healthy) }
 
   var best: Size? = none
   for index, poll in @polls {
+    if only_healthy and poll.backfill is :failing(_) { continue }
+
     // Most stations are ruled out by their turn, which is quicker to test than their budget.
     if best is some(rival) and @polls[rival].lane(kind).last_turn <= poll.lane(kind).last_turn {
       continue
@@ -282,8 +305,7 @@ fn Scheduler.is_extras_turn(self) -> Bool {
     or @polls.any(poll => poll.history.is_busy and poll.history.last_turn > @last_extra)
 }
 
-// It's inline so that each scan is built for its own kind.
-inline fn Scheduler.has_ready(self, kind: Kind, now: MonotonicTime) -> Bool {
+fn Scheduler.has_ready(self, kind: Kind, now: MonotonicTime) -> Bool {
   @polls.any(poll => poll.is_ready(kind, @limits.budget, now))
 }
 
@@ -319,20 +341,27 @@ fn Scheduler.is_recheck_owed(self, now: MonotonicTime) -> Bool {
   @limits.recheck is not none and @is_rechecks_turn() and @has_ready(:recheck, now)
 }
 
-// `backfill` says which stations' backfills may go.
-fn Scheduler.next_kind(self, backfill: Kind, now: MonotonicTime) -> Kind {
-  if @has_ready(:live, now) { return :live }
-  historical: Kind = if @limits.recheck is none or @has_ready(backfill, now) {
-    backfill
-  } else {
-    :recheck
+// While a recheck is owed, the failing backfills are passed over. Finding that out takes more
+// scans, so it's left until one of them would go.
+fn Scheduler.next_backfill(self, now: MonotonicTime) -> Size? {
+  first = try @next_in_line(:backfill, now)
+  if @polls[first].backfill is :healthy or not @is_recheck_owed(now) { return first }
+  @next_in_line(:backfill, now, only_healthy: true)
+}
+
+// Returns the kind of job that goes next, and its station.
+fn Scheduler.choose(self, now: MonotonicTime) -> (Kind, Size)? {
+  if @next_in_line(:live, now) is some(station) { return (:live, station) }
+
+  extra = @next_in_line(:extra, now)
+  if extra is some(station) and @is_extras_turn() { return (:extra, station) }
+  if @next_backfill(now) is some(station) { return (:backfill, station) }
+  if @limits.recheck is not none and @next_in_line(:recheck, now) is some(station) {
+    return (:recheck, station)
   }
 
-  if @has_ready(:extra, now) and (@is_extras_turn() or not @has_ready(historical, now)) {
-    :extra
-  } else {
-    historical
-  }
+  // History has no use for its turn.
+  (:extra, try extra)
 }
 
 // Returns the job to do now, if there is one. The caller has to report how it ends.
@@ -411,7 +440,7 @@ pub fn Scheduler.start(edit self, now: MonotonicTime) -> Job? {
       :extra => not @is_extras_turn()
         and ((old self).is_extras_turn()
           or not ((old self).has_ready(:backfill, now) or (old self).has_ready(:recheck, now)))
-      :backfill | :healthy_backfill | :recheck => @is_extras_turn()
+      :backfill | :recheck => @is_extras_turn()
         and not ((old self).is_extras_turn() and (old self).has_ready(:extra, now))
       :live => @is_extras_turn() == (old self).is_extras_turn()
     }
@@ -436,16 +465,18 @@ pub fn Scheduler.start(edit self, now: MonotonicTime) -> Job? {
   // that comes when it has ended.
   claim if result is some(job) {
     kind = (old self).kind_of(job, now)
-    (old self).is_first_in_line(job.station(), kind, now) and every other in 0..@polls.size {
-      other == job.station()
-        or (identical(@polls[other], old @polls[other])
-          and @polls[other].lane(kind).last_turn
-            < if kind is :recheck {
-              @polls[job.station()].history.last_turn
-            } else {
-              @polls[job.station()].lane(kind).last_turn
-            })
-    }
+    only_healthy = kind is :backfill and (old self).is_recheck_owed(now)
+    (old self).is_first_in_line(job.station(), kind, now, only_healthy)
+      and every other in 0..@polls.size {
+        other == job.station()
+          or (identical(@polls[other], old @polls[other])
+            and @polls[other].lane(kind).last_turn
+              < if kind is :recheck {
+                @polls[job.station()].history.last_turn
+              } else {
+                @polls[job.station()].lane(kind).last_turn
+              })
+      }
   }
 
   // A backfill is for the day that's next in the backlog, and that day stays there.
@@ -463,15 +494,7 @@ pub fn Scheduler.start(edit self, now: MonotonicTime) -> Job? {
 
   if @in_flight() >= @limits.max_requests { return none }
 
-  var kind = @next_kind(:backfill, now)
-  var station = try @next_in_line(kind, now)
-
-  // Finding whose turn it is takes more scans, so that's left until a failing backfill would go.
-  if kind is :backfill and @polls[station].backfill is :failing(_) and @is_recheck_owed(now) {
-    kind = @next_kind(:healthy_backfill, now)
-    station = try @next_in_line(kind, now)
-  }
-
+  (kind, station) = try @choose(now)
   @turns += 1
   if kind is :extra { @last_extra = @turns }
   if kind is :live | :extra {
@@ -495,7 +518,7 @@ spec fn Poll.longest_idle(self, kind: Kind, limits: Limits, now: MonotonicTime) 
   (lane, due, needed) = match kind {
     :live => (@live, some(@live_due), @in_flight() + 1)
     :extra => (@live, @extra_due, @in_flight() + 1)
-    :backfill | :healthy_backfill => (@history, @backlog.next_due, 2)
+    :backfill => (@history, @backlog.next_due, 2)
     :recheck => (@history, @rechecks?.next_due, 2)
   }
 
