@@ -43,13 +43,15 @@ pub type LiveOutcome =
   | rejected(clock: Time)
   | failed(took: Duration)
 
-// `last_turn` counts the jobs of all stations, so the lowest has waited longest.
-data Lane { is_busy: Bool = false, last_turn: Int = 0, is_recheck: Bool = false }
+// Jobs are numbered as they start, and a job's number is its turn. Wherever turns are taken,
+// between stations or between kinds of job, the one whose last turn is lowest goes next.
+type Turn = Int where it >= 0
 
-// A station's backfill is failing from when one fails until one is answered. `next` says whether it
-// or the station's recheck goes first, if both are due.
-type Backfill = healthy | failing(next: Turn)
-type Turn = backfill | recheck
+// The job that's in flight, if any, and the turn of the last one that started.
+data Lane { running: Kind? = none, turn: Turn = 0 }
+
+// A station's last turn at any history, and at each of the two sorts that take turns within it.
+data HistoryTurns { latest: Turn = 0, failing_backfill: Turn = 0, recheck: Turn = 0 }
 
 // A run of failed live requests: when the first began, and how long the last took.
 data LiveFailures { since: MonotonicTime, took: Duration }
@@ -63,31 +65,23 @@ data Poll {
   live_failures: LiveFailures? = none,
   history: Lane = Lane {},
   backlog: Backlog,
-  backfill: Backfill = :healthy,
+  is_backfill_failing: Bool = false,  // That's from when one fails until one is answered.
   // This is none if they're off. The box keeps a poll small, since each job scans them all.
   rechecks: Box<Rechecks>?,
-  // The turn of the last recheck that made a request. The lane's own turn won't do, since a station
-  // that reports often has many visits, and would always be last in line.
-  last_recheck: Int = 0,
+  used: HistoryTurns = HistoryTurns {},  // Only a job that made a request has used its turn.
 }
 
 pub type Scheduler {
   limits: Limits,
   polls: List<Poll>,
-  turns: Int = 0,
-  last_extra: Int = 0,  // The turn of the last extra request.
-  // The turn of the last visit that made a request, of those that have ended.
-  last_history: Int = 0,
-  // The same, for just the failing backfills and just the rechecks.
-  last_failing: Int = 0,
-  last_recheck: Int = 0,
+  turn: Turn = 0,        // That of the last job.
+  extra_turn: Turn = 0,  // That of the last extra request.
 }
-  claim @last_extra <= @turns and @last_history <= @turns
-  claim @last_failing <= @turns and @last_recheck <= @turns
+  claim @extra_turn <= @turn
+  claim every poll in @polls { poll.live.turn <= @turn and poll.history.turn <= @turn }
   claim every poll in @polls {
-    poll.live.last_turn <= @turns
-      and poll.history.last_turn <= @turns
-      and poll.last_recheck <= poll.history.last_turn
+    max(poll.used.failing_backfill, poll.used.recheck) <= poll.used.latest <= poll.history.turn
+      and (poll.used.latest < poll.history.turn or not poll.history.is_busy())
   }
   claim @polls.sum(poll => poll.in_flight()) <= @limits.max_requests
   claim every poll in @polls { poll.backlog.since == poll.station.since }
@@ -163,8 +157,10 @@ fn Poll.update_rechecks(edit self, day: Day?, now: MonotonicTime) {
   if day is some(saved) { days.note(saved, now) }
 }
 
+fn Lane.is_busy(self) -> Bool { @running is not none }
+
 fn Poll.in_flight(self) -> Int {
-  (if @live.is_busy { 1 } else { 0 }) + (if @history.is_busy { 1 } else { 0 })
+  (if @live.is_busy() { 1 } else { 0 }) + (if @history.is_busy() { 1 } else { 0 })
 }
 
 fn Scheduler.in_flight(self) -> Int { @polls.sum(poll => poll.in_flight()) }
@@ -194,14 +190,74 @@ spec fn Job.station(self) -> Int {
 fn Poll.lane(self, kind: Kind) -> Lane {
   match kind {
     :live | :extra => @live
-    :backfill => @history
-    :recheck => Lane { ..@history, last_turn: @last_recheck }
+    :backfill | :recheck => @history
   }
 }
 
+// ## Whose turn it is
+
+// Returns the station's last turns at history. A job that's in flight counts, until it turns out to
+// have needed no request. If one that only read a file kept its turn, a restart would wait for an
+// extra request at each day that it already has.
+fn Poll.history_turns(self) -> HistoryTurns {
+  kind = @history.running else return @used
+  var turns = HistoryTurns { ..@used, latest: @history.turn }
+  if kind is :recheck {
+    turns.recheck = @history.turn
+  } else if @is_backfill_failing {
+    turns.failing_backfill = @history.turn
+  }
+
+  turns
+}
+
+// Whether history has had a turn since the last extra request.
+fn Scheduler.is_extras_turn(self) -> Bool {
+  @polls.any(poll => poll.history_turns().latest > @extra_turn)
+}
+
+// Whether the station's failing backfill has had a turn since its last recheck.
+fn Poll.is_rechecks_turn(self) -> Bool { @used.failing_backfill > @used.recheck }
+
+// Whether any station's failing backfill has had a turn since the last recheck at any station.
+fn Scheduler.is_rechecks_turn(self) -> Bool {
+  claim result == any poll in @polls {
+    every other in @polls {
+      poll.history_turns().failing_backfill > other.history_turns().recheck
+    }
+  }
+
+  var failing_backfill = 0, recheck = 0
+  for done, poll in @polls {
+    invariant every other in @polls[..done] {
+      other.history_turns().failing_backfill <= failing_backfill
+        and other.history_turns().recheck <= recheck
+    }
+
+    invariant failing_backfill == 0
+      or any other in @polls[..done] { other.history_turns().failing_backfill == failing_backfill }
+    invariant recheck == 0
+      or any other in @polls[..done] { other.history_turns().recheck == recheck }
+
+    turns = poll.history_turns()
+    failing_backfill = max(failing_backfill, turns.failing_backfill)
+    recheck = max(recheck, turns.recheck)
+  }
+
+  failing_backfill > recheck
+}
+
+// In the line for this kind of job, the lowest goes first. The lane's own turn won't do for
+// rechecks, since a station that reports often has many backfills, and would always be last.
+fn Poll.place_in_line(self, kind: Kind) -> Turn {
+  if kind is :recheck { @used.recheck } else { @lane(kind).turn }
+}
+
+// ## Starting a job
+
 // Returns none if the lane is busy or has nothing to do.
 fn Poll.due(self, kind: Kind) -> MonotonicTime? {
-  if @lane(kind).is_busy { return none }
+  if @lane(kind).is_busy() { return none }
   match kind {
     :live => @live_due
     :extra => @extra_due
@@ -213,7 +269,7 @@ fn Poll.due(self, kind: Kind) -> MonotonicTime? {
 // A budget has to cover the failure of everything in flight. History also leaves one attempt for
 // the live lane, whether or not that's in flight, so that it can't spend what a live reading needs.
 fn Poll.can_afford(self, kind: Kind, budget: BucketLimit, now: MonotonicTime) -> Bool {
-  needed = if (kind is :live | :extra) and not @history.is_busy { 1 } else { 2 }
+  needed = if (kind is :live | :extra) and not @history.is_busy() { 1 } else { 2 }
   @budget.remaining(budget, now) >= needed
 }
 
@@ -221,13 +277,13 @@ fn Poll.is_due(self, kind: Kind, now: MonotonicTime) -> Bool {
   @due(kind) is some(due) and due <= now
 }
 
-// Whether a failing backfill keeps the station out of the line for this kind of job.
+// Whether the station is leaving its history lane to the other kind of job. While its backfill is
+// failing, that and its rechecks take turns.
 fn Poll.stands_aside(self, kind: Kind, now: MonotonicTime) -> Bool {
-  :failing(next) = @backfill else return false
-  match kind {
+  @is_backfill_failing and match kind {
     :live | :extra => false
-    :backfill => next is :recheck and @is_due(:recheck, now)
-    :recheck => next is :backfill and @is_due(:backfill, now)
+    :backfill => @is_rechecks_turn() and @is_due(:recheck, now)
+    :recheck => not @is_rechecks_turn() and @is_due(:backfill, now)
   }
 }
 
@@ -258,7 +314,7 @@ spec fn Scheduler.is_first_in_line(
     and @is_in_line(@polls[station], kind, now, only_healthy)
     and every poll in @polls {
       if @is_in_line(poll, kind, now, only_healthy) {
-        @polls[station].lane(kind).last_turn <= poll.lane(kind).last_turn
+        @polls[station].place_in_line(kind) <= poll.place_in_line(kind)
       }
     }
 }
@@ -270,7 +326,7 @@ spec fn Scheduler.is_in_line(
   now: MonotonicTime,
   only_healthy: Bool,
 ) -> Bool {
-  poll.is_ready(kind, @limits.budget, now) and (poll.backfill is :healthy or not only_healthy)
+  poll.is_ready(kind, @limits.budget, now) and not (only_healthy and poll.is_backfill_failing)
 }
 
 // It's inline so that each scan is built for its own kind.
@@ -285,10 +341,10 @@ inline fn Scheduler.next_in_line(
 
   var best: Size? = none
   for index, poll in @polls {
-    if only_healthy and poll.backfill is :failing(_) { continue }
+    if only_healthy and poll.is_backfill_failing { continue }
 
     // Most stations are ruled out by their turn, which is quicker to test than their budget.
-    if best is some(rival) and @polls[rival].lane(kind).last_turn <= poll.lane(kind).last_turn {
+    if best is some(rival) and @polls[rival].place_in_line(kind) <= poll.place_in_line(kind) {
       continue
     }
 
@@ -298,43 +354,9 @@ inline fn Scheduler.next_in_line(
   best
 }
 
-// Whether history has had its turn since the last extra request. A visit that only read a file
-// doesn't count, or a restart would wait for an extra request at each day that it already has.
-fn Scheduler.is_extras_turn(self) -> Bool {
-  @last_history > @last_extra
-    or @polls.any(poll => poll.history.is_busy and poll.history.last_turn > @last_extra)
-}
-
 fn Scheduler.has_ready(self, kind: Kind, now: MonotonicTime) -> Bool {
   @polls.any(poll => poll.is_ready(kind, @limits.budget, now))
 }
-
-// Whether it has a failing backfill in flight, or a recheck, as `job` says.
-fn Poll.is_taking(self, job: Turn) -> Bool {
-  @history.is_busy and match job {
-    :backfill => not @history.is_recheck and @backfill is :failing(_)
-    :recheck => @history.is_recheck
-  }
-}
-
-// Returns the turn of the last failing backfill, or recheck. One that's in flight counts until it
-// turns out to have needed no request.
-fn Scheduler.last_turn(self, job: Turn) -> Int {
-  spec ended = if job is :backfill { @last_failing } else { @last_recheck }
-  claim ended <= result <= @turns
-  claim every poll in @polls { not poll.is_taking(job) or poll.history.last_turn <= result }
-  claim result == ended
-    or any poll in @polls { poll.is_taking(job) and poll.history.last_turn == result }
-
-  var last = if job is :backfill { @last_failing } else { @last_recheck }
-  for poll in @polls {
-    if poll.is_taking(job) { last = max(last, poll.history.last_turn) }
-  }
-
-  last
-}
-
-fn Scheduler.is_rechecks_turn(self) -> Bool { @last_turn(:backfill) > @last_turn(:recheck) }
 
 // Whether the failing backfills have to wait for a recheck.
 fn Scheduler.is_recheck_owed(self, now: MonotonicTime) -> Bool {
@@ -345,7 +367,7 @@ fn Scheduler.is_recheck_owed(self, now: MonotonicTime) -> Bool {
 // scans, so it's left until one of them would go.
 fn Scheduler.next_backfill(self, now: MonotonicTime) -> Size? {
   first = try @next_in_line(:backfill, now)
-  if @polls[first].backfill is :healthy or not @is_recheck_owed(now) { return first }
+  if not (@polls[first].is_backfill_failing and @is_recheck_owed(now)) { return first }
   @next_in_line(:backfill, now, only_healthy: true)
 }
 
@@ -369,7 +391,7 @@ pub fn Scheduler.start(edit self, now: MonotonicTime) -> Job? {
   // While a live reading is due and its station can afford it, no other kind of job starts, and no
   // free slot is left idle.
   claim every poll in old @polls {
-    if not poll.live.is_busy
+    if not poll.live.is_busy()
         and poll.live_due <= now
         and poll.attempts_left(@limits, now) > poll.in_flight() {
       (result is some(:live(station)) and old @polls[station].live_due <= now)
@@ -379,7 +401,7 @@ pub fn Scheduler.start(edit self, now: MonotonicTime) -> Job? {
 
   // Nor is a slot left idle while a station with two attempts left has a backfill that's due.
   claim every poll in old @polls {
-    if not poll.history.is_busy
+    if not poll.history.is_busy()
         and poll.backlog.next_due is some(due)
         and due <= now
         and poll.attempts_left(@limits, now) >= 2 {
@@ -389,7 +411,7 @@ pub fn Scheduler.start(edit self, now: MonotonicTime) -> Job? {
 
   // Or a recheck that's due.
   claim every poll in old @polls {
-    if not poll.history.is_busy
+    if not poll.history.is_busy()
         and poll.rechecks?.next_due is some(due)
         and due <= now
         and poll.attempts_left(@limits, now) >= 2 {
@@ -399,8 +421,8 @@ pub fn Scheduler.start(edit self, now: MonotonicTime) -> Job? {
 
   // But no recheck starts while any station could start a backfill that isn't failing.
   claim every poll in old @polls {
-    if not poll.history.is_busy
-        and poll.backfill is :healthy
+    if not poll.history.is_busy()
+        and not poll.is_backfill_failing
         and poll.backlog.next_due is some(due)
         and due <= now
         and poll.attempts_left(@limits, now) >= 2 {
@@ -410,12 +432,13 @@ pub fn Scheduler.start(edit self, now: MonotonicTime) -> Job? {
 
   // A failing backfill never takes the turn of a recheck, whether its own station's or another's,
   // and a recheck never takes its turn. Either passes the turn to the other.
-  claim if result is some(:backfill(station, _)) and @polls[station].backfill is :failing(next) {
-    not (next is :recheck and (old @polls[station]).is_due(:recheck, now))
+  claim if result is some(:backfill(station, _)) and @polls[station].is_backfill_failing {
+    not (@polls[station].is_rechecks_turn() and (old @polls[station]).is_due(:recheck, now))
       and not ((old self).is_rechecks_turn() and (old self).has_ready(:recheck, now))
       and @is_rechecks_turn()
   } else if result is some(:recheck(station, _)) {
-    not (@polls[station].backfill is :failing(:backfill)
+    not (@polls[station].is_backfill_failing
+        and not @polls[station].is_rechecks_turn()
         and (old @polls[station]).is_due(:backfill, now))
       and ((old self).is_rechecks_turn() or not (old self).has_ready(:backfill, now))
       and not @is_rechecks_turn()
@@ -425,7 +448,7 @@ pub fn Scheduler.start(edit self, now: MonotonicTime) -> Job? {
 
   // No slot is left idle while a station can afford an extra request that's ready.
   claim every poll in old @polls {
-    if not poll.live.is_busy
+    if not poll.live.is_busy()
         and poll.extra_due is some(due)
         and due <= now
         and poll.attempts_left(@limits, now) > poll.in_flight() {
@@ -467,15 +490,11 @@ pub fn Scheduler.start(edit self, now: MonotonicTime) -> Job? {
     kind = (old self).kind_of(job, now)
     only_healthy = kind is :backfill and (old self).is_recheck_owed(now)
     (old self).is_first_in_line(job.station(), kind, now, only_healthy)
+      and @polls[job.station()].lane(kind).running == kind
       and every other in 0..@polls.size {
         other == job.station()
           or (identical(@polls[other], old @polls[other])
-            and @polls[other].lane(kind).last_turn
-              < if kind is :recheck {
-                @polls[job.station()].history.last_turn
-              } else {
-                @polls[job.station()].lane(kind).last_turn
-              })
+            and @polls[other].place_in_line(kind) < @polls[job.station()].lane(kind).turn)
       }
   }
 
@@ -495,21 +514,25 @@ pub fn Scheduler.start(edit self, now: MonotonicTime) -> Job? {
   if @in_flight() >= @limits.max_requests { return none }
 
   (kind, station) = try @choose(now)
-  @turns += 1
-  if kind is :extra { @last_extra = @turns }
-  if kind is :live | :extra {
-    @polls[station].live = Lane { is_busy: true, last_turn: @turns }
-    return :live(station)
-  }
+  @turn += 1
+  if kind is :extra { @extra_turn = @turn }
 
-  @polls[station].history = Lane { is_busy: true, last_turn: @turns, is_recheck: kind is :recheck }
-  if kind is :recheck {
-    check = @polls[station].rechecks?.next() else panic("rechecks that are due have a visit")
-    return :recheck(station, check)
+  edit poll = @polls[station]
+  lane = Lane { running: kind, turn: @turn }
+  match kind {
+    :live | :extra => {
+      poll.live = lane
+      :live(station)
+    }
+    :backfill => {
+      poll.history = lane
+      :backfill(station, poll.backlog.next(now) else panic("a backlog that's due has a visit"))
+    }
+    :recheck => {
+      poll.history = lane
+      :recheck(station, poll.rechecks?.next() else panic("rechecks that are due have a visit"))
+    }
   }
-
-  check = @polls[station].backlog.next(now) else panic("a backlog that's due has a visit")
-  :backfill(station, check)
 }
 
 // How long it is until the lane's job falls due, or if that's waiting for an attempt, the next
@@ -523,8 +546,8 @@ spec fn Poll.longest_idle(self, kind: Kind, limits: Limits, now: MonotonicTime) 
   }
 
   match due {
-    some(time) if not lane.is_busy and time > now => time - now
-    some(_) if not lane.is_busy and @attempts_left(limits, now) < needed =>
+    some(time) if not lane.is_busy() and time > now => time - now
+    some(_) if not lane.is_busy() and @attempts_left(limits, now) < needed =>
       @budget.time_until_refill(limits.budget, now)
     else => forever
   }
@@ -562,6 +585,8 @@ pub fn Scheduler.idle_time(self, now: MonotonicTime) -> Duration {
   shortest
 }
 
+// ## Ending a job
+
 pub fn Scheduler.end_live(edit self, station: Size, outcome: LiveOutcome, now: MonotonicTime) {
   // No other station is charged or put off, and this one is charged once for a failure, and only
   // then.
@@ -575,7 +600,8 @@ pub fn Scheduler.end_live(edit self, station: Size, outcome: LiveOutcome, now: M
   }
 
   // It frees this job's slot, and no other.
-  claim not @polls[station].live.is_busy and @polls[station].history == old @polls[station].history
+  claim not @polls[station].live.is_busy()
+    and @polls[station].history == old @polls[station].history
 
   // The next live request is due by the station's next time to report, or after a failure's pause.
   claim if outcome is :answered(_, _, clock) | :rejected(clock) {
@@ -604,7 +630,8 @@ pub fn Scheduler.end_live(edit self, station: Size, outcome: LiveOutcome, now: M
   claim outcome is :answered(_, _, _) or @polls[station].extra_due is none
   claim @is_extras_turn() == (old self).is_extras_turn()
   claim @is_rechecks_turn() == (old self).is_rechecks_turn()
-  claim @polls[station].backfill == old @polls[station].backfill
+  claim @polls[station].is_backfill_failing == old @polls[station].is_backfill_failing
+  claim @polls[station].used == old @polls[station].used
 
   // However many others are failing, that pause is at most twice as long as this station has been.
   claim match outcome {
@@ -666,9 +693,8 @@ pub fn Scheduler.end_live(edit self, station: Size, outcome: LiveOutcome, now: M
   }
 
   claim @polls[station].keeps_rechecks(old @polls[station])
-  claim @polls[station].last_recheck == old @polls[station].last_recheck
 
-  @polls[station].live.is_busy = false
+  @polls[station].live.running = none
   match outcome {
     :answered(saved, asked, clock) => {
       edit poll = @polls[station]
@@ -703,6 +729,8 @@ pub fn Scheduler.end_backfill(
   outcome: backlog.Outcome,
   now: MonotonicTime,
 ) {
+  require @polls[station].history.running == :backfill
+
   // No other station is charged or put off, and this one is charged once for a failure, and only
   // then.
   claim every other in 0..@polls.size {
@@ -715,35 +743,40 @@ pub fn Scheduler.end_backfill(
   }
 
   // It frees this job's slot, and no other.
-  claim not @polls[station].history.is_busy and @polls[station].live == old @polls[station].live
+  claim not @polls[station].history.is_busy() and @polls[station].live == old @polls[station].live
 
   claim @polls[station].live_due == old @polls[station].live_due
   claim @polls[station].extra_due == old @polls[station].extra_due
 
   // A visit that made a request has used history's turn, and one that didn't can only give it back.
-  claim if (old @polls[station].history).is_busy {
-    if outcome.made_request() {
-      @is_extras_turn() == (old self).is_extras_turn()
-    } else {
-      (old self).is_extras_turn() or not @is_extras_turn()
-    }
+  claim if outcome.made_request() {
+    @is_extras_turn() == (old self).is_extras_turn()
+  } else {
+    (old self).is_extras_turn() or not @is_extras_turn()
   }
 
   // The backfill is failing from a failure until an answer, and its station's recheck is then next.
-  claim @polls[station].backfill == match outcome {
-    :failed => Backfill.failing(:recheck)
-    :answered(_) => Backfill.healthy
-    :finished | :check_again(_) => old @polls[station].backfill
+  claim {
+    (before, after) = (old @polls[station], @polls[station])
+    match outcome {
+      :failed => after.is_backfill_failing and after.is_rechecks_turn()
+      :answered(_) => not after.is_backfill_failing
+      :finished | :check_again(_) =>
+        after.is_backfill_failing == before.is_backfill_failing and after.used == before.used
+    }
   }
 
   // A first failure counts as a failing backfill's turn, and a failing one that made no request can
   // give its turn back. Nothing else here moves the turn.
-  claim if (old @polls[station].history).is_busy and not (old @polls[station].history).is_recheck {
+  claim {
     (before, after) = ((old self).is_rechecks_turn(), @is_rechecks_turn())
-    match old @polls[station].backfill {
-      :healthy if outcome is :failed => after or not before
-      :failing(_) if not outcome.made_request() => before or not after
-      else => after == before
+    was_failing = old @polls[station].is_backfill_failing
+    if not was_failing and outcome is :failed {
+      after or not before
+    } else if was_failing and not outcome.made_request() {
+      before or not after
+    } else {
+      after == before
     }
   }
 
@@ -779,20 +812,14 @@ pub fn Scheduler.end_backfill(
   // The day is in line for a recheck, and no recheck is moved.
   claim outcome is :failed or @polls[station].will_recheck(check.day)
   claim @polls[station].keeps_rechecks(old @polls[station])
-  claim @polls[station].last_recheck == old @polls[station].last_recheck
+  claim @polls[station].used.recheck == old @polls[station].used.recheck
 
-  if outcome.made_request() {
-    turn = @polls[station].history.last_turn
-    @last_history = max(@last_history, turn)
-    if outcome is :failed or @polls[station].backfill is :failing(_) {
-      @last_failing = max(@last_failing, turn)
-    }
-
-    @polls[station].backfill = if outcome is :failed { :failing(:recheck) } else { :healthy }
-  }
-
+  // Both the failure that begins the failing and the answer that ends it use a failing one's turn.
   edit poll = @polls[station]
-  poll.history.is_busy = false
+  if outcome is :failed { poll.is_backfill_failing = true }
+  poll.end_history(outcome.made_request())
+  if outcome is :answered(_) { poll.is_backfill_failing = false }
+
   poll.backlog.settle(check, outcome, now)
   if outcome is :failed {
     poll.charge(@limits.budget, now)
@@ -808,6 +835,8 @@ pub fn Scheduler.end_recheck(
   outcome: rechecks.Outcome,
   now: MonotonicTime,
 ) {
+  require @polls[station].history.running == :recheck
+
   // It's charged as a backfill is.
   claim every other in 0..@polls.size {
     other == station or identical(@polls[other], old @polls[other])
@@ -818,68 +847,61 @@ pub fn Scheduler.end_recheck(
     @polls[station].is_charged(old @polls[station], @limits, now)
   }
 
-  // It frees this job's slot, and leaves the station's live readings and backlog alone. After a
-  // request, a backfill that's failing is next.
+  // It frees this job's slot, and leaves the station's live readings and backlog alone.
   claim {
     (before, after) = (old @polls[station], @polls[station])
+    turn = before.history.turn
     identical(after, Poll {
       ..before,
       budget: after.budget,
-      history: Lane { ..before.history, is_busy: false },
-      backfill: if outcome.made_request() and before.backfill is :failing(_) {
-        :failing(:backfill)
-      } else {
-        before.backfill
-      },
+      history: Lane { running: none, turn },
       rechecks: after.rechecks,
-      last_recheck: if outcome.made_request() {
-        before.history.last_turn
+      used: if outcome.made_request() {
+        HistoryTurns { ..before.used, latest: turn, recheck: turn }
       } else {
-        before.last_recheck
+        before.used
       },
     })
   }
 
+  // After a request, the station's backfill is next if it's failing.
+  claim if outcome.made_request() { not @polls[station].is_rechecks_turn() }
+
   // One that made a request has used history's turn, and one that didn't can only give it back.
-  claim if (old @polls[station].history).is_busy {
-    if outcome.made_request() {
-      @is_extras_turn() == (old self).is_extras_turn()
-    } else {
-      (old self).is_extras_turn() or not @is_extras_turn()
-    }
+  claim if outcome.made_request() {
+    @is_extras_turn() == (old self).is_extras_turn()
+  } else {
+    (old self).is_extras_turn() or not @is_extras_turn()
   }
 
   // The same goes for the rechecks' turn.
-  claim if (old @polls[station]).is_taking(:recheck) {
-    if outcome.made_request() {
-      @is_rechecks_turn() == (old self).is_rechecks_turn()
-    } else {
-      @is_rechecks_turn() or not (old self).is_rechecks_turn()
-    }
+  claim if outcome.made_request() {
+    @is_rechecks_turn() == (old self).is_rechecks_turn()
+  } else {
+    @is_rechecks_turn() or not (old self).is_rechecks_turn()
   }
 
   claim (old @polls[station].rechecks) is some(before)
     and @polls[station].rechecks is some(after)
     and after.is_settled(before, check, outcome, now)
 
-  if outcome.made_request() {
-    turn = @polls[station].history.last_turn
-    @last_history = max(@last_history, turn)
-    @last_recheck = max(@last_recheck, turn)
-    @polls[station].last_recheck = turn
-    if @polls[station].backfill is :failing(_) { @polls[station].backfill = :failing(:backfill) }
-  }
-
   edit poll = @polls[station]
-  poll.history.is_busy = false
+  poll.end_history(outcome.made_request())
   edit days = poll.rechecks else panic("a recheck starts only if they're on")
   days.settle(check, outcome, now)
   if outcome is :failed { poll.charge(@limits.budget, now) }
 }
 
+fn Poll.end_history(edit self, made_request: Bool) {
+  if made_request { @used = @history_turns() }
+  @history.running = none
+}
+
 fn Poll.charge(edit self, budget: BucketLimit, now: MonotonicTime) {
   :allowed = @budget.try_take(budget, now) else panic("a job starts only if its failure is covered")
 }
+
+// ## When a live reading is due
 
 // A live reading is due at each time to report. If one of those came during the request, which then
 // didn't bring its reading, that's due at once. But a request that takes a whole interval would
