@@ -23,8 +23,29 @@ const older_wait = 6h
 // days that haven't failed go first for this many visits, or each would wait for every bad day.
 const full_head_start = 100
 
-// The day's gaps have been asked for up to `clock`. Once it expires, they're all asked for again.
-data Asked { clock: Time, expires: MonotonicTime }
+// How far a station's gaps are looked for. That's up to its newest saved reading, or while its
+// latest is rejected, on up to the time of the last such reply.
+pub data Horizon { newest: Time? = none, rejected_at: Time? = none }
+  where if rejected_at is some(time) { is_after(time, newest) } else { true }
+
+// Returns none if gaps aren't looked for yet.
+pub fn Horizon.end(self) -> Time? {
+  claim every at: Time { @looks_at(at) == (result is some(time) and at <= time) }
+
+  @rejected_at else @newest
+}
+
+// Whether a reading this late has been saved.
+pub spec fn Horizon.reaches(self, at: Time) -> Bool { @newest is some(newest) and at <= newest }
+
+// Whether gaps are looked for as far as this time.
+pub spec fn Horizon.looks_at(self, at: Time) -> Bool {
+  @reaches(at) or (@rejected_at is some(time) and at <= time)
+}
+
+// The day's gaps have been asked for up to a rejected reply. Once that expires, they're all asked
+// for again.
+data Asked { up_to: Time, expires: MonotonicTime }
 
 // `pause` is how long the day will be put off if this visit fails.
 data Visit { due: MonotonicTime, pause: Duration = first_pause, asked: Asked? = none }
@@ -33,29 +54,27 @@ data Visit { due: MonotonicTime, pause: Duration = first_pause, asked: Asked? = 
 fn Visit.is_retry(self) -> Bool { @pause > first_pause }
 
 // Returns the time up to which the day needn't be asked for again yet, or none if all of it is due.
-fn Visit.asked_to(self, day: Day, clock: Time, now: MonotonicTime) -> Time? {
+fn Visit.asked_to(self, day: Day, rejected_at: Time, now: MonotonicTime) -> Time? {
   asked = try @asked
-  time = if asked.clock == clock { clock } else { min(asked.clock, clock - recent_age) }
+  time = if asked.up_to == rejected_at {
+    rejected_at
+  } else {
+    min(asked.up_to, rejected_at - recent_age)
+  }
+
   if now < asked.expires and time >= utc.first_second(day) { Time(time) } else { none }
 }
 
-// A visit that has been handed out, which is to look for gaps up to `newest`. If there's a `clock`,
-// it goes on up to that, but needn't ask for those later times that aren't after `asked_to`. Nor
-// need it ask for those that are `resting`.
-pub data Check {
-  day: Day,
-  newest: Time?,
-  clock: Time? = none,
-  asked_to: Time? = none,
-  resting: Rests = Map(),
-} where if clock is some(time) { is_after(time, newest) } else { true }
-
-// Returns how far the visit looks for gaps.
-pub fn Check.looked_to(self) -> Time? { @clock else @newest }
+// A visit that has been handed out, which is to look for gaps up to the horizon. After the newest
+// reading, it needn't ask for the times up to `asked_to`. Nor need it ask for those that are
+// `resting`.
+pub data Check { day: Day, horizon: Horizon, asked_to: Time? = none, resting: Rests = Map() }
 
 // Whether the visit is to ask for this time, if it's open, whatever its misses say.
 pub fn Check.is_unasked(self, at: Time) -> Bool {
-  is_after(at, @newest) and not is_after(at, @clock) and is_after(at, @asked_to)
+  is_after(at, @horizon.newest)
+    and not is_after(at, @horizon.rejected_at)
+    and is_after(at, @asked_to)
 }
 
 fn is_after(at: Time, limit: Time?) -> Bool {
@@ -73,16 +92,15 @@ pub fn Outcome.made_request(self) -> Bool { self is :answered(_) | :failed }
 
 pub type Backlog {
   pub readonly since: Time,
-  pub readonly newest: Time? = none,
-  pub readonly clock: Time? = none,  // The time of the last rejected reply, while that lasts.
+  pub readonly horizon: Horizon = Horizon {},
   swept_to: Day,  // Once a sweep has begun, the days before this one have yet to be queued.
   visits: Map<Day, Visit> = Map(),
   rests: Map<Day, Rests> = Map(),  // These are kept apart, since `next` copies the visits.
   head_start: Size = 0,            // How many more visits may go ahead of retries.
   pub readonly next_due: MonotonicTime? = none,
 }
-  claim if @newest is some(newest) { @since <= newest }
-  claim if @clock is some(clock) { @since <= clock and is_after(clock, @newest) }
+  claim if @horizon.newest is some(newest) { @since <= newest }
+  claim if @horizon.rejected_at is some(time) { @since <= time }
   claim @next_due == earliest(@visits)
 
   // While there are days left to sweep, the visit that moves the sweep on is in the queue.
@@ -98,21 +116,6 @@ fn earliest(visits: Map<Day, Visit>) -> MonotonicTime? {
   }
 
   visits.map((_, visit) => visit.due).min()
-}
-
-// Whether a reading this late has been saved.
-pub spec fn Backlog.reaches(self, at: Time) -> Bool { @newest is some(newest) and at <= newest }
-
-// Whether gaps are looked for as far as this time.
-pub spec fn Backlog.looks_at(self, at: Time) -> Bool {
-  @reaches(at) or (@clock is some(clock) and at <= clock)
-}
-
-// Returns how far gaps are looked for, or none if they aren't yet.
-pub fn Backlog.looked_to(self) -> Time? {
-  claim every at: Time { @looks_at(at) == (result is some(time) and at <= time) }
-
-  @clock else @newest
 }
 
 // Whether the day's file is still going to be checked.
@@ -141,63 +144,64 @@ pub fn Backlog.extend_to(edit self, reading: Time, now: MonotonicTime) {
 
   // Every day that now has more of its time before the newest reading will be checked.
   claim every at: Time {
-    if @since <= at <= reading and not (old self).reaches(at) { @is_pending(utc.day_of(at)) }
+    if @since <= at <= reading and not (old @horizon).reaches(at) { @is_pending(utc.day_of(at)) }
   }
 
   // Gaps will be looked for up to this reading, and not the clock. Its own day is due at once.
-  claim @since == old @since and @clock is none
-  claim if reading < @since or (old self).reaches(reading) {
-    identical(self, Backlog { ..old self, clock: none })
+  claim @since == old @since and @horizon.rejected_at is none
+  claim if reading < @since or (old @horizon).reaches(reading) {
+    identical(self, Backlog { ..old self, horizon: Horizon { newest: old @horizon.newest } })
   } else {
-    @newest == reading and @is_due_by(utc.day_of(reading), now)
+    @horizon.newest == reading and @is_due_by(utc.day_of(reading), now)
   }
 
   // No visit is put off. Otherwise frequent readings could keep today behind the sweep.
   claim every day: Day { @keeps(old self, day) }
 
-  @clock = none
-  if reading < @since or not is_after(reading, @newest) { return }
+  newest = @horizon.newest
+  @horizon = Horizon { newest }
+  if reading < @since or not is_after(reading, newest) { return }
   last_day = utc.day_of(reading)
-  if @newest is none { @swept_to = max(@swept_to, last_day) }
-  queue(edit @visits, utc.day_of(@newest else reading), last_day, now)
-  @newest = reading
+  if newest is none { @swept_to = max(@swept_to, last_day) }
+  queue(edit @visits, utc.day_of(newest else reading), last_day, now)
+  @horizon = Horizon { newest: reading }
   @next_due = earliest(@visits)
 }
 
-// Takes note that the latest reading was rejected, when the time was `clock`.
-pub fn Backlog.look_up_to(edit self, clock: Time, now: MonotonicTime) {
-  claim @since == old @since and @newest == old @newest
-  claim @clock is none or @clock == clock
+// Takes note that the latest reading was rejected at this time.
+pub fn Backlog.look_up_to(edit self, rejected_at: Time, now: MonotonicTime) {
+  claim @since == old @since and @horizon.newest == old @horizon.newest
+  claim @horizon.rejected_at is none or @horizon.rejected_at == rejected_at
   claim every day: Day { @keeps(old self, day) }
 
-  // Every time up to the clock is looked at, and those that weren't before will be checked.
+  // Every time up to then is looked at, and those that weren't before will be checked.
   claim every at: Time {
-    if @since <= at <= clock {
-      @looks_at(at) and ((old self).looks_at(at) or @is_pending(utc.day_of(at)))
+    if @since <= at <= rejected_at {
+      @horizon.looks_at(at) and ((old @horizon).looks_at(at) or @is_pending(utc.day_of(at)))
     }
   }
 
   // Unless this begins the sweep, those after the newest reading and under a day old are due at
   // once.
   claim every at: Time {
-    if @since <= at <= clock < at + 24 * 60 * 60 and not @reaches(at) {
-      @is_due_by(utc.day_of(at), now) or not (old self).looks_at(@since)
+    if @since <= at <= rejected_at < at + 24 * 60 * 60 and not @horizon.reaches(at) {
+      @is_due_by(utc.day_of(at), now) or not (old @horizon).looks_at(@since)
     }
   }
 
-  looked_to = @looked_to()
-  @clock = none
-  if clock < @since or not is_after(clock, @newest) { return }
-  last_day = utc.day_of(clock)
+  (newest, looked_to) = (@horizon.newest, @horizon.end())
+  @horizon = Horizon { newest }
+  if rejected_at < @since or not is_after(rejected_at, newest) { return }
+  last_day = utc.day_of(rejected_at)
   if looked_to is some(time) {
-    first = max(min(time, clock - recent_age), @newest else @since)
+    first = max(min(time, rejected_at - recent_age), newest else @since)
     queue(edit @visits, utc.day_of(first), last_day, now)
   } else {
     @swept_to = max(@swept_to, last_day)
     queue(edit @visits, last_day, last_day, now)
   }
 
-  @clock = clock
+  @horizon = Horizon { newest, rejected_at }
   @next_due = earliest(@visits)
 }
 
@@ -225,18 +229,16 @@ pub spec fn Backlog.rest_end(self, day: Day, at: Time) -> MonotonicTime? {
 // Returns the visit to make now. It stays in the backlog until it's finished.
 pub fn Backlog.next(self, now: MonotonicTime) -> Check? {
   claim (result is none) == (@next_due is none)
-  claim if result is some(check) {
-    @newest == check.newest and @clock == check.clock and @visits.has(check.day)
-  }
+  claim if result is some(check) { @horizon == check.horizon and @visits.has(check.day) }
 
   // A time is left out only if it has been asked for and that hasn't expired, and only if that was
   // since the last rejected reply, or it's a day old.
   claim if result is some(check) and check.asked_to is some(time) {
     @visits[check.day].asked is some(asked)
-      and time <= asked.clock
+      and time <= asked.up_to
       and now < asked.expires
-      and @clock is some(clock)
-      and (asked.clock == clock or time <= clock - 24 * 60 * 60)
+      and @horizon.rejected_at is some(rejected_at)
+      and (asked.up_to == rejected_at or time <= rejected_at - 24 * 60 * 60)
   }
 
   // A garbled time rests until its rest ends, and no longer.
@@ -269,15 +271,20 @@ pub fn Backlog.next(self, now: MonotonicTime) -> Check? {
     (not goes_first, visit.value.due)
   })
 
-  asked_to = if @clock is some(clock) { visit.value.asked_to(visit.key, clock, now) } else { none }
+  asked_to = if @horizon.rejected_at is some(time) {
+    visit.value.asked_to(visit.key, time, now)
+  } else {
+    none
+  }
+
   resting = if @rests.get(visit.key) is some(known) { rests.current(known, now) } else { Rests() }
-  Check { day: visit.key, newest: @newest, clock: @clock, asked_to, resting }
+  Check { day: visit.key, horizon: @horizon, asked_to, resting }
 }
 
 // Whether the visit looked at all of its day that's now to be looked at.
 pub spec fn Backlog.is_covered_by(self, check: Check) -> Bool {
-  (@newest == check.newest and @clock == check.clock)
-    or (check.newest is some(newest) and utc.last_second(check.day) <= newest)
+  @horizon == check.horizon
+    or (check.horizon.newest is some(newest) and utc.last_second(check.day) <= newest)
 }
 
 // Takes note of how the visit that `next` returned has ended.
@@ -291,7 +298,7 @@ pub fn Backlog.settle(edit self, check: Check, outcome: Outcome, now: MonotonicT
     }
   }
 
-  claim @since == old @since and @newest == old @newest and @clock == old @clock
+  claim @since == old @since and @horizon == old @horizon
   claim every day: Day { day == check.day or @keeps(old self, day) }
 
   // A day that isn't finished is visited again in good time.
@@ -329,11 +336,11 @@ pub fn Backlog.settle(edit self, check: Check, outcome: Outcome, now: MonotonicT
     if outcome is :failed {
       visit.asked == was
     } else if visit.asked is some(asked) {
-      asked.clock == check.clock
+      asked.up_to == check.horizon.rejected_at
         and visit.due <= max(asked.expires, now)
         and asked.expires == if check.asked_to is none { now + 6h } else { was?.expires else now }
     } else {
-      check.clock is none
+      check.horizon.rejected_at is none
     }
   }
 
@@ -354,9 +361,9 @@ pub fn Backlog.settle(edit self, check: Check, outcome: Outcome, now: MonotonicT
 
   visit = @visits[check.day]
   expires = if check.asked_to is none { now + older_wait } else { visit.asked?.expires else now }
-  asked = check.clock.map(clock => Asked { clock, expires })
-  is_outdated = (@newest != check.newest or @clock != check.clock)
-    and is_after(utc.last_second(check.day), check.newest)
+  asked = check.horizon.rejected_at.map(up_to => Asked { up_to, expires })
+  is_outdated =
+    @horizon != check.horizon and is_after(utc.last_second(check.day), check.horizon.newest)
   match outcome {
     :failed => @visits[check.day] = Visit {
       ..visit,

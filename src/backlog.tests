@@ -1,6 +1,10 @@
 const day = 86_400
 const start = MonotonicTime.distant_past() + 1h
 
+fn check_of(visited: Day, newest: Time) -> Check {
+  Check { day: visited, horizon: Horizon { newest } }
+}
+
 // Finishes every visit that's due, and returns their days in order.
 fn Backlog.finish_due(edit self, now: MonotonicTime) -> List<Day> {
   var days = List<Day>()
@@ -37,10 +41,10 @@ test "a later reading adds the days since the last one, and an earlier reading a
 test "a new gap doesn't wait for the end of a long sweep" {
   var backlog = Backlog.new(0)
   backlog.extend_to(1000 * day, start)
-  backlog.settle(Check { day: 1000, newest: 1000 * day }, :finished, start)
+  backlog.settle(check_of(1000, 1000 * day), :finished, start)
   backlog.extend_to(1000 * day + 10, start + 1s)
-  backlog.settle(Check { day: 999, newest: 1000 * day }, :finished, start + 2s)
-  expect backlog.next(start + 2s) == Check { day: 1000, newest: 1000 * day + 10 }
+  backlog.settle(check_of(999, 1000 * day), :finished, start + 2s)
+  expect backlog.next(start + 2s) == check_of(1000, 1000 * day + 10)
 }
 
 test "a new gap gets its turn even if a reading arrives before every visit" {
@@ -60,7 +64,7 @@ test "a reading that arrives during its day's visit has the day checked again" {
   var backlog = Backlog.new(0)
   backlog.extend_to(10, start)
   backlog.extend_to(20, start)
-  backlog.settle(Check { day: 0, newest: 10 }, each(:finished, :check_again(1h)), start)
+  backlog.settle(check_of(0, 10), each(:finished, :check_again(1h)), start)
   expect backlog.finish_due(start) == [0]
 }
 
@@ -68,7 +72,7 @@ test "a day that keeps failing is put off for longer each time, and the sweep go
   var backlog = Backlog.new(0), now = start, pauses = List<Int>()
   backlog.extend_to(2 * day, now)
   for attempt in 0..12 {
-    backlog.settle(Check { day: 2, newest: 2 * day }, :failed, now)
+    backlog.settle(check_of(2, 2 * day), :failed, now)
     if attempt == 0 { expect backlog.finish_due(now) == [1, 0] }
     due = backlog.next_due else panic("the day is still pending")
     pauses.push((due - now).seconds())
@@ -112,7 +116,7 @@ test "a rejected reply that arrives during a visit has the recent times asked fo
   answer = rests.Answered { first: 0, last: 10, garbled: [] }
   backlog.settle(check, each(:finished, :answered(answer), :check_again(6h)), start)
   expect backlog.next_due == start
-  expect backlog.next(start) == Check { day: 0, newest: none, clock: 20 }
+  expect backlog.next(start) == Check { day: 0, horizon: Horizon { rejected_at: 20 } }
 }
 
 test "a clock that's put back during the rejections doesn't hide new times" {

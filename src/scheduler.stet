@@ -89,7 +89,7 @@ pub type Scheduler {
   // Rechecks are as the limits say, and go as far as gaps are looked for.
   claim every poll in @polls {
     poll.rechecks?.policy == @limits.recheck
-      and if poll.rechecks is some(days) { days.until == poll.backlog.looked_to() }
+      and if poll.rechecks is some(days) { days.until == poll.backlog.horizon.end() }
   }
 
   // A position always stands for the same station.
@@ -107,7 +107,7 @@ pub fn Scheduler.new(listed: [Station], limits: Limits, now: MonotonicTime) -> S
       and poll.in_flight() == 0
       and poll.attempts_left(limits, now) == limits.budget.burst
       and poll.live_due == now
-      and poll.backlog.newest is none
+      and poll.backlog.horizon.newest is none
       and poll.backlog.next_due is none
   }
 
@@ -153,7 +153,7 @@ fn Poll.update_rechecks(edit self, day: Day?, now: MonotonicTime) {
   claim identical(self, Poll { ..old self, rechecks: @rechecks })
 
   edit days = @rechecks else return
-  days.look_up_to(@backlog.looked_to())
+  days.look_up_to(@backlog.horizon.end())
   if day is some(saved) { days.note(saved, now) }
 }
 
@@ -648,7 +648,8 @@ pub fn Scheduler.end_live(edit self, station: Size, outcome: LiveOutcome, now: M
     (before, after) = (old @polls[station].backlog, @polls[station].backlog)
     every at: Time {
       if @polls[station].station.since <= at <= reading {
-        after.reaches(at) and (before.reaches(at) or after.is_pending(utc.day_of(at)))
+        after.horizon.reaches(at)
+          and (before.horizon.reaches(at) or after.is_pending(utc.day_of(at)))
       }
     }
   }
@@ -658,7 +659,8 @@ pub fn Scheduler.end_live(edit self, station: Size, outcome: LiveOutcome, now: M
     (before, after) = (old @polls[station].backlog, @polls[station].backlog)
     every at: Time {
       if @polls[station].station.since <= at <= clock {
-        after.looks_at(at) and (before.looks_at(at) or after.is_pending(utc.day_of(at)))
+        after.horizon.looks_at(at)
+          and (before.horizon.looks_at(at) or after.is_pending(utc.day_of(at)))
       }
     }
   }
@@ -672,10 +674,10 @@ pub fn Scheduler.end_live(edit self, station: Size, outcome: LiveOutcome, now: M
   claim {
     (before, after) = (old @polls[station].backlog, @polls[station].backlog)
     match outcome {
-      :answered(some(reading), _, _) =>
-        after.clock is none and (after.newest == before.newest or after.newest == reading)
-      :rejected(clock) =>
-        after.newest == before.newest and (after.clock is none or after.clock == clock)
+      :answered(some(reading), _, _) => after.horizon.rejected_at is none
+        and (after.horizon.newest == before.horizon.newest or after.horizon.newest == reading)
+      :rejected(clock) => after.horizon.newest == before.horizon.newest
+        and (after.horizon.rejected_at is none or after.horizon.rejected_at == clock)
       :answered(none, _, _) | :failed(_) => identical(after, before)
     }
   }
@@ -793,8 +795,7 @@ pub fn Scheduler.end_backfill(
 
   // The other days stay pending, in their places. This one leaves only if its file was found to be
   // finished, as far as gaps are looked for.
-  claim @polls[station].backlog.newest == old @polls[station].backlog.newest
-  claim @polls[station].backlog.clock == old @polls[station].backlog.clock
+  claim @polls[station].backlog.horizon == old @polls[station].backlog.horizon
   claim every day: Day {
     day == check.day or @polls[station].backlog.keeps(old @polls[station].backlog, day)
   }

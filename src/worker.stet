@@ -222,8 +222,8 @@ spec fn Worker.is_right(
 ) -> Bool {
   outcome is not :failed and every at: Time {
     if station.reports_at(at) and utc.day_of(at) == check.day {
-      is_done = gaps.is_settled(found, at, @patience, check.newest else station.since)
-      if check.newest is some(newest) and at <= newest {
+      is_done = gaps.is_settled(found, at, @patience, check.horizon.newest else station.since)
+      if check.horizon.newest is some(newest) and at <= newest {
         if check.resting.has(at) {
           is_done or outcome is :check_again(_) | :answered(_)
         } else if gaps.is_due(found, at, @patience, now) {
@@ -234,7 +234,7 @@ spec fn Worker.is_right(
             or (outcome is :check_again(wait)
               and not gaps.is_due(found, at, @patience, now + wait.seconds() - 1))
         }
-      } else if check.clock is some(clock) and at <= clock {
+      } else if check.horizon.rejected_at is some(rejected_at) and at <= rejected_at {
         (is_done or outcome is :check_again(_) | :answered(_))
           and (was_requested(station, at)
             or gaps.is_settled(found, at, @patience, now)
@@ -283,13 +283,13 @@ fn Worker.backfill(self, station: Station, check: backlog.Check) -> backlog.Outc
 
   record = @archive.read(station.id, check.day)
   began = utc.now()
-  to_newest = slots_up_to(station, check.day, check.newest)
-  to_clock = slots_up_to(station, check.day, check.clock)
+  to_newest = slots_up_to(station, check.day, check.horizon.newest)
+  to_clock = slots_up_to(station, check.day, check.horizon.rejected_at)
   unasked = to_clock.filter(
     slot => check.is_unasked(slot) and gaps.state(record, slot, @patience, began) == :open
   )
 
-  trusted_date = check.newest else station.since
+  trusted_date = check.horizon.newest else station.since
   awake = to_newest.filter(slot => not check.resting.has(slot))
   prove every at: Time {
     awake.has(at) == (to_newest.has(at) and not check.resting.has(at))
@@ -336,7 +336,7 @@ fn Worker.fetch(
   last: Time,
 ) -> rests.Answered {
   proved require utc.day_of(first) == check.day and utc.day_of(last) == check.day
-  proved require check.looked_to() is some(limit) and last <= limit
+  proved require check.horizon.end() is some(limit) and last <= limit
 
   claim Service.history.calls.size == 1
 
@@ -348,7 +348,7 @@ fn Worker.fetch(
         (at <= to)
           == (at < last + station.interval
             and utc.day_of(at) == check.day
-            and check.looked_to() is some(limit)
+            and check.horizon.end() is some(limit)
             and at <= limit)
       }
     }
@@ -383,7 +383,7 @@ fn Worker.fetch(
 
   // A clock that's far behind can't backdate a miss, which would have it given up too soon.
   claim before Archive.save(_, _, _, _, _, now) {
-    if check.newest is some(newest) { now >= newest - 5 * 60 }
+    if check.horizon.newest is some(newest) { now >= newest - 5 * 60 }
   }
 
   // Every answer is saved, and no failure is hidden.
@@ -392,19 +392,19 @@ fn Worker.fetch(
   }
 
   // A gauge may stamp its readings a little late.
-  limit = check.looked_to() else panic("a time is asked for only if gaps are looked for")
+  limit = check.horizon.end() else panic("a time is asked for only if gaps are looked for")
   until = min(last + station.interval - 1, min(utc.last_second(check.day), limit))
   answer = @service.history(station.id, first, until)
   log_skipped(station, answer.skipped)
   now = utc.now()
-  if check.newest is some(newest) and newest > now + max_clock_lead {
+  if check.horizon.newest is some(newest) and newest > now + max_clock_lead {
     fail error.other("the clock is behind the newest reading, at {utc.format(newest)}")
   }
 
   // If the clock is what's wrong, a later time may not have come yet, so it gets no miss. Nor does
   // a time whose level is garbled, since the service has it.
   slots = station.slots(first, last)
-  asked = slots.filter(slot => check.newest is some(newest) and slot <= newest)
+  asked = slots.filter(slot => check.horizon.newest is some(newest) and slot <= newest)
   (garbled, others) = split(asked, answer.garbled)
   saved = @archive.save(station.id, check.day, answer.observations, others, now)
   @log_progress(station, slots, was, saved)
@@ -418,7 +418,10 @@ spec fn can_miss(
   last: Time,
   at: Time,
 ) -> Bool {
-  station.reports_at(at) and first <= at <= last and check.newest is some(newest) and at <= newest
+  station.reports_at(at)
+    and first <= at <= last
+    and check.horizon.newest is some(newest)
+    and at <= newest
 }
 
 fn slots_up_to(station: Station, day: Day, limit: Time?) -> List<Time> {
