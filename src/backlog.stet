@@ -8,11 +8,9 @@
 // While the station's latest reading is rejected, for its level or its date, gaps are also looked
 // for from there up to the clock. Those get no misses in the files, so the visits remember what
 // they've asked for.
+import ./pauses { Pause }
 import ./rests { Rests }
 import ./utc { Day, Time }
-
-pub const first_pause = 5s
-pub const longest_pause = 1h
 
 // After the newest reading, a time is asked for again at each rejected reply until it's this many
 // seconds old, and from then on after this wait.
@@ -48,10 +46,9 @@ pub spec fn Horizon.looks_at(self, at: Time) -> Bool {
 data Asked { up_to: Time, expires: MonotonicTime }
 
 // `pause` is how long the day will be put off if this visit fails.
-data Visit { due: MonotonicTime, pause: Duration = first_pause, asked: Asked? = none }
-  where 5s <= pause <= 1h
+data Visit { due: MonotonicTime, pause: Pause = pauses.first, asked: Asked? = none }
 
-fn Visit.is_retry(self) -> Bool { @pause > first_pause }
+fn Visit.is_retry(self) -> Bool { @pause > pauses.first }
 
 // Returns the time up to which the day needn't be asked for again yet, or none if all of it is due.
 fn Visit.asked_to(self, day: Day, rejected_at: Time, now: MonotonicTime) -> Time? {
@@ -368,7 +365,7 @@ pub fn Backlog.settle(edit self, check: Check, outcome: Outcome, now: MonotonicT
     :failed => @visits[check.day] = Visit {
       ..visit,
       due: now + visit.pause,
-      pause: min(visit.pause * 2, longest_pause),
+      pause: pauses.next(visit.pause),
     }
     :answered(answer) => {
       @visits[check.day] = Visit { due: now, asked }

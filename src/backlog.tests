@@ -69,17 +69,17 @@ test "a reading that arrives during its day's visit has the day checked again" {
 }
 
 test "a day that keeps failing is put off for longer each time, and the sweep goes on" {
-  var backlog = Backlog.new(0), now = start, pauses = List<Int>()
+  var backlog = Backlog.new(0), now = start, seconds = List<Int>()
   backlog.extend_to(2 * day, now)
   for attempt in 0..12 {
     backlog.settle(check_of(2, 2 * day), :failed, now)
     if attempt == 0 { expect backlog.finish_due(now) == [1, 0] }
     due = backlog.next_due else panic("the day is still pending")
-    pauses.push((due - now).seconds())
+    seconds.push((due - now).seconds())
     now = due
   }
 
-  expect pauses == [5, 10, 20, 40, 80, 160, 320, 640, 1280, 2560, 3600, 3600]
+  expect seconds == [5, 10, 20, 40, 80, 160, 320, 640, 1280, 2560, 3600, 3600]
 }
 
 test "a day that has failed twice doesn't wait for the end of a long sweep" {

@@ -5,7 +5,8 @@ import ./utc { Time }
 // For how many seconds the service has to lack an observation before it's given up.
 pub type Patience = Int where 1 <= it <= 1 << 41
 
-const shortest_wait = 5 * 60
+// The bounds, in seconds, of the wait before a missing observation is asked for again.
+pub const shortest_wait = 5 * 60
 pub const longest_wait = 6 * 60 * 60
 
 // Whether the observation is saved, or the service has said that it lacks it on two occasions that

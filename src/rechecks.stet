@@ -1,7 +1,7 @@
 // The days of one station whose levels the service may still correct, and when each is due. Like
 // the backlog, it says only when to look: a day is here if it may have a level, and its visit finds
 // out from the file and the clock whether to make a request.
-import ./backlog { first_pause, longest_pause }
+import ./pauses { Pause }
 import ./utc { Day, Time }
 
 // The clock may be wrong, so a day that it puts outside the window is looked at again this soon.
@@ -31,8 +31,7 @@ pub fn Policy.wait_for_window(self, day: Day, now: Time) -> Duration? {
 
 // `pause` is how long the day will be put off if this visit fails. `notes` counts the calls of
 // `note` since the first.
-data Visit { due: MonotonicTime, pause: Duration = first_pause, notes: Int = 0 }
-  where 5s <= pause <= 1h
+data Visit { due: MonotonicTime, pause: Pause = pauses.first, notes: Int = 0 }
 
 // A visit that has been handed out, which is to ask for the day up to `until`.
 pub data Check { day: Day, until: Time, policy: Policy, notes: Int } where utc.day_of(until) == day
@@ -155,7 +154,7 @@ pub fn Rechecks.settle(edit self, check: Check, outcome: Outcome, now: Monotonic
     :rechecked => @visits[check.day] = Visit { due: now + @policy.period }
     :failed => @visits[check.day] = Visit {
       due: now + visit.pause,
-      pause: min(visit.pause * 2, longest_pause),
+      pause: pauses.next(visit.pause),
     }
     :outside_window(wait) if not @is_over(check.day) => @visits[check.day] = Visit {
       due: now + wait,

@@ -51,15 +51,15 @@ test "a day is asked for only as far as gaps are looked for" {
 }
 
 test "a day that keeps failing is put off for longer each time, until it succeeds" {
-  var rechecks = rechecks_of([10]), now = start, pauses = List<Int>()
+  var rechecks = rechecks_of([10]), now = start, seconds = List<Int>()
   for outcome in List.filled(12, Outcome.failed) + [:rechecked, :failed] {
     expect rechecks.settle_due(outcome, now) == [10]
     due = rechecks.next_due else panic("the day is still there")
-    pauses.push((due - now).seconds())
+    seconds.push((due - now).seconds())
     now = due
   }
 
-  expect pauses == [5, 10, 20, 40, 80, 160, 320, 640, 1280, 2560, 3600, 3600, 86_400, 5]
+  expect seconds == [5, 10, 20, 40, 80, 160, 320, 640, 1280, 2560, 3600, 3600, 86_400, 5]
 }
 
 test "a day with no level is dropped, unless it got one during its visit" {
