@@ -353,39 +353,72 @@ pub fn Backlog.settle(edit self, check: Check, outcome: Outcome, now: MonotonicT
     @head_start == max(old @head_start - 1, 0)
   }
 
-  has_failed_again = outcome is :failed and @visits[check.day].is_retry()
-  @head_start = if has_failed_again { full_head_start } else { max(@head_start - 1, 0) }
-
   visit = @visits[check.day]
-  expires = if check.asked_to is none { now + older_wait } else { visit.asked?.expires else now }
-  asked = check.horizon.rejected_at.map(up_to => Asked { up_to, expires })
-  is_outdated =
-    @horizon != check.horizon and is_after(utc.last_second(check.day), check.horizon.newest)
+  @head_start = head_start_after(@head_start, visit, outcome)
+  if outcome is :answered(answer) {
+    @rests[check.day] = rests.after(@rests.get(check.day) else Rests(), answer, now)
+  }
+
+  if visit.follow_up(check, outcome, @horizon, now) is some(next) {
+    @visits[check.day] = next
+  } else {
+    _ = @visits.swap_remove(check.day)
+    _ = @rests.swap_remove(check.day)
+  }
+
+  if check.day == @swept_to { move_sweep_on(edit @swept_to, edit @visits, @since, now) }
+  @next_due = earliest(@visits)
+}
+
+fn head_start_after(left: Size, visit: Visit, outcome: Outcome) -> Size {
+  if outcome is :failed and visit.is_retry() { full_head_start } else { max(left - 1, 0) }
+}
+
+// Returns the day's next visit, or none if the day is finished. `horizon` is the backlog's, which
+// may have moved.
+fn Visit.follow_up(
+  self,
+  check: Check,
+  outcome: Outcome,
+  horizon: Horizon,
+  now: MonotonicTime,
+) -> Visit? {
+  asked = @asked_after(check, now)
   match outcome {
-    :failed => @visits[check.day] = Visit {
-      ..visit,
-      due: now + visit.pause,
-      pause: pauses.next(visit.pause),
-    }
-    :answered(answer) => {
-      @visits[check.day] = Visit { due: now, asked }
-      @rests[check.day] = rests.after(@rests.get(check.day) else Rests(), answer, now)
-    }
-    :finished | :check_again(_) if is_outdated => @visits[check.day] = Visit { due: now, asked }
+    :failed => Visit { ..self, due: now + @pause, pause: pauses.next(@pause) }
+    :answered(_) => Visit { due: now, asked }
+    :finished | :check_again(_) if check.is_outdated(horizon) => Visit { due: now, asked }
+    :finished => none
+
+    // The file doesn't know when `asked` expires or a rest ends, and either may come first.
     :check_again(wait) => {
       due = min(now + wait, asked?.expires else (now + wait))
-      @visits[check.day] = Visit { due: min(due, check.resting.values().min() else due), asked }
-    }
-    :finished => {
-      _ = @visits.swap_remove(check.day)
-      _ = @rests.swap_remove(check.day)
+      Visit { due: min(due, check.resting.values().min() else due), asked }
     }
   }
+}
 
-  if check.day == @swept_to and @swept_to > utc.day_of(@since) {
-    @swept_to -= 1
-    queue(edit @visits, @swept_to, @swept_to, now)
-  }
+// Returns what has been asked for after the newest reading, once this visit has succeeded. One that
+// left some times out doesn't put off the next that asks for all of them.
+fn Visit.asked_after(self, check: Check, now: MonotonicTime) -> Asked? {
+  up_to = try check.horizon.rejected_at
+  expires = if check.asked_to is none { now + older_wait } else { @asked?.expires else now }
+  Asked { up_to, expires }
+}
 
-  @next_due = earliest(@visits)
+// Whether the horizon has moved since the visit began, in a way that may matter to its day.
+fn Check.is_outdated(self, horizon: Horizon) -> Bool {
+  @horizon != horizon and is_after(utc.last_second(@day), @horizon.newest)
+}
+
+// Queues the day before, unless the sweep has reached the station's first.
+fn move_sweep_on(
+  edit swept_to: Day,
+  edit visits: Map<Day, Visit>,
+  since: Time,
+  now: MonotonicTime,
+) {
+  if swept_to <= utc.day_of(since) { return }
+  swept_to -= 1
+  queue(edit visits, swept_to, swept_to, now)
 }
