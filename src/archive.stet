@@ -73,19 +73,19 @@ pub fn Archive.lock(self) -> io.Lock {
   }
 }
 
-// Saves the service's answer to a request for the times in `asked`, and returns the day's new
-// record. The file is replaced whole and durably, so a crash leaves all of the answer or none of
-// it.
+// Saves the service's answer, and returns the day's new record. Each of the `missable` times that
+// still has no level gets a miss. The file is replaced whole and durably, so a crash leaves all of
+// the answer or none of it.
 pub fn Archive.save(
   self,
   station: stations.Id,
   day: Day,
   observations: [Observation],
-  asked: [Time],
+  missable: [Time],
   now: Time,
 ) -> Record {
   proved require observations.all(observation => utc.day_of(observation.time) == day)
-  proved require asked.all(at => utc.day_of(at) == day)
+  proved require missable.all(at => utc.day_of(at) == day)
 
   // It changes only that station's file for that day, and succeeds only if that was saved.
   claim never uses files except [io.make_folders, io.update]
@@ -104,15 +104,15 @@ pub fn Archive.save(
     // What's written is the record that the file held just then, with the answer added.
     claim if succeeds {
       result == record.to_csv().bytes and match contents {
-        none => record.is_update_of(Record.empty(day), observations, asked, now)
+        none => record.is_update_of(Record.empty(day), observations, missable, now)
         some(saved) => Record.from_csv(day, saved) returns was
-          and record.is_update_of(was, observations, asked, now)
+          and record.is_update_of(was, observations, missable, now)
       }
     }
 
     record = if contents is some(saved) { parse(file, day, saved) } else { Record.empty(day) }
     record.add(observations)
-    record.note_misses(asked, now)
+    record.note_misses(missable, now)
     record.to_csv().into_bytes()
   })
 

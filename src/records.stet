@@ -71,18 +71,20 @@ pub fn Record.add(edit self, observations: [Observation]) {
 }
 
 // Notes that the service was asked for these times, and didn't have those that still lack a level.
-pub fn Record.note_misses(edit self, asked: [Time], now: Time) {
-  require asked.all(at => utc.day_of(at) == @day)
+pub fn Record.note_misses(edit self, missable: [Time], now: Time) {
+  require missable.all(at => utc.day_of(at) == @day)
 
   claim every at: Time { @level_at(at) == (old self).level_at(at) }
-  claim every at: Time { asked.has(at) or @entries.get(at) == (old @entries).get(at) }
+  claim every at: Time {
+    missable.has(at) or @entries.get(at) == (old @entries).get(at)
+  }
 
   // No miss is backdated, so none brings giving up nearer than it should.
-  claim every at in asked { @is_noted(at, old self, now) }
+  claim every at in missable { @is_noted(at, old self, now) }
 
-  for done, at in asked {
+  for done, at in missable {
     invariant every other: Time {
-      if asked[..done].has(other) {
+      if missable[..done].has(other) {
         @is_noted(other, old self, now)
       } else {
         @entries.get(other) == (old @entries).get(other)
@@ -109,13 +111,13 @@ spec fn Record.is_noted(self, at: Time, was: Record, now: Time) -> Bool {
   }
 }
 
-// Whether this is the record `was`, with the service's answer to a request for the times in
-// `asked`.
+// Whether this is the record `was`, with these observations added, and a miss at each of the
+// `missable` times that still has no level.
 pub spec fn Record.is_update_of(
   self,
   was: Record,
   observations: [Observation],
-  asked: [Time],
+  missable: [Time],
   now: Time,
 ) -> Bool {
   @day == was.day and every at: Time {
@@ -123,7 +125,7 @@ pub spec fn Record.is_update_of(
       @level_at(at) == level
     } else if replied_level(observations, at) is some(level) {
       @level_at(at) == level
-    } else if asked.has(at) {
+    } else if missable.has(at) {
       @level_at(at) is none and @is_noted(at, was, now)
     } else {
       @entries.get(at) == was.entries.get(at)

@@ -36,9 +36,9 @@ pub type Job =
   | backfill(station: Size, check: backlog.Check)
   | recheck(station: Size, check: rechecks.Check)
 
-// `saved` is the time of the reading, if any. `asked` and `clock` are when the job began and ended.
+// `saved` is the time of the reading, if any. `clock` is what the clock said as the job ended.
 pub type LiveOutcome =
-  | answered(saved: Time?, asked: Time, clock: Time)
+  | answered(saved: Time?, began: Time, clock: Time)
   // The reading had a bad level or was dated in the future, and wasn't saved.
   | rejected(clock: Time)
   | failed(took: Duration)
@@ -614,10 +614,10 @@ pub fn Scheduler.end_live(edit self, station: Size, outcome: LiveOutcome, now: M
 
   // After an answer, it's due only for a time to report that came after the request, however late
   // the reading is.
-  claim if outcome is :answered(_, asked, clock) {
+  claim if outcome is :answered(_, began, clock) {
     (gauge, due) = (@polls[station].station, @polls[station].live_due)
     slot = gauge.slot_at_or_before(clock)
-    due == now + 1s * (slot + gauge.interval - clock) or (due == now and asked < slot)
+    due == now + 1s * (slot + gauge.interval - clock) or (due == now and began < slot)
   }
 
   claim if outcome is :rejected(clock) {
@@ -698,10 +698,10 @@ pub fn Scheduler.end_live(edit self, station: Size, outcome: LiveOutcome, now: M
 
   @polls[station].live.running = none
   match outcome {
-    :answered(saved, asked, clock) => {
+    :answered(saved, began, clock) => {
       edit poll = @polls[station]
       poll.live_failures = none
-      poll.live_due = now + wait_until_due(poll.station, saved, asked, clock)
+      poll.live_due = now + wait_until_due(poll.station, saved, began, clock)
       poll.extra_due = wait_for_late_reading(poll.station, saved, clock).map(wait => now + wait)
       if saved is some(reading) { poll.backlog.extend_to(reading, now) }
       poll.update_rechecks(saved.map(reading => utc.day_of(reading)), now)
@@ -907,15 +907,15 @@ fn Poll.charge(edit self, budget: BucketLimit, now: MonotonicTime) {
 // A live reading is due at each time to report. If one of those came during the request, which then
 // didn't bring its reading, that's due at once. But a request that takes a whole interval would
 // always be followed by another, and keep its slot for ever.
-fn wait_until_due(station: Station, latest: Time?, asked: Time, clock: Time) -> Duration {
+fn wait_until_due(station: Station, latest: Time?, began: Time, clock: Time) -> Duration {
   claim every at: Time {
-    if station.reports_at(at) and asked < at <= clock < asked + station.interval {
+    if station.reports_at(at) and began < at <= clock < began + station.interval {
       result == 0s or (latest is some(reading) and reading >= at)
     }
   }
 
-  is_owed = asked < station.slot_at_or_before(clock) and awaited(station, latest) <= clock
-  if is_owed and clock - asked < station.interval { 0s } else { wait_for_next_slot(station, clock) }
+  is_owed = began < station.slot_at_or_before(clock) and awaited(station, latest) <= clock
+  if is_owed and clock - began < station.interval { 0s } else { wait_for_next_slot(station, clock) }
 }
 
 fn wait_for_next_slot(station: Station, clock: Time) -> Duration {

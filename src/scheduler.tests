@@ -114,10 +114,10 @@ test "wherever the bad days are, each holds up the good ones for about one refil
 }
 
 // How long a station that has had this answer waits to ask again, and until its reading is due.
-fn waits_after(latest: Time?, asked: Time, clock: Time) -> (Duration, Duration) {
+fn waits_after(latest: Time?, began: Time, clock: Time) -> (Duration, Duration) {
   var scheduler = scheduler_for(1, 1)
   _ = scheduler.start(start)
-  scheduler.end_live(0, :answered(latest, asked, clock), start)
+  scheduler.end_live(0, :answered(latest, began, clock), start)
   poll = scheduler.polls[0]
   (min(poll.extra_due else poll.live_due, poll.live_due) - start, poll.live_due - start)
 }

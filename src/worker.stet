@@ -158,7 +158,7 @@ fn Worker.poll(self, station: Station) -> LiveOutcome {
     any Service.latest(_, requested) returned answer {
       latest = answer.observations.first()
       requested == station.id and match result {
-        :answered(saved, asked, clock) => (utc.now() returned asked)
+        :answered(saved, began, clock) => (utc.now() returned began)
           and (last utc.now() returned clock)
           and saved == latest?.time
           and if latest is some(reading) {
@@ -189,14 +189,14 @@ fn Worker.poll(self, station: Station) -> LiveOutcome {
   }
 
   // A live request says nothing about which observations are missing.
-  claim before Archive.save(_, _, _, _, asked, _) { asked.is_empty() }
+  claim before Archive.save(_, _, _, _, missable, _) { missable.is_empty() }
 
-  asked = utc.now()
+  began = utc.now()
   answer = @service.latest(station.id)
   log_skipped(station, answer.skipped)
   now = utc.now()
   if not answer.skipped.is_empty() { return :rejected(now) }
-  reading = answer.observations.first() else return :answered(none, asked, now)
+  reading = answer.observations.first() else return :answered(none, began, now)
 
   // Accepting it would make a gap of every time up to it, and hide the real readings until then.
   if reading.time > now + max_clock_lead {
@@ -207,7 +207,7 @@ fn Worker.poll(self, station: Station) -> LiveOutcome {
   }
 
   _ = @archive.save(station.id, utc.day_of(reading.time), [reading], [], now)
-  :answered(reading.time, asked, utc.now())
+  :answered(reading.time, began, utc.now())
 }
 
 // Whether a visit that found this record has done what it needed. An observation may be forgotten
@@ -357,14 +357,14 @@ fn Worker.fetch(
   // Misses are noted only beside the service's answer, for the station's times in the range that it
   // was asked for, up to the newest reading, and never for one that it garbled. They're dated by
   // the clock.
-  claim before Archive.save(archive, id, day, observations, asked, now) {
+  claim before Archive.save(archive, id, day, observations, missable, now) {
     archive == @archive
       and id == station.id
       and day == check.day
       and last utc.now() returned now
       and any Service.history returned answer {
         answer.observations == observations and every at: Time {
-          asked.has(at)
+          missable.has(at)
             == (can_miss(station, check, first, last, at) and not answer.garbled.has(at))
         }
       }
@@ -404,9 +404,9 @@ fn Worker.fetch(
   // If the clock is what's wrong, a later time may not have come yet, so it gets no miss. Nor does
   // a time whose level is garbled, since the service has it.
   slots = station.slots(first, last)
-  asked = slots.filter(slot => check.horizon.newest is some(newest) and slot <= newest)
-  (garbled, others) = split(asked, answer.garbled)
-  saved = @archive.save(station.id, check.day, answer.observations, others, now)
+  up_to_newest = slots.filter(slot => check.horizon.newest is some(newest) and slot <= newest)
+  (garbled, missable) = split(up_to_newest, answer.garbled)
+  saved = @archive.save(station.id, check.day, answer.observations, missable, now)
   @log_progress(station, slots, was, saved)
   rests.Answered { first, last, garbled }
 }
@@ -442,9 +442,9 @@ fn split(slots: [Time], times: [Time]) -> (List<Time>, List<Time>) {
   (slots.filter(slot => among.has(slot)), slots.filter(slot => not among.has(slot)))
 }
 
-fn Worker.log_progress(self, station: Station, asked: [Time], was: Record, saved: Record) {
+fn Worker.log_progress(self, station: Station, slots: [Time], was: Record, saved: Record) {
   now = utc.now()
-  open = asked.filter(slot => gaps.state(was, slot, @patience, now) == :open)
+  open = slots.filter(slot => gaps.state(was, slot, @patience, now) == :open)
   filled = open.count(slot => saved.level_at(slot) is not none)
   given_up = open.count(slot => gaps.state(saved, slot, @patience, now) == :given_up)
   Log.line(
@@ -475,9 +475,9 @@ fn Worker.recheck(self, station: Station, check: rechecks.Check) -> rechecks.Out
   }
 
   // The reply's new levels are saved first, with no misses, and then its corrections to those.
-  claim before Archive.save(archive, id, day, observations, asked, _) {
+  claim before Archive.save(archive, id, day, observations, missable, _) {
     (archive, id, day) == (@archive, station.id, check.day)
-      and asked.is_empty()
+      and missable.is_empty()
       and any Service.history returned answer { answer.observations == observations }
   }
 
