@@ -33,6 +33,8 @@ pub fn Horizon.end(self) -> Time? {
   @rejected_at else @newest
 }
 
+pub fn Horizon.is_after_newest(self, at: Time) -> Bool { is_after(at, @newest) }
+
 // Whether a reading this late has been saved.
 pub spec fn Horizon.reaches(self, at: Time) -> Bool { @newest is some(newest) and at <= newest }
 
@@ -69,7 +71,7 @@ pub data Check { day: Day, horizon: Horizon, asked_to: Time? = none, resting: Re
 
 // Whether the visit is to ask for this time, if it's open, whatever its misses say.
 pub fn Check.is_unasked(self, at: Time) -> Bool {
-  is_after(at, @horizon.newest)
+  @horizon.is_after_newest(at)
     and not is_after(at, @horizon.rejected_at)
     and is_after(at, @asked_to)
 }
@@ -408,7 +410,7 @@ fn Visit.asked_after(self, check: Check, now: MonotonicTime) -> Asked? {
 
 // Whether the horizon has moved since the visit began, in a way that may matter to its day.
 fn Check.is_outdated(self, horizon: Horizon) -> Bool {
-  @horizon != horizon and is_after(utc.last_second(@day), @horizon.newest)
+  @horizon != horizon and @horizon.is_after_newest(utc.last_second(@day))
 }
 
 // Queues the day before, unless the sweep has reached the station's first.

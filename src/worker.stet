@@ -210,9 +210,9 @@ fn Worker.poll(self, station: Station) -> LiveOutcome {
   :answered(reading.time, began, utc.now())
 }
 
-// Whether a visit that found this record has done what it needed. An observation may be forgotten
-// only if it was settled by the date of the station's newest reading, whatever the clock says.
-spec fn Worker.is_right(
+// Whether a visit that found this record has asked for each of the day's times that was due, and
+// will come back in time for the others that are missing.
+spec fn Worker.neglects_no_gap(
   self,
   outcome: backlog.Outcome,
   station: Station,
@@ -222,20 +222,25 @@ spec fn Worker.is_right(
 ) -> Bool {
   outcome is not :failed and every at: Time {
     if station.reports_at(at) and utc.day_of(at) == check.day {
-      is_done = gaps.is_settled(found, at, @patience, check.horizon.newest else station.since)
+      // An observation may be forgotten only if it was settled by the date of the station's newest
+      // reading, whatever the clock says.
+      may_forget = gaps.is_settled(found, at, @patience, check.horizon.newest else station.since)
+      comes_back = outcome is :check_again(_) | :answered(_)
       if check.horizon.newest is some(newest) and at <= newest {
         if check.resting.has(at) {
-          is_done or outcome is :check_again(_) | :answered(_)
+          may_forget or comes_back
         } else if gaps.is_due(found, at, @patience, now) {
           was_requested(station, at)
         } else {
-          is_done
+          // It comes back by the time that this is due.
+          may_forget
             or outcome is :answered(_)
             or (outcome is :check_again(wait)
               and not gaps.is_due(found, at, @patience, now + wait.seconds() - 1))
         }
       } else if check.horizon.rejected_at is some(rejected_at) and at <= rejected_at {
-        (is_done or outcome is :check_again(_) | :answered(_))
+        // After the newest reading, an open time is asked for unless it has been already.
+        (may_forget or comes_back)
           and (was_requested(station, at)
             or gaps.is_settled(found, at, @patience, now)
             or (check.asked_to is some(time) and at <= time))
@@ -245,20 +250,18 @@ spec fn Worker.is_right(
 }
 
 spec fn was_requested(station: Station, at: Time) -> Bool {
-  any Worker.fetch(_, gauge, _, _, first, last) returned _ {
-    gauge == station and first <= at <= last
-  }
+  any Worker.fetch(_, gauge, _, first, last) returned _ { gauge == station and first <= at <= last }
 }
 
 // Reads one day's file, and makes at most one request for what it lacks.
 fn Worker.backfill(self, station: Station, check: backlog.Check) -> backlog.Outcome {
-  // The outcome is right for what that day's file held, at a time that was read from the clock.
+  // It goes by what that day's file held, at a time that was read from the clock.
   claim if succeeds {
     any Archive.read(archive, id, day) returned found {
       archive == @archive
         and id == station.id
         and day == check.day
-        and any utc.now() returned now { @is_right(result, station, check, found, now) }
+        and any utc.now() returned now { @neglects_no_gap(result, station, check, found, now) }
     }
   }
 
@@ -271,70 +274,94 @@ fn Worker.backfill(self, station: Station, check: backlog.Check) -> backlog.Outc
   claim never uses network except [Worker.fetch]
   claim never uses Archive.save except [Worker.fetch]
   claim Service.history.calls.size <= 1
-  claim before Worker.fetch(worker, gauge, checked, _, first, last) {
+  claim before Worker.fetch(worker, gauge, checked, first, last) {
     (worker.archive, gauge, checked) == (@archive, station, check)
       and every at in [first, last] { not check.resting.has(at) or check.is_unasked(at) }
   }
 
   // Its answer is reported as it was, and no failure is hidden.
   claim if succeeds {
-    (Worker.fetch never failed) and if result is :answered(answer) { Worker.fetch returned answer }
+    (Worker.fetch never failed)
+      and if result is :answered(answer) {
+        any Worker.fetch returned fetched { fetched.answered == answer }
+      }
   }
 
   record = @archive.read(station.id, check.day)
-  began = utc.now()
-  to_newest = slots_up_to(station, check.day, check.horizon.newest)
-  to_clock = slots_up_to(station, check.day, check.horizon.rejected_at)
-  unasked = to_clock.filter(
-    slot => check.is_unasked(slot) and gaps.state(record, slot, @patience, began) == :open
-  )
-
-  trusted_date = check.horizon.newest else station.since
-  awake = to_newest.filter(slot => not check.resting.has(slot))
-  prove every at: Time {
-    awake.has(at) == (to_newest.has(at) and not check.resting.has(at))
-  }
-
-  need = gaps.need(record, awake, @patience, began).and_ask(unasked)
-  prove every at: Time {
-    if awake.has(at) and gaps.is_due(record, at, @patience, began) {
-      need is :ask(first, last) and first <= at <= last
+  slots = slots_up_to(station, check.day, check.horizon.end())
+  match @need(check, record, slots, utc.now()) {
+    // The next visit reads the file again, so only what's really there counts as filled.
+    :ask(first, last) => {
+      Fetched { answered, saved } = @fetch(station, check, first, last)
+      @log_progress(station, station.slots(first, last), record, saved)
+      :answered(answered)
     }
-  }
-
-  prove every at: Time {
-    if to_clock.has(at)
-        and check.is_unasked(at)
-        and not gaps.is_settled(record, at, @patience, began) {
-      need is :ask(first, last) and first <= at <= last
-    }
-  }
-
-  match need {
-    :nothing
-      if gaps.need(record, to_newest, @patience, trusted_date) is :nothing
-        and gaps.need(record, to_clock, @patience, trusted_date) is :nothing => :finished
+    :wait(seconds) => :check_again(1s * seconds)
+    :nothing if @is_finished(station, check, record, slots) => :finished
 
     // A gap is resting, or is after the newest reading. Or it was given up after that, so perhaps
     // by a clock that's ahead. If that's put right, a later visit finds the gap open again.
     :nothing => :check_again(1s * gaps.longest_wait)
-    :wait(seconds) => :check_again(1s * seconds)
-
-    // The next visit reads the file again, so only what's really there counts as filled.
-    :ask(first, last) => :answered(@fetch(station, check, record, first, last))
   }
 }
 
-// Asks for the day's scheduled times from `first` to `last`, and saves the answer. `was` is for the
-// log.
-fn Worker.fetch(
+// Returns which of the day's slots to ask for now, or else how long to wait.
+fn Worker.need(self, check: backlog.Check, record: Record, slots: [Time], now: Time) -> gaps.Need {
+  claim every at in slots {
+    is_awake = check.horizon.reaches(at) and not check.resting.has(at)
+    if (is_awake and gaps.is_due(record, at, @patience, now))
+        or (check.is_unasked(at) and not gaps.is_settled(record, at, @patience, now)) {
+      result is :ask(first, last) and first <= at <= last
+    } else if is_awake and not gaps.is_settled(record, at, @patience, now) {
+      result is :ask(_, _)
+        or (result is :wait(seconds) and not gaps.is_due(record, at, @patience, now + seconds - 1))
+    }
+  }
+
+  // Up to the newest reading, a time's misses say when it's due, unless it's resting.
+  awake =
+    slots.filter(slot => not check.horizon.is_after_newest(slot) and not check.resting.has(slot))
+  prove every at: Time {
+    awake.has(at) == (slots.has(at) and check.horizon.reaches(at) and not check.resting.has(at))
+  }
+
+  // A later time gets no misses, so the backlog says whether it's due.
+  unasked = slots.filter(
+    slot => check.is_unasked(slot) and gaps.state(record, slot, @patience, now) == :open
+  )
+
+  prove every at: Time {
+    unasked.has(at)
+      == (slots.has(at)
+        and check.is_unasked(at)
+        and not gaps.is_settled(record, at, @patience, now))
+  }
+
+  gaps.need(record, awake, @patience, now).and_ask(unasked)
+}
+
+// Whether every slot is saved or given up. That goes by the date of the newest reading, so that a
+// clock that's ahead can't have a day forgotten.
+fn Worker.is_finished(
   self,
   station: Station,
   check: backlog.Check,
-  was: Record,
-  first: Time,
-  last: Time,
-) -> rests.Answered {
+  record: Record,
+  slots: [Time],
+) -> Bool {
+  claim result == every at in slots {
+    gaps.is_settled(record, at, @patience, check.horizon.newest else station.since)
+  }
+
+  trusted_date = check.horizon.newest else station.since
+  slots.all(slot => gaps.state(record, slot, @patience, trusted_date) != :open)
+}
+
+// What the service answered, and the day's record once that was saved.
+data Fetched { answered: rests.Answered, saved: Record }
+
+// Asks for the day's scheduled times from `first` to `last`, and saves the answer.
+fn Worker.fetch(self, station: Station, check: backlog.Check, first: Time, last: Time) -> Fetched {
   proved require utc.day_of(first) == check.day and utc.day_of(last) == check.day
   proved require check.horizon.end() is some(limit) and last <= limit
 
@@ -372,10 +399,10 @@ fn Worker.fetch(
 
   // Those that it garbled are reported instead, to be given a rest.
   claim if succeeds {
-    (result.first, result.last) == (first, last)
+    (result.answered.first, result.answered.last) == (first, last)
       and any Service.history returned answer {
         every at: Time {
-          result.garbled.has(at)
+          result.answered.garbled.has(at)
             == (can_miss(station, check, first, last, at) and answer.garbled.has(at))
         }
       }
@@ -403,12 +430,10 @@ fn Worker.fetch(
 
   // If the clock is what's wrong, a later time may not have come yet, so it gets no miss. Nor does
   // a time whose level is garbled, since the service has it.
-  slots = station.slots(first, last)
-  up_to_newest = slots.filter(slot => check.horizon.newest is some(newest) and slot <= newest)
+  up_to_newest = station.slots(first, last).filter(slot => not check.horizon.is_after_newest(slot))
   (garbled, missable) = split(up_to_newest, answer.garbled)
   saved = @archive.save(station.id, check.day, answer.observations, missable, now)
-  @log_progress(station, slots, was, saved)
-  rests.Answered { first, last, garbled }
+  Fetched { answered: rests.Answered { first, last, garbled }, saved }
 }
 
 spec fn can_miss(
