@@ -1,8 +1,7 @@
 // The later levels that the service has given for one station on one day, and the CSV file that
 // holds them. The first levels stay in the day's record.
-import csv
 import error
-import system
+import ./day_file
 import ./records { Level, Observation, Record, replied_level }
 import ./utc { Day, Time }
 
@@ -108,28 +107,15 @@ pub fn from_csv(day: Day, contents: [u8]) -> List<Correction> fails error.Error 
     every correction in result { utc.day_of(correction.time) == day }
   }
 
-  text = contents.utf8() else fail error.other("it isn't UTF-8")
-  var reader = csv.named_reader(text, ',') catch e { fail error.other(system.unquoted_line("{e}")) }
-  if reader.names != columns { fail error.other("line 1: the header is wrong") }
-
-  var made = List<Correction>()
-  while reader.next() catch e { fail error.other(system.unquoted_line("{e}")) } {
-    correction = parse_row(reader.row) else fail error.other("line {reader.line}: it can't be read")
-    if utc.day_of(correction.time) != day {
-      fail error.other("line {reader.line}: it's for another day")
-    }
-
-    made.push(correction)
+  var rows = day_file.rows(day, contents, columns), made = List<Correction>()
+  while rows.next(cells => parse_cells(cells)) is some((time, (level, fetched))) {
+    made.push(Correction { time, level, fetched })
   }
 
   made
 }
 
-fn parse_row(cells: [Text]) -> Correction? {
-  [at, level, fetched] = cells else return none
-  Correction {
-    time: try utc.parse(at),
-    level: try Level.read(level),
-    fetched: try utc.parse(fetched),
-  }
+fn parse_cells(cells: [Text]) -> (Level, Time)? {
+  [level, fetched] = cells else return none
+  (try Level.read(level), try utc.parse(fetched))
 }

@@ -1,7 +1,6 @@
 // What's known about one station on one day, and the CSV file that holds it.
-import csv
 import error
-import system
+import ./day_file
 import ./utc { Day, Time }
 
 // The water level in metres.
@@ -156,29 +155,19 @@ pub fn Record.to_csv(self) -> Text {
 pub fn Record.from_csv(day: Day, contents: [u8]) -> Record fails error.Error {
   claim if succeeds { result.day == day }
 
-  text = contents.utf8() else fail error.other("it isn't UTF-8")
-  var reader = csv.named_reader(text, ',') catch e { fail error.other(system.unquoted_line("{e}")) }
-  if reader.names != columns { fail error.other("line 1: the header is wrong") }
-
-  var entries = Map<Time, Entry>()
-  while reader.next() catch e { fail error.other(system.unquoted_line("{e}")) } {
-    (at, entry) =
-      parse_row(reader.row) else fail error.other("line {reader.line}: it can't be read")
-    if utc.day_of(at) != day { fail error.other("line {reader.line}: it's for another day") }
-    if entries.has(at) { fail error.other("line {reader.line}: it repeats a time") }
+  var rows = day_file.rows(day, contents, columns), entries = Map<Time, Entry>()
+  while rows.next(cells => parse_entry(cells)) is some((at, entry)) {
+    if entries.has(at) { fail error.other("line {rows.line()}: it repeats a time") }
     entries[at] = entry
   }
 
   Record { day, entries }
 }
 
-fn parse_row(cells: [Text]) -> (Time, Entry)? {
+fn parse_entry(cells: [Text]) -> Entry? {
   match cells {
-    [at, level, "", ""] => (try utc.parse(at), :observed(try Level.read(level)))
-    [at, "", first, last] => {
-      misses = Misses { first: try utc.parse(first), last: try utc.parse(last) }
-      (try utc.parse(at), :missed(misses))
-    }
+    [level, "", ""] => :observed(try Level.read(level))
+    ["", first, last] => :missed(Misses { first: try utc.parse(first), last: try utc.parse(last) })
     else => none
   }
 }
