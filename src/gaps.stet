@@ -1,144 +1,146 @@
-// Which missing observations to ask for, when to ask again, and when to give up.
-import ./records { Entry, Misses, Record }
+// The list of gaps that `gauges gaps` prints.
+import ./archive { Archive }
+import ./missing
+import ./records { Record }
+import ./stations { Station }
 import ./utc { Time }
 
-// For how many seconds the service has to lack an observation before it's given up.
-pub type Patience = Int where 1 <= it <= 1 << 41
+pub const header = "station,first,last,observations,state"
 
-// The bounds, in seconds, of the wait before a missing observation is asked for again.
-pub const shortest_wait = 5 * 60
-pub const longest_wait = 6 * 60 * 60
+// Consecutive observations that are missing, and are all in the same state.
+pub data Gap { first: Time, last: Time, state: missing.State }
 
-// Whether the observation is saved, or the service has said that it lacks it on two occasions that
-// are `patience` apart.
-pub spec fn is_settled(record: Record, slot: Time, patience: Int, now: Int) -> Bool {
-  match record.entries.get(slot) {
-    none => false
-    some(:observed(_)) => true
-    some(:missed(misses)) => misses.first + patience <= misses.last <= now
-  }
+pub spec fn lists(found: [Gap], at: Time, state: missing.State) -> Bool {
+  any gap in found { gap.first <= at <= gap.last and gap.state == state }
 }
 
-// Whether it's time to ask for the observation. One that was missed is due again after as long as
-// it has been missed, but from 5 minutes to 6 hours, or as soon as another miss would give it up.
-pub spec fn is_due(record: Record, slot: Time, patience: Int, now: Int) -> Bool {
-  not is_settled(record, slot, patience, now)
-    and if record.entries.get(slot) is some(:missed(misses)) {
-      waited = now - misses.last
-      waited < 0
-        or waited >= 6 * 60 * 60
-        or (waited >= 5 * 60 and waited >= misses.last - misses.first)
-        or now >= misses.first + patience
-    }
+// Whether the gaps begin and end on the station's schedule by `until`, and are in order with no
+// overlap.
+pub spec fn are_in_order(found: [Gap], station: Station, until: Int) -> Bool {
+  (every gap in found {
+    station.reports_at(gap.first)
+      and station.reports_at(gap.last)
+      and gap.first <= gap.last <= until
+  }) and every index in 1..found.size { found[index - 1].last < found[index].first }
 }
 
-// Misses that are dated in the future were noted by a wrong clock, so they settle nothing.
-pub fn is_given_up(misses: Misses, patience: Patience, now: Time) -> Bool {
-  misses.last - misses.first >= patience and misses.last <= now
-}
-
-// Returns how many seconds to wait before asking for an observation, or none to never ask again.
-// The waits double, since each is as long as the observation has been missed so far.
-fn wait_to_ask(entry: Entry?, patience: Patience, now: Time) -> Int? {
-  match entry {
-    none => 0
-    some(:observed(_)) => none
-    some(:missed(misses)) if is_given_up(misses, patience, now) => none
-    some(:missed(misses)) if misses.last > now => 0
-    some(:missed(misses)) => {
-      wait = (misses.last - misses.first).clamp(shortest_wait, longest_wait)
-      max(min(misses.last + wait, misses.first + patience) - now, 0)
+// Returns the station's gaps up to now, oldest first.
+pub fn find_gaps(
+  archive: Archive,
+  station: Station,
+  patience: missing.Patience,
+  now: Time,
+) -> List<Gap> {
+  // Each observation that should exist by now is listed just if its file lacks it, in its own
+  // state.
+  claim if succeeds {
+    every at: Time {
+      if station.reports_at(at) and at <= now { is_as_in_file(result, station, at, patience, now) }
     }
   }
+
+  claim if succeeds { are_in_order(result, station, now) }
+  claim before Archive.read(from, _, _) { from == archive }
+  claim fails == (Archive.read failed _)
+
+  var found = List<Gap>()
+  for day in utc.day_of(station.since)..utc.day_of(now) + 1 {
+    invariant are_in_order(found, station, min(now, day * 86_400 - 1))
+    invariant every at: Time {
+      if station.reports_at(at) and at <= now and utc.day_of(at) < day {
+        is_as_in_file(found, station, at, patience, now)
+      }
+    }
+
+    add_day(edit found, station, archive.read(station.id, day), patience, now)
+  }
+
+  found
 }
 
-// What a day's record needs next. `ask` includes both of its ends.
-pub type Need = nothing | wait(seconds: Int) | ask(first: Time, last: Time)
-
-// `slots` are the times that the record should have.
-pub fn need(record: Record, slots: [Time], patience: Patience, now: Time) -> Need {
-  // A day is finished exactly when each of its observations is saved or has been missed for long
-  // enough.
-  claim (result is :nothing) == every slot in slots { is_settled(record, slot, patience, now) }
-
-  // Every observation that's due is asked for, including each that never has been. The request
-  // reaches no further than those.
-  claim every slot in slots {
-    if is_due(record, slot, patience, now) { result is :ask(first, last) and first <= slot <= last }
+spec fn is_as_in_file(
+  found: [Gap],
+  station: Station,
+  at: Time,
+  patience: missing.Patience,
+  now: Time,
+) -> Bool {
+  any Archive.read(_, id, day) returned record {
+    id == station.id and day == utc.day_of(at) and every state: missing.State {
+      lists(found, at, state) == (missing.state(record, at, patience, now) == state)
+    }
   }
+}
 
-  claim if result is :ask(first, last) {
-    slots.has(first)
-      and is_due(record, first, patience, now)
-      and slots.has(last)
-      and is_due(record, last, patience, now)
-  }
+// Adds the gaps of a day that's later than all of those in `found`.
+fn add_day(
+  edit found: List<Gap>,
+  station: Station,
+  record: Record,
+  patience: missing.Patience,
+  now: Time,
+) {
+  proved require are_in_order(found, station, min(now, utc.first_second(record.day) - 1))
 
-  // An unfinished day is never put off for long. A wait ends just as the first observation falls
-  // due, so the next visit makes a request.
-  claim if result is :wait(seconds) { 0 < seconds <= 6 * 60 * 60 }
-  claim if result is :wait(seconds) {
-    (any slot in slots { is_due(record, slot, patience, now + seconds) })
-      and every slot in slots { not is_due(record, slot, patience, now + seconds - 1) }
-  }
-
-  // Whatever the schedule of waits, a gap that's open never goes 6 hours without being asked for.
-  claim every slot in slots {
-    if record.entries.get(slot) is some(:missed(misses)) and misses.last - misses.first < patience {
-      match result {
-        :nothing => false
-        :wait(seconds) => now + seconds <= misses.last + 6 * 60 * 60
-        :ask(first, last) => first <= slot <= last or now < misses.last + 6 * 60 * 60
+  claim are_in_order(found, station, min(now, utc.last_second(record.day)))
+  claim every at: Time {
+    every state: missing.State {
+      if station.reports_at(at) {
+        lists(found, at, state)
+          == if utc.day_of(at) == record.day and at <= now {
+            missing.state(record, at, patience, now) == state
+          } else {
+            lists(old found, at, state)
+          }
       }
     }
   }
 
-  var need = Need.nothing
-  for slot in slots {
-    seconds = wait_to_ask(record.entries.get(slot), patience, now) else continue
-    need = match need {
-      :ask(first, last) if seconds == 0 => :ask(min(first, slot), max(last, slot))
-      :ask(_, _) => need
-      :nothing | :wait(_) if seconds == 0 => :ask(slot, slot)
-      :nothing => :wait(seconds)
-      :wait(shortest) => :wait(min(shortest, seconds))
+  slots = station.slots_on(record.day, now)
+  for done, slot in slots {
+    invariant every at: Time {
+      every state: missing.State {
+        if station.reports_at(at) {
+          lists(found, at, state)
+            == (lists(old found, at, state)
+              or (slots[..done].has(at) and missing.state(record, at, patience, now) == state))
+        }
+      }
+    }
+
+    state = missing.state(record, slot, patience, now) else continue
+    add_slot(edit found, station, slot, state)
+  }
+}
+
+// Lists one more observation, as part of the last gap if it carries that on.
+fn add_slot(edit found: List<Gap>, station: Station, slot: Time, state: missing.State) {
+  proved require station.reports_at(slot) and are_in_order(found, station, slot - 1)
+
+  claim are_in_order(found, station, slot)
+  claim every at: Time {
+    every other: missing.State {
+      if station.reports_at(at) {
+        lists(found, at, other) == (lists(old found, at, other) or (at == slot and other == state))
+      }
     }
   }
 
-  need
-}
-
-// Widens the need to ask for these times too.
-pub fn Need.and_ask(self, times: [Time]) -> Need {
-  claim if times.is_empty() { result == self }
-  claim every at in times { result is :ask(first, last) and first <= at <= last }
-  claim if self is :ask(from, to) { result is :ask(first, last) and first <= from and to <= last }
-
-  // The request reaches no further than that.
-  claim if result is :ask(first, last) {
-    (times.has(first) or (self is :ask(from, _) and first == from))
-      and (times.has(last) or (self is :ask(_, to) and last == to))
-  }
-
-  (some(earliest), some(latest)) = (times.min(), times.max()) else return self
-  match self {
-    :ask(first, last) => :ask(min(first, earliest), max(last, latest))
-    :nothing | :wait(_) => :ask(earliest, latest)
+  if edit found.last() is some(gap) and gap.last + station.interval == slot and gap.state == state {
+    gap.last = slot
+  } else {
+    found.push(Gap { first: slot, last: slot, state })
   }
 }
 
-pub type State = open | given_up
+pub fn row(station: Station, gap: Gap) -> Text {
+  "{station.id},{utc.format(gap.first)},{utc.format(gap.last)},{count(station, gap)},{gap.state.name}"
+}
 
-// Returns none if the observation is saved.
-pub fn state(record: Record, slot: Time, patience: Patience, now: Time) -> State? {
-  claim (result is none) == (record.level_at(slot) is not none)
-
-  // What's called open is just what the worker will still ask for.
-  claim (result == :open) == not is_settled(record, slot, patience, now)
-
-  match record.entries.get(slot) {
-    some(:observed(_)) => none
-    some(:missed(misses)) if is_given_up(misses, patience, now) => :given_up
-    some(:missed(_)) | none => :open
+fn count(station: Station, gap: Gap) -> Int {
+  claim if station.reports_at(gap.first) and station.reports_at(gap.last) {
+    gap.first + (result - 1) * station.interval == gap.last
   }
+
+  (gap.last - gap.first) / station.interval + 1
 }

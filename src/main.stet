@@ -8,8 +8,8 @@ import settings
 import sockets
 import web
 import ./archive { Archive }
+import ./gaps
 import ./rechecks
-import ./report
 import ./scheduler
 import ./series
 import ./service
@@ -130,28 +130,26 @@ fn read_stations(file: Path) -> List<Station> {
 
 // A station whose files can't be read is reported, and the others are still listed.
 fn print_gaps(archive: Archive, listed: [Station], give_up_after: Length) -> u8 {
-  claim before report.find_gaps(from, _, patience, now) {
+  claim before gaps.find_gaps(from, _, patience, now) {
     from == archive and patience == give_up_after.seconds() and utc.now returned now
   }
 
   // Exit code 0 means that every station's files were read.
-  claim (result == 0) == (report.find_gaps never failed)
+  claim (result == 0) == (gaps.find_gaps never failed)
   claim if result == 0 {
-    every station in listed { report.find_gaps(station: station) returned _ }
+    every station in listed { gaps.find_gaps(station: station) returned _ }
   }
 
   // Each station's gaps are printed as they were found.
-  claim after report.find_gaps(_, station, _, _) returned found {
-    print_rows(station, found) called
-  }
+  claim after gaps.find_gaps(_, station, _, _) returned found { print_rows(station, found) called }
 
-  claim before print_rows(station, found) { last report.find_gaps(_, station, _, _) returned found }
+  claim before print_rows(station, found) { last gaps.find_gaps(_, station, _, _) returned found }
 
   now = utc.now()
   var exit_code: u8 = 0
-  Console.print(report.header)
+  Console.print(gaps.header)
   for station in listed {
-    found = report.find_gaps(archive, station, give_up_after.seconds(), now) catch e {
+    found = gaps.find_gaps(archive, station, give_up_after.seconds(), now) catch e {
       exit_code = io.report(1, "gauges: {e}")
       continue
     }
@@ -162,10 +160,10 @@ fn print_gaps(archive: Archive, listed: [Station], give_up_after: Length) -> u8 
   exit_code
 }
 
-fn print_rows(station: Station, found: [report.Gap]) {
-  claim io.printed() == found.flat_map(gap => "{report.row(station, gap)}\n".bytes)
+fn print_rows(station: Station, found: [gaps.Gap]) {
+  claim io.printed() == found.flat_map(gap => "{gaps.row(station, gap)}\n".bytes)
 
-  for gap in found { Console.print(report.row(station, gap)) }
+  for gap in found { Console.print(gaps.row(station, gap)) }
 }
 
 fn run_series(archive: Archive, listed: [Station], give_up_after: Length, query: Series) -> u8 {

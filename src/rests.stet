@@ -1,12 +1,12 @@
 // When to ask again for a day's times whose levels were garbled. Those get no misses in the file,
 // so without a rest they'd be asked for again at once.
-import ./gaps
+import ./missing
 import ./utc { Time }
 
 // A garbled time is asked for no more often, and no more seldom, than one that the service lacks
 // may be.
-const shortest = 1s * gaps.shortest_wait
-const longest = 1s * gaps.longest_wait
+const shortest = 1s * missing.shortest_wait
+const longest = 1s * missing.longest_wait
 
 // When each time's rest ends.
 pub type Rests = Map<Time, MonotonicTime>

@@ -1,13 +1,13 @@
 // The rows that `gauges series` prints.
 import ./corrections { Correction }
-import ./gaps
+import ./missing
 import ./records { Level, Record }
 import ./stations { Station }
 import ./utc { Time }
 
 pub const header = "time,level_m,first_level_m,state"
 
-pub type Value = levels(current: Level, first: Level) | missing(gaps.State)
+pub type Value = levels(current: Level, first: Level) | missing(missing.State)
 
 pub data Row { time: Time, value: Value }
 
@@ -18,7 +18,7 @@ pub fn rows(
   made: [Correction],
   from: Time,
   to: Time,
-  patience: gaps.Patience,
+  patience: missing.Patience,
   now: Time,
 ) -> List<Row> {
   // There's one row for each time that's on the schedule or has a level, oldest first.
@@ -31,14 +31,14 @@ pub fn rows(
     match row.value {
       :levels(current, first) => corrections.current_level(record, made, row.time) == current
         and record.level_at(row.time) == first
-      :missing(state) => gaps.state(record, row.time, patience, now) == state
+      :missing(state) => missing.state(record, row.time, patience, now) == state
     }
   }
 
   levels = corrections.current_levels(record, made)
   times(station, record, from, to).map(at => Row {
     time: at,
-    value: match gaps.state(record, at, patience, now) {
+    value: match missing.state(record, at, patience, now) {
       some(state) => :missing(state)
       none => :levels(levels[at], record.level_at(at) else panic("a time with no gap has a level"))
     },

@@ -4,7 +4,7 @@ import system
 import tasks
 import ./archive { Archive }
 import ./backlog
-import ./gaps
+import ./missing
 import ./rechecks
 import ./records { Record }
 import ./rests
@@ -16,7 +16,7 @@ import ./utc { Day, Time }
 // How many seconds a gauge's clock may be ahead of ours.
 const max_clock_lead = 5 * 60
 
-pub data Worker { service: Service, archive: Archive, patience: gaps.Patience }
+pub data Worker { service: Service, archive: Archive, patience: missing.Patience }
 
 shared port Schedule = Scheduler {
   note_saved,
@@ -224,25 +224,25 @@ spec fn Worker.neglects_no_gap(
     if station.reports_at(at) and utc.day_of(at) == check.day {
       // An observation may be forgotten only if it was settled by the date of the station's newest
       // reading, whatever the clock says.
-      may_forget = gaps.is_settled(found, at, @patience, check.horizon.newest else station.since)
+      may_forget = missing.is_settled(found, at, @patience, check.horizon.newest else station.since)
       comes_back = outcome is :check_again(_) | :answered(_)
       if check.horizon.newest is some(newest) and at <= newest {
         if check.resting.has(at) {
           may_forget or comes_back
-        } else if gaps.is_due(found, at, @patience, now) {
+        } else if missing.is_due(found, at, @patience, now) {
           was_requested(station, at)
         } else {
           // It comes back by the time that this is due.
           may_forget
             or outcome is :answered(_)
             or (outcome is :check_again(wait)
-              and not gaps.is_due(found, at, @patience, now + wait.seconds() - 1))
+              and not missing.is_due(found, at, @patience, now + wait.seconds() - 1))
         }
       } else if check.horizon.rejected_at is some(rejected_at) and at <= rejected_at {
         // After the newest reading, an open time is asked for unless it has been already.
         (may_forget or comes_back)
           and (was_requested(station, at)
-            or gaps.is_settled(found, at, @patience, now)
+            or missing.is_settled(found, at, @patience, now)
             or (check.asked_to is some(time) and at <= time))
       }
     }
@@ -301,20 +301,27 @@ fn Worker.backfill(self, station: Station, check: backlog.Check) -> backlog.Outc
 
     // A gap is resting, or is after the newest reading. Or it was given up after that, so perhaps
     // by a clock that's ahead. If that's put right, a later visit finds the gap open again.
-    :nothing => :check_again(1s * gaps.longest_wait)
+    :nothing => :check_again(1s * missing.longest_wait)
   }
 }
 
 // Returns which of the day's slots to ask for now, or else how long to wait.
-fn Worker.need(self, check: backlog.Check, record: Record, slots: [Time], now: Time) -> gaps.Need {
+fn Worker.need(
+  self,
+  check: backlog.Check,
+  record: Record,
+  slots: [Time],
+  now: Time,
+) -> missing.Need {
   claim every at in slots {
     is_awake = check.horizon.reaches(at) and not check.resting.has(at)
-    if (is_awake and gaps.is_due(record, at, @patience, now))
-        or (check.is_unasked(at) and not gaps.is_settled(record, at, @patience, now)) {
+    if (is_awake and missing.is_due(record, at, @patience, now))
+        or (check.is_unasked(at) and not missing.is_settled(record, at, @patience, now)) {
       result is :ask(first, last) and first <= at <= last
-    } else if is_awake and not gaps.is_settled(record, at, @patience, now) {
+    } else if is_awake and not missing.is_settled(record, at, @patience, now) {
       result is :ask(_, _)
-        or (result is :wait(seconds) and not gaps.is_due(record, at, @patience, now + seconds - 1))
+        or (result is :wait(seconds)
+          and not missing.is_due(record, at, @patience, now + seconds - 1))
     }
   }
 
@@ -327,17 +334,17 @@ fn Worker.need(self, check: backlog.Check, record: Record, slots: [Time], now: T
 
   // A later time gets no misses, so the backlog says whether it's due.
   unasked = slots.filter(
-    slot => check.is_unasked(slot) and gaps.state(record, slot, @patience, now) == :open
+    slot => check.is_unasked(slot) and missing.state(record, slot, @patience, now) == :open
   )
 
   prove every at: Time {
     unasked.has(at)
       == (slots.has(at)
         and check.is_unasked(at)
-        and not gaps.is_settled(record, at, @patience, now))
+        and not missing.is_settled(record, at, @patience, now))
   }
 
-  gaps.need(record, awake, @patience, now).and_ask(unasked)
+  missing.need(record, awake, @patience, now).and_ask(unasked)
 }
 
 // Whether every slot is saved or given up. That goes by the date of the newest reading, so that a
@@ -350,11 +357,11 @@ fn Worker.is_finished(
   slots: [Time],
 ) -> Bool {
   claim result == every at in slots {
-    gaps.is_settled(record, at, @patience, check.horizon.newest else station.since)
+    missing.is_settled(record, at, @patience, check.horizon.newest else station.since)
   }
 
   trusted_date = check.horizon.newest else station.since
-  slots.all(slot => gaps.state(record, slot, @patience, trusted_date) != :open)
+  slots.all(slot => missing.state(record, slot, @patience, trusted_date) != :open)
 }
 
 // What the service answered, and the day's record once that was saved.
@@ -469,9 +476,9 @@ fn split(slots: [Time], times: [Time]) -> (List<Time>, List<Time>) {
 
 fn Worker.log_progress(self, station: Station, slots: [Time], was: Record, saved: Record) {
   now = utc.now()
-  open = slots.filter(slot => gaps.state(was, slot, @patience, now) == :open)
+  open = slots.filter(slot => missing.state(was, slot, @patience, now) == :open)
   filled = open.count(slot => saved.level_at(slot) is not none)
-  given_up = open.count(slot => gaps.state(saved, slot, @patience, now) == :given_up)
+  given_up = open.count(slot => missing.state(saved, slot, @patience, now) == :given_up)
   Log.line(
     "{label(station)} {utc.format_day(saved.day)}: {filled} filled, {open.size - filled - given_up} still missing, {given_up} given up"
   )
