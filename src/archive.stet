@@ -59,6 +59,10 @@ pub fn Archive.days(self, station: stations.Id) -> List<Day> {
   names.filter_map(name => utc.parse_day(try name.strip_suffix(".csv")))
 }
 
+pub spec fn Archive.was_found(self) -> Bool {
+  any io.stat(path) returned some(found) { path == @folder and found.kind is :folder }
+}
+
 // Fails unless the folder is there. A mistyped one would look like an archive with nothing saved.
 pub fn Archive.check_exists(self) {
   found = io.stat(@folder) else fail io.error(@folder, :missing)

@@ -1,22 +1,68 @@
-// The list of gaps that `gauges gaps` prints.
+// The `gaps` command, which lists the observations that are missing.
+import io
 import ./archive { Archive }
 import ./missing
 import ./records { Record }
 import ./stations { Station }
 import ./utc { Time }
 
-pub const header = "station,first,last,observations,state"
+const header = "station,first,last,observations,state"
 
 // Consecutive observations that are missing, and are all in the same state.
-pub data Gap { first: Time, last: Time, state: missing.State }
+data Gap { first: Time, last: Time, state: missing.State }
 
-pub spec fn lists(found: [Gap], at: Time, state: missing.State) -> Bool {
+// Prints every station's gaps, and returns the exit code. A station whose files can't be read is
+// reported, and the others are still listed.
+pub fn print(archive: Archive, listed: [Station], patience: missing.Patience) -> u8 {
+  // It fails, with nothing printed or read, just if the folder isn't there.
+  claim before Console.print(_) { archive.was_found() }
+  claim before Archive.read(_, _, _) { archive.was_found() }
+  claim fails == (Archive.check_exists failed _)
+
+  claim before find_gaps(from, _, given, now) {
+    from == archive and given == patience and utc.now returned now
+  }
+
+  // Exit code 0 means that every station's files were read.
+  claim if succeeds { (result == 0) == (find_gaps never failed) }
+  claim if succeeds and result == 0 {
+    every station in listed { find_gaps(station: station) returned _ }
+  }
+
+  // Each station's gaps are printed as they were found.
+  claim after find_gaps(_, station, _, _) returned found { print_rows(station, found) called }
+
+  claim before print_rows(station, found) { last find_gaps(_, station, _, _) returned found }
+
+  archive.check_exists()
+  now = utc.now()
+  var exit_code: u8 = 0
+  Console.print(header)
+  for station in listed {
+    found = find_gaps(archive, station, patience, now) catch e {
+      exit_code = io.report(1, "gauges: {e}")
+      continue
+    }
+
+    print_rows(station, found)
+  }
+
+  exit_code
+}
+
+fn print_rows(station: Station, found: [Gap]) {
+  claim io.printed() == found.flat_map(gap => "{row(station, gap)}\n".bytes)
+
+  for gap in found { Console.print(row(station, gap)) }
+}
+
+spec fn lists(found: [Gap], at: Time, state: missing.State) -> Bool {
   any gap in found { gap.first <= at <= gap.last and gap.state == state }
 }
 
 // Whether the gaps begin and end on the station's schedule by `until`, and are in order with no
 // overlap.
-pub spec fn are_in_order(found: [Gap], station: Station, until: Int) -> Bool {
+spec fn are_in_order(found: [Gap], station: Station, until: Int) -> Bool {
   (every gap in found {
     station.reports_at(gap.first)
       and station.reports_at(gap.last)
@@ -25,7 +71,7 @@ pub spec fn are_in_order(found: [Gap], station: Station, until: Int) -> Bool {
 }
 
 // Returns the station's gaps up to now, oldest first.
-pub fn find_gaps(
+fn find_gaps(
   archive: Archive,
   station: Station,
   patience: missing.Patience,
@@ -133,7 +179,7 @@ fn add_slot(edit found: List<Gap>, station: Station, slot: Time, state: missing.
   }
 }
 
-pub fn row(station: Station, gap: Gap) -> Text {
+fn row(station: Station, gap: Gap) -> Text {
   "{station.id},{utc.format(gap.first)},{utc.format(gap.last)},{count(station, gap)},{gap.state.name}"
 }
 
