@@ -137,10 +137,6 @@ pub spec fn Backlog.keeps(self, was: Backlog, day: Day) -> Bool {
 
 // Takes note of a live reading that has been saved.
 pub fn Backlog.extend_to(edit self, reading: Time, now: MonotonicTime) {
-  claim every day: Day {
-    if (old self).is_pending(day) { @is_pending(day) }
-  }
-
   // Every day that now has more of its time before the newest reading will be checked.
   claim every at: Time {
     if @since <= at <= reading and not (old @horizon).reaches(at) { @is_pending(utc.day_of(at)) }
@@ -154,7 +150,7 @@ pub fn Backlog.extend_to(edit self, reading: Time, now: MonotonicTime) {
     @horizon.newest == reading and @is_due_by(utc.day_of(reading), now)
   }
 
-  // No visit is put off. Otherwise frequent readings could keep today behind the sweep.
+  // No day is dropped or put off. Otherwise frequent readings could keep today behind the sweep.
   claim every day: Day { @keeps(old self, day) }
 
   newest = @horizon.newest

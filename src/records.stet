@@ -38,9 +38,6 @@ pub fn Record.has_level(self) -> Bool {
 pub fn Record.add(edit self, observations: [Observation]) {
   require observations.all(observation => utc.day_of(observation.time) == @day)
 
-  // None of them is skipped.
-  claim every observation in observations { @level_at(observation.time) is not none }
-
   // A level that was there isn't lost or changed.
   claim every at: Time {
     if (old self).level_at(at) is some(level) { @level_at(at) == level }
@@ -53,7 +50,7 @@ pub fn Record.add(edit self, observations: [Observation]) {
     }
   }
 
-  // Of two for one time, the first counts.
+  // None of the others is skipped, and of two for one time, the first counts.
   claim every at: Time {
     if (old self).level_at(at) is none { @level_at(at) == replied_level(observations, at) }
   }

@@ -146,7 +146,7 @@ test "a bad level excuses nothing else that's wrong with a reply" {
   }
 }
 
-// This is how a level was read when a bad one failed the reply.
+// The model of a level: Json's own reader, which refuses anything that isn't exactly a Level.
 data StrictReading is Json { level_m: Level }
 
 type Digits = List<Digit> where it.size <= 6
