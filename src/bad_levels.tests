@@ -1,10 +1,9 @@
 // A bad level is skipped in a reply, but makes a file damaged.
-import server/scenarios {
-  Behavior, CommandResult, Peers, read_file, run_command, set_peer_behavior, wait, write_file,
-}
+import server/scenarios { CommandResult, Peers, read_file, run_command, wait, write_file }
+import ./commands { day_header, listed_gaps, run_gaps }
 import ./fake_service {
-  FakeService, absent, file_name, has_exactly, header, hour, reading, row, start_worker, today,
-  with_gauges,
+  FakeService, absent, always_reply, corrections_file, file_name, has_exactly, hour, reading, row,
+  start_worker, today, with_gauges,
 }
 import ./main
 import ./utc { Time }
@@ -12,8 +11,6 @@ import ./utc { Time }
 with scenarios, Peers = FakeService {}
 
 // ## In a reply
-
-const corrections_file = "data/avon/2027-03-01.corrections.csv"
 
 // With this budget, one failed attempt would stop the station's history for a day.
 const tight_budget = "--retry-budget 2 --refill 24h"
@@ -23,18 +20,6 @@ fn missed_row(at: Time) -> Text {
   "{utc.format(at)},,2027-03-01T09:00:00Z,2027-03-01T09:00:00Z\n"
 }
 
-// Has the service give these readings for every range.
-fn always_reply(readings: [Text]) {
-  body = "\{\"station\":\"avon\",\"observations\":[{readings.join(",")}]\}"
-  path = "/stations/avon/observations"
-  set_peer_behavior("gauges", Behavior { path, response: :status(200), body })
-}
-
-// The minutes since the test began.
-fn minute_of(request: fake_service.Request) -> Int {
-  (request.at.seconds() - today - 9 * hour) / 60
-}
-
 test "a backfill saves the rest of the day, and the bad level's time once that's mended" {
   with_gauges(["avon"], today + 6 * hour, () => {
     (level, is_lacking) = each(("null", true), ("1.2345", false), (`"ice"`, false), (absent, true))
@@ -42,7 +27,7 @@ test "a backfill saves the rest of the day, and the bad level's time once that's
     _ = start_worker()
     wait(1m)
     expect read_file(file_name("avon", today))
-      == header
+      == day_header
         + row("avon", today + 6 * hour)
         + (if is_lacking { missed_row(today + 7 * hour) } else { "" })
         + row("avon", today + 8 * hour)
@@ -64,7 +49,7 @@ test "a recheck makes the other corrections, and a time with a bad level keeps i
     Peers.revised[today + 2 * hour] = "2"
     wait(10m)
     expect has_exactly("avon", today, today + 9 * hour)
-    expect read_file(corrections_file) == """
+    expect read_file(corrections_file(today)) == """
       time,level_m,fetched
       2027-03-01T00:00:00Z,1.000,2027-03-01T09:10:00Z
       2027-03-01T02:00:00Z,2.000,2027-03-01T09:20:00Z
@@ -79,7 +64,7 @@ test "an empty latest gets extra requests, and no history" {
     worker = start_worker(tight_budget)
     wait(1h + 1m)
     expect Peers.requests.all(request => request.range is none)
-    expect Peers.requests.map(request => minute_of(request)) == [0, 12, 24, 36, 48, 60]
+    expect Peers.requests.map(request => request.minute()) == [0, 12, 24, 36, 48, 60]
     expect worker.stderr() == ""
     expect read_file(file_name("avon", today)) is none
   })
@@ -91,7 +76,7 @@ test "a latest reading with a bad level is treated as a misdated one is, whateve
     Peers.misdated = each<Time?>(none, today + 999 * hour)
     worker = start_worker(tight_budget)
     wait(1h + 1m)
-    expect Peers.requests.map(request => (minute_of(request), request.range is none))
+    expect Peers.requests.map(request => (request.minute(), request.range is none))
       == [(0, true), (0, false), (60, true), (60, false)]
     logged = worker.stderr()
     expect logged.count("skipped for a bad level") == 4 and not logged.contains("future")
@@ -113,7 +98,7 @@ test "a latest reading with a bad level doesn't hide two good days, or stop thei
     Peers.revised[today - hour] = "1"
     wait(10m)
     expect worker.stderr().contains("avon 2027-02-28: 1 corrected\n")
-    expect read_file(file_name("avon", today)) == header
+    expect read_file(file_name("avon", today)) == day_header
   })
 }
 
@@ -131,7 +116,7 @@ test "a gauge whose newest reading is always null has the rest saved" {
 
 test "each reply gets one line, with how many levels were skipped and the earliest time" {
   with_gauges(["avon"], today, () => {
-    always_reply([
+    always_reply("observations", [
       reading(today + 5 * hour, "null"),
       reading(today + hour, "1"),
       reading(today + 2 * hour, "1.2345"),
@@ -148,10 +133,10 @@ test "each reply gets one line, with how many levels were skipped and the earlie
 
 test "a reply that fails beside a bad level saves nothing, and is logged only as a failure" {
   with_gauges(["avon"], today, () => {
-    always_reply([reading(today, "1"), reading(today - hour, "null")])
+    always_reply("observations", [reading(today, "1"), reading(today - hour, "null")])
     worker = start_worker()
     wait(1s)
-    expect read_file(file_name("avon", today)) == header + row("avon", today + 9 * hour)
+    expect read_file(file_name("avon", today)) == day_header + row("avon", today + 9 * hour)
     expect worker.stderr()
       == "avon 2027-03-01: the backfill failed: the reply has an observation that wasn't asked for\n"
   })
@@ -173,9 +158,9 @@ test "each time's first good level counts, in a backfill and in a recheck" (repl
   with_gauges(["avon"], today, () => {
     // The middle two hours have a level already, so the backfill asks for all four.
     kept = [1, 2].map(n => "{utc.format(today + n * hour)},1.250,,\n").join("")
-    write_file(file_name("avon", today), header + kept)
+    write_file(file_name("avon", today), day_header + kept)
     Peers.silent_after["avon"] = today + 4 * hour
-    always_reply(reply.map(((n, sent)) => reading(today + n * hour, sent.json)))
+    always_reply("observations", reply.map(((n, sent)) => reading(today + n * hour, sent.json)))
     is_rechecked = each(false, true)
     worker = start_worker(if is_rechecked { "--recheck 1d" } else { "" })
     wait(1s)
@@ -196,8 +181,9 @@ test "each time's first good level counts, in a backfill and in a recheck" (repl
       }
     }
 
-    expect read_file(file_name("avon", today)) == header + rows + row("avon", today + 4 * hour)
-    made = read_file(corrections_file).map(text => text.lines()[1..].sorted().join(" ")) else ""
+    expect read_file(file_name("avon", today)) == day_header + rows + row("avon", today + 4 * hour)
+    made =
+      read_file(corrections_file(today)).map(text => text.lines()[1..].sorted().join(" ")) else ""
     expect made == if is_rechecked { corrections.join(" ") } else { "" }
     expect not worker.stderr().contains("failed")
   })
@@ -205,34 +191,22 @@ test "each time's first good level counts, in a backfill and in a recheck" (repl
 
 // ## A level that stays bad
 
-// The minutes at which the service was asked for a range with this time in it.
-fn minutes_asked(at: Time) -> List<Int> {
-  Peers.requests
-    .filter(request => request.range is some((first, last)) and first <= at <= last)
-    .map(request => minute_of(request))
-}
-
 test "a day of nulls spends no budget, is asked for less and less often, and is given up" {
   with_gauges(["avon"], today - 24 * hour, () => {
     for at in today - 24 * hour..today by hour { Peers.revised[at] = "null" }
     worker = start_worker("{tight_budget} --give-up-after 1h {each("", "--recheck 30d")}")
     wait(8h + 1m)
-    expect minutes_asked(today - hour) == [0, 5, 10, 20, 40, 60]
+    expect Peers.minutes_asked(today - hour) == [0, 5, 10, 20, 40, 60]
     expect worker.stderr().count("avon: 24 skipped") == 6
-    expect run_command("gaps --stations stations.csv --data data --give-up-after 1h").stdout
+    expect run_gaps("--give-up-after 1h").stdout
       == "station,first,last,observations,state\navon,2027-02-28T00:00:00Z,2027-02-28T23:00:00Z,24,given_up\n"
   })
-}
-
-fn listed_gaps(options: Str = "") -> List<Text> {
-  output = run_command("gaps --stations stations.csv --data data {options}").stdout
-  output.lines()[1..].map(line => copy line)
 }
 
 test "a reading that the service has isn't given up, and is fetched once it's mended" {
   with_gauges(["avon"], today - hour, () => {
     at = today - hour
-    missed = "{header}{utc.format(at)},,2027-02-21T09:00:00Z,2027-02-21T09:00:00Z\n"
+    missed = "{day_header}{utc.format(at)},,2027-02-21T09:00:00Z,2027-02-21T09:00:00Z\n"
     write_file(file_name("avon", at), missed)
     Peers.revised[at] = "1.2345"
     first = start_worker(tight_budget)
@@ -245,8 +219,8 @@ test "a reading that the service has isn't given up, and is fetched once it's me
 
     Peers.revised[at] = "1.234"
     wait(12h)
-    expect read_file(file_name("avon", at)) == "{header}{utc.format(at)},1.234,,\n"
-    expect minutes_asked(at) == [0, 60, 420, 780]
+    expect read_file(file_name("avon", at)) == "{day_header}{utc.format(at)},1.234,,\n"
+    expect Peers.minutes_asked(at) == [0, 60, 420, 780]
   })
 }
 
@@ -257,7 +231,7 @@ test "a whole day that the service has isn't given up, and is asked for every 6 
     wait(13h + 1m)
     expect listed_gaps("--give-up-after 1h")
       == ["avon,2027-02-28T00:00:00Z,2027-02-28T23:00:00Z,24,open"]
-    expect minutes_asked(today - hour) == [0, 360, 720]
+    expect Peers.minutes_asked(today - hour) == [0, 360, 720]
 
     Peers.revised.clear()
     wait(5h)
@@ -272,9 +246,9 @@ test "a recheck whose levels are all bad has succeeded, and changes nothing" {
     Peers.requests.clear()
     for at in today..=today + 9 * hour by hour { Peers.revised[at] = "null" }
     wait(30m)
-    expect minutes_asked(today) == [10, 20, 30]
+    expect Peers.minutes_asked(today) == [10, 20, 30]
     expect has_exactly("avon", today, today + 9 * hour)
-    expect read_file(corrections_file) is none
+    expect read_file(corrections_file(today)) is none
   })
 }
 
@@ -285,8 +259,8 @@ test "a latest that stays bad gets no extra requests, and is then asked for as a
     _ = start_worker(tight_budget)
     wait(2h + 30m)
     live = Peers.requests.filter(request => request.range is none)
-    expect live.map(request => minute_of(request)) == [0, 60, 120]
-    expect minutes_asked(bad) == [60, 120, 125, 130, 140]
+    expect live.map(request => request.minute()) == [0, 60, 120]
+    expect Peers.minutes_asked(bad) == [60, 120, 125, 130, 140]
   })
 }
 
@@ -297,8 +271,8 @@ test "beside a misdated reading, a bad level is asked for only as often as one t
     Peers.misdated = today + 999 * hour
     _ = start_worker(tight_budget)
     wait(7h)
-    expect minutes_asked(older) == [0, 360]
-    expect minutes_asked(recent) == [0, 60, 120, 360]
+    expect Peers.minutes_asked(older) == [0, 360]
+    expect Peers.minutes_asked(recent) == [0, 60, 120, 360]
   })
 }
 
@@ -383,7 +357,7 @@ test "only a lack of a reading is a miss, and an open time is asked for neither 
         }
       }
 
-      expect read_file(file_name("avon", times[0])) == header + rows
+      expect read_file(file_name("avon", times[0])) == day_header + rows
     }
   })
 }
@@ -406,11 +380,11 @@ fn with_weir(first_level: Str, correction: Str?, scene: fn()) {
   scenarios.run(main.main, autostart: false, files: [("stations.csv", list)], () => {
     write_file(
       "data/weir/2023-03-01.csv",
-      "{header}2023-03-01T00:00:00Z,1.200,,\n2023-03-01T12:00:00Z,-0.050,,\n",
+      "{day_header}2023-03-01T00:00:00Z,1.200,,\n2023-03-01T12:00:00Z,-0.050,,\n",
     )
     write_file(
       "data/weir/2023-03-02.csv",
-      "{header}2023-03-02T00:00:00Z,1.300,,\n2023-03-02T12:00:00Z,{first_level},,\n",
+      "{day_header}2023-03-02T00:00:00Z,1.300,,\n2023-03-02T12:00:00Z,{first_level},,\n",
     )
     if correction is some(level) {
       write_file(
@@ -446,7 +420,7 @@ test "a bad level in the corrections ends the series" {
 
 test "a bad level in a day's file isn't listed as a gap" {
   with_weir("ice", none, () => {
-    ended = run_command("gaps --stations stations.csv --data data")
+    ended = run_gaps()
     expect ended.exit_code == 1 and ended.stdout == "station,first,last,observations,state\n"
     expect ended.stderr.contains("2023-03-02.csv")
   })

@@ -1,11 +1,12 @@
 // The worker on a bad day: slow and failing stations, lost observations, and crashes.
 import sim
 import server/scenarios {
-  Behavior, Peers, checkpoint, move_clock, power_loss, read_file, remove_file, run_command,
-  set_disk_fault, set_peer, set_peer_behavior, wait, write_file,
+  Behavior, Peers, checkpoint, move_clock, power_loss, read_file, remove_file, set_disk_fault,
+  set_peer_behavior, wait, write_file,
 }
+import ./commands { day_header, listed_gaps }
 import ./fake_service {
-  FakeService, file_name, has_exactly, header, hour, row, start_worker, today, with_gauges,
+  FakeService, always_reply, file_name, has_exactly, hour, row, start_worker, today, with_gauges,
 }
 import ./utc
 
@@ -13,11 +14,6 @@ with scenarios, Peers = FakeService {}
 
 fn requests_from(station: Str) -> List<fake_service.Request> {
   Peers.requests.filter(request => request.station == station)
-}
-
-fn listed_gaps(options: Str = "") -> List<Text> {
-  output = run_command("gaps --stations stations.csv --data data {options}").stdout
-  output.lines()[1..].map(line => copy line)
 }
 
 test "no more requests are in flight than are allowed, and no fewer" {
@@ -60,7 +56,7 @@ test "a free slot asks for a live reading on time, while the station's history h
     live = Peers.requests.filter(request => request.range is none)
     expect live.size == 2 and live[1].at.seconds() == today + 10 * hour
     expect read_file(file_name("avon", today))
-      == header + row("avon", today + 9 * hour) + row("avon", today + 10 * hour)
+      == day_header + row("avon", today + 9 * hour) + row("avon", today + 10 * hour)
   })
 }
 
@@ -227,7 +223,7 @@ test "failed requests never give a gap up" {
     set_peer_behavior("gauges", Behavior { path: "/stations/avon/observations", response })
     _ = start_worker("--give-up-after 1s")
     wait(1m)
-    expect read_file(file_name("avon", today)) == header + row("avon", today + 9 * hour)
+    expect read_file(file_name("avon", today)) == day_header + row("avon", today + 9 * hour)
 
     set_peer_behavior("gauges", Behavior { path: "/stations/avon/observations" })
     wait(2m)
@@ -237,15 +233,13 @@ test "failed requests never give a gap up" {
 
 test "a 202 or a 206 with an empty list isn't taken for a lack of observations" {
   with_gauges(["avon"], today, () => {
-    path = "/stations/avon/observations"
-    body = `{"station":"avon","observations":[]}`
-    set_peer_behavior("gauges", Behavior { path, response: :status(each(202, 206)), body })
+    always_reply("observations", [], each(202, 206))
     worker = start_worker()
     wait(1m)
-    expect read_file(file_name("avon", today)) == header + row("avon", today + 9 * hour)
+    expect read_file(file_name("avon", today)) == day_header + row("avon", today + 9 * hour)
     expect worker.stderr().contains("avon 2027-03-01: the backfill failed: ")
 
-    set_peer_behavior("gauges", Behavior { path })
+    set_peer_behavior("gauges", Behavior { path: "/stations/avon/observations" })
     wait(2m)
     expect has_exactly("avon", today, today + 9 * hour)
   })
@@ -317,7 +311,7 @@ test "whatever fails, a restart ends with every observation saved once" {
 test "whatever fails, a level that the service no longer has stays in its file" {
   with_gauges(["avon"], today + 7 * hour, () => {
     kept = row("avon", today + 7 * hour)
-    write_file(file_name("avon", today), header + kept)
+    write_file(file_name("avon", today), day_header + kept)
     Peers.lost.add(today + 7 * hour)
     simulate(() => {
       worker = start_worker()
@@ -325,7 +319,7 @@ test "whatever fails, a level that the service no longer has stays in its file" 
       worker.signal(:kill)
     })
 
-    expect read_file(file_name("avon", today)) is some(text) and text.starts_with(header + kept)
+    expect read_file(file_name("avon", today)) is some(text) and text.starts_with(day_header + kept)
   })
 }
 

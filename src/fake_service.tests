@@ -1,9 +1,10 @@
 // A fake of the gauge service, and helpers for the tests that run the worker against it. A gauge
 // reports on the hour unless it's given an interval. Each test begins on 2027-03-01 at 09:00 UTC.
 import server/scenarios {
-  FakeResponse, HostProcess, PeerRequest, Peers, peer_address, read_file, start_command,
+  Behavior, FakeResponse, HostProcess, PeerRequest, Peers, peer_address, read_file,
+  set_peer_behavior, start_command,
 }
-import ./main
+import ./commands { day_header, with_stations }
 import ./utc { Time }
 
 pub const hour = 3600
@@ -13,6 +14,9 @@ pub const today = 1_803_859_200
 
 // `range` is none in a request for the latest reading.
 pub data Request { at: Moment, station: Text, range: (Time, Time)? }
+
+// The minutes since the test began.
+pub fn Request.minute(self) -> Int { (@at.seconds() - today - 9 * hour) / 60 }
 
 pub shared type FakeService {
   pub requests: List<Request> = [],
@@ -68,10 +72,36 @@ pub FakeService is Peers {
 
     hangs = @hanging.has(station) or (range is not none and @hanging_history.has(station))
     FakeResponse {
-      body: "\{\"station\":\"{station}\",\"observations\":[{readings.join(",")}]\}",
+      body: reply(station, readings),
       delay_ms: if hangs { 60_000 } else { @delay_ms },
     }
   }
+}
+
+pub fn FakeService.ranges_asked(self) -> List<(Time, Time)> {
+  @requests.filter_map(request => request.range)
+}
+
+// When the service was asked for a range with this time in it.
+pub fn FakeService.minutes_asked(self, at: Time) -> List<Int> {
+  @requests
+    .filter(request => request.range is some((first, last)) and first <= at <= last)
+    .map(request => request.minute())
+}
+
+// Returns a reply's JSON.
+pub fn reply(station: Str, readings: [Text]) -> Text {
+  "\{\"station\":\"{station}\",\"observations\":[{readings.join(",")}]\}"
+}
+
+// Has one of avon's routes always give these readings, with this status.
+pub fn always_reply(route: Str, readings: [Text], status: u16 = 200) {
+  path = "/stations/avon/{route}"
+  set_peer_behavior("gauges", Behavior {
+    path,
+    response: :status(status),
+    body: reply("avon", readings),
+  })
 }
 
 // As a level, this leaves `level_m` out.
@@ -95,16 +125,13 @@ fn level(station: Str, at: Time) -> Text { "{station.size}.{(at / hour % 1000).z
 
 // Runs a scene on a machine that has a list of these stations.
 pub fn with_gauges(ids: [Text], since: Time, scene: fn()) {
-  list = "station,interval,since\n" + ids.map(id => "{id},1h,{utc.format(since)}\n").join("")
   _ = peer_address("gauges")
-  scenarios.run(main.main, autostart: false, files: [("stations.csv", list)], scene)
+  with_stations(ids.map(id => "{id},1h,{utc.format(since)}\n").join(""), scene)
 }
 
 pub fn start_worker(options: Str = "") -> HostProcess {
   start_command("run --stations stations.csv --data data --url {peer_address("gauges")} {options}")
 }
-
-pub const header = "time,level_m,first_missed,last_missed\n"
 
 pub fn row(station: Str, at: Time) -> Text { "{utc.format(at)},{level(station, at)},,\n" }
 
@@ -112,11 +139,15 @@ pub fn file_name(station: Str, at: Time) -> Text {
   "data/{station}/{utc.format_day(utc.day_of(at))}.csv"
 }
 
+pub fn corrections_file(at: Time) -> Text {
+  file_name("avon", at).replace(".csv", ".corrections.csv")
+}
+
 // Whether the files of those days hold each time from `first` to `last` once, and nothing else.
 pub fn has_exactly(station: Str, first: Time, last: Time, interval: Int = hour) -> Bool {
   var expected = Map<Text, Text>()
   for at in every_interval(first, last, interval) {
-    expected.get_or_insert(file_name(station, at), header).add(row(station, at))
+    expected.get_or_insert(file_name(station, at), day_header).add(row(station, at))
   }
 
   expected.all((file, contents) => read_file(file) == contents)

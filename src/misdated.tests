@@ -1,9 +1,8 @@
 // The worker while the service gives a reading from the future as a station's latest.
-import server/scenarios {
-  Behavior, Peers, move_clock, read_file, run_command, set_peer_behavior, wait,
-}
+import server/scenarios { Peers, move_clock, read_file, wait }
+import ./commands { run_gaps }
 import ./fake_service {
-  FakeService, file_name, has_exactly, hour, start_worker, today, with_gauges,
+  FakeService, absent, always_reply, file_name, has_exactly, hour, start_worker, today, with_gauges,
 }
 import ./utc { Time }
 
@@ -39,13 +38,6 @@ test "a latest reading may be a little ahead of our clock, but not far" {
   })
 }
 
-// The hours since the start at which the service was asked for a range with this time in it.
-fn hours_asked(at: Time) -> List<Int> {
-  Peers.requests
-    .filter(request => request.range is some((first, last)) and first <= at <= last)
-    .map(request => (request.at.seconds() - today) / hour - 9)
-}
-
 test "a time that it lacks is asked for after each reply for a day, and then every 6 hours" {
   with_gauges(["avon"], today - 72 * hour, () => {
     (older, yesterday, recent) = (today - 50 * hour, today - 20 * hour, today - 12 * hour)
@@ -53,11 +45,11 @@ test "a time that it lacks is asked for after each reply for a day, and then eve
     Peers.misdated = far_ahead
     _ = start_worker("--give-up-after 1s")
     wait(13h + 1m)
-    expect hours_asked(older) == [0, 6, 12]
-    expect hours_asked(yesterday) == [0, 6, 12]
-    expect hours_asked(recent) == [0, 1, 2, 6, 12]
+    expect Peers.minutes_asked(older) == [0, 360, 720]
+    expect Peers.minutes_asked(yesterday) == [0, 360, 720]
+    expect Peers.minutes_asked(recent) == [0, 60, 120, 360, 720]
     expect [older, yesterday, recent].all(at => row_at(at) == :absent)
-    gaps = run_command("gaps --stations stations.csv --data data --give-up-after 1s").stdout
+    gaps = run_gaps("--give-up-after 1s").stdout
     expect gaps.count(",1,open\n") == 3
 
     Peers.lost.clear()
@@ -73,8 +65,8 @@ test "a gap before the newest reading keeps its own waits, and is given up as us
     wait(1m)
     Peers.misdated = far_ahead
     wait(5h)
-    expect hours_asked(today + 2 * hour) == [0, 0, 0, 0, 0, 1, 2]
-    expect hours_asked(today + 10 * hour) == [1, 2, 3, 4, 5]
+    expect Peers.minutes_asked(today + 2 * hour) == [0, 5, 10, 20, 40, 80, 120]
+    expect Peers.minutes_asked(today + 10 * hour) == [60, 120, 180, 240, 300]
     expect row_at(today + 10 * hour) == :absent
   })
 }
@@ -107,16 +99,14 @@ test "once the latest is good again, a silent gauge's times aren't asked for" {
     wait(1h)
     Peers.misdated = none
     wait(13h)
-    expect hours_asked(today + 6 * hour) == [0, 1]
+    expect Peers.minutes_asked(today + 6 * hour) == [12, 60]
     expect has_exactly("avon", today, today + 5 * hour)
   })
 }
 
 test "a latest that's empty or gets a 404 brings no history" {
   with_gauges(["avon"], today, () => {
-    body = `{"station":"avon","observations":[]}`
-    response = scenarios.PeerResponse.status(each(200, 404))
-    set_peer_behavior("gauges", Behavior { path: "/stations/avon/latest", response, body })
+    always_reply("latest", [], each(200, 404))
     _ = start_worker()
     wait(10m)
     expect Peers.requests.all(request => request.range is none)

@@ -1,13 +1,12 @@
 // The worker on a good day: what it asks for, and what it saves.
-import server/scenarios { Peers, read_file, run_command, wait, write_file }
+import server/scenarios { Peers, read_file, wait, write_file }
+import ./commands { day_header, run_gaps }
 import ./fake_service {
-  FakeService, file_name, has_exactly, header, hour, row, start_worker, today, with_gauges,
+  FakeService, file_name, has_exactly, hour, row, start_worker, today, with_gauges,
 }
 import ./utc { Time }
 
 with scenarios, Peers = FakeService {}
-
-fn ranges_asked() -> List<(Time, Time)> { Peers.requests.filter_map(request => request.range) }
 
 test "it saves the latest readings and all that came before, and then keeps up" {
   with_gauges(["avon", "wye"], today - 30 * hour, () => {
@@ -19,7 +18,7 @@ test "it saves the latest readings and all that came before, and then keeps up" 
     Peers.requests.clear()
     wait(2h)
     expect has_exactly("avon", today - 30 * hour, today + 11 * hour)
-    expect Peers.requests.size == 4 and ranges_asked().is_empty()
+    expect Peers.requests.size == 4 and Peers.ranges_asked().is_empty()
   })
 }
 
@@ -28,13 +27,13 @@ test "it asks only for what its files lack, and keeps the levels that they have"
     kept = "2027-03-01T03:00:00Z,7.000,,\n"
     write_file(
       file_name("avon", today),
-      header + [0, 1, 6, 7, 8].map(n => row("avon", today + n * hour)).join("") + kept,
+      day_header + [0, 1, 6, 7, 8].map(n => row("avon", today + n * hour)).join("") + kept,
     )
     _ = start_worker()
     wait(5s)
-    expect ranges_asked() == [(today + 2 * hour, today + 6 * hour - 1)]
+    expect Peers.ranges_asked() == [(today + 2 * hour, today + 6 * hour - 1)]
     expect read_file(file_name("avon", today))
-      == header
+      == day_header
         + List
           .filled_by(10, n => if n == 3 { kept } else { row("avon", today + n * hour) })
           .join("")
@@ -73,9 +72,8 @@ test "a range ends with its day, or where gaps are looked for up to, and a late 
     if is_misdated { Peers.misdated = today + 999 * hour }
     _ = saved_when_late(today - 5 * hour, 7 * hour, 3)
     until = if is_misdated { today + 9 * hour } else { today + 2 * hour + 3 }
-    expect ranges_asked() == [(today + 2 * hour, until), (today - 5 * hour, today - 1)]
-    expect run_command("gaps --stations stations.csv --data data").stdout
-      .ends_with("\navon,2027-02-28T19:00:00Z,2027-03-01T09:00:00Z,3,open\n")
+    expect Peers.ranges_asked() == [(today + 2 * hour, until), (today - 5 * hour, today - 1)]
+    expect run_gaps().stdout.ends_with("\navon,2027-02-28T19:00:00Z,2027-03-01T09:00:00Z,3,open\n")
   })
 }
 
@@ -91,7 +89,9 @@ test "however late a reading is stamped, it's saved if it's on the day of its sc
   with_gauges(["avon"], today, () => {
     expect saved_when_late(readings[0] - lateness, interval, lateness)
       == readings.filter(at => at == newest or utc.day_of(at) == utc.day_of(at - lateness))
-    for (from, to) in ranges_asked() { expect utc.day_of(from) == utc.day_of(to) and to <= newest }
+    for (from, to) in Peers.ranges_asked() {
+      expect utc.day_of(from) == utc.day_of(to) and to <= newest
+    }
   })
 }
 
@@ -106,7 +106,7 @@ test "a signal stops it, and a restart asks only for what was missed meanwhile" 
     wait(4h)
     _ = start_worker()
     wait(5s)
-    expect ranges_asked() == [(today + 10 * hour, today + 13 * hour - 1)]
+    expect Peers.ranges_asked() == [(today + 10 * hour, today + 13 * hour - 1)]
     expect has_exactly("avon", today - 30 * hour, today + 13 * hour)
   })
 }

@@ -1,42 +1,26 @@
 // The worker with --recheck, against a service that corrects its levels.
 import server/scenarios {
-  Behavior, Peers, move_clock, power_loss, read_file, remove_file, run_command, set_disk_fault,
-  set_peer_behavior, wait, write_file,
+  Peers, move_clock, power_loss, read_file, remove_file, set_disk_fault, wait, write_file,
 }
+import ./commands { corrections_header, day_header, series_rows }
 import ./fake_service {
-  FakeService, file_name, has_exactly, header, hour, row, start_worker, today, with_gauges,
+  FakeService, always_reply, corrections_file, file_name, has_exactly, hour, reading, row,
+  start_worker, today, with_gauges,
 }
 import ./utc { Time }
 
 with scenarios, Peers = FakeService {}
 
 const day = 24 * hour
-const corrections_header = "time,level_m,fetched\n"
-
-fn corrections_file(at: Time) -> Text { file_name("avon", at).replace(".csv", ".corrections.csv") }
-
-fn ranges_asked() -> List<(Time, Time)> { Peers.requests.filter_map(request => request.range) }
-
-// The hours since the start at which the service was asked for a range from this time.
-fn hours_asked(from: Time) -> List<Int> {
-  Peers.requests
-    .filter(request => request.range?.0 == from)
-    .map(request => (request.at.seconds() - today) / hour - 9)
-}
 
 // Gives the station the service's levels for these hours, as an earlier run would have.
 fn save_levels(station: Str, first: Time, last: Time) {
   var files = Map<Text, Text>()
   for at in first..=last by hour {
-    files.get_or_insert(file_name(station, at), header).add(row(station, at))
+    files.get_or_insert(file_name(station, at), day_header).add(row(station, at))
   }
 
   for name, contents in files { write_file(name, contents) }
-}
-
-fn series_rows(options: Str = "") -> List<Text> {
-  output = run_command("series --stations stations.csv --data data --id avon {options}").stdout
-  output.lines()[1..].map(line => copy line)
 }
 
 test "a week that the service raises is corrected, and its first levels are kept" {
@@ -72,7 +56,7 @@ test "without --recheck, nothing is asked for again or corrected" {
     for at in today - day..=today + 9 * hour by hour { Peers.revised[at] = "0.12" }
     _ = start_worker(each("", "--recheck-every 1s"))
     wait(1m)
-    expect ranges_asked().is_empty()
+    expect Peers.ranges_asked().is_empty()
     expect series_rows().all(line => line.ends_with(",saved"))
   })
 }
@@ -86,7 +70,7 @@ test "each start asks for the whole of each day in the window, up to the newest 
       worker = start_worker("--recheck 34h")
       wait(5s)
       worker.signal(:kill)
-      expect ranges_asked()
+      expect Peers.ranges_asked()
         == [(today, today + 7 * hour), (today - day, today - 1), (today - 2 * day, today - day - 1)]
     }
   })
@@ -97,9 +81,9 @@ test "a day is rechecked from its first level until it leaves the window" {
     save_levels("avon", today - day, today + 9 * hour)
     _ = start_worker("--recheck 20h --recheck-every 4h")
     wait(20h + 1m)
-    expect hours_asked(today - day) == [0, 4, 8]
-    expect hours_asked(today) == [0, 4, 8, 12, 16, 20]
-    expect hours_asked(today + day) == [15, 19]
+    expect Peers.minutes_asked(today - day) == [0, 240, 480]
+    expect Peers.minutes_asked(today) == [0, 240, 480, 720, 960, 1200]
+    expect Peers.minutes_asked(today + day) == [900, 1140]
   })
 }
 
@@ -109,8 +93,10 @@ test "a day is rechecked every 24 hours by default, and not while it has no leve
     for at in today - day..today by hour { Peers.lost.add(at) }
     _ = start_worker("--recheck 30d --give-up-after 1s")
     wait(24h + 1m)
-    expect hours_asked(today - 2 * day) == [0, 24]
-    expect hours_asked(today - day) == [0, 0]  // These are the two backfills that give it up.
+    expect Peers.minutes_asked(today - 2 * day) == [0, 1440]
+
+    // These are the two backfills that give it up.
+    expect Peers.minutes_asked(today - day) == [0, 0]
   })
 }
 
@@ -120,7 +106,7 @@ test "a day that the backfill gives its first level goes after those that had on
     Peers.delay_ms = 1000
     _ = start_worker("--recheck 30d")
     wait(1m)
-    expect ranges_asked()[3..].map(range => range.0) == [today - 2 * day, today, today - day]
+    expect Peers.ranges_asked()[3..].map(range => range.0) == [today - 2 * day, today, today - day]
   })
 }
 
@@ -132,7 +118,7 @@ test "a level from before since is corrected too, however long the window" {
     wait(5s)
     expect read_file(corrections_file(today - 3 * day))
       == "{corrections_header}2027-02-26T00:00:00Z,1.000,2027-03-01T09:00:00Z\n"
-    expect ranges_asked()[1..]
+    expect Peers.ranges_asked()[1..]
       == [(today - 3 * day, today - 2 * day - 1), (today, today + 9 * hour)]
   })
 }
@@ -213,9 +199,7 @@ test "30 stations whose history times out don't stop another's corrections" {
 test "a 206 corrects nothing" {
   with_gauges(["avon"], today, () => {
     save_levels("avon", today, today + 9 * hour)
-    body = `{"station":"avon","observations":[{"time":"2027-03-01T00:00:00Z","level_m":1}]}`
-    path = "/stations/avon/observations"
-    set_peer_behavior("gauges", Behavior { path, response: :status(206), body })
+    always_reply("observations", [reading(today, "1")], 206)
     _ = start_worker("--recheck 1d")
     wait(1m)
     expect read_file(corrections_file(today)) is none
@@ -250,7 +234,7 @@ test "a station whose folder can't be listed is reported, and rechecked once tha
     remove_file("data/avon")
     save_levels("avon", today - day, today + 9 * hour)
     wait(1m)
-    expect ranges_asked() == [(today, today + 9 * hour), (today - day, today - 1)]
+    expect Peers.ranges_asked() == [(today, today + 9 * hour), (today - day, today - 1)]
   })
 }
 
@@ -262,7 +246,7 @@ test "while the latest reading is misdated, a recheck goes up to the clock" {
     wait(20m)
     _ = start_worker("--recheck 1d")
     wait(1m)
-    expect ranges_asked() == [(today, today + 9 * hour + 20 * 60)]
+    expect Peers.ranges_asked() == [(today, today + 9 * hour + 20 * 60)]
     expect series_rows()[0].ends_with(",corrected")
   })
 }
@@ -276,7 +260,7 @@ test "a clock that's wrong for a while doesn't end the rechecks" {
     Peers.clock_error = error
     Peers.requests.clear()
     wait(2h)
-    expect not ranges_asked().has((today - day, today - 1))
+    expect not Peers.ranges_asked().has((today - day, today - 1))
 
     move_clock(-error)
     Peers.clock_error = 0s
@@ -325,7 +309,7 @@ test "whatever fails, no level or correction is lost, and a restart makes each c
   with_gauges(["avon"], today + 8 * hour, () => {
     first_levels = "2027-03-01T08:00:00Z,7.000,,\n2027-03-01T09:00:00Z,7.000,,\n"
     earlier = "{corrections_header}2027-03-01T08:00:00Z,8.000,2027-03-01T08:30:00Z\n"
-    write_file(file_name("avon", today), header + first_levels)
+    write_file(file_name("avon", today), day_header + first_levels)
     write_file(corrections_file(today), earlier)
     simulate(() => {
       worker = start_worker("--recheck 9999d --recheck-every 2s")
@@ -338,7 +322,7 @@ test "whatever fails, no level or correction is lost, and a restart makes each c
     wait(5s)
     new_levels = List.filled_by(8, n => row("avon", today + n * hour)).join("")
     expect read_file(file_name("avon", today)) is some(text)
-      and text.starts_with(header + new_levels + first_levels)
+      and text.starts_with(day_header + new_levels + first_levels)
     made = read_file(corrections_file(today))?.strip_prefix(earlier) else panic("it was kept")
     expect made.lines().map(line => line.cut_last(',').0).join(" ")
       == "2027-03-01T08:00:00Z,4.080 2027-03-01T09:00:00Z,4.081"

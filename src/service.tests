@@ -5,7 +5,7 @@ fn service() -> Service { at("https://gauges.example/v1", 10s) }
 
 fn replying(body: Str) -> web.FakeHttp { web.FakeHttp { replies: [web.reply(200, body)] } }
 
-fn reply(readings: Str) -> Text { "\{\"station\":\"avon\",\"observations\":[{readings}]\}" }
+fn reply(readings: Str) -> Text { fake_service.reply("avon", [readings]) }
 
 fn reading(time: Time, level: Str = "1.25") -> Text { fake_service.reading(time, level) }
 
@@ -38,7 +38,7 @@ test "a reply that can't be trusted is a failure, and not a lack of observations
     `{"station":"avon"}`,
     `{"station":"avon","observations":null}`,
     `{"station":"avon","observations":[`,
-    `{"station":"wye","observations":[]}`,
+    fake_service.reply("wye", []),
     reply(reading(59)),
     reply(reading(121)),
     reply(`{"time":"noon","level_m":1}`),

@@ -1,12 +1,13 @@
 import io
 import system { FakeDisk }
 import web
+import ./commands { corrections_header, day_header }
+import ./fake_service { reading }
 
 with Fs, Disk, FileInfo, FileControl = FakeDisk.new()
 
 const day_file = "data/weir/1970-01-01.csv"
 const corrections_file = "data/weir/1970-01-01.corrections.csv"
-const header = "time,level_m,first_missed,last_missed\n"
 const given_up = ",1970-01-02T00:00:00Z,1970-02-01T00:00:00Z"
 const window = 24h * 99_999
 
@@ -20,10 +21,8 @@ fn recheck(
   within_last: Duration = window,
 ) -> (rechecks.Outcome?, Int) {
   io.make_folders("data/weir")
-  io.save(day_file, "{header}{rows}")
-  readings =
-    reply.map(((hour, level)) => "\{\"time\":\"{utc.format(hour * 3600)}\",\"level_m\":{level}\}")
-  body = "\{\"station\":\"weir\",\"observations\":[{readings.join(",")}]\}"
+  io.save(day_file, "{day_header}{rows}")
+  body = fake_service.reply("weir", reply.map(((hour, level)) => reading(hour * 3600, level)))
   var http = web.FakeHttp { replies: [web.reply(200, body)] }
 
   gauges = service.at("https://gauges.example", 10s)
@@ -55,9 +54,9 @@ test "a recheck corrects what has changed, saves what's new, and leaves the rest
   ]
   expect recheck(levels + row(3, given_up) + row(4, given_up), reply) == (:rechecked, 1)
   expect io.read_text(day_file)
-    == header + levels + row(3, "3.000,,") + row(4, given_up) + row(5, "5.000,,")
+    == day_header + levels + row(3, "3.000,,") + row(4, given_up) + row(5, "5.000,,")
   expect io.read_text(corrections_file)
-    == "time,level_m,fetched\n" + row(1, "1.120,{utc.format(utc.now())}")
+    == corrections_header + row(1, "1.120,{utc.format(utc.now())}")
 }
 
 test "a day with no level, or outside the window, gets no request" {
@@ -72,7 +71,7 @@ test "damaged corrections fail the recheck before its request" {
 }
 
 test "an ignored row is kept, and is corrected once its time has a level" {
-  ignored = "time,level_m,fetched\n" + row(1, "9.000,1970-01-02T00:00:00Z")
+  ignored = corrections_header + row(1, "9.000,1970-01-02T00:00:00Z")
   io.make_folders("data/weir")
   io.save(corrections_file, ignored)
   expect recheck(row(0, "2.000,,"), [(1, "1")]) == (:rechecked, 1)
