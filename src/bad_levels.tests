@@ -3,7 +3,7 @@ import server/scenarios { CommandResult, Peers, read_file, run_command, wait, wr
 import ./commands { day_header, listed_gaps, run_gaps }
 import ./fake_service {
   FakeService, absent, always_reply, corrections_file, file_name, has_exactly, hour, reading, row,
-  start_worker, today, with_gauges,
+  start_worker, tight_budget, today, with_gauges,
 }
 import ./main
 import ./utc { Time }
@@ -11,9 +11,6 @@ import ./utc { Time }
 with scenarios, Peers = FakeService {}
 
 // ## In a reply
-
-// With this budget, one failed attempt would stop the station's history for a day.
-const tight_budget = "--retry-budget 2 --refill 24h"
 
 // The row of a time that was missed once, as the test began.
 fn missed_row(at: Time) -> Text {
@@ -55,62 +52,6 @@ test "a recheck makes the other corrections, and a time with a bad level keeps i
       2027-03-01T02:00:00Z,2.000,2027-03-01T09:20:00Z
 
       """
-  })
-}
-
-test "an empty latest gets extra requests, and no history" {
-  with_gauges(["avon"], today, () => {
-    for at in today - 24 * hour..today + 24 * hour by hour { Peers.lost.add(at) }
-    worker = start_worker(tight_budget)
-    wait(1h + 1m)
-    expect Peers.requests.all(request => request.range is none)
-    expect Peers.requests.map(request => request.minute()) == [0, 12, 24, 36, 48, 60]
-    expect worker.stderr() == ""
-    expect read_file(file_name("avon", today)) is none
-  })
-}
-
-test "a latest reading with a bad level is treated as a misdated one is, whatever its time" {
-  with_gauges(["avon"], today, () => {
-    for n in [9, 10, 999] { Peers.revised[today + n * hour] = each("null", "1.2345") }
-    Peers.misdated = each<Time?>(none, today + 999 * hour)
-    worker = start_worker(tight_budget)
-    wait(1h + 1m)
-    expect Peers.requests.map(request => (request.minute(), request.range is none))
-      == [(0, true), (0, false), (60, true), (60, false)]
-    logged = worker.stderr()
-    expect logged.count("skipped for a bad level") == 4 and not logged.contains("future")
-    expect has_exactly("avon", today, today + 8 * hour)
-  })
-}
-
-test "a latest reading with a bad level doesn't hide two good days, or stop their rechecks" {
-  with_gauges(["avon"], today - 48 * hour, () => {
-    // The gauge has stopped on a bad level, which may be dated years ahead.
-    stop = each<Time>(today, today + 77_000 * hour)
-    Peers.silent_after["avon"] = today - hour
-    Peers.misdated = stop
-    Peers.revised[stop] = each("null", "1.2345")
-    worker = start_worker("{tight_budget} --recheck 7d --recheck-every 10m")
-    wait(1m)
-    expect has_exactly("avon", today - 48 * hour, today - hour)
-
-    Peers.revised[today - hour] = "1"
-    wait(10m)
-    expect worker.stderr().contains("avon 2027-02-28: 1 corrected\n")
-    expect read_file(file_name("avon", today)) == day_header
-  })
-}
-
-test "a gauge whose newest reading is always null has the rest saved" {
-  with_gauges(["avon"], today - 48 * hour, () => {
-    Peers.newest_level = "null"
-    _ = start_worker(tight_budget)
-    wait(1m)
-    for hours in 8..12 {
-      expect has_exactly("avon", today - 48 * hour, today + hours * hour)
-      wait(1h)
-    }
   })
 }
 
@@ -249,30 +190,6 @@ test "a recheck whose levels are all bad has succeeded, and changes nothing" {
     expect Peers.minutes_asked(today) == [10, 20, 30]
     expect has_exactly("avon", today, today + 9 * hour)
     expect read_file(corrections_file(today)) is none
-  })
-}
-
-test "a latest that stays bad gets no extra requests, and is then asked for as a gap" {
-  with_gauges(["avon"], today, () => {
-    bad = today + 10 * hour
-    Peers.revised[bad] = "null"
-    _ = start_worker(tight_budget)
-    wait(2h + 30m)
-    live = Peers.requests.filter(request => request.range is none)
-    expect live.map(request => request.minute()) == [0, 60, 120]
-    expect Peers.minutes_asked(bad) == [60, 120, 125, 130, 140]
-  })
-}
-
-test "beside a misdated reading, a bad level is asked for only as often as one that's lacking" {
-  with_gauges(["avon"], today - 72 * hour, () => {
-    (older, recent) = (today - 50 * hour, today - 12 * hour)
-    for at in [older, recent] { Peers.revised[at] = each("null", "1.2345") }
-    Peers.misdated = today + 999 * hour
-    _ = start_worker(tight_budget)
-    wait(7h)
-    expect Peers.minutes_asked(older) == [0, 360]
-    expect Peers.minutes_asked(recent) == [0, 60, 120, 360]
   })
 }
 

@@ -2,7 +2,7 @@
 // reports on the hour unless it's given an interval. Each test begins on 2027-03-01 at 09:00 UTC.
 import server/scenarios {
   Behavior, FakeResponse, HostProcess, PeerRequest, Peers, peer_address, read_file,
-  set_peer_behavior, start_command,
+  set_peer_behavior, start_command, write_file,
 }
 import ./commands { day_header, with_stations }
 import ./utc { Time }
@@ -129,6 +129,9 @@ pub fn with_gauges(ids: [Text], since: Time, scene: fn()) {
   with_stations(ids.map(id => "{id},1h,{utc.format(since)}\n").join(""), scene)
 }
 
+// With this budget, one failed attempt would stop the station's history for a day.
+pub const tight_budget = "--retry-budget 2 --refill 24h"
+
 pub fn start_worker(options: Str = "") -> HostProcess {
   start_command("run --stations stations.csv --data data --url {peer_address("gauges")} {options}")
 }
@@ -141,6 +144,16 @@ pub fn file_name(station: Str, at: Time) -> Text {
 
 pub fn corrections_file(at: Time) -> Text {
   file_name("avon", at).replace(".csv", ".corrections.csv")
+}
+
+// Gives the station the service's levels for these hours, as an earlier run would have.
+pub fn save_levels(station: Str, first: Time, last: Time) {
+  var files = Map<Text, Text>()
+  for at in first..=last by hour {
+    files.get_or_insert(file_name(station, at), day_header).add(row(station, at))
+  }
+
+  for name, contents in files { write_file(name, contents) }
 }
 
 // Whether the files of those days hold each time from `first` to `last` once, and nothing else.

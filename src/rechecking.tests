@@ -5,23 +5,12 @@ import server/scenarios {
 import ./commands { corrections_header, day_header, series_rows }
 import ./fake_service {
   FakeService, always_reply, corrections_file, file_name, has_exactly, hour, reading, row,
-  start_worker, today, with_gauges,
+  save_levels, start_worker, today, with_gauges,
 }
-import ./utc { Time }
 
 with scenarios, Peers = FakeService {}
 
 const day = 24 * hour
-
-// Gives the station the service's levels for these hours, as an earlier run would have.
-fn save_levels(station: Str, first: Time, last: Time) {
-  var files = Map<Text, Text>()
-  for at in first..=last by hour {
-    files.get_or_insert(file_name(station, at), day_header).add(row(station, at))
-  }
-
-  for name, contents in files { write_file(name, contents) }
-}
 
 test "a week that the service raises is corrected, and its first levels are kept" {
   with_gauges(["avon"], today - 8 * day, () => {
@@ -235,19 +224,6 @@ test "a station whose folder can't be listed is reported, and rechecked once tha
     save_levels("avon", today - day, today + 9 * hour)
     wait(1m)
     expect Peers.ranges_asked() == [(today, today + 9 * hour), (today - day, today - 1)]
-  })
-}
-
-test "while the latest reading is misdated, a recheck goes up to the clock" {
-  with_gauges(["avon"], today, () => {
-    save_levels("avon", today, today + 9 * hour)
-    Peers.misdated = today + 999 * day
-    Peers.revised[today] = "1"
-    wait(20m)
-    _ = start_worker("--recheck 1d")
-    wait(1m)
-    expect Peers.ranges_asked() == [(today, today + 9 * hour + 20 * 60)]
-    expect series_rows()[0].ends_with(",corrected")
   })
 }
 

@@ -1,8 +1,9 @@
-// The worker while the service gives a reading from the future as a station's latest.
+// The worker while a station's latest reading is empty, or is rejected for its date or its level.
 import server/scenarios { Peers, move_clock, read_file, wait }
-import ./commands { run_gaps }
+import ./commands { day_header, run_gaps, series_rows }
 import ./fake_service {
-  FakeService, absent, always_reply, file_name, has_exactly, hour, start_worker, today, with_gauges,
+  FakeService, absent, always_reply, file_name, has_exactly, hour, save_levels, start_worker,
+  tight_budget, today, with_gauges,
 }
 import ./utc { Time }
 
@@ -10,6 +11,40 @@ with scenarios, Peers = FakeService {}
 
 // 2036-01-01T00:00:00Z
 const far_ahead = 2_082_758_400
+
+type Row = level | miss | absent
+
+fn row_at(at: Time) -> Row {
+  text = read_file(file_name("avon", at)) else ""
+  line = text.lines().first_where(line => line.starts_with(utc.format(at))) else return :absent
+  if line.ends_with(",,") { :level } else { :miss }
+}
+
+// ## An empty latest
+
+test "an empty latest gets extra requests, and no history" {
+  with_gauges(["avon"], today, () => {
+    for at in today - 24 * hour..today + 24 * hour by hour { Peers.lost.add(at) }
+    worker = start_worker(tight_budget)
+    wait(1h + 1m)
+    expect Peers.requests.all(request => request.range is none)
+    expect Peers.requests.map(request => request.minute()) == [0, 12, 24, 36, 48, 60]
+    expect worker.stderr() == ""
+    expect read_file(file_name("avon", today)) is none
+  })
+}
+
+test "a latest that's empty or gets a 404 brings no history" {
+  with_gauges(["avon"], today, () => {
+    always_reply("latest", [], each(200, 404))
+    _ = start_worker()
+    wait(10m)
+    expect Peers.requests.all(request => request.range is none)
+    expect read_file(file_name("avon", today)) is none
+  })
+}
+
+// ## A misdated latest
 
 test "it saves three days and keeps up, and never saves the misdated reading" {
   with_gauges(["avon"], today - 48 * hour, () => {
@@ -55,6 +90,18 @@ test "a time that it lacks is asked for after each reply for a day, and then eve
     Peers.lost.clear()
     wait(5h)
     expect has_exactly("avon", today - 72 * hour, today + 27 * hour)
+  })
+}
+
+test "beside a misdated reading, a bad level is asked for only as often as one that's lacking" {
+  with_gauges(["avon"], today - 72 * hour, () => {
+    (older, recent) = (today - 50 * hour, today - 12 * hour)
+    for at in [older, recent] { Peers.revised[at] = each("null", "1.2345") }
+    Peers.misdated = today + 999 * hour
+    _ = start_worker(tight_budget)
+    wait(7h)
+    expect Peers.minutes_asked(older) == [0, 360]
+    expect Peers.minutes_asked(recent) == [0, 60, 120, 360]
   })
 }
 
@@ -104,13 +151,16 @@ test "once the latest is good again, a silent gauge's times aren't asked for" {
   })
 }
 
-test "a latest that's empty or gets a 404 brings no history" {
+test "while the latest reading is misdated, a recheck goes up to the clock" {
   with_gauges(["avon"], today, () => {
-    always_reply("latest", [], each(200, 404))
-    _ = start_worker()
-    wait(10m)
-    expect Peers.requests.all(request => request.range is none)
-    expect read_file(file_name("avon", today)) is none
+    save_levels("avon", today, today + 9 * hour)
+    Peers.misdated = today + 999 * 24 * hour
+    Peers.revised[today] = "1"
+    wait(20m)
+    _ = start_worker("--recheck 1d")
+    wait(1m)
+    expect Peers.ranges_asked() == [(today, today + 9 * hour + 20 * 60)]
+    expect series_rows()[0].ends_with(",corrected")
   })
 }
 
@@ -152,13 +202,65 @@ test "whatever fails, no miss is noted, and a restart saves the rest" {
   })
 }
 
-type Row = level | miss | absent
+// ## A latest with a bad level
 
-fn row_at(at: Time) -> Row {
-  text = read_file(file_name("avon", at)) else ""
-  line = text.lines().first_where(line => line.starts_with(utc.format(at))) else return :absent
-  if line.ends_with(",,") { :level } else { :miss }
+test "a latest reading with a bad level is treated as a misdated one is, whatever its time" {
+  with_gauges(["avon"], today, () => {
+    for n in [9, 10, 999] { Peers.revised[today + n * hour] = each("null", "1.2345") }
+    Peers.misdated = each<Time?>(none, today + 999 * hour)
+    worker = start_worker(tight_budget)
+    wait(1h + 1m)
+    expect Peers.requests.map(request => (request.minute(), request.range is none))
+      == [(0, true), (0, false), (60, true), (60, false)]
+    logged = worker.stderr()
+    expect logged.count("skipped for a bad level") == 4 and not logged.contains("future")
+    expect has_exactly("avon", today, today + 8 * hour)
+  })
 }
+
+test "a latest reading with a bad level doesn't hide two good days, or stop their rechecks" {
+  with_gauges(["avon"], today - 48 * hour, () => {
+    // The gauge has stopped on a bad level, which may be dated years ahead.
+    stop = each<Time>(today, today + 77_000 * hour)
+    Peers.silent_after["avon"] = today - hour
+    Peers.misdated = stop
+    Peers.revised[stop] = each("null", "1.2345")
+    worker = start_worker("{tight_budget} --recheck 7d --recheck-every 10m")
+    wait(1m)
+    expect has_exactly("avon", today - 48 * hour, today - hour)
+
+    Peers.revised[today - hour] = "1"
+    wait(10m)
+    expect worker.stderr().contains("avon 2027-02-28: 1 corrected\n")
+    expect read_file(file_name("avon", today)) == day_header
+  })
+}
+
+test "a gauge whose newest reading is always null has the rest saved" {
+  with_gauges(["avon"], today - 48 * hour, () => {
+    Peers.newest_level = "null"
+    _ = start_worker(tight_budget)
+    wait(1m)
+    for hours in 8..12 {
+      expect has_exactly("avon", today - 48 * hour, today + hours * hour)
+      wait(1h)
+    }
+  })
+}
+
+test "a latest that stays bad gets no extra requests, and is then asked for as a gap" {
+  with_gauges(["avon"], today, () => {
+    bad = today + 10 * hour
+    Peers.revised[bad] = "null"
+    _ = start_worker(tight_budget)
+    wait(2h + 30m)
+    live = Peers.requests.filter(request => request.range is none)
+    expect live.map(request => request.minute()) == [0, 60, 120]
+    expect Peers.minutes_asked(bad) == [60, 120, 125, 130, 140]
+  })
+}
+
+// ## Any mix of them
 
 // What the latest route gives for an hour, and whether the worker is restarted as that hour begins.
 type Latest = good | misdated | bad_level(is_null: Bool, is_ahead: Bool) | failing
