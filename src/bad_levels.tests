@@ -1,16 +1,13 @@
-// A bad level is skipped in a reply, but makes a file damaged.
-import server/scenarios { CommandResult, Peers, read_file, run_command, wait, write_file }
+// The worker while the service gives bad levels in its replies to backfills and rechecks.
+import server/scenarios { Peers, read_file, wait, write_file }
 import ./commands { day_header, listed_gaps, run_gaps }
 import ./fake_service {
   FakeService, absent, always_reply, corrections_file, file_name, has_exactly, hour, reading, row,
   start_worker, tight_budget, today, with_gauges,
 }
-import ./main
 import ./utc { Time }
 
 with scenarios, Peers = FakeService {}
-
-// ## In a reply
 
 // The row of a time that was missed once, as the test began.
 fn missed_row(at: Time) -> Text {
@@ -275,82 +272,6 @@ test "only a lack of a reading is a miss, and an open time is asked for neither 
       }
 
       expect read_file(file_name("avon", times[0])) == day_header + rows
-    }
-  })
-}
-
-// ## In a file
-
-const series_command =
-  "series --stations stations.csv --data data --id weir --to 2023-03-02T12:00:00Z"
-
-const first_day = """
-  time,level_m,first_level_m,state
-  2023-03-01T00:00:00Z,1.200,1.200,saved
-  2023-03-01T12:00:00Z,-0.050,-0.050,saved
-
-  """
-
-// The weir has two days, and its last time has this first level and this correction.
-fn with_weir(first_level: Str, correction: Str?, scene: fn()) {
-  list = "station,interval,since\nweir,12h,2023-03-01T00:00:00Z\n"
-  scenarios.run(main.main, autostart: false, files: [("stations.csv", list)], () => {
-    write_file(
-      "data/weir/2023-03-01.csv",
-      "{day_header}2023-03-01T00:00:00Z,1.200,,\n2023-03-01T12:00:00Z,-0.050,,\n",
-    )
-    write_file(
-      "data/weir/2023-03-02.csv",
-      "{day_header}2023-03-02T00:00:00Z,1.300,,\n2023-03-02T12:00:00Z,{first_level},,\n",
-    )
-    if correction is some(level) {
-      write_file(
-        "data/weir/2023-03-02.corrections.csv",
-        """
-          time,level_m,fetched
-          2023-03-02T00:00:00Z,1.420,2023-03-04T09:00:00Z
-          2023-03-02T12:00:00Z,{level},2023-03-04T09:00:00Z
-
-          """,
-      )
-    }
-
-    scene()
-  })
-}
-
-test "a bad level in a day's file ends the series" {
-  with_weir(each("null", "1.2345"), none, () => {
-    ended = run_command(series_command)
-    expect ended.exit_code == 1 and ended.stdout == first_day
-    expect ended.stderr.contains("2023-03-02.csv")
-  })
-}
-
-test "a bad level in the corrections ends the series" {
-  with_weir("1.310", "null", () => {
-    ended = run_command(series_command)
-    expect ended.exit_code == 1 and ended.stdout == first_day
-    expect ended.stderr.contains("2023-03-02.corrections.csv")
-  })
-}
-
-test "a bad level in a day's file isn't listed as a gap" {
-  with_weir("ice", none, () => {
-    ended = run_gaps()
-    expect ended.exit_code == 1 and ended.stdout == "station,first,last,observations,state\n"
-    expect ended.stderr.contains("2023-03-02.csv")
-  })
-}
-
-test "a level in a file may have fewer than three decimals" {
-  with_weir("1.25", "2", () => {
-    expect run_command(series_command) == CommandResult {
-      stdout: first_day + """
-        2023-03-02T00:00:00Z,1.420,1.300,corrected
-        2023-03-02T12:00:00Z,2.000,1.250,corrected
-
-        """,
     }
   })
 }

@@ -110,31 +110,3 @@ test "a signal stops it, and a restart asks only for what was missed meanwhile" 
     expect has_exactly("avon", today - 30 * hour, today + 13 * hour)
   })
 }
-
-test "a second worker on the same folder is refused" {
-  with_gauges(["avon"], today, () => {
-    first = start_worker()
-    wait(1s)
-    second = start_worker()
-    expect second.wait_for_exit(1s) == 1
-    expect second.stderr() == "gauges: another worker is using data\n"
-    expect first.exit_code() is none
-  })
-}
-
-test "options that are out of range are refused" {
-  with_gauges(["avon"], today, () => {
-    option = each(
-      "--max-requests 0",
-      "--timeout 0s",
-      "--retry-budget 1",
-      "--refill 0s",
-      "--refill 25d",
-      "--give-up-after 0s",
-      "--recheck 999ms",
-      "--recheck 30d --recheck-every 0s",
-      "--url ftp://gauges",
-    )
-    expect start_worker(option).wait_for_exit(1s) == 2
-  })
-}

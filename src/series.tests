@@ -1,20 +1,14 @@
-// These tests run `series` on a simulated machine. Each begins on 2027-03-01 at 09:00 UTC.
-import server/scenarios { CommandResult, run_command, write_file }
-import ./main
-import ./utc
+// The `series` command, from the files to what it prints.
+import server/scenarios { CommandResult, write_file }
+import ./commands { corrections_header, day_header, run_gaps, run_series, with_stations }
 
 with scenarios
-
-fn run_series(options: Str) -> CommandResult {
-  run_command("series --stations stations.csv --data data {options}")
-}
 
 fn printed(rows: Str) -> Text { "time,level_m,first_level_m,state\n{rows}" }
 
 // The corrections of 2023-03-04 are damaged.
 fn with_weir(scene: fn()) {
-  list = "station,interval,since\nweir,6h,2023-03-01T00:00:00Z\nplanned,15m,2999-01-01T00:00:00Z\n"
-  scenarios.run(main.main, autostart: false, files: [("stations.csv", list)], () => {
+  with_stations("weir,6h,2023-03-01T00:00:00Z\nplanned,15m,2999-01-01T00:00:00Z\n", () => {
     write_file(
       "data/weir/2023-03-01.csv",
       """
@@ -123,6 +117,29 @@ test "nothing is scheduled before since" {
   })
 }
 
+test "it never goes past the present" {
+  with_weir(() => {
+    expect run_series("--id planned --to 2999-01-02T00:00:00Z")
+      == CommandResult { stdout: printed("") }
+  })
+}
+
+test "an unlisted id, a bad time or a backward range is refused with no output" {
+  with_weir(() => {
+    (options, named) = each(
+      ("--id mill", "mill"),
+      ("--id WEIR", "WEIR"),
+      ("--id weir --from 2023-03-02", "--from"),
+      ("--id weir --to 2023-03-02T00:00:00.5Z", "--to"),
+      ("--id weir --from 2023-03-02T00:00:01Z --to 2023-03-02T00:00:00Z", "--from is after --to"),
+    )
+    ended = run_series(options)
+    expect ended.exit_code == 2 and ended.stdout == "" and ended.stderr.contains(named)
+  })
+}
+
+// ## Damaged and edited files
+
 test "a damaged file ends the output before its day" {
   with_weir(() => {
     expect run_series("--id weir --from 2023-03-02T18:00:00Z") == CommandResult {
@@ -153,27 +170,6 @@ test "days outside the range aren't read" {
   })
 }
 
-test "it never goes past the present" {
-  with_weir(() => {
-    expect run_series("--id planned --to 2999-01-02T00:00:00Z")
-      == CommandResult { stdout: printed("") }
-  })
-}
-
-test "an unlisted id, a bad time or a backward range is refused with no output" {
-  with_weir(() => {
-    (options, named) = each(
-      ("--id mill", "mill"),
-      ("--id WEIR", "WEIR"),
-      ("--id weir --from 2023-03-02", "--from"),
-      ("--id weir --to 2023-03-02T00:00:00.5Z", "--to"),
-      ("--id weir --from 2023-03-02T00:00:01Z --to 2023-03-02T00:00:00Z", "--from is after --to"),
-    )
-    ended = run_series(options)
-    expect ended.exit_code == 2 and ended.stdout == "" and ended.stderr.contains(named)
-  })
-}
-
 test "either file ends the output if it's damaged or unreadable, unless the range is empty" {
   with_weir(() => {
     name = each("2023-03-03.csv", "2023-03-03.corrections.csv")
@@ -189,19 +185,79 @@ test "either file ends the output if it's damaged or unreadable, unless the rang
 }
 
 test "gaps doesn't read the corrections" {
-  with_weir(() => {
-    expect run_command("gaps --stations stations.csv --data data").exit_code == 0
+  with_weir(() => { expect run_gaps().exit_code == 0 })
+}
+
+const first_day = """
+  time,level_m,first_level_m,state
+  2023-03-01T00:00:00Z,1.200,1.200,saved
+  2023-03-01T12:00:00Z,-0.050,-0.050,saved
+
+  """
+
+// The weir has two days, and its last time has this first level and this correction.
+fn with_last_level(first_level: Str, correction: Str?, scene: fn()) {
+  with_stations("weir,12h,2023-03-01T00:00:00Z\n", () => {
+    write_file(
+      "data/weir/2023-03-01.csv",
+      "{day_header}2023-03-01T00:00:00Z,1.200,,\n2023-03-01T12:00:00Z,-0.050,,\n",
+    )
+    write_file(
+      "data/weir/2023-03-02.csv",
+      "{day_header}2023-03-02T00:00:00Z,1.300,,\n2023-03-02T12:00:00Z,{first_level},,\n",
+    )
+    if correction is some(level) {
+      write_file(
+        "data/weir/2023-03-02.corrections.csv",
+        """
+          time,level_m,fetched
+          2023-03-02T00:00:00Z,1.420,2023-03-04T09:00:00Z
+          2023-03-02T12:00:00Z,{level},2023-03-04T09:00:00Z
+
+          """,
+      )
+    }
+
+    scene()
+  })
+}
+
+test "a bad level in a day's file ends the series" {
+  with_last_level(each("null", "1.2345"), none, () => {
+    ended = run_series("--id weir --to 2023-03-02T12:00:00Z")
+    expect ended.exit_code == 1 and ended.stdout == first_day
+    expect ended.stderr.contains("2023-03-02.csv")
+  })
+}
+
+test "a bad level in the corrections ends the series" {
+  with_last_level("1.310", "null", () => {
+    ended = run_series("--id weir --to 2023-03-02T12:00:00Z")
+    expect ended.exit_code == 1 and ended.stdout == first_day
+    expect ended.stderr.contains("2023-03-02.corrections.csv")
+  })
+}
+
+test "a level in a file may have fewer than three decimals" {
+  with_last_level("1.25", "2", () => {
+    expect run_series("--id weir --to 2023-03-02T12:00:00Z") == CommandResult {
+      stdout: first_day + """
+        2023-03-02T00:00:00Z,1.420,1.300,corrected
+        2023-03-02T12:00:00Z,2.000,1.250,corrected
+
+        """,
+    }
   })
 }
 
 // The list and the first day are as an editor might save them. The later days are damaged.
 fn with_edited_files(scene: fn()) {
-  list = "station,interval,since\r\nweir, 6h, 2023-03-01T06:00:00Z\r\n"
-  header = "time,level_m,first_missed,last_missed"
-  scenarios.run(main.main, autostart: false, files: [("stations.csv", list)], () => {
+  columns = day_header.trim_end()
+  with_stations("", () => {
+    write_file("stations.csv", "station,interval,since\r\nweir, 6h, 2023-03-01T06:00:00Z\r\n")
     write_file(
       "data/weir/2023-03-01.csv",
-      "\u{feff}{header}\r\n2023-03-01T18:00:00Z,1.3,,\r\n"
+      "\u{feff}{columns}\r\n2023-03-01T18:00:00Z,1.3,,\r\n"
         + "2023-03-01T07:00:00+01:00,\"1.250\",,\r\n2023-03-01T00:00:00Z,0.900,,\r\n",
     )
     write_file(
@@ -209,9 +265,9 @@ fn with_edited_files(scene: fn()) {
       "time,level_m,fetched\r\n2023-03-01T00:00:00Z,0.950,2023-03-04T09:00:00Z\r\n"
         + "2023-03-01T18:00:00Z,1.42,2023-03-04T09:00:00Z",
     )
-    write_file("data/weir/2023-03-02.csv", "{header},remarks\n2023-03-02T00:00:00Z,1.500,,,ice\n")
-    write_file("data/weir/2023-03-03.csv", "{header}\n2023-03-04T00:00:00Z,1.600,,\n")
-    write_file("data/weir/2023-03-05.csv", "{header}\n2023-03-05T00:00:00Z,1.700,,\n")
+    write_file("data/weir/2023-03-02.csv", "{columns},remarks\n2023-03-02T00:00:00Z,1.500,,,ice\n")
+    write_file("data/weir/2023-03-03.csv", "{day_header}2023-03-04T00:00:00Z,1.600,,\n")
+    write_file("data/weir/2023-03-05.csv", "{day_header}2023-03-05T00:00:00Z,1.700,,\n")
     write_file("data/weir/2023-03-05.corrections.csv", "time,level_m,fetched,remarks\n")
     scene()
   })
@@ -249,6 +305,8 @@ test "an extra column, or a row for another day, ends the output before that fil
   })
 }
 
+// ## Against a model
+
 // What the files say of an hour, counted from the start of 2027-02-27. The present is hour 57.
 type Hour = Int where 0 <= it < 64
 type Metres = Int where -1 <= it <= 1
@@ -275,10 +333,10 @@ test "the series agrees with a plain walk through the hours" (
 
     (name, row) = ("data/weir/{hour_text(hour)[..10]}", "{hour_text(hour)},{cells}\n")
     if fact is :correction(_, metres) {
-      files.get_or_insert("{name}.corrections.csv", "time,level_m,fetched\n").add(row)
+      files.get_or_insert("{name}.corrections.csv", corrections_header).add(row)
       corrected[hour] = metres
     } else if not said.has(hour) {
-      files.get_or_insert("{name}.csv", "time,level_m,first_missed,last_missed\n").add(row)
+      files.get_or_insert("{name}.csv", day_header).add(row)
       said[hour] = fact
     }
   }
@@ -298,8 +356,7 @@ test "the series agrees with a plain walk through the hours" (
   var options = "--id weir"
   if from is some(hour) { options.add(" --from {hour_text(hour)}") }
   if to is some(hour) { options.add(" --to {hour_text(hour)}") }
-  list = "station,interval,since\nweir,{interval}h,{hour_text(since)}\n"
-  scenarios.run(main.main, autostart: false, files: [("stations.csv", list)], () => {
+  with_stations("weir,{interval}h,{hour_text(since)}\n", () => {
     for name, contents in files { write_file(name, contents) }
     ended = run_series(options)
     if from is some(first) and to is some(last) and first > last {
