@@ -200,6 +200,29 @@ test "a failed live request is put off for longer while more stations are failin
   expect scheduler.polls[2].live_due == now + 5s
 }
 
+// Stands in for the worker's tasks, for jobs that take time.
+type Tasks { now: MonotonicTime = start, running: List<(MonotonicTime, Job)> = [] }
+
+// Starts every job that can, and asks `length_of` how long each will take. Then it waits until one
+// ends, and returns that for the caller to report, or until another may be ready.
+fn Tasks.advance(
+  edit self,
+  edit scheduler: Scheduler,
+  length_of: fn(Job, MonotonicTime) -> Duration,
+) -> Job? {
+  while scheduler.start(@now) is some(job) { @running.push((@now + length_of(job, @now), job)) }
+
+  idle = if @running.size < scheduler.limits.max_requests { scheduler.idle_time(@now) } else { 1h }
+  if @running.find_min_by(job => job.0) is some(next) and @running[next].0 <= @now + idle {
+    (end, job) = @running.remove(next)
+    @now = end
+    return job
+  }
+
+  @now += idle
+  none
+}
+
 // For each station, how many twentieths of a second its requests take to fail.
 type Failures = List<u8> where 1 <= it.size <= 8
 
@@ -210,27 +233,21 @@ test "failing stations leave half of the slots' time, and are put off no longer 
   took = twentieths.map(count => 50ms * count)
   one_round = 50ms * twentieths.sum(count => Int(count))
   max_requests = Int(slots) % 3 + 1
-  var scheduler = scheduler_for(took.size, max_requests, budget: 1000), now = start
-  var running = List<(MonotonicTime, Size)>(), first_began = Map<Size, MonotonicTime>()
-  var spent_in_last_5m = 0s
-  while now < start + 10m {
-    while scheduler.start(now) is some(:live(station)) {
-      running.push((now + took[station], station))
-      _ = first_began.get_or_insert(station, now)
-      if now >= start + 5m { spent_in_last_5m += took[station] }
-    }
+  var scheduler = scheduler_for(took.size, max_requests, budget: 1000), tasks = Tasks {}
+  var first_began = Map<Size, MonotonicTime>(), spent_in_last_5m = 0s
+  while tasks.now < start + 10m {
+    ended = tasks.advance(edit scheduler, (job, began) => {
+      :live(station) = job else panic("there's no history without a reading")
+      _ = first_began.get_or_insert(station, began)
+      if began >= start + 5m { spent_in_last_5m += took[station] }
+      took[station]
+    })
 
-    idle = if running.size < max_requests { scheduler.idle_time(now) } else { 1h }
-    if running.find_min_by(job => job.0) is some(next) and running[next].0 <= now + idle {
-      (end, station) = running.remove(next)
-      now = end
-      scheduler.end_live(station, :failed(took[station]), now)
-      pause = scheduler.polls[station].live_due - now
-      expect pause <= max(2s, (now - first_began[station]) * 2)
-      expect pause <= max(2s, one_round * 2 / max_requests)
-    } else {
-      now += idle
-    }
+    some(:live(station)) = ended else continue
+    scheduler.end_live(station, :failed(took[station]), tasks.now)
+    pause = scheduler.polls[station].live_due - tasks.now
+    expect pause <= max(2s, (tasks.now - first_began[station]) * 2)
+    expect pause <= max(2s, one_round * 2 / max_requests)
   }
 
   expect spent_in_last_5m <= 5m * max_requests / 2 + one_round
@@ -500,7 +517,14 @@ type Treatment = answers | refuses | hangs | refuses_every_other
 data Gauge { backfill: Treatment, recheck: Treatment }
 type Gauges = List<Gauge> where 1 <= it.size <= 5
 
-data Running { end: MonotonicTime, job: Job, is_failure: Bool }
+// Returns the job's station, its kind and how the service treats it.
+fn classify(job: Job, gauges: [Gauge]) -> (Size, Kind, Treatment) {
+  match job {
+    :live(station) => (station, :live, :answers)
+    :backfill(station, _) => (station, :backfill, gauges[station].backfill)
+    :recheck(station, _) => (station, :recheck, gauges[station].recheck)
+  }
+}
 
 // Every station always has a recheck that's due, and a backfill too unless those are all answered.
 test "whichever history keeps failing, every station's rechecks go on, and so does its backfill" (
@@ -521,61 +545,42 @@ test "whichever history keeps failing, every station's rechecks go on, and so do
     recheck: rechecks.Policy { window: 24h * 999, period: 1s },
   }
 
-  var scheduler = Scheduler.new(listed, limits, start), now = start, running = List<Running>()
+  var scheduler = Scheduler.new(listed, limits, start), tasks = Tasks {}
   days = List.filled_by(200, age => Day(10 - age))  // Too many to all be put off by failures.
   for station in 0..listed.size { scheduler.note_saved(station, days, start) }
 
   var made = Map<(Size, Kind), List<MonotonicTime>>()
-  while now < start + 10m {
-    while scheduler.start(now) is some(job) {
-      (station, kind, treatment) = match job {
-        :live(station) => (station, Kind.live, Treatment.answers)
-        :backfill(station, _) => (station, Kind.backfill, gauges[station].backfill)
-        :recheck(station, _) => (station, Kind.recheck, gauges[station].recheck)
-      }
+  while tasks.now < start + 10m {
+    ended = tasks.advance(edit scheduler, (job, began) => {
+      (station, kind, treatment) = classify(job, gauges)
+      made.get_or_insert((station, kind), []).push(began)
+      if treatment is :hangs { 5s } else { 1s }
+    })
 
-      edit times = made.get_or_insert((station, kind), [])
-      times.push(now)
-      is_failure = match treatment {
-        :answers => false
-        :refuses | :hangs => true
-        :refuses_every_other => times.size % 2 == 0
-      }
-
-      running.push(Running {
-        end: now + if treatment is :hangs { 5s } else { 1s },
-        job,
-        is_failure,
-      })
+    job = ended else continue
+    now = tasks.now
+    (station, kind, treatment) = classify(job, gauges)
+    is_failure = match treatment {
+      :answers => false
+      :refuses | :hangs => true
+      :refuses_every_other => made[(station, kind)].size % 2 == 0
     }
 
-    idle = if running.size < limits.max_requests { scheduler.idle_time(now) } else { 1h }
-    if running.find_min_by(job => job.end) is some(next) and running[next].end <= now + idle {
-      Running { end, job, is_failure } = running.remove(next)
-      now = end
-      match job {
-        :live(station) => scheduler.end_live(station, :answered(midnight, midnight, midnight), now)
-        :backfill(station, check) => {
-          answer: backlog.Outcome = if gauges[station].backfill is :answers {
-            :finished
-          } else {
-            answered
-          }
-
-          scheduler.end_backfill(station, check, if is_failure { :failed } else { answer }, now)
-        }
-        :recheck(station, check) =>
-          scheduler.end_recheck(station, check, if is_failure { :failed } else { :rechecked }, now)
+    match job {
+      :live(_) => scheduler.end_live(station, :answered(midnight, midnight, midnight), now)
+      :backfill(_, check) => {
+        answer: backlog.Outcome = if treatment is :answers { :finished } else { answered }
+        scheduler.end_backfill(station, check, if is_failure { :failed } else { answer }, now)
       }
-    } else {
-      now += idle
+      :recheck(_, check) =>
+        scheduler.end_recheck(station, check, if is_failure { :failed } else { :rechecked }, now)
     }
   }
 
   for station, gauge in gauges {
     for kind in [Kind.backfill, :recheck] {
       if kind is :backfill and gauge.backfill is :answers { continue }
-      times = [start] + (made.get((station, kind)) else []) + [now]
+      times = [start] + (made.get((station, kind)) else []) + [tasks.now]
       for index in 1..times.size { expect times[index] - times[index - 1] <= 2m }
     }
   }
