@@ -6,6 +6,44 @@ asks for those when no live reading is due. A reading that's late gets extra req
 with the historical ones. It can also fetch the service's later corrections, and print a station's series.
 You can stop it at any moment and start it again.
 
+## Try it
+You need Stet and Python 3. The folder example/ has a list with one station, and a stand-in for the gauge
+service that has lost one reading. From the top of the project, build the program, start the stand-in, and
+start the worker:
+
+    stet build
+    python3 example/service.py 8080 & service=$!
+    sleep 1
+    tmp/main run --stations example/stations.csv --data data --url http://127.0.0.1:8080 & worker=$!
+    sleep 5
+
+The worker saves the latest reading in the folder data, and then logs each earlier day as it fills it. Ask
+what's still missing:
+
+    tmp/main gaps --stations example/stations.csv --data data
+
+Only the lost reading is. Its gap is `open`, so the worker will ask for it again.
+
+    station,first,last,observations,state
+    avon-bath,2027-01-02T06:00:00Z,2027-01-02T06:00:00Z,1,open
+
+Now print that day's levels:
+
+    tmp/main series --stations example/stations.csv --data data --id avon-bath \
+      --from 2027-01-02T00:00:00Z --to 2027-01-02T18:00:00Z
+
+Each time has its current level in metres, and the level that was first saved for it.
+
+    time,level_m,first_level_m,state
+    2027-01-02T00:00:00Z,1.240,1.240,saved
+    2027-01-02T06:00:00Z,,,open
+    2027-01-02T12:00:00Z,1.260,1.260,saved
+    2027-01-02T18:00:00Z,1.270,1.270,saved
+
+When you're done, stop both, and delete the folder data so that its made-up levels don't mix with real ones.
+
+    kill $worker $service
+
 ## Running it
 Build it with `stet release`, which writes out/main. List the stations in stations.csv. Each reports
 at `since`, and every `interval` after that:
@@ -14,10 +52,7 @@ at `since`, and every `interval` after that:
     avon-bath,15m,2027-01-01T00:00:00Z
     wye-ross,1h,2026-12-01T00:00:00Z
 
-Then run the worker until Ctrl-C or SIGTERM, and list what's still missing at any time:
-
-    out/main run --stations stations.csv --data data --url http://127.0.0.1:8080
-    out/main gaps --stations stations.csv --data data
+Then give `run` that list, a folder and your service's URL, as above. It runs until Ctrl-C or SIGTERM.
 
 | Option | Default | Meaning |
 |-|-|-|
