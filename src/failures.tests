@@ -261,6 +261,20 @@ test "a damaged file is reported and left alone, and the other days are filled" 
   })
 }
 
+test "a damaged file for the latest reading's day fails each live request, and no day is filled" {
+  with_gauges(["avon"], today - 48 * hour, () => {
+    write_file(file_name("avon", today), "oops")
+    worker = start_worker()
+    wait(5m)
+    expect worker.stderr().count("the latest reading failed") == Peers.requests.size
+    expect Peers.requests.size > 5 and Peers.ranges_asked().is_empty()
+
+    remove_file(file_name("avon", today))
+    wait(5m)
+    expect has_exactly("avon", today - 48 * hour, today + 9 * hour)
+  })
+}
+
 test "what couldn't be saved is asked for again" {
   with_gauges(["avon"], today - 30 * hour, () => {
     Peers.delay_ms = 1000

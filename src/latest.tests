@@ -73,6 +73,18 @@ test "a latest reading may be a little ahead of our clock, but not far" {
   })
 }
 
+test "a misdated reading is saved if it's still the latest once the clock is within 5 minutes of it" {
+  with_gauges(["avon"], today, () => {
+    ahead = today + 10 * hour + 290
+    Peers.misdated = ahead
+    _ = start_worker()
+    wait(59m)
+    expect row_at(ahead) == :absent
+    wait(2m)
+    expect row_at(ahead) == :level
+  })
+}
+
 test "a time that it lacks is asked for after each reply for a day, and then every 6 hours" {
   with_gauges(["avon"], today - 72 * hour, () => {
     (older, yesterday, recent) = (today - 50 * hour, today - 20 * hour, today - 12 * hour)
