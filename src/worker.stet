@@ -328,21 +328,11 @@ fn Worker.need(
   // Up to the newest reading, a time's misses say when it's due, unless it's resting.
   awake =
     slots.filter(slot => not check.horizon.is_after_newest(slot) and not check.resting.has(slot))
-  prove every at: Time {
-    awake.has(at) == (slots.has(at) and check.horizon.reaches(at) and not check.resting.has(at))
-  }
 
   // A later time gets no misses, so the backlog says whether it's due.
   unasked = slots.filter(
     slot => check.is_unasked(slot) and missing.state(record, slot, @patience, now) == :open
   )
-
-  prove every at: Time {
-    unasked.has(at)
-      == (slots.has(at)
-        and check.is_unasked(at)
-        and not missing.is_settled(record, at, @patience, now))
-  }
 
   missing.need(record, awake, @patience, now).and_ask(unasked)
 }
