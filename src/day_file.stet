@@ -16,8 +16,10 @@ pub fn rows(day: Day, contents: [u8], columns: [Text]) -> Rows fails error.Error
   Rows { day, reader }
 }
 
-// Returns the next row's time and what `parse` makes of its other cells, or none at the end.
-pub fn Rows.next<T: Owned>(edit self, parse: fn([Text]) -> T?) -> (Time, T)? fails error.Error {
+// Returns the next row's time and what `parse` makes of its other cells, or none at the end. It's
+// inline since it runs for every row of every file.
+pub inline fn Rows.next<T: Owned>(edit self, parse: fn([Text]) -> T?) -> (Time, T)?
+    fails error.Error {
   claim @day == old @day
   claim if succeeds and result is some((at, _)) { utc.day_of(at) == @day }
 
